@@ -1,0 +1,92 @@
+// The whole state of the game, as 256 bits.
+//
+//   word 0   the dust on the floor
+//   word 1   the rest of the world
+//   word 2   sweepers 1 and 2, with 32 bits each
+//   word 3   sweepers 3 and 4
+//
+// Every bit belongs to exactly one field, so there's nowhere for the game to hide any other state.
+
+pub const word_count = 4
+pub const bit_count = 64 * word_count
+pub const player_count = 4
+
+pub type Words = [u64; word_count]
+pub type Player = Int where 0 <= it < player_count
+pub type Bit = Int where 0 <= it < bit_count
+pub type Width = Int where 1 <= it <= 64
+
+pub data State { words: Words }
+
+pub table WorldField | start: Bit | width: Width | meaning: Str {
+  dust               | 0          | 64           | "a bit for each dusty square"
+  rng                | 64         | 32           | "the random number generator"
+  clock              | 96         | 16           | "frames played so far"
+  wind               | 112        | 2            | "which way the next gust blows"
+  calm               | 114        | 7            | "frames until the next gust"
+  coin_square        | 121        | 6            | "where the last coin landed"
+  has_coin           | 127        | 1            | "whether that coin is still there"
+}
+
+type Offset = Int where 0 <= it < 32
+
+pub table SweeperField | offset: Offset | width: Width | meaning: Str {
+  x                    | 0              | 3            | "column"
+  y                    | 3              | 3            | "row"
+  facing               | 6              | 2            | "which way a dash goes"
+  load                 | 8              | 4            | "dust in the pan"
+  score                | 12             | 12           | "points"
+  stun                 | 24             | 3            | "frames until it can move"
+  cooldown             | 27             | 4            | "frames until it can dash"
+  held                 | 31             | 1            | "whether dash was down last frame"
+}
+
+pub type Field = world(WorldField) | sweeper(Player, SweeperField)
+
+// Every field, in the order of their bits.
+pub const fields: List<Field> = list_fields()
+
+fn list_fields() -> List<Field> {
+  var all = WorldField.all.map(part => Field.world(part))
+  for player in 0..player_count {
+    for part in SweeperField.all { all.push(:sweeper(player, part)) }
+  }
+
+  all
+}
+
+pub inline fn Field.start(self) -> Bit {
+  match self {
+    :world(part) => part.start
+    :sweeper(player, part) => 128 + 32 * player + part.offset
+  }
+}
+
+pub inline fn Field.width(self) -> Width {
+  match self {
+    :world(part) => part.width
+    :sweeper(_, part) => part.width
+  }
+}
+
+pub inline fn Field.largest(self) -> u64 { u64.max_value() >> (64 - @width()) }
+
+// Returns the name that layouts and reports use, in which players count from 1.
+pub fn Field.label(self) -> Text {
+  match self {
+    :world(part) => part.name
+    :sweeper(player, part) => "p{player + 1}.{part.name}"
+  }
+}
+
+pub inline fn State.get(self, field: Field) -> u64 {
+  (@words[field.start() / 64] >> (field.start() % 64)) & field.largest()
+}
+
+pub inline fn State.set(edit self, field: Field, value: u64) {
+  require value <= field.largest()
+
+  shift = field.start() % 64
+  edit word = @words[field.start() / 64]
+  word = (word & ~(field.largest() << shift)) | (value << shift)
+}

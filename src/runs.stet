@@ -1,0 +1,83 @@
+// The two ways to play a match: straight through, and with late inputs and rewinds.
+//
+// A run is a list of states, in which item f is the state at the start of frame f. It has one more
+// item than there are frames, for the state at the end.
+import ./game { Input, Inputs }
+import ./history { History }
+import ./layout { Layout }
+import ./state { State, player_count }
+
+// The game's clock has 16 bits.
+pub const max_frames = 65_535
+pub const max_delay = 255
+
+// One frame of a match: what each player pressed, and how many frames late it arrives.
+pub data Frame {
+  inputs: Inputs = [Input {}; player_count],
+  delays: [u8; player_count] = [0; player_count],
+}
+
+// How much work a run with rewinds took.
+pub data Effort { rewinds: Int = 0, replayed_frames: Int = 0 }
+
+pub data Rollback { states: List<State>, effort: Effort }
+
+// Plays as if every input came on time. Nothing is saved or restored.
+pub fn straight(frames: [Frame]) -> List<State> {
+  var states = List.filled(frames.size + 1, game.start())
+  for at, frame in frames { states[at + 1] = game.step(states[at], frame.inputs) }
+  states
+}
+
+// Plays one new frame at each tick, guessing the inputs that haven't come. A late input always
+// forces a rewind to its frame, even if the guess was right. Each frame's state in the result is
+// the one that it was last played from, so it's what the player is left with.
+pub fn with_rewinds(layout: Layout, frames: [Frame]) -> Rollback {
+  var live = game.start(), effort = Effort {}
+  var states = List.filled(frames.size + 1, live), saved = History(layout.pack(live))
+
+  // Item f has the inputs that were last used for the frame before f.
+  var previous = List.filled(frames.size + 1, [Input {}; player_count])
+
+  for tick, first in first_frames_to_play(frames) {
+    if first < saved.frame {
+      effort.rewinds += 1
+      effort.replayed_frames += saved.frame - first
+      saved.rewind(first)
+      live = layout.restore(saved.newest, live)
+      states[first] = live
+    }
+
+    for at in first..min(tick + 1, frames.size) {
+      inputs = best_guess(frames[at], tick - at, previous[at])
+      live = game.step(live, inputs)
+      saved.push(layout.pack(live))
+      previous[at + 1] = inputs
+      states[at + 1] = live
+    }
+  }
+
+  Rollback { states, effort }
+}
+
+// Returns, for each tick, the earliest frame that has an input arriving then, or else the next new
+// frame. The ticks go on after the last frame, until every input has had time to arrive.
+fn first_frames_to_play(frames: [Frame]) -> List<Size> {
+  var firsts = List.filled_by(frames.size + max_delay, tick => Size(min(tick, frames.size)))
+  for at, frame in frames {
+    for delay in frame.delays { firsts[at + delay] = min(firsts[at + delay], at) }
+  }
+
+  firsts
+}
+
+// Returns the inputs to use for a frame that's `age` ticks old. A player whose input hasn't come is
+// taken to be pressing the same as in the frame before.
+inline fn best_guess(frame: Frame, age: Int, previous: Inputs) -> Inputs {
+  var inputs = previous
+  for player in 0..player_count {
+    if frame.delays[player] <= age { inputs[player] = frame.inputs[player] }
+  }
+
+  inputs
+}

@@ -2,36 +2,73 @@
 import cli
 import io
 import system
+import ./compare
 import ./layout_file
+import ./match_file
+import ./report
+import ./source { Mistake }
 
 // Finds the field that a snapshot layout saves wrongly, by rewinding and replaying a game.
 type Command =
   | layout  // print a layout that saves everything, for you to edit
+  // check a layout on one match, such as a reproduction
+  | replay(layout: cli.File, inputs: cli.File)
 
 Command is cli.Cli
 
-// The ways that a command can fail. Each holds the message for the user.
-type Failure = output_lost(Text)
+const exit_clean: u8 = 0
+const exit_desync: u8 = 1
+const exit_bad_input: u8 = 2
+const exit_output_lost: u8 = 3
+
+data Failure { exit_code: u8, message: Text }
+
+// Reads a file, and says where any mistake in it is.
+fn read<T: Owned>(file: cli.File, parse: fn(Str) -> T fails Mistake) -> T {
+  text = io.read_text(file.path()) catch error {
+    fail Failure { exit_code: exit_bad_input, message: "{error.unquoted()}" }
+  }
+
+  parse(text) catch mistake {
+    message = "{file.text()}:{mistake.line_number}: {mistake.message}"
+    fail Failure { exit_code: exit_bad_input, message }
+  }
+}
 
 fn print(text: Str) {
-  io.write_stdout(text) catch error { fail Failure.output_lost("output was lost: {error}") }
+  io.write_stdout(text) catch error {
+    fail Failure { exit_code: exit_output_lost, message: "output was lost: {error}" }
+  }
+}
+
+fn print_template() -> u8 {
+  print(layout_file.template())
+  exit_clean
+}
+
+fn replay(layout_source: cli.File, inputs: cli.File) -> u8 {
+  layout = read(layout_source, layout_file.parse)
+  frames = read(inputs, match_file.parse)
+  verdict = compare.check(layout, frames)
+  found = verdict.desync else {
+    print(report.clean_replay(frames.size, verdict.effort))
+    return exit_clean
+  }
+
+  print(report.desync(found, layout))
+  exit_desync
 }
 
 fn run(command: Command) -> u8 {
   match command {
-    :layout => print(layout_file.template())
+    :layout => print_template()
+    :replay(layout, inputs) => replay(layout, inputs)
   }
-
-  0
 }
 
 fn main() -> u8 {
   command = cli.read<Command>("desync") catch error { return cli.report(error) }
   run(command) catch failure {
-    (exit_code, message) = match failure {
-      :output_lost(message) => (u8(3), message)
-    }
-
-    io.report(exit_code, "desync: {system.unquoted_line(message)}")
+    io.report(failure.exit_code, "desync: {system.unquoted_line(failure.message)}")
   }
 }

@@ -1,7 +1,16 @@
 // These tests run the real main on a simulated machine.
-import server/scenarios { CommandResult, run_command, start_command }
+import server/scenarios { CommandResult, run_command, start_command, write_file }
 
-fn with_tool(scene: fn()) { scenarios.run(main, autostart: false, scene) }
+// Runs a test's commands on a machine that has the full layout in the file "full".
+fn with_tool(scene: fn()) {
+  scenarios.run(main, autostart: false, files: [("full", layout_file.template())], scene)
+}
+
+// Writes the file "cut", which is the full layout with one line changed.
+fn write_cut_layout(label: Str, bits: Int) {
+  others = layout_file.template().lines().filter(line => not line.starts_with("{label} "))
+  write_file("cut", "{others.join("\n")}\n{label} {bits}\n")
+}
 
 test "layout prints the template" with scenarios {
   with_tool(() => {
@@ -16,5 +25,42 @@ test "output that's lost is reported" with scenarios {
     process = start_command("layout")
     process.close_output()
     expect process.wait_for_exit(1m) == 3
+  })
+}
+
+test "replay names the frame, the field and the bits" with scenarios {
+  with_tool(() => {
+    write_file("case", ". . . . x27\ne! .+2 . .\n")
+    expect run_command("replay full case")
+      == CommandResult { stdout: "No desync in 28 frames, with 1 rewind.\n" }
+
+    write_cut_layout("clock", 3)
+    expected = """
+      Desync at frame 27 in clock, which has 3 of its 16 bits saved.
+        straight  0000000000011011 = 27
+        rewound   0000000000000011 = 3
+                             ^^
+
+      """
+    expect run_command("replay cut case") == CommandResult { exit_code: 1, stdout: expected }
+
+    write_cut_layout("p1.held", 0)
+    expect run_command("replay cut case").stdout
+      .starts_with("Desync at frame 27 in p1.held, which isn't saved.\n")
+  })
+}
+
+test "a bad file is reported with its name and line" with scenarios {
+  with_tool(() => {
+    write_file("bad", "# note\nrng 40\n")
+    expect run_command("replay bad full")
+      == CommandResult { exit_code: 2, stderr: "desync: bad:2: rng can have from 0 to 32 bits\n" }
+    expect run_command("replay full bad") == CommandResult {
+      exit_code: 2,
+      stderr: "desync: bad:2: expected an input for each of the four players\n",
+    }
+
+    expect run_command("replay full gone")
+      == CommandResult { exit_code: 2, stderr: "desync: gone: no such file or folder\n" }
   })
 }

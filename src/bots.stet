@@ -8,7 +8,7 @@ pub type Lag = Int where 1 <= it <= runs.max_delay
 
 type Link =
   | local
-  | steady(Lag)   // Every input is this late, so every frame gets restored.
+  | steady(Lag)   // Every input is this late, so every tick has a rewind.
   | jittery(Lag)  // Each input is up to this late, so they arrive out of order.
   | spiky(Lag)    // A few inputs are this late, so the game runs for a while between rewinds.
 

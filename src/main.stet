@@ -2,7 +2,9 @@
 import cli
 import io
 import system
+import ./bots { Lag }
 import ./compare
+import ./hunt { FrameCount, MatchCount, Plan }
 import ./layout_file
 import ./match_file
 import ./report
@@ -10,11 +12,21 @@ import ./source { Mistake }
 
 // Finds the field that a snapshot layout saves wrongly, by rewinding and replaying a game.
 type Command =
-  | layout  // print a layout that saves everything, for you to edit
+  | layout                               // print a layout that saves everything, for you to edit
+  | hunt(layout: cli.File, HuntOptions)  // check a layout on many made-up matches
   // check a layout on one match, such as a reproduction
   | replay(layout: cli.File, inputs: cli.File)
 
 Command is cli.Cli
+
+data HuntOptions {
+  matches: MatchCount = 1000,  // how many matches to play
+  frames: FrameCount = 3600,   // how long each one is
+  max_delay: Lag = 8,          // how many frames late an input can be
+  seed: Int = 1,               // picks the inputs and the delays
+}
+
+HuntOptions is cli.Cli
 
 const exit_clean: u8 = 0
 const exit_desync: u8 = 1
@@ -46,7 +58,26 @@ fn print_template() -> u8 {
   exit_clean
 }
 
-fn replay(layout_source: cli.File, inputs: cli.File) -> u8 {
+fn run_hunt(layout_source: cli.File, options: HuntOptions) -> u8 {
+  layout = read(layout_source, layout_file.parse)
+  HuntOptions { matches, frames, max_delay, seed } = options
+  plan = Plan { seed, matches, frames, max_delay }
+
+  // The speed goes to standard error, so that the report itself is the same on every run.
+  started = Clock.monotonic()
+  outcome = hunt.search(layout, plan)
+  io.print_error(report.speed(outcome.effort, Clock.monotonic() - started))
+
+  found = outcome.desync else {
+    print(report.clean_hunt(plan, outcome.effort, layout))
+    return exit_clean
+  }
+
+  print(report.failed_hunt(plan, outcome.matches_played, found, layout))
+  exit_desync
+}
+
+fn run_replay(layout_source: cli.File, inputs: cli.File) -> u8 {
   layout = read(layout_source, layout_file.parse)
   frames = read(inputs, match_file.parse)
   verdict = compare.check(layout, frames)
@@ -62,7 +93,8 @@ fn replay(layout_source: cli.File, inputs: cli.File) -> u8 {
 fn run(command: Command) -> u8 {
   match command {
     :layout => print_template()
-    :replay(layout, inputs) => replay(layout, inputs)
+    :hunt(layout, options) => run_hunt(layout, options)
+    :replay(layout, inputs) => run_replay(layout, inputs)
   }
 }
 

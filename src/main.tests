@@ -64,3 +64,36 @@ test "a bad file is reported with its name and line" with scenarios {
       == CommandResult { exit_code: 2, stderr: "desync: gone: no such file or folder\n" }
   })
 }
+
+test "a clean hunt says what it tried, and what still isn't saved" with scenarios {
+  with_tool(() => {
+    summary = "No desync in 2 matches of 1 frame, with 2 rewinds.\n"
+    clean = run_command("hunt full --matches 2 --frames 1 --max-delay 1")
+    expect clean.exit_code == 0 and clean.stdout == summary
+    expect clean.stderr.starts_with("2 rewinds replayed 2 frames")
+
+    write_cut_layout("clock", 15)
+    expect run_command("hunt cut --matches 2 --frames 1 --max-delay 1").stdout
+      == "{summary}More or longer matches might still find one in:\n"
+        + "  clock, which has 15 of its 16 bits saved\n"
+  })
+}
+
+test "a hunt names the field, and says the same each time" with scenarios {
+  with_tool(() => {
+    write_cut_layout("p3.load", 2)
+    found = run_command("hunt cut --frames 100 --seed 7")
+    expect found.exit_code == 1 and found.stdout.starts_with("Match 4 of seed 7 went wrong.\n")
+    expect found.stdout.contains(" in p3.load, which has 2 of its 4 bits saved.\n")
+    expect run_command("hunt cut --frames 100 --seed 7").stdout == found.stdout
+    expect run_command("hunt cut --frames 100 --seed 7 --matches 3").exit_code == 0
+  })
+}
+
+test "options that are out of range are refused" with scenarios {
+  option = each("--matches 0", "--frames 0", "--frames 65536", "--max-delay 0", "--max-delay 256")
+  with_tool(() => {
+    refused = run_command("hunt full {option}")
+    expect refused.exit_code == 2 and refused.stdout == ""
+  })
+}

@@ -1,5 +1,6 @@
 // The words of the reports.
 import ./compare { Desync }
+import ./hunt { Plan }
 import ./layout { Layout }
 import ./runs { Effort }
 import ./state { Field }
@@ -36,6 +37,30 @@ fn value(number: u64, field: Field) -> Text {
 
 pub fn clean_replay(frame_count: Size, effort: Effort) -> Text {
   "No desync in {counted(frame_count, "frame")}, with {counted(effort.rewinds, "rewind")}.\n"
+}
+
+pub fn failed_hunt(plan: Plan, match_number: Int, found: Desync, layout: Layout) -> Text {
+  "Match {match_number} of seed {plan.seed} went wrong.\n{desync(found, layout)}"
+}
+
+// A clean hunt doesn't show that a layout is safe, so this lists what it still doesn't save.
+pub fn clean_hunt(plan: Plan, effort: Effort, layout: Layout) -> Text {
+  matches = "{counted(plan.matches, "match", "es")} of {counted(plan.frames, "frame")}"
+  var text = "No desync in {matches}, with {counted(effort.rewinds, "rewind")}.\n"
+  short = state.fields.filter(field => layout.saved_width(field) < field.width())
+  if not short.is_empty() {
+    text.add("More or longer matches might still find one in:\n")
+  }
+
+  for field in short { text.add("  {field.label()}, {how_saved(field, layout)}\n") }
+  text
+}
+
+pub fn speed(effort: Effort, elapsed: Duration) -> Text {
+  work = "{counted(effort.rewinds, "rewind")} replayed {counted(effort.replayed_frames, "frame")}"
+  if elapsed.micros() <= 0 { return "{work}." }
+  rate = Int(i128(effort.rewinds) * 1_000_000 / elapsed.micros())
+  "{work} in {elapsed.float_seconds().to_fixed(3)} s ({counted(rate, "rewind")} a second)."
 }
 
 fn counted(count: Int, noun: Str, plural_ending: Str = "s") -> Text {

@@ -30,8 +30,8 @@ pub fn straight(frames: [Frame]) -> List<State> {
 }
 
 // Plays one new frame at each tick, guessing the inputs that haven't come. A late input always
-// forces a rewind to its frame, even if the guess was right. Each frame's state in the result is
-// the one that it was last played from, so it's what the player is left with.
+// forces a rewind, even if the guess was right. Each frame's state in the result is the one that it
+// was last played from, so it's what the player is left with.
 pub fn with_rewinds(layout: Layout, frames: [Frame]) -> Rollback {
   var live = game.start(), effort = Effort {}
   var states = List.filled(frames.size + 1, live), saved = History(layout.pack(live))

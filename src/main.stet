@@ -8,6 +8,7 @@ import ./hunt { FrameCount, MatchCount, Plan }
 import ./layout_file
 import ./match_file
 import ./report
+import ./shrink
 import ./source { Mistake }
 
 // Finds the field that a snapshot layout saves wrongly, by rewinding and replaying a game.
@@ -20,13 +21,17 @@ type Command =
 Command is cli.Cli
 
 data HuntOptions {
-  matches: MatchCount = 1000,  // how many matches to play
-  frames: FrameCount = 3600,   // how long each one is
-  max_delay: Lag = 8,          // how many frames late an input can be
-  seed: Int = 1,               // picks the inputs and the delays
+  matches: MatchCount = 1000,       // how many matches to play
+  frames: FrameCount = 3600,        // how long each one is
+  max_delay: Lag = 8,               // how many frames late an input can be
+  seed: Int = 1,                    // picks the inputs and the delays
+  shrink_work: Work = 100_000_000,  // about how many frames to play while shrinking
+  out: cli.File?,                   // save the reproduction here, in place of printing it
 }
 
-HuntOptions is cli.Cli
+type Work = Int where it >= 0
+
+HuntOptions is cli.Cli { out as "-o --out" }
 
 const exit_clean: u8 = 0
 const exit_desync: u8 = 1
@@ -53,6 +58,12 @@ fn print(text: Str) {
   }
 }
 
+fn save(path: Path, text: Str) {
+  io.save_or_print(path, add => add(text)) catch error {
+    fail Failure { exit_code: exit_output_lost, message: "{error.unquoted()}" }
+  }
+}
+
 fn print_template() -> u8 {
   print(layout_file.template())
   exit_clean
@@ -60,7 +71,10 @@ fn print_template() -> u8 {
 
 fn run_hunt(layout_source: cli.File, options: HuntOptions) -> u8 {
   layout = read(layout_source, layout_file.parse)
-  HuntOptions { matches, frames, max_delay, seed } = options
+  out = options.out?.path()
+  if out is some(path) { refuse_to_overwrite(layout_source, path) }
+
+  HuntOptions { matches, frames, max_delay, seed, .. } = options
   plan = Plan { seed, matches, frames, max_delay }
 
   // The speed goes to standard error, so that the report itself is the same on every run.
@@ -74,7 +88,21 @@ fn run_hunt(layout_source: cli.File, options: HuntOptions) -> u8 {
   }
 
   print(report.failed_hunt(plan, outcome.matches_played, found, layout))
+  short = shrink.shrink(layout, plan.match_at(outcome.matches_played), found, options.shrink_work)
+  print(report.reproduction(short, plan.frames))
+  inputs = match_file.format(short.frames)
+  if out is some(path) { save(path, inputs) } else { print("\n{inputs}") }
   exit_desync
+}
+
+fn refuse_to_overwrite(layout_source: cli.File, out: Path) {
+  is_layout = io.is_same_file(layout_source.path(), out) catch error {
+    fail Failure { exit_code: exit_bad_input, message: "{error.unquoted()}" }
+  }
+
+  if is_layout {
+    fail Failure { exit_code: exit_bad_input, message: "--out is the layout" }
+  }
 }
 
 fn run_replay(layout_source: cli.File, inputs: cli.File) -> u8 {

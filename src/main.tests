@@ -1,5 +1,5 @@
 // These tests run the real main on a simulated machine.
-import server/scenarios { CommandResult, run_command, start_command, write_file }
+import server/scenarios { CommandResult, read_file, run_command, start_command, write_file }
 
 // Runs a test's commands on a machine that has the full layout in the file "full".
 fn with_tool(scene: fn()) {
@@ -95,5 +95,51 @@ test "options that are out of range are refused" with scenarios {
   with_tool(() => {
     refused = run_command("hunt full {option}")
     expect refused.exit_code == 2 and refused.stdout == ""
+  })
+}
+
+test "a hunt prints its reproduction" with scenarios {
+  with_tool(() => {
+    write_cut_layout("clock", 4)
+    expected = """
+      Shrunk from 100 frames to 17, which fails at frame 16 in clock.
+
+      .      .      .      .      x16
+      .+1    .      .      .
+
+      """
+    expect run_command("hunt cut --frames 100").stdout.ends_with(expected)
+    expect run_command("hunt cut --frames 100 --shrink-work 0").stdout.contains("--shrink-work")
+  })
+}
+
+test "a saved reproduction fails until the layout is mended" with scenarios {
+  with_tool(() => {
+    write_cut_layout("p2.load", 2)
+    found = run_command("hunt cut --frames 100 --out case")
+    expect found.exit_code == 1 and found.stdout.ends_with(" in p2.load.\n")
+
+    replayed = run_command("replay cut case")
+    expect replayed.exit_code == 1 and replayed.stdout.contains(" in p2.load, ")
+    expect run_command("replay full case").exit_code == 0
+  })
+}
+
+test "--out never replaces the layout, and a clean hunt writes nothing" with scenarios {
+  with_tool(() => {
+    expect run_command("hunt full --out ./full")
+      == CommandResult { exit_code: 2, stderr: "desync: --out is the layout\n" }
+    expect read_file("full") == layout_file.template()
+    expect run_command("hunt full --matches 1 --frames 9 --out case").exit_code == 0
+    expect read_file("case") is none
+  })
+}
+
+test "a reproduction that can't be saved is reported" with scenarios {
+  with_tool(() => {
+    write_cut_layout("clock", 0)
+    lost = run_command("hunt cut --frames 9 --out nowhere/case")
+    expect lost.exit_code == 3 and lost.stdout.contains(" in clock, ")
+    expect lost.stderr.ends_with("no such file or folder\n")
   })
 }

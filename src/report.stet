@@ -3,6 +3,7 @@ import ./compare { Desync }
 import ./hunt { Plan }
 import ./layout { Layout }
 import ./runs { Effort }
+import ./shrink { Reproduction }
 import ./state { Field }
 
 // Wider fields are patterns of bits, which say nothing in decimal.
@@ -41,6 +42,13 @@ pub fn clean_replay(frame_count: Size, effort: Effort) -> Text {
 
 pub fn failed_hunt(plan: Plan, match_number: Int, found: Desync, layout: Layout) -> Text {
   "Match {match_number} of seed {plan.seed} went wrong.\n{desync(found, layout)}"
+}
+
+pub fn reproduction(short: Reproduction, original_size: Size) -> Text {
+  sizes = "from {counted(original_size, "frame")} to {short.frames.size.with_commas()}"
+  place = "at frame {short.desync.frame} in {short.desync.field.label()}"
+  advice = if short.is_minimal { "" } else { "A larger --shrink-work might make it simpler.\n" }
+  "Shrunk {sizes}, which fails {place}.\n{advice}"
 }
 
 // A clean hunt doesn't show that a layout is safe, so this lists what it still doesn't save.

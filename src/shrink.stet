@@ -43,7 +43,7 @@ pub fn shrink(
   layout: Layout,
   take frames: List<Frame>,
   desync: Desync,
-  budget: Size,
+  budget: Int,
 ) -> Reproduction {
   var shrinker = Shrinker { layout, frames, desync, budget }
   shrinker.cut_tail()
@@ -52,34 +52,36 @@ pub fn shrink(
   _ = shrinker.attempt(shrinker.frames.map(frame => Frame { ..frame, delays: [1, 0, 0, 0] }))
   shrinker.cut_tail()
 
-  var is_shrinking = true
-  while is_shrinking and shrinker.budget > 0 {
-    is_shrinking = false
-    for change in edits {
-      if shrinker.try_everywhere(change) { is_shrinking = true }
-    }
-  }
-
+  while shrinker.budget > 0 and shrinker.try_every_length() {}
   Reproduction { frames: shrinker.frames, desync: shrinker.desync, is_minimal: shrinker.budget > 0 }
 }
 
-// Tries an edit on stretches of half the length each time, and returns whether it kept any.
-fn Shrinker.try_everywhere(edit self, change: Edit) -> Bool {
+// Returns whether it kept any edit. Long stretches go first, since they gain most for their cost.
+fn Shrinker.try_every_length(edit self) -> Bool {
   var kept_any = false, length = @frames.size
   while length > 0 {
-    var start = 0
-    while start < @frames.size and @budget > 0 {
-      end = min(start + length, @frames.size)
-      if is_worth_trying(@frames, start, end, change)
-          and @attempt(edited(@frames, start, end, change)) {
-        @cut_tail()
-        kept_any = true
-      } else {
-        start = end
-      }
+    for change in edits {
+      if @try_everywhere(change, length) { kept_any = true }
     }
 
-    length = if length == 1 { 0 } else { length.ceil_div(2) }
+    length = if length == 1 { 0 } else { min(length.ceil_div(2), @frames.size) }
+  }
+
+  kept_any
+}
+
+// Tries an edit on each stretch of this length, and returns whether it kept any.
+fn Shrinker.try_everywhere(edit self, change: Edit, length: Size) -> Bool {
+  var kept_any = false, start = 0
+  while start < @frames.size and @budget > 0 {
+    end = min(start + length, @frames.size)
+    if is_worth_trying(@frames, start, end, change)
+        and @attempt(edited(@frames, start, end, change)) {
+      @cut_tail()
+      kept_any = true
+    } else {
+      start = end
+    }
   }
 
   kept_any

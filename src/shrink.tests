@@ -57,3 +57,8 @@ test "with no budget, the match is only cut short" {
   result = shrunk(layout_with(:world(:clock), 4), bots.make_match(1, 1, 200, 8), 0)
   expect result.frames.size == 17 and not result.is_minimal
 }
+
+test "a long match is emptied before its frames are tried one by one" {
+  result = shrunk(layout_with(:world(:clock), 10), bots.make_match(1, 1, 1100, 2), 100_000)
+  expect result.frames.all(frame => frame.inputs == [Input {}; 4])
+}

@@ -1,29 +1,47 @@
 // Finds where the two runs of a match part.
 import ./layout { Layout }
 import ./runs { Effort, Frame }
-import ./state { Field, State }
+import ./state { Bit, Field, State }
 
-// The first frame at which the runs differ, their states then, and the first field that differs.
-pub data Desync { frame: Size, field: Field, straight: State, rewound: State }
+// The first frame at which the runs differ, their states then, and the first bit that differs.
+pub data Desync { frame: Size, bit: Bit, field: Field, straight: State, rewound: State }
 
 pub data Verdict { desync: Desync?, effort: Effort }
 
+pub spec fn is_first_desync(found: Desync, straight: [State], rewound: [State]) -> Bool {
+  found.frame < straight.size
+    and found.frame < rewound.size
+    and (every earlier in 0..found.frame { straight[earlier] == rewound[earlier] })
+    and found.straight == straight[found.frame]
+    and found.rewound == rewound[found.frame]
+    and found.field.has(found.bit)
+    and found.straight.has(found.bit) != found.rewound.has(found.bit)
+    and every lower in 0..found.bit { found.straight.has(lower) == found.rewound.has(lower) }
+}
+
 pub fn check(layout: Layout, frames: [Frame]) -> Verdict {
+  claim match result.desync {
+    some(found) =>
+      is_first_desync(found, runs.straight(frames), runs.with_rewinds(layout, frames).states)
+    none => runs.straight(frames) == runs.with_rewinds(layout, frames).states
+  }
+
   run = runs.with_rewinds(layout, frames)
   Verdict { desync: first_desync(runs.straight(frames), run.states), effort: run.effort }
 }
 
 fn first_desync(straight: [State], rewound: [State]) -> Desync? {
   require straight.size == rewound.size
+  claim match result {
+    some(found) => is_first_desync(found, straight, rewound)
+    none => straight == rewound
+  }
 
   for frame in 0..straight.size {
-    (expected, actual) = (straight[frame], rewound[frame])
-    if expected == actual { continue }
-    field = state.fields.first_where(field => expected.get(field) != actual.get(field)) else {
-      panic("every bit is in a field")
+    if straight[frame].first_difference(rewound[frame]) is some(bit) {
+      field = Field.holding(bit)
+      return Desync { frame, bit, field, straight: straight[frame], rewound: rewound[frame] }
     }
-
-    return Desync { frame, field, straight: expected, rewound: actual }
   }
 
   none

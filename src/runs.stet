@@ -24,6 +24,9 @@ pub data Rollback { states: List<State>, effort: Effort }
 
 // Plays as if every input came on time. Nothing is saved or restored.
 pub fn straight(frames: [Frame]) -> List<State> {
+  claim result.size == frames.size + 1 and result[0] == game.start()
+  claim every at, frame in frames { result[at + 1] == game.step(result[at], frame.inputs) }
+
   var states = List.filled(frames.size + 1, game.start())
   for at, frame in frames { states[at + 1] = game.step(states[at], frame.inputs) }
   states
@@ -33,6 +36,8 @@ pub fn straight(frames: [Frame]) -> List<State> {
 // forces a rewind, even if the guess was right. Each frame's state in the result is the one that it
 // was last played from, so it's what the player is left with.
 pub fn with_rewinds(layout: Layout, frames: [Frame]) -> Rollback {
+  claim result.states.size == frames.size + 1
+
   var live = game.start(), effort = Effort {}
   var states = List.filled(frames.size + 1, live), saved = History(layout.pack(live))
 

@@ -90,3 +90,40 @@ pub inline fn State.set(edit self, field: Field, value: u64) {
   edit word = @words[field.start() / 64]
   word = (word & ~(field.largest() << shift)) | (value << shift)
 }
+
+pub spec fn Field.has(self, bit: Int) -> Bool { @start() <= bit < @start() + @width() }
+
+pub spec fn State.has(self, bit: Bit) -> Bool { has_bit(@words[bit / 64], bit % 64) }
+
+pub fn Field.holding(bit: Bit) -> Field {
+  claim result.has(bit)
+
+  fields.first_where(field => field.start() <= bit < field.start() + field.width())
+    else panic("every bit is in a field")
+}
+
+// Returns the lowest bit in which two states differ.
+pub fn State.first_difference(self, other: State) -> Bit? {
+  claim (result is none) == (self == other)
+  claim if result is some(bit) {
+    @has(bit) != other.has(bit) and every lower in 0..bit { @has(lower) == other.has(lower) }
+  }
+
+  for index in 0..word_count {
+    if @words[index] != other.words[index] {
+      return 64 * index + first_difference_in_word(@words[index], other.words[index])
+    }
+  }
+
+  none
+}
+
+fn first_difference_in_word(a: u64, b: u64) -> Int {
+  require a != b
+  claim 0 <= result < 64 and has_bit(a, result) != has_bit(b, result) by bits
+  claim every lower in 0..64 {
+    if lower < result { has_bit(a, lower) == has_bit(b, lower) }
+  } by bits
+
+  (a ^ b).trailing_zeros()
+}

@@ -24,6 +24,13 @@ pub fn Plan.match_at(self, number: Int) -> List<Frame> {
 
 // The outcome is that of playing the matches in order, however many cores there are.
 pub fn search(layout: Layout, plan: Plan) -> Outcome {
+  claim 1 <= result.matches_played <= plan.matches
+  claim result.desync == compare.check(layout, plan.match_at(result.matches_played)).desync
+  claim result.desync is not none or result.matches_played == plan.matches
+  claim every number in 1..result.matches_played {
+    compare.check(layout, plan.match_at(number)).desync is none
+  }
+
   var outcome = Outcome {}
   while outcome.matches_played < plan.matches {
     done = outcome.matches_played

@@ -36,6 +36,12 @@ type Shrinker {
   desync: Desync,
   budget: Int,
 }
+  claim compare.check(@layout, @frames).desync == @desync
+  claim every method {
+    @layout == old @layout
+      and @desync.field == old @desync.field
+      and @frames.size <= old @frames.size
+  }
 
 // `desync` is how `frames` fails. The budget is about how many frames may be played in all. It's
 // not a time, so the result is the same on every machine.
@@ -45,6 +51,11 @@ pub fn shrink(
   desync: Desync,
   budget: Int,
 ) -> Reproduction {
+  proved require compare.check(layout, frames).desync == desync
+  claim compare.check(layout, result.frames).desync == result.desync
+  claim result.desync.field == desync.field
+  claim result.frames.size <= (old frames).size
+
   var shrinker = Shrinker { layout, frames, desync, budget }
   shrinker.cut_tail()
 
@@ -94,6 +105,8 @@ fn Shrinker.cut_tail(edit self) {
 
 // Keeps the candidate if it fails in the same field. Nothing else changes the frames.
 fn Shrinker.attempt(edit self, take candidate: List<Frame>) -> Bool {
+  proved require candidate.size <= @frames.size
+
   verdict = compare.check(@layout, candidate)
   @budget -= 2 * (candidate.size + 1) + verdict.effort.replayed_frames
   found = verdict.desync else return false

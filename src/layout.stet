@@ -1,7 +1,9 @@
 // A snapshot layout: which bits of the state are saved, and where they go in the packed words.
 //
 // Fields are packed end to end, lowest bit first, and may cross from one word into the next.
-import ./state { Bit, Field, State, Width, Words, bit_count, word_count }
+part proofs/layout
+
+import ./state { Bit, Field, State, Width, Words, bit_count, is_set, word_count }
 
 pub data Snapshot { words: Words }
 
@@ -18,8 +20,52 @@ pub type Layout {
   saved: Words = [0; word_count],
   left_out: Words = [u64.max_value(); word_count],  // The bits of fields that have no place at all.
 }
+  // No two bits share a place, and the places that are used come first.
+  claim every a: Bit, b: Bit, place: Bit {
+    if carry(@moves, a, place) and carry(@moves, b, place) { a == b }
+  }
+  claim every bit: Bit, place: Bit {
+    if carry(@moves, bit, place) { place < @packed_bits }
+  }
 
-pub fn Layout.empty() -> Layout { Layout {} }
+  // A bit that counts as saved has a place, and a restore never mixes its live value in.
+  claim every bit: Bit {
+    if is_set(@saved, bit) {
+      not is_set(@left_out, bit) and any place: Bit { carry(@moves, bit, place) }
+    }
+  }
+
+// Whether one of the moves takes this bit of the state to this place in the snapshot.
+spec fn carry(moves: [Move], bit: Bit, place: Bit) -> Bool {
+  any move in moves { move.carries(bit, place) }
+}
+
+spec fn Move.carries(self, bit: Bit, place: Bit) -> Bool {
+  bit / 64 == @source
+    and has_bit(@mask, bit % 64)
+    and place == 64 * @target + (bit % 64 + @turn) % 64
+}
+
+pub spec fn Layout.saves(self, bit: Bit) -> Bool { is_set(@saved, bit) }
+
+pub spec fn Layout.sees_as_same(self, a: State, b: State) -> Bool {
+  every bit: Bit {
+    if @saves(bit) { a.has(bit) == b.has(bit) }
+  }
+}
+
+pub spec fn Layout.is_snapshot_of(self, snapshot: Snapshot, game: State) -> Bool {
+  every bit: Bit, place: Bit {
+    if carry(@moves, bit, place) { is_set(snapshot.words, place) == game.has(bit) }
+  }
+}
+
+pub fn Layout.empty() -> Layout {
+  claim every bit: Bit { not result.saves(bit) }
+
+  proof zero_has_no_bits()  // This saves the prover a long search.
+  Layout {}
+}
 
 // Returns the layout that saves every field at its full width.
 pub fn Layout.full() -> Layout {
@@ -36,35 +82,79 @@ pub fn Layout.saved_width(self, field: Field) -> Int {
 // Saves a field's lowest `width` bits, after all that's saved so far.
 pub fn Layout.add(edit self, field: Field, width: Width) {
   require width <= field.width(), @saved_width(field) == 0
+  claim every bit: Bit {
+    @saves(bit) == ((old self).saves(bit) or field.start() <= bit < field.start() + width)
+  }
 
-  for bit in field.start()..field.start() + width { @add_bit(bit) }
-  @left_out[field.start() / 64] &= ~(field.largest() << (field.start() % 64))
+  start = field.start()
+  @mark_as_listed(start, start + field.width())
+  for bit in start..start + width {
+    // These save the prover a long search.
+    invariant every other: Bit {
+      @saves(other) == ((old self).saves(other) or start <= other < bit)
+    }
+
+    invariant every other in start..start + width { not is_set(@left_out, other) }
+
+    @add_bit(bit)
+  }
+}
+
+fn Layout.mark_as_listed(edit self, start: Bit, end: Int) {
+  require end <= bit_count
+  claim every bit in start..end { not is_set(@left_out, bit) }
+
+  for bit in start..end { set_bit(edit @left_out, bit, false) }
 }
 
 fn Layout.add_bit(edit self, bit: Bit) {
   require @packed_bits < bit_count
+  proved require not is_set(@left_out, bit)
+  claim every other: Bit { @saves(other) == ((old self).saves(other) or other == bit) }
 
-  move = Move {
-    source: bit / 64,
-    mask: 1 << (bit % 64),
-    turn: (@packed_bits - bit).floor_mod(64),
-    target: @packed_bits / 64,
-  }
-
-  if edit @moves.last() is some(last) and move == (Move { ..last, mask: move.mask }) {
-    last.mask |= move.mask
-  } else {
-    @moves.push(move)
-  }
-
-  @saved[move.source] |= move.mask
+  add_move(edit @moves, bit, @packed_bits)
+  set_bit(edit @saved, bit, true)
   @packed_bits += 1
 }
 
+fn set_bit(edit words: Words, bit: Bit, value: Bool) {
+  claim every other: Bit {
+    is_set(words, other) == if other == bit { value } else { is_set(old words, other) }
+  }
+
+  words[bit / 64] = with_bit(words[bit / 64], bit % 64, value)
+}
+
+fn with_bit(word: u64, at: Turn, value: Bool) -> u64 {
+  claim every k in 0..64 {
+    has_bit(result, k) == if k == at { value } else { has_bit(word, k) }
+  } by bits
+
+  if value { word | (1 << at) } else { word & ~(u64(1) << at) }
+}
+
+// Has the last move take this bit too if it can, and otherwise starts another.
+fn add_move(edit moves: List<Move>, bit: Bit, place: Bit) {
+  claim every from: Bit, to: Bit {
+    carry(moves, from, to) == (carry(old moves, from, to) or (from == bit and to == place))
+  }
+
+  move = Move { source: bit / 64, mask: 0, turn: (place - bit).floor_mod(64), target: place / 64 }
+  if not (moves.last() is some(last) and move == (Move { ..last, mask: 0 })) { moves.push(move) }
+  edit mask = moves[moves.size - 1].mask
+  mask = with_bit(mask, bit % 64, true)
+}
+
 pub fn Layout.pack(self, game: State) -> Snapshot {
+  claim @is_snapshot_of(result, game)
+
   var words: Words = [0; word_count]
-  for move in @moves {
-    words[move.target] |= (game.words[move.source] & move.mask).rotate_left(move.turn)
+  for at, move in @moves {
+    invariant every place: Bit {
+      is_set(words, place) == any bit: Bit { carry(@moves[..at], bit, place) and game.has(bit) }
+    }
+
+    move.store(game.words, edit words)
   }
 
   Snapshot { words }
@@ -73,11 +163,62 @@ pub fn Layout.pack(self, game: State) -> Snapshot {
 // Loads a snapshot over the live state. A field that was left out keeps its live value, and one
 // that was saved too narrowly loses its high bits.
 pub fn Layout.restore(self, snapshot: Snapshot, live: State) -> State {
+  claim every game: State {
+    if @is_snapshot_of(snapshot, game) { @sees_as_same(result, game) }
+  }
+
   var words = live.words
   for index in 0..word_count { words[index] &= @left_out[index] }
-  for move in @moves {
-    words[move.source] |= snapshot.words[move.target].rotate_right(move.turn) & move.mask
+  for at, move in @moves {
+    invariant every bit: Bit {
+      if @saves(bit) {
+        is_set(words, bit) == any place: Bit {
+          carry(@moves[..at], bit, place) and is_set(snapshot.words, place)
+        }
+      }
+    }
+
+    move.load(snapshot.words, edit words)
   }
 
   State { words }
+}
+
+inline fn Move.store(self, game: Words, edit snapshot: Words) {
+  claim every place: Bit {
+    is_set(snapshot, place)
+      == (is_set(old snapshot, place)
+        or any bit: Bit { @carries(bit, place) and is_set(game, bit) })
+  }
+
+  proof rotating(game[@source] & @mask, @turn)
+  proof masking(game[@source], @mask)
+  proof merging(snapshot[@target], (game[@source] & @mask).rotate_left(@turn))
+  prove every place: Bit {
+    if place / 64 == @target {
+      @carries(64 * @source + (place - @turn + 64) % 64, place)
+        == has_bit(@mask, (place - @turn + 64) % 64)
+    }
+  }
+
+  snapshot[@target] |= (game[@source] & @mask).rotate_left(@turn)
+}
+
+inline fn Move.load(self, snapshot: Words, edit game: Words) {
+  claim every bit: Bit {
+    is_set(game, bit)
+      == (is_set(old game, bit)
+        or any place: Bit { @carries(bit, place) and is_set(snapshot, place) })
+  }
+
+  proof rotating(snapshot[@target], @turn)
+  proof masking(snapshot[@target].rotate_right(@turn), @mask)
+  proof merging(game[@source], snapshot[@target].rotate_right(@turn) & @mask)
+  prove every bit: Bit {
+    if bit / 64 == @source {
+      @carries(bit, 64 * @target + (bit % 64 + @turn) % 64) == has_bit(@mask, bit % 64)
+    }
+  }
+
+  game[@source] |= snapshot[@target].rotate_right(@turn) & @mask
 }

@@ -93,7 +93,9 @@ pub inline fn State.set(edit self, field: Field, value: u64) {
 
 pub spec fn Field.has(self, bit: Int) -> Bool { @start() <= bit < @start() + @width() }
 
-pub spec fn State.has(self, bit: Bit) -> Bool { has_bit(@words[bit / 64], bit % 64) }
+pub spec fn is_set(words: Words, bit: Bit) -> Bool { has_bit(words[bit / 64], bit % 64) }
+
+pub spec fn State.has(self, bit: Bit) -> Bool { is_set(@words, bit) }
 
 pub fn Field.holding(bit: Bit) -> Field {
   claim result.has(bit)

@@ -1,0 +1,20 @@
+// What the operations on whole words do to each bit.
+part of layout
+
+proof fn merging(a: u64, b: u64) {
+  claim every k in 0..64 { has_bit(a | b, k) == (has_bit(a, k) or has_bit(b, k)) } by bits
+}
+
+proof fn masking(a: u64, b: u64) {
+  claim every k in 0..64 { has_bit(a & b, k) == (has_bit(a, k) and has_bit(b, k)) } by bits
+}
+
+proof fn rotating(word: u64, turn: Turn) {
+  claim every k in 0..64 {
+    has_bit(word.rotate_left(turn), k) == has_bit(word, (k + 64 - turn) % 64)
+  } by bits
+
+  claim every k in 0..64 {
+    has_bit(word.rotate_right(turn), k) == has_bit(word, (k + turn) % 64)
+  } by bits
+}

@@ -26,6 +26,10 @@ pub fn check(layout: Layout, frames: [Frame]) -> Verdict {
     none => runs.straight(frames) == runs.with_rewinds(layout, frames).states
   }
 
+  // No field is blamed for a bit that was saved, so a layout that saves them all always passes.
+  claim if result.desync is some(found) { not layout.saves(found.bit) }
+  claim if every bit: Bit { layout.saves(bit) } { result.desync is none }
+
   run = runs.with_rewinds(layout, frames)
   Verdict { desync: first_desync(runs.straight(frames), run.states), effort: run.effort }
 }

@@ -5,7 +5,7 @@
 import ./game { Input, Inputs }
 import ./history { History }
 import ./layout { Layout }
-import ./state { State, player_count }
+import ./state { Player, State, player_count }
 
 // The game's clock has 16 bits.
 pub const max_frames = 65_535
@@ -38,13 +38,32 @@ pub fn straight(frames: [Frame]) -> List<State> {
 pub fn with_rewinds(layout: Layout, frames: [Frame]) -> Rollback {
   claim result.states.size == frames.size + 1
 
+  // In the bits that are saved, each state follows from the one before by the real inputs.
+  claim layout.sees_as_same(result.states[0], game.start())
+  claim every at, frame in frames {
+    layout.sees_as_same(result.states[at + 1], game.step(result.states[at], frame.inputs))
+  }
+
   var live = game.start(), effort = Effort {}
   var states = List.filled(frames.size + 1, live), saved = History(layout.pack(live))
 
   // Item f has the inputs that were last used for the frame before f.
   var previous = List.filled(frames.size + 1, [Input {}; player_count])
 
+  // Each frame's state as it was saved, before any restore could damage it.
+  spec var reached = states
+
   for tick, first in first_frames_to_play(frames) {
+    invariant states.size == frames.size + 1
+      and previous.size == states.size
+      and reached.size == states.size
+    invariant saved.frame == min(tick, frames.size) and live == states[saved.frame]
+    invariant reached[0] == game.start()
+    invariant every f in 0..saved.frame { reached[f + 1] == game.step(states[f], previous[f + 1]) }
+    invariant every f in 0..=saved.frame { layout.is_snapshot_of(saved.whole[f], reached[f]) }
+    invariant every f in 0..=saved.frame { layout.sees_as_same(states[f], reached[f]) }
+    invariant every f in 0..saved.frame { has_arrivals(previous[f + 1], frames[f], tick - 1 - f) }
+
     if first < saved.frame {
       effort.rewinds += 1
       effort.replayed_frames += saved.frame - first
@@ -54,11 +73,22 @@ pub fn with_rewinds(layout: Layout, frames: [Frame]) -> Rollback {
     }
 
     for at in first..min(tick + 1, frames.size) {
+      invariant states.size == frames.size + 1
+        and previous.size == states.size
+        and reached.size == states.size
+      invariant saved.frame == at and live == states[at]
+      invariant reached[0] == game.start()
+      invariant every f in 0..at { reached[f + 1] == game.step(states[f], previous[f + 1]) }
+      invariant every f in 0..=at { layout.is_snapshot_of(saved.whole[f], reached[f]) }
+      invariant every f in 0..=at { layout.sees_as_same(states[f], reached[f]) }
+      invariant every f in 0..at { has_arrivals(previous[f + 1], frames[f], tick - f) }
+
       inputs = best_guess(frames[at], tick - at, previous[at])
       live = game.step(live, inputs)
       saved.push(layout.pack(live))
       previous[at + 1] = inputs
       states[at + 1] = live
+      spec reached = reached.with_item_at(at + 1, live)
     }
   }
 
@@ -68,6 +98,12 @@ pub fn with_rewinds(layout: Layout, frames: [Frame]) -> Rollback {
 // Returns, for each tick, the earliest frame that has an input arriving then, or else the next new
 // frame. The ticks go on after the last frame, until every input has had time to arrive.
 fn first_frames_to_play(frames: [Frame]) -> List<Size> {
+  claim result.size == frames.size + max_delay
+  claim every tick, first in result { first <= min(tick, frames.size) }
+  claim every at, frame in frames {
+    every player: Player { result[at + frame.delays[player]] <= at }
+  }
+
   var firsts = List.filled_by(frames.size + max_delay, tick => Size(min(tick, frames.size)))
   for at, frame in frames {
     for delay in frame.delays { firsts[at + delay] = min(firsts[at + delay], at) }
@@ -79,10 +115,19 @@ fn first_frames_to_play(frames: [Frame]) -> List<Size> {
 // Returns the inputs to use for a frame that's `age` ticks old. A player whose input hasn't come is
 // taken to be pressing the same as in the frame before.
 inline fn best_guess(frame: Frame, age: Int, previous: Inputs) -> Inputs {
+  claim has_arrivals(result, frame, age)
+
   var inputs = previous
   for player in 0..player_count {
     if frame.delays[player] <= age { inputs[player] = frame.inputs[player] }
   }
 
   inputs
+}
+
+// Whether these are the real inputs of each player whose input has come.
+spec fn has_arrivals(inputs: Inputs, frame: Frame, age: Int) -> Bool {
+  every player: Player {
+    if frame.delays[player] <= age { inputs[player] == frame.inputs[player] }
+  }
 }

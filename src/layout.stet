@@ -89,12 +89,10 @@ pub fn Layout.add(edit self, field: Field, width: Width) {
   start = field.start()
   @mark_as_listed(start, start + field.width())
   for bit in start..start + width {
-    // These save the prover a long search.
+    // This saves the prover a long search.
     invariant every other: Bit {
       @saves(other) == ((old self).saves(other) or start <= other < bit)
     }
-
-    invariant every other in start..start + width { not is_set(@left_out, other) }
 
     @add_bit(bit)
   }
@@ -193,7 +191,6 @@ inline fn Move.store(self, game: Words, edit snapshot: Words) {
 
   proof rotating(game[@source] & @mask, @turn)
   proof masking(game[@source], @mask)
-  proof merging(snapshot[@target], (game[@source] & @mask).rotate_left(@turn))
   prove every place: Bit {
     if place / 64 == @target {
       @carries(64 * @source + (place - @turn + 64) % 64, place)
@@ -212,8 +209,6 @@ inline fn Move.load(self, snapshot: Words, edit game: Words) {
   }
 
   proof rotating(snapshot[@target], @turn)
-  proof masking(snapshot[@target].rotate_right(@turn), @mask)
-  proof merging(game[@source], snapshot[@target].rotate_right(@turn) & @mask)
   prove every bit: Bit {
     if bit / 64 == @source {
       @carries(bit, 64 * @target + (bit % 64 + @turn) % 64) == has_bit(@mask, bit % 64)

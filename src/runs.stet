@@ -54,14 +54,8 @@ pub fn with_rewinds(layout: Layout, frames: [Frame]) -> Rollback {
   spec var reached = states
 
   for tick, first in first_frames_to_play(frames) {
-    invariant states.size == frames.size + 1
-      and previous.size == states.size
-      and reached.size == states.size
     invariant saved.frame == min(tick, frames.size) and live == states[saved.frame]
-    invariant reached[0] == game.start()
-    invariant every f in 0..saved.frame { reached[f + 1] == game.step(states[f], previous[f + 1]) }
-    invariant every f in 0..=saved.frame { layout.is_snapshot_of(saved.whole[f], reached[f]) }
-    invariant every f in 0..=saved.frame { layout.sees_as_same(states[f], reached[f]) }
+    invariant is_chain(layout, saved, states, reached, previous)
     invariant every f in 0..saved.frame { has_arrivals(previous[f + 1], frames[f], tick - 1 - f) }
 
     if first < saved.frame {
@@ -73,14 +67,8 @@ pub fn with_rewinds(layout: Layout, frames: [Frame]) -> Rollback {
     }
 
     for at in first..min(tick + 1, frames.size) {
-      invariant states.size == frames.size + 1
-        and previous.size == states.size
-        and reached.size == states.size
       invariant saved.frame == at and live == states[at]
-      invariant reached[0] == game.start()
-      invariant every f in 0..at { reached[f + 1] == game.step(states[f], previous[f + 1]) }
-      invariant every f in 0..=at { layout.is_snapshot_of(saved.whole[f], reached[f]) }
-      invariant every f in 0..=at { layout.sees_as_same(states[f], reached[f]) }
+      invariant is_chain(layout, saved, states, reached, previous)
       invariant every f in 0..at { has_arrivals(previous[f + 1], frames[f], tick - f) }
 
       inputs = best_guess(frames[at], tick - at, previous[at])
@@ -123,6 +111,24 @@ inline fn best_guess(frame: Frame, age: Int, previous: Inputs) -> Inputs {
   }
 
   inputs
+}
+
+// Whether each frame so far was reached by a step from the one before, was saved as it was reached,
+// and has kept its saved bits since.
+spec fn is_chain(
+  layout: Layout,
+  saved: History,
+  states: [State],
+  reached: [State],
+  previous: [Inputs],
+) -> Bool {
+  saved.frame < states.size
+    and reached.size == states.size
+    and previous.size == states.size
+    and reached[0] == game.start()
+    and (every f in 0..saved.frame { reached[f + 1] == game.step(states[f], previous[f + 1]) })
+    and (every f in 0..=saved.frame { layout.is_snapshot_of(saved.whole[f], reached[f]) })
+    and every f in 0..=saved.frame { layout.sees_as_same(states[f], reached[f]) }
 }
 
 // Whether these are the real inputs of each player whose input has come.

@@ -1,10 +1,6 @@
 // What the operations on whole words do to each bit.
 part of layout
 
-proof fn merging(a: u64, b: u64) {
-  claim every k in 0..64 { has_bit(a | b, k) == (has_bit(a, k) or has_bit(b, k)) } by bits
-}
-
 proof fn masking(a: u64, b: u64) {
   claim every k in 0..64 { has_bit(a & b, k) == (has_bit(a, k) and has_bit(b, k)) } by bits
 }

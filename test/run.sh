@@ -1,6 +1,7 @@
 #!/bin/sh
-# Tests the output and exit codes of the built program, $PROGRAM. It runs in an empty folder.
-set -eu
+# Runs the built program, $PROGRAM, at its real sizes. It runs in an empty folder.
+set -e
+set -u
 
 # Runs a command, saves what it prints in the files out and err, and checks its exit code.
 expect_exit() {
@@ -18,8 +19,33 @@ expect_text() {
   grep -qF -- "$2" "$1" || { echo "expected '$2' in $1, but got: $(cat "$1")"; exit 1; }
 }
 
-expect_exit 0 "$PROGRAM" layout
-expect_text out 'p4.score    12'
-
 expect_exit 0 "$PROGRAM" --help
 expect_text out usage
+
+expect_exit 0 "$PROGRAM" layout
+expect_text out 'p4.score    12'
+mv out full
+
+# The full layout passes a whole hunt, at thousands of rewinds a second or better.
+expect_exit 0 "$PROGRAM" hunt full
+expect_text out 'No desync in 1,000 matches of 3,600 frames'
+rate=$(sed 's/.*(\([0-9,]*\) rewinds a second.*/\1/' err | tr -d ,)
+[ "$rate" -ge 10000 ] || { echo "too slow: $(cat err)"; exit 1; }
+
+# The longest match, with the longest delays.
+expect_exit 0 "$PROGRAM" hunt full --matches 2 --frames 65535 --max-delay 255
+echo 'n+255 e!+255 s+255 w+255 x65535' > longest
+expect_exit 0 "$PROGRAM" replay full longest
+expect_text out 'No desync in 65,535 frames, with 65,535 rewinds.'
+
+# These top bits only come into use late in a long match. Each one's reproduction has to fail where
+# the hunt says that it does, and pass once the layout is mended.
+for cut in 'clock 15' 'p1.score 11' 'p2.score 11' 'p3.score 11' 'p4.score 11'; do
+  field=${cut% *}
+  sed "s/^$field .*/$cut/" full > cut
+  expect_exit 1 "$PROGRAM" hunt cut --frames 65535 --max-delay 2 --shrink-work 1000000 --out case
+  place=$(sed -n 's/.*which fails \(at frame [0-9]*\) in .*/\1/p' out)
+  expect_exit 1 "$PROGRAM" replay cut case
+  expect_text out "Desync $place in $field,"
+  expect_exit 0 "$PROGRAM" replay full case
+done

@@ -27,6 +27,8 @@ pub fn layout_of(entries: [Entry]) -> Layout {
   made
 }
 
+pub fn full_layout() -> Layout { layout_of(state.fields.map(field => (field, field.width()))) }
+
 // Returns the full layout, with one field cut down to `width` bits, which may be 0.
 pub fn layout_with(cut: Field, width: Int) -> Layout {
   layout_of(state.fields.map(field => (field, if field == cut { width } else { field.width() })))

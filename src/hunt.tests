@@ -1,10 +1,10 @@
-import ./helpers { layout_with }
+import ./helpers { full_layout, layout_with }
 import ./state
 
 const quick = Plan { seed: 1, matches: 20, frames: 200, max_delay: 4 }
 
 test "the full layout passes every match" {
-  outcome = search(Layout.full(), quick)
+  outcome = search(full_layout(), quick)
   expect outcome.desync is none and outcome.matches_played == 20 and outcome.effort.rewinds > 2000
 }
 

@@ -67,13 +67,6 @@ pub fn Layout.empty() -> Layout {
   Layout {}
 }
 
-// Returns the layout that saves every field at its full width.
-pub fn Layout.full() -> Layout {
-  var layout = Layout.empty()
-  for field in state.fields { layout.add(field, field.width()) }
-  layout
-}
-
 // Returns how many of a field's low bits are saved.
 pub fn Layout.saved_width(self, field: Field) -> Int {
   State { words: @saved }.get(field).count_ones()

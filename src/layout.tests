@@ -1,4 +1,4 @@
-import ./helpers { layout_of, plain_restore, shuffled_entries }
+import ./helpers { full_layout, layout_of, plain_restore, shuffled_entries }
 
 test "packing, worked by hand" {
   var game = State { words: [0; 4] }
@@ -12,8 +12,8 @@ test "packing, worked by hand" {
 }
 
 test "the full layout packs in one move for each word" (game: State) {
-  expect Layout.full().moves.size == 4
-  expect Layout.full().pack(game).words == game.words
+  expect full_layout().moves.size == 4
+  expect full_layout().pack(game).words == game.words
 }
 
 test "packing agrees with writing one bit at a time" (

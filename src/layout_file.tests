@@ -1,11 +1,11 @@
-import ./helpers { layout_of, shuffled_entries }
+import ./helpers { full_layout, layout_of, shuffled_entries }
 
 fn mistake_in(text: Str) -> Text {
   _ = parse(text) catch mistake { return "{mistake.line_number}: {mistake.message}" }
   "none"
 }
 
-test "the template is the full layout" { expect parse(template()) == Layout.full() }
+test "the template is the full layout" { expect parse(template()) == full_layout() }
 
 test "a file gives the layout that it lists" (seed: Int, cuts: List<(Field, u8)>) {
   entries = shuffled_entries(seed, cuts)

@@ -1,5 +1,5 @@
 import random
-import ./helpers { layout_of, layout_with, shuffled_entries }
+import ./helpers { full_layout, layout_of, layout_with, shuffled_entries }
 import ./model
 import ./state { Field }
 
@@ -26,7 +26,7 @@ test "a late input is guessed, and then put right" {
     Frame {},
   ]
 
-  run = with_rewinds(Layout.full(), frames)
+  run = with_rewinds(full_layout(), frames)
   expect run.effort == Effort { rewinds: 1, replayed_frames: 2 }
   expect run.states.map(each => game.square_of(each, 0)) == [0, 1, 1, 1, 1]
 
@@ -63,6 +63,6 @@ test "with every field saved, in any order, the two runs are the same" (
 
 test "every input can be as late as is allowed" {
   frames = noisy_match(1, 600, 0).map(frame => Frame { ..frame, delays: [255; 4] })
-  run = with_rewinds(Layout.full(), frames)
+  run = with_rewinds(full_layout(), frames)
   expect run.states == straight(frames) and run.effort.rewinds == 600
 }

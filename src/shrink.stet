@@ -11,7 +11,7 @@ import ./state { Player, player_count }
 pub data Reproduction {
   frames: List<Frame>,
   desync: Desync,
-  is_minimal: Bool,  // No edit to a single frame still fails. It's false if the budget ran out.
+  is_minimal: Bool,  // Whether it stopped because no edit worked, and not for lack of budget.
 }
 
 // Each of these makes a match simpler or leaves it alone, so a search that keeps them has to end.

@@ -15,3 +15,16 @@
 4. A layout that saves the whole state at full width never raises an alarm.
 5. I'm never sent to mend a field that my layout saves in full.
 6. The same layout, options and seed always give me the same report.
+
+## Other rules
+- A frame's state is the one at its start. In the run with rewinds, it's the one that the frame was
+  last played from, so a wrong guess that a later rewind puts right isn't a desync.
+- Every late input forces a rewind, even if it was guessed right. Inputs that arrive together share
+  one rewind, to the earliest of their frames.
+- If several fields differ in that first frame, the one that's named is the first in the order that
+  `desync layout` prints, whatever the order of the user's layout.
+- Every match starts from the same state. The seed picks only the inputs and the delays.
+- A layout is refused if it has an unknown field, lists one twice, or gives one more bits than it has.
+- Shrinking stops after about `--shrink-work` frames of play, and the report says if it stopped early.
+- The report is on standard output. The speed, which varies, is on standard error.
+- `--out` is written only if there's a desync. It replaces any file but the layout.

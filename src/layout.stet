@@ -184,6 +184,8 @@ inline fn Move.store(self, game: Words, edit snapshot: Words) {
 
   proof rotating(game[@source] & @mask, @turn)
   proof masking(game[@source], @mask)
+
+  // Only one bit can land in each place: the one that's `turn` below it.
   prove every place: Bit {
     if place / 64 == @target {
       @carries(64 * @source + (place - @turn + 64) % 64, place)
@@ -202,6 +204,8 @@ inline fn Move.load(self, snapshot: Words, edit game: Words) {
   }
 
   proof rotating(snapshot[@target], @turn)
+
+  // Each bit can come from only one place: the one that's `turn` above it.
   prove every bit: Bit {
     if bit / 64 == @source {
       @carries(bit, 64 * @target + (bit % 64 + @turn) % 64) == has_bit(@mask, bit % 64)

@@ -5,13 +5,13 @@ import ./state { Player, State, SweeperField, WorldField, player_count }
 
 pub const side = 8
 
-const pan_size = 15
+pub const pan_size = 15
 const max_score = 4095
-const coin_points = 5
+pub const coin_points = 5
 const dash_length = 3
-const dash_cooldown = 12
-const stun_frames = 6
-const min_calm = 32
+pub const dash_cooldown = 12
+pub const stun_frames = 6
+pub const min_calm = 32
 
 const west_column: u64 = 0x0101_0101_0101_0101
 const east_column: u64 = 0x8080_8080_8080_8080
@@ -132,9 +132,11 @@ inline fn award(edit game: State, player: Player, points: u64) {
   game.set(:sweeper(player, :score), min(game.get(:sweeper(player, :score)) + points, max_score))
 }
 
+// A linear congruential generator, whose high bits are the random ones.
+pub inline fn next_roll(roll: u32) -> u32 { roll *% 1_664_525 +% 1_013_904_223 }
+
 inline fn advance_world(edit game: State) {
-  // A linear congruential generator, whose high bits are the random ones.
-  roll = u64(u32(game.get(:world(:rng))) *% 1_664_525 +% 1_013_904_223)
+  roll = u64(next_roll(u32(game.get(:world(:rng)))))
   clock = u16(game.get(:world(:clock))) +% 1
   game.set(:world(:rng), roll)
   game.set(:world(:clock), clock)

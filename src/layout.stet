@@ -17,8 +17,10 @@ data Move { source: WordIndex, mask: u64, turn: Turn, target: WordIndex }
 pub type Layout {
   moves: List<Move> = [],
   pub readonly packed_bits: Size = 0,
-  saved: Words = [0; word_count],
-  left_out: Words = [u64.max_value(); word_count],  // The bits of fields that have no place at all.
+  pub readonly saved: Words = [0; word_count],
+
+  // The bits of fields that have no place at all.
+  pub readonly left_out: Words = [u64.max_value(); word_count],
 }
   // No two bits share a place, and the places that are used come first.
   claim every a: Bit, b: Bit, place: Bit {
@@ -70,6 +72,13 @@ pub fn Layout.empty() -> Layout {
 // Returns how many of a field's low bits are saved.
 pub fn Layout.saved_width(self, field: Field) -> Int {
   State { words: @saved }.get(field).count_ones()
+}
+
+// Returns where a bit of the state goes in the snapshot, if it's saved.
+pub fn Layout.place_of(self, bit: Bit) -> Bit? {
+  move =
+    try @moves.first_where(move => move.source == bit / 64 and (move.mask >> (bit % 64)) & 1 == 1)
+  64 * move.target + (bit % 64 + move.turn) % 64
 }
 
 // Saves a field's lowest `width` bits, after all that's saved so far.

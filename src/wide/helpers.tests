@@ -22,3 +22,12 @@ pub fn words_in(all: Rows, lane: Lane) -> Words {
 }
 
 pub fn any_words(edit rng: Rng) -> Words { [rng.next(), rng.next(), rng.next(), rng.next()] }
+
+pub fn any_mask(edit rng: Rng) -> rows.Row {
+  var mask = rows.zeros
+  for edit byte in mask {
+    byte = if rng.chance(0.5) { 255 } else { 0 }
+  }
+
+  mask
+}

@@ -6,7 +6,9 @@ import ./state { player_count }
 
 pub type Lag = Int where 1 <= it <= runs.max_delay
 
-type Link =
+pub const spike_odds = 16
+
+pub type Link =
   | local
   | steady(Lag)   // Every input is this late, so every tick has a rewind.
   | jittery(Lag)  // Each input is up to this late, so they arrive out of order.
@@ -29,7 +31,7 @@ pub fn make_match(seed: Int, number: Int, frame_count: Size, max_delay: Lag) -> 
   frames
 }
 
-fn remote_link(edit rng: Rng, max_delay: Lag) -> Link {
+pub fn remote_link(edit rng: Rng, max_delay: Lag) -> Link {
   lag = rng.between(1, max_delay)
   match rng.below(3) {
     0 => :steady(lag)
@@ -43,7 +45,7 @@ fn next_delay(edit rng: Rng, link: Link) -> u8 {
     :local => 0
     :steady(lag) => u8(lag)
     :jittery(lag) => u8(rng.between(0, lag))
-    :spiky(lag) => if rng.below(16) == 0 { u8(lag) } else { 0 }
+    :spiky(lag) => if rng.below(spike_odds) == 0 { u8(lag) } else { 0 }
   }
 }
 

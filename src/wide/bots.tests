@@ -1,0 +1,26 @@
+import arrays
+
+test "each lane has the plain bots' match" (seed: Int, first: u32, size: u8, max_delay: Lag) {
+  numbers: [Int; lane_count] = arrays.filled_by(lane => Int(first) + 3 * lane)
+  expected = numbers.map(number => plain.make_match(seed, number, size, max_delay))
+  var bots = Bots(seed, numbers, Leap(size), max_delay), frames = Frames {}
+  for at in 0..size {
+    bots.next(edit frames)
+    for lane in 0..lane_count {
+      for player in 0..player_count {
+        expect frames.inputs[player][lane] == game.encode(expected[lane][at].inputs[player])
+        expect frames.delays[player][lane] == expected[lane][at].delays[player]
+        expect frames.delays[player][lane] <= bots.longest_delay(lane)
+      }
+    }
+  }
+}
+
+// A generator gives 0 when its second word is 0, and the library throws that away.
+test "a draw that the library would throw away puts its lane in doubt" {
+  var bots = Bots(1, [1; lane_count], Leap(9), 8), frames = Frames {}
+  bots.players[2].connect(5, :jittery(2))
+  bots.players[2].dice[0].set(5, random.Rng.from_stand_in((1, 2, 3, 4)) else panic("no generator"))
+  bots.next(edit frames)
+  expect rows.set_lanes(bots.doubts) == 1 << 5
+}

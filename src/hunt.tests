@@ -1,4 +1,4 @@
-import ./helpers { full_layout, layout_with }
+import ./helpers { full_layout, layout_of, layout_with, shuffled_entries }
 import ./state
 
 const quick = Plan { seed: 1, matches: 20, frames: 200, max_delay: 4 }
@@ -19,17 +19,44 @@ test "any field that's one bit short is found" {
   expect search(layout_with(field, field.width() - 1), quick).desync?.field == field
 }
 
+// The plain version of `search`.
+fn one_at_a_time(layout: Layout, plan: Plan) -> Outcome {
+  var outcome = Outcome {}
+  while outcome.matches_played < plan.matches and outcome.desync is none {
+    outcome.matches_played += 1
+    verdict = compare.check(layout, plan.match_at(outcome.matches_played))
+    outcome.effort.rewinds += verdict.effort.rewinds
+    outcome.effort.replayed_frames += verdict.effort.replayed_frames
+    outcome.desync = verdict.desync
+  }
+
+  outcome
+}
+
 test "the outcome is that of playing the matches one at a time" {
   layout = layout_with(:sweeper(0, :score), 4)
   plan = Plan { seed: each(0..6), matches: 30, frames: 80, max_delay: 2 }
-  var expected = Outcome {}
-  while expected.matches_played < plan.matches and expected.desync is none {
-    expected.matches_played += 1
-    verdict = compare.check(layout, plan.match_at(expected.matches_played))
-    expected.effort.rewinds += verdict.effort.rewinds
-    expected.effort.replayed_frames += verdict.effort.replayed_frames
-    expected.desync = verdict.desync
-  }
+  expect search(layout, plan) == one_at_a_time(layout, plan)
+}
 
-  expect search(layout, plan) == expected
+test "so is the outcome of a hunt that fails after its first batch, or not at all" {
+  layout = layout_with(:sweeper(0, :score), each(4, 12))
+  plan = Plan { seed: 1, matches: 1100, frames: 30, max_delay: 3 }
+  outcome = search(layout, plan)
+  expect outcome == one_at_a_time(layout, plan) and outcome.matches_played > first_batch
+}
+
+type Few = Int where 1 <= it <= 150
+type Short = Int where 1 <= it <= 12
+
+test "so is the outcome for any layout" (
+  seed: Int,
+  cuts: List<(state.Field, u8)>,
+  matches: Few,
+  frames: Short,
+  max_delay: Lag,
+) {
+  layout = layout_of(shuffled_entries(seed, cuts.first_items(2)))
+  plan = Plan { seed, matches, frames, max_delay }
+  expect search(layout, plan) == one_at_a_time(layout, plan)
 }

@@ -1,7 +1,6 @@
 import arrays
 import random
 import ../helpers { layout_of, shuffled_entries }
-import ../layout { Snapshot }
 import ../state { Field, State }
 import ./helpers as wide_helpers { any_mask, any_words, rows_of, words_in }
 

@@ -10,6 +10,7 @@ import ./wide/dice { Leap }
 import ./wide/layout as wide_layout { Packer }
 import ./wide/rows { lane_count }
 import ./wide/runs as wide_runs
+import ./forecast
 
 pub type MatchCount = Int where it >= 1
 pub type FrameCount = Int where 1 <= it <= runs.max_frames
@@ -47,7 +48,7 @@ pub fn search(layout: Layout, plan: Plan) -> Outcome {
       outcome.matches_played += 1
       verdict = match clean_effort {
         some(effort) => Verdict { desync: none, effort }
-        none => compare.check(layout, plan.match_at(outcome.matches_played))
+        none => verdict_on(layout, plan.match_at(outcome.matches_played))
       }
 
       outcome.effort.rewinds += verdict.effort.rewinds
@@ -58,6 +59,10 @@ pub fn search(layout: Layout, plan: Plan) -> Outcome {
   }
 
   outcome
+}
+
+fn verdict_on(layout: Layout, frames: [Frame]) -> Verdict {
+  Verdict { desync: forecast.first_desync(layout, frames), effort: runs.effort(frames) }
 }
 
 // Returns the effort of each match that's found to be clean, from the one numbered `first`.

@@ -74,6 +74,15 @@ pub fn Layout.saved_width(self, field: Field) -> Int {
   State { words: @saved }.get(field).count_ones()
 }
 
+pub fn Layout.leaves_out_any(self) -> Bool { @left_out != [0; word_count] }
+
+// Whether every bit that's set in the state is one that's saved.
+pub inline fn Layout.can_hold(self, game: State) -> Bool {
+  var lost: u64 = 0
+  for index in 0..word_count { lost |= game.words[index] & ~@saved[index] }
+  lost == 0
+}
+
 // Returns where a bit of the state goes in the snapshot, if it's saved.
 pub fn Layout.place_of(self, bit: Bit) -> Bit? {
   move =

@@ -44,7 +44,7 @@ pub fn with_rewinds(layout: Layout, frames: [Frame]) -> Rollback {
     layout.sees_as_same(result.states[at + 1], game.step(result.states[at], frame.inputs))
   }
 
-  var live = game.start(), effort = Effort {}
+  var live = game.start(), work = Effort {}
   var states = List.filled(frames.size + 1, live), saved = History(layout.pack(live))
 
   // Item f has the inputs that were last used for the frame before f.
@@ -59,8 +59,8 @@ pub fn with_rewinds(layout: Layout, frames: [Frame]) -> Rollback {
     invariant every f in 0..saved.frame { has_arrivals(previous[f + 1], frames[f], tick - 1 - f) }
 
     if first < saved.frame {
-      effort.rewinds += 1
-      effort.replayed_frames += saved.frame - first
+      work.rewinds += 1
+      work.replayed_frames += saved.frame - first
       saved.rewind(first)
       live = layout.restore(saved.newest, live)
       states[first] = live
@@ -80,7 +80,28 @@ pub fn with_rewinds(layout: Layout, frames: [Frame]) -> Rollback {
     }
   }
 
-  Rollback { states, effort }
+  Rollback { states, effort: work }
+}
+
+// Counts the work that a run with rewinds takes, without doing it. It's the same for any layout.
+pub fn effort(frames: [Frame]) -> Effort {
+  var total = Effort {}, has_rewind = [false; max_delay + 1]  // A ring of the ticks to come.
+  for at, frame in frames {
+    has_rewind[at % has_rewind.size] = true
+    for delay in frame.delays {
+      // The first frame to have an input arriving at a tick is the one that it goes back to.
+      edit is_counted = has_rewind[(at + delay) % has_rewind.size]
+      if not is_counted {
+        is_counted = true
+        total.rewinds += 1
+        total.replayed_frames += min(Int(delay), frames.size - at)
+      }
+    }
+
+    has_rewind[at % has_rewind.size] = false
+  }
+
+  total
 }
 
 // Returns, for each tick, the earliest frame that has an input arriving then, or else the next new

@@ -66,3 +66,9 @@ test "every input can be as late as is allowed" {
   run = with_rewinds(full_layout(), frames)
   expect run.states == straight(frames) and run.effort.rewinds == 600
 }
+
+test "counting the effort gives what a run takes" (frames: List<Frame>, seed: Int, longest: u8) {
+  for match_frames in [frames, noisy_match(seed, 300, longest)] {
+    expect effort(match_frames) == with_rewinds(Layout.empty(), match_frames).effort
+  }
+}

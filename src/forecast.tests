@@ -1,0 +1,38 @@
+import ./bots { Lag }
+import ./helpers { layout_of, layout_with, shuffled_entries }
+
+// Cuts these fields short, but leaves none out.
+fn narrow_layout(seed: Int, cuts: [(Field, u8)]) -> Layout {
+  layout_of(shuffled_entries(seed, cuts).map(((field, width)) => (field, max(width, 1))))
+}
+
+test "a forecast is what the rewinds find, wherever it's taken up" (
+  seed: Int,
+  cuts: List<(Field, u8)>,
+  odd_frames: List<Frame>,
+  max_delay: Lag,
+  split: u8,
+) {
+  layout = narrow_layout(seed, cuts.first_items(3))
+  for frames in [odd_frames, bots.make_match(seed, 1, 150, max_delay)] {
+    var known = Forecast()
+    known.follow(layout, frames.first_items(split))
+    expect first_desync(layout, frames, known) == compare.check(layout, frames).desync
+  }
+}
+
+test "a layout that leaves a field out is checked by rewinding" {
+  layout = layout_with(:sweeper(0, :score), 0)
+  frames = bots.make_match(1, each(1..9), 100, 4)
+  expect first_desync(layout, frames) == compare.check(layout, frames).desync
+}
+
+test "a rewind that's replayed over by a later one does no harm" {
+  layout = layout_with(:world(:clock), 3)
+  var frames = List.filled(12, Frame {})
+  frames[9].delays[0] = 1
+  expect first_desync(layout, frames)?.frame == 9
+
+  frames[7].delays[1] = u8(each(3, 4))
+  expect first_desync(layout, frames) is none
+}

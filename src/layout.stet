@@ -76,10 +76,14 @@ pub fn Layout.saved_width(self, field: Field) -> Int {
 
 pub fn Layout.leaves_out_any(self) -> Bool { @left_out != [0; word_count] }
 
-// Whether every bit that's set in the state is one that's saved.
+// Whether none of the state's values is too wide for the bits that its field is given. A field
+// that's left out isn't cut short, so it doesn't count.
 pub inline fn Layout.can_hold(self, game: State) -> Bool {
   var lost: u64 = 0
-  for index in 0..word_count { lost |= game.words[index] & ~@saved[index] }
+  for index in 0..word_count {
+    lost |= game.words[index] & ~(@saved[index] | @left_out[index])
+  }
+
   lost == 0
 }
 

@@ -1,12 +1,18 @@
 // Trims a failing match to a short reproduction.
 //
 // It tries each kind of edit on long stretches of frames and then on shorter ones, and keeps an
-// edit only if the match still fails in the same field.
+// edit only if the match still fails in the same field. Most edits don't, and those are ruled out
+// 64 at a time. The result is that of trying them one by one, which is how the tests' version does
+// it.
 import ./compare { Desync }
+import ./forecast { Forecast }
 import ./game { Input }
 import ./layout { Layout }
 import ./runs { Frame }
-import ./state { Player, player_count }
+import ./state { Player, State, player_count }
+import ./wide/game as wide_game { dash_bit }
+import ./wide/rows { lane_count }
+import ./wide/screen
 
 pub data Reproduction {
   frames: List<Frame>,
@@ -30,13 +36,15 @@ const edits: List<Edit> = [Edit.drop]
   + List.filled_by(player_count, player => Edit.stand_still(player))
   + List.filled_by(player_count, player => Edit.shorten_delay(player))
 
+// With fewer edits than this, it's quicker to try each than to play them side by side.
+const fewest_to_screen = 4
+
 type Shrinker {
   layout: Layout,
   frames: List<Frame>,  // The simplest failing match so far.
   desync: Desync,
   budget: Int,
 }
-  claim compare.check(@layout, @frames).desync == @desync
   claim every method {
     @layout == old @layout
       and @desync.field == old @desync.field
@@ -44,7 +52,8 @@ type Shrinker {
   }
 
 // `desync` is how `frames` fails. The budget is about how many frames may be played in all. It's
-// not a time, so the result is the same on every machine.
+// not a time, so the result is the same on every machine. Each edit is charged for both of its runs
+// in full, however it's ruled out.
 pub fn shrink(
   layout: Layout,
   take frames: List<Frame>,
@@ -60,10 +69,16 @@ pub fn shrink(
   shrinker.cut_tail()
 
   // A short rewind at every frame is cheap to play, and catches a bad value as soon as it appears.
-  _ = shrinker.attempt(shrinker.frames.map(frame => Frame { ..frame, delays: [1, 0, 0, 0] }))
+  shrinker.attempt(shrinker.frames.map(frame => Frame { ..frame, delays: [1, 0, 0, 0] }))
   shrinker.cut_tail()
 
   while shrinker.budget > 0 and shrinker.try_every_length() {}
+
+  // The search went by forecasts, so the match that it ends with is put through the real rewinds.
+  if compare.check(layout, shrinker.frames).desync != shrinker.desync {
+    panic("a reproduction doesn't fail as it was forecast to")
+  }
+
   Reproduction { frames: shrinker.frames, desync: shrinker.desync, is_minimal: shrinker.budget > 0 }
 }
 
@@ -83,38 +98,135 @@ fn Shrinker.try_every_length(edit self) -> Bool {
 
 // Tries an edit on each stretch of this length, and returns whether it kept any.
 fn Shrinker.try_everywhere(edit self, change: Edit, length: Size) -> Bool {
-  var kept_any = false, start = 0
-  while start < @frames.size and @budget > 0 {
-    end = min(start + length, @frames.size)
-    if is_worth_trying(@frames, start, end, change)
-        and @attempt(edited(@frames, start, end, change)) {
+  var kept_any = false, start = 0, known = Forecast()
+  while @budget > 0 {
+    starts = next_starts(@frames, start, length, change)
+    if starts.is_empty() { break }
+
+    known.follow(@layout, @frames[..starts[0]])
+    if @try_until_kept(change, starts, length, known) is some(kept_at) {
       @cut_tail()
-      kept_any = true
+      (kept_any, start) = (true, kept_at)
     } else {
-      start = end
+      start = starts[starts.size - 1] + length
     }
   }
 
   kept_any
 }
 
+// Tries an edit on these stretches in turn, and returns the start of the first one that it keeps.
+fn Shrinker.try_until_kept(
+  edit self,
+  change: Edit,
+  starts: [Size],
+  length: Size,
+  known: Forecast,
+) -> Size? {
+  hopeful = @hopeful_lanes(change, starts, length, known)
+  meter = Meter(@frames)
+  for lane, start in starts {
+    if @budget <= 0 { break }
+
+    end = min(start + length, @frames.size)
+    @budget -= meter.cost_after(@frames, start, end, change)
+    if (hopeful >> lane) & 1 == 1 and @keep_if_failing(edited(@frames, start, end, change), known) {
+      return start
+    }
+  }
+
+  none
+}
+
+// Returns a bit for each edit that isn't ruled out. A field that's too narrow can only go wrong if
+// the straight run overflows it, but there's no such test for one that's left out.
+fn Shrinker.hopeful_lanes(
+  self,
+  change: Edit,
+  starts: [Size],
+  length: Size,
+  known: Forecast,
+) -> u64 {
+  field = @desync.field
+  width = @layout.saved_width(field)
+  if width == 0 or known.desync is not none or starts.size < fewest_to_screen {
+    return u64.max_value()
+  }
+
+  var lost = State { words: [0; state.word_count] }
+  lost.set(field, field.largest() >> width << width)
+  screen.overflows(@frames, known.straight, starts, length, effect_on_inputs(change), lost.words)
+}
+
+fn effect_on_inputs(change: Edit) -> screen.Change {
+  var kept = [u8.max_value(); player_count]
+  match change {
+    :drop => return :drop
+    :let_go(player) => kept[player] = 0
+    :release_dash(player) => kept[player] = ~dash_bit
+    :stand_still(player) => kept[player] = dash_bit
+    :arrive_on_time | :shorten_delay(_) => {}
+  }
+
+  :keep(kept)
+}
+
 // Tries to end the match with the frame that goes wrong.
 fn Shrinker.cut_tail(edit self) {
-  if @desync.frame + 1 < @frames.size { _ = @attempt(copy @frames[..@desync.frame + 1]) }
+  if @desync.frame + 1 < @frames.size { @attempt(copy @frames[..@desync.frame + 1]) }
+}
+
+fn Shrinker.attempt(edit self, take candidate: List<Frame>) {
+  proved require candidate.size <= @frames.size
+
+  @budget -= cost(candidate)
+  _ = @keep_if_failing(candidate, Forecast())
 }
 
 // Keeps the candidate if it fails in the same field. Nothing else changes the frames.
-fn Shrinker.attempt(edit self, take candidate: List<Frame>) -> Bool {
+fn Shrinker.keep_if_failing(edit self, take candidate: List<Frame>, known: Forecast) -> Bool {
   proved require candidate.size <= @frames.size
 
-  verdict = compare.check(@layout, candidate)
-  @budget -= 2 * (candidate.size + 1) + verdict.effort.replayed_frames
-  found = verdict.desync else return false
+  found = forecast.first_desync(@layout, candidate, known) else return false
   if found.field != @desync.field { return false }
 
   @frames = candidate
   @desync = found
   true
+}
+
+// How many frames the two runs of a match play between them.
+fn cost(frames: [Frame]) -> Int { 2 * (frames.size + 1) + runs.effort(frames).replayed_frames }
+
+// Works out the cost of each edit of one match from the frames around the edit.
+type Meter { whole: Int, longest_delay: u8 }
+
+fn Meter.new(frames: [Frame]) -> Meter {
+  var longest_delay: u8 = 0
+  for frame in frames {
+    for delay in frame.delays { longest_delay = max(longest_delay, delay) }
+  }
+
+  Meter { whole: cost(frames), longest_delay }
+}
+
+// Frames that are further apart than the longest delay never share a rewind.
+fn Meter.cost_after(self, frames: [Frame], start: Size, end: Size, change: Edit) -> Int {
+  from = max(start - @longest_delay, 0)
+  near = frames[from..min(end + @longest_delay, frames.size)]
+  @whole - cost(near) + cost(edited(near, start - from, end - from, change))
+}
+
+// Returns the starts of the next stretches that are worth trying, up to one for each lane.
+fn next_starts(frames: [Frame], from: Size, length: Size, change: Edit) -> List<Size> {
+  var starts = List<Size>(), start = from
+  while start < frames.size and starts.size < lane_count {
+    end = min(start + length, frames.size)
+    if is_worth_trying(frames, start, end, change) { starts.push(start) }
+    start = end
+  }
+
+  starts
 }
 
 // Rules out an edit that changes nothing, and a drop that comes to the same as the one before it.

@@ -10,6 +10,106 @@ fn shrunk(layout: Layout, frames: [Frame], budget: Size) -> Reproduction {
   shrink(layout, frames, desync, budget)
 }
 
+// The plain version, which puts every candidate through both runs, one at a time.
+type PlainShrinker { layout: Layout, frames: List<Frame>, desync: Desync, budget: Int }
+
+fn PlainShrinker.run(edit self) -> Reproduction {
+  @cut_tail()
+  _ = @attempt(@frames.map(frame => Frame { ..frame, delays: [1, 0, 0, 0] }))
+  @cut_tail()
+  while @budget > 0 and @try_every_length() {}
+  Reproduction { frames: @frames, desync: @desync, is_minimal: @budget > 0 }
+}
+
+fn PlainShrinker.try_every_length(edit self) -> Bool {
+  var kept_any = false, length = @frames.size
+  while length > 0 {
+    for change in edits {
+      if @try_everywhere(change, length) { kept_any = true }
+    }
+
+    length = if length == 1 { 0 } else { min(length.ceil_div(2), @frames.size) }
+  }
+
+  kept_any
+}
+
+fn PlainShrinker.try_everywhere(edit self, change: Edit, length: Size) -> Bool {
+  var kept_any = false, start = 0
+  while start < @frames.size and @budget > 0 {
+    end = min(start + length, @frames.size)
+    if is_worth_trying(@frames, start, end, change)
+        and @attempt(edited(@frames, start, end, change)) {
+      @cut_tail()
+      kept_any = true
+    } else {
+      start = end
+    }
+  }
+
+  kept_any
+}
+
+fn PlainShrinker.cut_tail(edit self) {
+  if @desync.frame + 1 < @frames.size { _ = @attempt(copy @frames[..@desync.frame + 1]) }
+}
+
+fn PlainShrinker.attempt(edit self, take candidate: List<Frame>) -> Bool {
+  verdict = compare.check(@layout, candidate)
+  @budget -= 2 * (candidate.size + 1) + verdict.effort.replayed_frames
+  found = verdict.desync else return false
+  if found.field != @desync.field { return false }
+
+  @frames = candidate
+  @desync = found
+  true
+}
+
+fn expect_same_as_plain(layout: Layout, frames: [Frame], budget: Size) {
+  desync = compare.check(layout, frames).desync else return
+  var plain = PlainShrinker { layout, frames, desync, budget }
+  expect shrink(layout, frames, desync, budget) == plain.run()
+}
+
+test "the reproduction is the plain version's, whatever the budget" (
+  seed: Int,
+  cuts: List<(Field, u8)>,
+  max_delay: bots.Lag,
+  budget: u16,
+) {
+  layout = layout_of(shuffled_entries(seed, cuts.first_items(2)))
+  expect_same_as_plain(layout, bots.make_match(seed, 1, 60, max_delay), budget)
+}
+
+test "so is one that needs more stretches than there are lanes" {
+  set_time_limit(120s)
+  (field, width) = each((Field.sweeper(1, :score), 6), (:world(:clock), 7))
+  expect_same_as_plain(
+    layout_with(field, width),
+    bots.make_match(1, 1, 2000, 8),
+    each(90_000, ample),
+  )
+}
+
+test "so is one for a field that's left out, and rests through many rewinds" {
+  layout = layout_with(each(Field.sweeper(1, :x), :sweeper(3, :y), :sweeper(1, :score)), 0)
+  frames = List.filled(9, Frame { delays: [1, 0, 0, 0] }) + bots.make_match(1, each(1..4), 90, 3)
+  expect_same_as_plain(layout, frames, ample)
+}
+
+test "an edit's cost can be had from the frames around it" (
+  seed: Int,
+  max_delay: bots.Lag,
+  start: u8,
+  length: u8,
+  change: Edit,
+) {
+  frames = bots.make_match(seed, 1, 300, max_delay)
+  end = min(Int(start) + length, frames.size)
+  expect Meter(frames).cost_after(frames, start, end, change)
+    == cost(edited(frames, start, end, change))
+}
+
 test "a clock of four bits needs 16 idle frames, and one late one" {
   result = shrunk(layout_with(:world(:clock), 4), bots.make_match(1, 1, 200, 8), ample)
   expect result.frames == List.filled(16, Frame {}) + [Frame { delays: [1, 0, 0, 0] }]

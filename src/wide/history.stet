@@ -1,23 +1,22 @@
 // Every lane's saved frames, kept as ../history.stet keeps them: the newest snapshot whole, and
 // each older one as its XOR with the next. Lanes rewind by different amounts, so calls take a mask.
-import arrays
+import hint
 import cpu/simd512
 import ./layout { Packer }
-import ./rows { Row, Rows, lane_count, row_count }
+import ./rows { Row, Rows, at_least, lane_count, row_count }
 
 pub type History {
   pub readonly newest: Rows,
   differences: List<Rows>,  // A ring, with frame f's XOR with the next at f modulo its size.
-} where differences.size > 0
+}
 
 // Starts with the snapshots of frame 0. The last `capacity` frames can be undone.
 pub fn History.new(packer: Packer, games: Rows, capacity: Size) -> History {
   require capacity > 0
 
-  History {
-    newest: arrays.filled_by(index => packer.packed_row(games, index)),
-    differences: List.filled(capacity, [rows.zeros; row_count]),
-  }
+  var newest = [rows.zeros; row_count]
+  packer.pack(games, (index, packed) => { newest[index] = packed })
+  History { newest, differences: List.filled(capacity, [rows.zeros; row_count]) }
 }
 
 pub inline fn History.difference(self, frame: Size) -> read Rows {
@@ -27,26 +26,43 @@ pub inline fn History.difference(self, frame: Size) -> read Rows {
 // Saves the games in the lanes that `playing` picks, which have just played this frame. Each other
 // lane's game has to be the one that's in its newest snapshot.
 pub simd fn History.push(edit self, packer: Packer, games: Rows, frame: Size, playing: Row) {
+  hint.no_inline()
   simd512.enable()
   edit difference = @differences[frame % @differences.size]
-  for index in 0..row_count {
-    packed = packer.packed_row(games, index)
+  packer.pack(games, (index, packed) => {
     for lane in 0..lane_count {
       change = @newest[index][lane] ^ packed[lane]
       difference[index][lane] = (difference[index][lane] & ~playing[lane]) | change
     }
 
     @newest[index] = packed
-  }
+  })
 }
 
-// Undoes a frame in the lanes that `undoing` picks, for which it has to be the last one saved.
-pub simd fn History.undo(edit self, frame: Size, undoing: Row) {
+// Undoes the frames from `first` up to `end` that are at most `reach` ticks old in each lane. The
+// last of them has to be the last one that was saved.
+pub simd fn History.rewind(edit self, first: Size, end: Size, tick: Size, reach: Row) {
+  hint.no_inline()
   simd512.enable()
-  difference = @differences[frame % @differences.size]
-  for index in 0..row_count {
-    for lane in 0..lane_count {
-      @newest[index][lane] ^= difference[index][lane] & undoing[lane]
+
+  // Half of the rows fit in registers.
+  for half in 0..2 {
+    var undone = [rows.zeros; row_count / 2]
+    var slot = first % @differences.size
+    for frame in first..end {
+      undoing = at_least(reach, u8(tick - frame))
+      difference = @differences[slot]
+      for at in 0..row_count / 2 {
+        for lane in 0..lane_count {
+          undone[at][lane] ^= difference[16 * half + at][lane] & undoing[lane]
+        }
+      }
+
+      slot = if slot + 1 == @differences.size { 0 } else { slot + 1 }
+    }
+
+    for at in 0..row_count / 2 {
+      for lane in 0..lane_count { @newest[16 * half + at][lane] ^= undone[at][lane] }
     }
   }
 }

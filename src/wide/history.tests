@@ -20,7 +20,7 @@ test "each lane's history agrees with a list of whole snapshots" (seed: Int) {
   for tick in 0..3 * capacity {
     oldest = max(tick - capacity, 0)
     firsts = List.filled_by(lane_count, _ => rng.between(oldest, tick))
-    for frame in reverse oldest..tick { history.undo(frame, reaching(firsts, frame)) }
+    history.rewind(oldest, tick, tick, arrays.filled_by(lane => u8(tick - firsts[lane])))
     for lane, first in firsts {
       models[lane].truncate(first + 1)
       expect words_in(history.newest, lane) == models[lane][first]

@@ -1,6 +1,7 @@
 // Packs and restores every lane's state at once. Each lane's snapshot has the same words that
 // ../layout.stet would give it.
 import arrays
+import hint
 import cpu/simd512
 import ../layout { Layout }
 import ../state { Bit, bit_count }
@@ -15,10 +16,16 @@ type Turn = u32 where it < 32
 // places in each of its bytes, and so drops whatever the rotation brings in from the next lane.
 data Move { source: RowIndex, turn: Turn, mask: u32 }
 
-// The moves that make each row. Every row has a first one, even if its mask is empty.
+// All the moves that make one row. Any spare ones have an empty mask.
+data Recipe<n> { target: RowIndex, moves: [Move; n] }
+
+// A recipe for every row. They're sorted by size, so that no loop has to ask how long one is.
 type Shuffle {
-  firsts: [Move; row_count] = [Move { source: 0, turn: 0, mask: 0 }; row_count],
-  others: [List<Move>; row_count] = arrays.filled_by(_ => []),
+  ones: List<Recipe<1>> = [],
+  twos: List<Recipe<2>> = [],
+  threes: List<Recipe<3>> = [],
+  fours: List<Recipe<4>> = [],
+  eights: List<Recipe<8>> = [],
 }
 
 pub type Packer {
@@ -29,70 +36,96 @@ pub type Packer {
 }
 
 pub fn Packer.new(layout: Layout) -> Packer {
-  var packing = Shuffle {}, unpacking = Shuffle {}
+  var places = List<(Bit, Bit)>()
   for bit in 0..bit_count {
-    if layout.place_of(bit) is some(place) {
-      packing.add(bit, place)
-      unpacking.add(place, bit)
-    }
+    if layout.place_of(bit) is some(place) { places.push((bit, place)) }
   }
 
   Packer {
-    packing,
-    unpacking,
+    packing: Shuffle(places),
+    unpacking: Shuffle(places.map(((bit, place)) => (place, bit))),
     left_out: arrays.filled_by(index => byte_of(layout.left_out, index)),
     saved: arrays.filled_by(index => byte_of(layout.saved, index)),
   }
 }
 
-// Has one of the target row's moves take this bit too if it can, and otherwise starts another.
-fn Shuffle.add(edit self, from: Bit, to: Bit) {
-  turn = u32((to % 8 - from % 8).floor_mod(32))
-  move = Move { source: from / 8, turn, mask: 0x0101_0101 << (to % 8) }
-  edit first = @firsts[to / 8]
-  edit others = @others[to / 8]
-  if first.mask == 0 {
-    first = move
-  } else if first.can_share(move) {
-    first.mask |= move.mask
-  } else if others.find_where(other => other.can_share(move)) is some(at) {
-    others[at].mask |= move.mask
-  } else {
-    others.push(move)
+// Takes each pair's first bit to its second.
+fn Shuffle.new(pairs: [(Bit, Bit)]) -> Shuffle {
+  var shuffle = Shuffle {}
+  for target in 0..row_count {
+    moves = moves_for(pairs.filter(((_, to)) => to / 8 == target))
+    match moves.size {
+      0..=1 => shuffle.ones.push(recipe<1>(target, moves))
+      2 => shuffle.twos.push(recipe<2>(target, moves))
+      3 => shuffle.threes.push(recipe<3>(target, moves))
+      4 => shuffle.fours.push(recipe<4>(target, moves))
+      else => shuffle.eights.push(recipe<8>(target, moves))
+    }
+  }
+
+  shuffle
+}
+
+// Bits share a move if they come from the same row and go the same distance.
+fn moves_for(pairs: [(Bit, Bit)]) -> List<Move> {
+  var moves = List<Move>()
+  for (from, to) in pairs {
+    (source, turn) = (from / 8, u32((to % 8 - from % 8).floor_mod(32)))
+    mask: u32 = 0x0101_0101 << (to % 8)
+    if moves.find_where(move => move.source == source and move.turn == turn) is some(at) {
+      moves[at].mask |= mask
+    } else {
+      moves.push(Move { source, turn, mask })
+    }
+  }
+
+  moves
+}
+
+fn recipe<n>(target: RowIndex, moves: [Move]) -> Recipe<n> {
+  require moves.size <= n
+
+  Recipe {
+    target,
+    moves: arrays.filled_by(at => moves.get(at) else Move { source: 0, turn: 0, mask: 0 }),
   }
 }
 
-fn Move.can_share(self, other: Move) -> Bool { @source == other.source and @turn == other.turn }
-
-inline fn Move.quad(self, from: Rows, at: Int) -> u32 {
-  from[@source].load_le32(4 * at).rotate_left(Int(@turn)) & @mask
+inline fn Shuffle.each_row(self, from: Rows, handle: fn(RowIndex, Row)) {
+  for recipe in @ones { handle(recipe.target, made_row(recipe.moves, from)) }
+  for recipe in @twos { handle(recipe.target, made_row(recipe.moves, from)) }
+  for recipe in @threes { handle(recipe.target, made_row(recipe.moves, from)) }
+  for recipe in @fours { handle(recipe.target, made_row(recipe.moves, from)) }
+  for recipe in @eights { handle(recipe.target, made_row(recipe.moves, from)) }
 }
 
-inline fn Shuffle.row(self, from: Rows, index: RowIndex) -> Row {
+inline fn made_row<n>(moves: [Move; n], from: Rows) -> Row {
   var quads = [u32(0); quad_count], row = rows.zeros
-  for at in 0..quad_count { quads[at] = @firsts[index].quad(from, at) }
-  for move in @others[index] {
-    for at in 0..quad_count { quads[at] |= move.quad(from, at) }
+  for nth in 0..n {
+    Move { source, turn, mask } = moves[nth]
+    for at in 0..quad_count {
+      quads[at] |= from[source].load_le32(4 * at).rotate_left(Int(turn)) & mask
+    }
   }
 
   for at in 0..quad_count { row.store_le32(4 * at, quads[at]) }
   row
 }
 
-// Returns one row of the games' snapshots. Callers use each row as it comes, and don't store them.
-pub inline fn Packer.packed_row(self, games: Rows, index: RowIndex) -> Row {
-  @packing.row(games, index)
+// Passes on each row of the games' snapshots, in no particular order.
+pub inline fn Packer.pack(self, games: Rows, handle: fn(RowIndex, Row)) {
+  @packing.each_row(games, handle)
 }
 
 // Loads the snapshots over the live states, in the lanes that the mask `loading` picks.
 pub simd fn Packer.restore(self, snapshots: Rows, edit live: Rows, loading: Row) {
+  hint.no_inline()
   simd512.enable()
-  for index in 0..row_count {
-    loaded = @unpacking.row(snapshots, index)
+  @unpacking.each_row(snapshots, (index, loaded) => {
     left_out = @left_out[index]
     edit row = live[index]
     for lane in 0..lane_count {
       row[lane] = blend(loading[lane], (row[lane] & left_out) | loaded[lane], row[lane])
     }
-  }
+  })
 }

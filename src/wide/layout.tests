@@ -1,4 +1,3 @@
-import arrays
 import random
 import ../helpers { layout_of, shuffled_entries }
 import ../state { Field, State }
@@ -12,7 +11,8 @@ test "each lane packs and restores as the plain layout does" (seed: Int, cuts: L
   loading = any_mask(edit rng)
 
   (packer, games) = (Packer(layout), rows_of(saved))
-  snapshots: Rows = arrays.filled_by(index => packer.packed_row(games, index))
+  var snapshots = [rows.every_lane; row_count]
+  packer.pack(games, (index, packed) => { snapshots[index] = packed })
   var restored = rows_of(live)
   packer.restore(snapshots, edit restored, loading)
   for lane in 0..lane_count {

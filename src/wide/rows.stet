@@ -40,3 +40,13 @@ pub inline fn set_lanes(row: Row) -> u64 {
 
 // Takes the bits of `picked` where the mask has them, and those of `other` elsewhere.
 pub inline fn blend(mask: u8, picked: u8, other: u8) -> u8 { (picked & mask) | (other & ~mask) }
+
+// Returns a mask of the lanes that have this number or more.
+pub inline fn at_least(row: Row, least: u8) -> Row {
+  var mask = zeros
+  for lane in 0..lane_count {
+    mask[lane] = if row[lane] >= least { 255 } else { 0 }
+  }
+
+  mask
+}

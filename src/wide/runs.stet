@@ -3,6 +3,7 @@
 // The lanes share a tick. Each rewinds as far as its own late inputs need, and then sits out until
 // the replay gets to its frame. A frame is settled once it's too old for any input to arrive for
 // it, and that's when the straight run plays it. So only the unsettled frames are held.
+import hint
 import cpu/simd512
 import ../game as plain
 import ../runs { Effort }
@@ -11,7 +12,7 @@ import ./bots { Bots, Frames }
 import ./game { InputRows }
 import ./history { History }
 import ./layout { Packer }
-import ./rows { Row, RowIndex, Rows, blend, lane_count, row_count, set_lanes }
+import ./rows { Row, RowIndex, Rows, at_least, blend, lane_count, row_count, set_lanes }
 
 // The bits of one row that the layout doesn't save, and so that the history can't give back.
 type Unsaved {
@@ -30,7 +31,7 @@ type Bench {
   history: History,
   recent: List<Frames>,  // A ring of the frames that aren't settled.
   unsaved: List<Unsaved>,
-} where recent.size > 0
+}
 
 // Returns the effort of each match whose two runs were the same, and none for the rest. If the
 // match in lane 0 goes wrong, it stops there and returns none for them all.
@@ -85,7 +86,9 @@ fn Bench.new(packer: Packer, span: Size) -> Bench {
 }
 
 // Rewinds for the inputs that arrive at this tick, and plays up to and including its new frame.
-inline fn Bench.play_tick(edit self, packer: Packer, tick: Size, oldest: Size, frame_count: Size) {
+simd fn Bench.play_tick(edit self, packer: Packer, tick: Size, oldest: Size, frame_count: Size) {
+  hint.no_inline()
+  simd512.enable()
   saved_count = min(tick, frame_count)
 
   // How many ticks old the frame is that each lane goes back to.
@@ -111,11 +114,8 @@ inline fn Bench.play_tick(edit self, packer: Packer, tick: Size, oldest: Size, f
   }
 
   first = tick - deepest
-  for frame in reverse first..saved_count {
-    @history.undo(frame, at_least(reach, u8(tick - frame)))
-  }
-
   if deepest > 0 {
+    @history.rewind(first, saved_count, tick, reach)
     packer.restore(@history.newest, edit @live, at_least(reach, 1))
   }
 
@@ -138,15 +138,6 @@ inline fn Bench.play_tick(edit self, packer: Packer, tick: Size, oldest: Size, f
   }
 }
 
-inline fn at_least(row: Row, least: u8) -> Row {
-  var mask = rows.zeros
-  for lane in 0..lane_count {
-    mask[lane] = if row[lane] >= least { 255 } else { 0 }
-  }
-
-  mask
-}
-
 // A player whose input hasn't come is taken to be pressing the same as in the frame before.
 inline fn take_arrivals(edit guesses: InputRows, frames: Frames, age: u8) {
   for player in 0..player_count {
@@ -162,17 +153,18 @@ inline fn take_arrivals(edit guesses: InputRows, frames: Frames, age: u8) {
 }
 
 // Compares the two runs' states at the start of a frame, and has the straight run play it.
-inline fn Bench.settle(edit self, packer: Packer, frame: Size) {
+simd fn Bench.settle(edit self, packer: Packer, frame: Size) {
+  hint.no_inline()
+  simd512.enable()
   slot = frame % @recent.size
   var found = @differences
   next = @history.difference(frame)
-  for index in 0..row_count {
-    packed = packer.packed_row(@straight, index)
+  packer.pack(@straight, (index, packed) => {
     for lane in 0..lane_count {
       found[lane] |= packed[lane] ^ @oldest[index][lane]
       @oldest[index][lane] ^= next[index][lane]
     }
-  }
+  })
 
   for part in @unsaved {
     for lane in 0..lane_count {

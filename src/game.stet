@@ -8,7 +8,7 @@ pub const side = 8
 pub const pan_size = 15
 const max_score = 4095
 pub const coin_points = 5
-const dash_length = 3
+pub const dash_length = 3
 pub const dash_cooldown = 12
 pub const stun_frames = 6
 pub const min_calm = 32

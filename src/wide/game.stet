@@ -1,10 +1,11 @@
 // The game's rules again, for all the lanes at once. ../game.stet is the plain version, which the
 // tests compare this with, so a change to the rules has to be made in both.
 //
-// A loop over the lanes can't branch, so it works out a whole dash for every sweeper and then keeps
-// as much of it as applies. For the same reason it joins tests with `&`, and not with `and`.
+// A loop over the lanes can't branch, so it works out how far each sweeper goes, which may be
+// nowhere, and then takes the whole path at once. For the same reason it joins tests with `&`.
+import arrays
 import cpu/simd512
-import ../game as plain { Input }
+import ../game as plain { Direction, Input }
 import ../state { Player, player_count }
 import ./rows { Lane, Row, Rows, blend, lane_count, set_lanes }
 
@@ -32,25 +33,63 @@ inline fn score_row(player: Player) -> Int { 18 + 4 * player }  // the rest of s
 inline fn timer_row(player: Player) -> Int { 19 + 4 * player }  // stun, cooldown and held
 
 const square_bits: u8 = 0x3f
+const facing_bits: u8 = 0xc0
+const sideways_bit: u8 = 0x40  // It's set in the place of a sweeper who faces east or west.
 const load_bits: u8 = 0x0f
 const stun_bits: u8 = 0x07
 const cooldown_bits: u8 = 0x78
 const cooldown_unit: u8 = 0x08
 const has_coin_bit: u8 = 0x80
-const nowhere: u8 = 255
+
+// Each table has 64 bytes, since that's the size that a vector looks up in a single instruction.
+const one_bit: [u8; 64] = arrays.filled_by(at => u8(1) << (at % 8))
+
+// For 8 * facing + steps: what that many steps add to a place, modulo 256.
+const strides: [u8; 64] = arrays.filled_by(at => u8.wrap(offset(Direction.all[at / 8 % 4], at % 8)))
+
+// For the difference of two squares, modulo 64: the facing that leads from one to the other, and
+// how many squares lie between them. It's 63 if a dash couldn't get there.
+const gaps: [u8; 64] = arrays.filled_by(gap_for)
 
 // A sweeper moves along a line, which is a row or a column of the floor, with a bit for each
-// square. Its course is its place on that line, plus 8 if it faces north or west. These tables give
-// the squares that are one, two and three ahead on each course, or 0 for one that's past the wall.
-const first_ahead: [u8; 16] = [2, 4, 8, 16, 32, 64, 128, 0, 0, 1, 2, 4, 8, 16, 32, 64]
-const second_ahead: [u8; 16] = [4, 8, 16, 32, 64, 128, 0, 0, 0, 0, 1, 2, 4, 8, 16, 32]
-const third_ahead: [u8; 16] = [8, 16, 32, 64, 128, 0, 0, 0, 0, 0, 0, 1, 2, 4, 8, 16]
-const own_square: [u8; 16] = [1, 2, 4, 8, 16, 32, 64, 128, 1, 2, 4, 8, 16, 32, 64, 128]
+// square. For 8 * facing + its place on that line, this has its course, which is an index of the
+// next two.
+const courses: [u8; 64] = arrays.filled_by(at => {
+  direction = Direction.all[at / 8 % 4]
+  u8(4 * (at % 8) + if direction.dx + direction.dy < 0 { 32 } else { 0 })
+})
 
-// For each direction, what it adds to a course, and what a step adds to a square, modulo 256. A
-// table with fewer than 16 bytes would keep its loop from being vectorized.
-const backward: [u8; 16] = [8, 0, 0, 8, 0, 0, 0, 0, 0, 0, 0, 0, 0, 0, 0, 0]
-const strides: [u8; 16] = [248, 1, 8, 255, 0, 0, 0, 0, 0, 0, 0, 0, 0, 0, 0, 0]
+// For a course + steps: the squares of the line that those steps land on.
+const paths: [u8; 64] = arrays.filled_by(path_for)
+
+// For a course: how many steps of a dash there's room for before the wall.
+const rooms: [u8; 64] = arrays.filled_by(at => u8(path_for(at | plain.dash_length).count_ones()))
+
+fn offset(direction: Direction, steps: Int) -> Int {
+  steps * (plain.side * direction.dy + direction.dx)
+}
+
+fn gap_for(difference: Int) -> u8 {
+  for direction in Direction.all {
+    for gap in 0..plain.dash_length {
+      if offset(direction, gap + 1).floor_mod(64) == difference {
+        return u8(64 * Int(direction) + gap)
+      }
+    }
+  }
+
+  63
+}
+
+fn path_for(at: Int) -> u8 {
+  var path: u8 = 0
+  for steps in 1..=at % 4 {
+    square = at / 4 % 8 + if at >= 32 { -steps } else { steps }
+    if 0 <= square < plain.side { path |= 1 << square }
+  }
+
+  path
+}
 
 // Plays one frame in the lanes that the mask `playing` picks, and leaves the others as they are.
 pub simd fn step(edit games: Rows, inputs: InputRows, playing: Row) {
@@ -66,6 +105,14 @@ inline fn pick(condition: Bool, picked: u8, other: u8) -> u8 {
   if condition { picked } else { other }
 }
 
+// Where one player goes in this frame, in every lane.
+type Moves {
+  steps: Row = rows.zeros,
+  course: Row = rows.zeros,
+  line: Row = rows.zeros,  // A bit for the row or the column that it's moving along.
+  coins: Row = rows.zeros,
+}
+
 inline fn play(edit games: Rows, player: Player, inputs: Row, playing: Row) {
   // In a match that's being shrunk, most players press nothing for most of the time.
   if set_lanes(inputs) == 0 {
@@ -76,9 +123,13 @@ inline fn play(edit games: Rows, player: Player, inputs: Row, playing: Row) {
     return
   }
 
+  var moves = Moves {}
   for lane in 0..lane_count {
-    play_lane(edit games, lane, player, inputs[lane], playing[lane])
+    move(edit games, edit moves, lane, player, inputs[lane], playing[lane])
   }
+
+  loads = sweep(edit games, moves, player)
+  for lane in 0..lane_count { score(edit games, moves, lane, player, loads[lane]) }
 }
 
 inline fn run_timers(edit timers: u8, input: u8, is_dashing: Bool, playing: u8) {
@@ -88,122 +139,115 @@ inline fn run_timers(edit timers: u8, input: u8, is_dashing: Bool, playing: u8) 
   timers = blend(playing, stun | cooldown | (input & dash_bit), timers)
 }
 
-inline fn play_lane(edit games: Rows, lane: Lane, player: Player, input: u8, playing: u8) {
-  timers = games[timer_row(player)][lane]
-  can_act = ((timers & stun_bits) | ~playing) == 0
-  is_dashing = can_act & (timers & cooldown_bits == 0) & (input & ~timers & dash_bit != 0)
-  is_walking = can_act & (input & walk_bit != 0)
+inline fn move(
+  edit games: Rows,
+  edit moves: Moves,
+  lane: Lane,
+  player: Player,
+  input: u8,
+  playing: u8,
+) {
+  (timers, pressed) = (games[timer_row(player)][lane], input & playing)
+  is_dashing = (timers == 0) & (pressed & dash_bit != 0)
+  is_walking = (timers & stun_bits == 0) & (pressed & walk_bit != 0)
   run_timers(edit games[timer_row(player)][lane], input, is_dashing, playing)
 
-  place = games[place_row(player)][lane]
-  (x, y, square) = (place & 7, (place >> 3) & 7, place & square_bits)
-  facing = pick(is_walking, input, place >> 6) & direction_bits
-  is_sideways = facing & 1 != 0
-  course = Int((pick(is_sideways, x, y) | backward[facing]) & 15)
-  (bit1, bit2, bit3) = (first_ahead[course], second_ahead[course], third_ahead[course])
-  square1 = square +% strides[facing]
-  square2 = square1 +% strides[facing]
-  square3 = square2 +% strides[facing]
+  before = games[place_row(player)][lane]
+  place = pick(is_walking, blend(facing_bits, input <<% 6, before), before)
+  is_sideways = place & sideways_bit != 0
+  turned = place >> 3  // The facing and the row.
+  course = courses[pick(is_sideways, blend(7, place, turned), turned) & 63]
+  wanted = min(pick(is_dashing, plain.dash_length, pick(is_walking, 1, 0)), rooms[course & 63])
 
-  tries1 = (is_dashing | is_walking) & (bit1 != 0)
-  takes1 = tries1 & is_free(games, lane, player, square1)
-  tries2 = takes1 & is_dashing & (bit2 != 0)
-  takes2 = tries2 & is_free(games, lane, player, square2)
-  tries3 = takes2 & (bit3 != 0)
-  takes3 = tries3 & is_free(games, lane, player, square3)
-  end = pick(takes3, square3, pick(takes2, square2, pick(takes1, square1, square)))
-  games[place_row(player)][lane] = end | (facing << 6)
+  first_gap = gap_to(place, games[place_row(rival(player, 0))][lane])
+  second_gap = gap_to(place, games[place_row(rival(player, 1))][lane])
+  third_gap = gap_to(place, games[place_row(rival(player, 2))][lane])
+  steps = min(min(wanted, first_gap), min(second_gap, third_gap))
+  games[place_row(player)][lane] = place +% strides[blend(7, steps, turned) & 63]
 
-  // If a dash hit anyone, they're on the last square that it tried.
-  var target =
-    pick(tries3, square3, pick(tries2, square2, pick(tries1 & is_dashing, square1, nowhere)))
-  for nth in 0..player_count - 1 {
-    knock_over(edit games, lane, rival(player, nth), edit target)
-  }
+  // A bad layout can put two rivals on one square, and then only the first is hit.
+  hits = is_dashing & (steps != wanted)
+  misses_first = hits & (steps != first_gap)
+  knock_over(edit games, lane, rival(player, 0), hits & (steps == first_gap))
+  knock_over(edit games, lane, rival(player, 1), misses_first & (steps == second_gap))
+  knock_over(edit games, lane, rival(player, 2), misses_first & (steps != second_gap))
 
-  across = own_square[pick(is_sideways, y, x)]
-  dust = pick(is_sideways, dust_in_row(games, lane, y), dust_in_column(games, lane, across))
-  var load = games[pan_row(player)][lane] & load_bits, swept: u8 = 0
-  sweep(edit load, edit swept, takes1, dust, bit1)
-  sweep(edit load, edit swept, takes2, dust, bit2)
-  sweep(edit load, edit swept, takes3, dust, bit3)
-  remove_dust(edit games, lane, pick(is_sideways, across, swept), pick(is_sideways, swept, across))
+  coin = games[coin_row][lane]
+  gets_coin = (coin >= has_coin_bit) & (gap_to(place, coin >> 1) < steps)
+  games[coin_row][lane] = pick(gets_coin, coin & ~has_coin_bit, coin)
 
-  // This is 64 or more if there's no coin.
-  coin = (games[coin_row][lane] ^ has_coin_bit) >> 1
-  passed = pick(takes1, square1, nowhere)
-  gets_coin = (passed == coin) | (takes2 & (square2 == coin)) | (takes3 & (square3 == coin))
-  games[coin_row][lane] =
-    pick(gets_coin, coin << 1 | (games[coin_row][lane] & 1), games[coin_row][lane])
-
-  // A bin is in a corner, so a dash can only end there.
-  is_home = takes1 & (end == u8(plain.bins[player]))
-  var low = games[pan_row(player)][lane] >> 4
-  low = pick(gets_coin, low + plain.coin_points, low)
-  low = pick(is_home, low + (load & load_bits), low)
-  high = games[score_row(player)][lane]
-  is_over_limit = low >> 4 > ~high
-  games[score_row(player)][lane] = high.saturating_add(low >> 4)
-  games[pan_row(player)][lane] = pick(is_over_limit, ~load_bits, low <<% 4) | pick(is_home, 0, load)
-}
-
-inline fn square_of(games: Rows, lane: Lane, player: Player) -> u8 {
-  games[place_row(player)][lane] & square_bits
+  moves.steps[lane] = steps
+  moves.course[lane] = course
+  moves.line[lane] = one_bit[pick(is_sideways, turned, place) & 63]
+  moves.coins[lane] = pick(gets_coin, 1, 0)
 }
 
 inline fn rival(player: Player, nth: Int) -> Player {
   if nth < player { nth } else { nth + 1 }
 }
 
-inline fn is_free(games: Rows, lane: Lane, player: Player, square: u8) -> Bool {
-  (square != square_of(games, lane, rival(player, 0)))
-    & (square != square_of(games, lane, rival(player, 1)))
-    & (square != square_of(games, lane, rival(player, 2)))
+// Returns how many squares lie between a sweeper and a square that it's facing, or else 3 or more.
+inline fn gap_to(place: u8, square: u8) -> u8 {
+  gaps[(square -% place) & square_bits] ^ (place & facing_bits)
 }
 
-// A bad layout can put two rivals on one square, and then only the first is hit.
-inline fn knock_over(edit games: Rows, lane: Lane, player: Player, edit target: u8) {
-  is_hit = target == square_of(games, lane, player)
-  target = pick(is_hit, nowhere, target)
+inline fn knock_over(edit games: Rows, lane: Lane, player: Player, is_hit: Bool) {
   (timers, pan) = (games[timer_row(player)][lane], games[pan_row(player)][lane])
   games[timer_row(player)][lane] = pick(is_hit, (timers & ~stun_bits) | plain.stun_frames, timers)
   games[pan_row(player)][lane] = pick(is_hit, pan & ~load_bits, pan)
 }
 
-inline fn dust_in_row(games: Rows, lane: Lane, y: u8) -> u8 {
-  is_odd = y & 1 != 0
-  row_0_or_1 = pick(is_odd, games[1][lane], games[0][lane])
-  row_2_or_3 = pick(is_odd, games[3][lane], games[2][lane])
-  row_4_or_5 = pick(is_odd, games[5][lane], games[4][lane])
-  row_6_or_7 = pick(is_odd, games[7][lane], games[6][lane])
-  pick(
-    y & 4 != 0,
-    pick(y & 2 != 0, row_6_or_7, row_4_or_5),
-    pick(y & 2 != 0, row_2_or_3, row_0_or_1),
-  )
-}
-
-inline fn dust_in_column(games: Rows, lane: Lane, column_bit: u8) -> u8 {
-  var dust: u8 = 0
-  for y in 0..plain.side {
-    dust = pick(games[y][lane] & column_bit != 0, dust +% (u8(1) << y), dust)
+// Takes the dust off each lane's path, and returns how much is then in the pan. If that's too much,
+// which is rare, it tries again without the path's last square.
+inline fn sweep(edit games: Rows, moves: Moves, player: Player) -> Row {
+  var steps = rows.zeros
+  for lane in 0..lane_count {
+    is_full = games[pan_row(player)][lane] & load_bits == plain.pan_size
+    steps[lane] = pick(is_full, 0, moves.steps[lane])
   }
 
-  dust
-}
+  loop {
+    var floor = [rows.zeros; plain.side], loads = rows.zeros, excess = rows.zeros
+    for lane in 0..lane_count {
+      is_sideways = games[place_row(player)][lane] & sideways_bit != 0
+      path = paths[(moves.course[lane] | steps[lane]) & 63]
+      (row_bits, column_bits) =
+        (pick(is_sideways, moves.line[lane], path), pick(is_sideways, path, moves.line[lane]))
 
-inline fn sweep(edit load: u8, edit swept: u8, is_there: Bool, dust: u8, bit: u8) {
-  sweeps = is_there & (load < plain.pan_size) & (dust & bit != 0)
-  load += u8(Int(sweeps))
-  swept |= pick(sweeps, bit, 0)
-}
+      // A path is in at most three rows, which are next to each other.
+      var swept = [u8(0); 3]
+      for y in 0..plain.side {
+        (is_on_path, specks) = (row_bits & (1 << y) != 0, games[y][lane] & column_bits)
+        floor[y][lane] = pick(is_on_path, games[y][lane] - specks, games[y][lane])
+        swept[y % 3] = pick(is_on_path, specks, swept[y % 3])
+      }
 
-// Every square that's in one of these rows and one of these columns has to be dusty.
-inline fn remove_dust(edit games: Rows, lane: Lane, row_bits: u8, column_bits: u8) {
-  for y in 0..plain.side {
-    games[y][lane] =
-      pick(row_bits & (u8(1) << y) != 0, games[y][lane] -% column_bits, games[y][lane])
+      count = u8(swept[0].count_ones()) + u8(swept[1].count_ones()) + u8(swept[2].count_ones())
+      loads[lane] = (games[pan_row(player)][lane] & load_bits) + count
+      excess[lane] = loads[lane] & ~load_bits
+    }
+
+    if set_lanes(excess) == 0 {
+      for y in 0..plain.side { games[y] = floor[y] }
+      return loads
+    }
+
+    for lane in 0..lane_count {
+      steps[lane] = steps[lane].saturating_sub(min(excess[lane], 1))
+    }
   }
+}
+
+inline fn score(edit games: Rows, moves: Moves, lane: Lane, player: Player, load: u8) {
+  // A bin is in a corner, so a dash can only end there.
+  square = games[place_row(player)][lane] & square_bits
+  is_home = (moves.steps[lane] != 0) & (square == u8(plain.bins[player]))
+  kept = (games[pan_row(player)][lane] >> 4) + pick(moves.coins[lane] != 0, plain.coin_points, 0)
+  low = pick(is_home, kept + (load & load_bits), kept)
+  high = games[score_row(player)][lane]
+  is_over_limit = low >> 4 > ~high
+  games[score_row(player)][lane] = high.saturating_add(low >> 4)
+  games[pan_row(player)][lane] = pick(is_over_limit, ~load_bits, low <<% 4) | pick(is_home, 0, load)
 }
 
 inline fn advance_world(edit games: Rows, playing: Row) {
@@ -275,7 +319,7 @@ inline fn swapped(a: u32, b: u32, width: Int, low: u32) -> (u32, u32) {
 
 inline fn drop_dust(edit games: Rows, lane: Lane, is_due: Bool) {
   roll = games[rng_row + 3][lane]
-  speck = pick(is_due, own_square[(roll >> 2) & 7], 0)
+  speck = pick(is_due, one_bit[roll >> 2], 0)
   for y in 0..plain.side {
     games[y][lane] = pick(roll >> 5 == u8(y), games[y][lane] | speck, games[y][lane])
   }

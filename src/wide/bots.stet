@@ -17,12 +17,14 @@ pub data Frames {
   delays: [Row; player_count] = [rows.zeros; player_count],
 }
 
-// One player in every lane.
+// One player in every lane. About half of the links take a second draw in each frame, for the
+// delay. So that whole groups of generators can skip it, those links get the first seats.
 type Bot {
+  // For each seat: its generator, and how many values its delay is drawn from, or else 0.
   dice: [Dice; group_count] = [Dice(); group_count],
-
-  // How many values a delay is drawn from, or 0 if the link doesn't draw.
   choices: [u32; lane_count] = [0; lane_count],
+
+  seats: Row = rows.zeros,
   lag: Row = rows.zeros,
   jitter: Row = rows.zeros,  // A mask of the lanes whose delay is the number that's drawn.
   walk: Row = rows.zeros,
@@ -61,7 +63,25 @@ pub fn Bots.new(seed: Int, numbers: [Int; lane_count], leap: Leap, max_delay: La
     }
   }
 
+  for edit bot in made.players { bot.take_seats() }
   made
+}
+
+// Until now, each lane has had the seat with its own number.
+fn Bot.take_seats(edit self) {
+  (dice, choices) = (@dice, @choices)
+  var seat = 0
+  for has_draw in [true, false] {
+    for lane in 0..lane_count {
+      if (choices[lane] != 0) != has_draw { continue }
+      @dice[seat / group_size].set(
+        seat % group_size,
+        dice[lane / group_size].get(lane % group_size),
+      )
+      (@choices[seat], @seats[lane]) = (choices[lane], u8(seat))
+      seat += 1
+    }
+  }
 }
 
 fn Bot.connect(edit self, lane: Int, link: plain.Link) {
@@ -99,39 +119,49 @@ pub simd fn Bots.next(edit self, edit frames: Frames) {
   }
 }
 
-// The walk for each remainder by 5, the last of which is to stand still.
-const walks: [u8; 16] = [4, 5, 6, 7, 0, 0, 0, 0, 0, 0, 0, 0, 0, 0, 0, 0]
+// The encoded walk for each result of `walk_eighths`: north, east, south, west, and standing still.
+const walks: [u8; 16] = [4, 5, 0, 6, 7, 0, 0, 0, 0, 0, 0, 0, 0, 0, 0, 0]
 
 inline fn Bot.next(edit self, edit inputs: Row, edit delays: Row, edit doubts: Row) {
   var rolls = [u64(0); lane_count], draws = [u64(0); lane_count]
   for group in 0..group_count {
     edit dice = @dice[group]
     for at in 0..group_size {
-      lane = group_size * group + at
-      rolls[lane] = dice.peek(at)
+      rolls[group_size * group + at] = dice.peek(at)
       dice.step(at)
-      draws[lane] = scaled(dice.peek(at), @choices[lane])
-      dice.step(at, @choices[lane] != 0)
+    }
+
+    if @choices[group_size * group] == 0 { continue }
+    for at in 0..group_size {
+      seat = group_size * group + at
+      draws[seat] = scaled(dice.peek(at), @choices[seat])
+      dice.step(at, @choices[seat] != 0)
     }
   }
 
+  // Each of a digest's low three bytes is for one of the rows below.
   var digests = [u32(0); lane_count]
-  for lane in 0..lane_count {
-    (low, high) = (u32.wrap(rolls[lane]), u32.wrap(rolls[lane] >> 32))
-    (fraction, drawn) = (u32.wrap(draws[lane]), u32.wrap(draws[lane] >> 32))
-    is_doubtful = (fraction == 0) & (@choices[lane] != 0)
-    digests[lane] = (drawn <<% 8)
-      | (low & 31)
-      | walk_digit(low, high)
-      | if is_doubtful { 1 << 16 } else { 0 }
+  for seat in 0..lane_count {
+    (low, high) = (u32.wrap(rolls[seat]), u32.wrap(rolls[seat] >> 32))
+    (fraction, drawn) = (u32.wrap(draws[seat]), u32.wrap(draws[seat] >> 32))
+    doubt: u32 = if (fraction == 0) & (@choices[seat] != 0) { 1 } else { 0 }
+    digests[seat] = (low & 31) | (walk_eighths(low, high) << 5) | (drawn <<% 8) | (doubt << 16)
+  }
+
+  var short_rolls = rows.zeros, numbers = rows.zeros, seat_doubts = rows.zeros
+  for seat in 0..lane_count {
+    short_rolls[seat] = u8.wrap(digests[seat])
+    numbers[seat] = u8.wrap(digests[seat] >> 8)
+    seat_doubts[seat] = u8.wrap(digests[seat] >> 16)
   }
 
   for lane in 0..lane_count {
-    (roll, drawn) = (u8.wrap(digests[lane]), u8.wrap(digests[lane] >> 8))
+    seat = @seats[lane] & 63
+    (roll, drawn) = (short_rolls[seat], numbers[seat])
     @walk[lane] = if roll & 3 == 0 { walks[roll >> 5] } else { @walk[lane] }
     inputs[lane] = @walk[lane] | if roll & 0b1_1100 == 0 { dash_bit } else { 0 }
     delays[lane] = rows.blend(@jitter[lane], drawn, if drawn == 0 { @lag[lane] } else { 0 })
-    doubts[lane] |= u8.wrap(digests[lane] >> 16)
+    doubts[lane] |= seat_doubts[seat]
   }
 }
 
@@ -141,9 +171,13 @@ inline fn scaled(draw: u64, choices: u32) -> u64 {
   (draw >> 32) * u64(choices) + (((draw & 0xffff_ffff) * u64(choices)) >> 32)
 }
 
-// Returns (roll >> 5) % 5, shifted left by 5. 2^16 is 1 modulo 5, so a roll's quarters add up to
-// something with the same remainder.
-inline fn walk_digit(low: u32, high: u32) -> u32 {
+// A bot's walk is (roll >> 5) % 5. This returns that many fifths, rounded down to eighths, which is
+// 0, 1, 3, 4 or 6. 2^16 is 1 modulo 5, so a roll's quarters add up to something with the same
+// remainder. Dividing that by 32 modulo 5 is multiplying it by 3, and the product wraps to leave
+// only the fraction.
+inline fn walk_eighths(low: u32, high: u32) -> u32 {
   sum = (low & 0xffe0) + (low >> 16) + (high & 0xffff) + (high >> 16)
-  ((sum * 3) % 5) << 5
+  (sum *% three_fifths) >> 29
 }
+
+const three_fifths: u32 = 0x9999_999a  // In units of 2^-32, rounded up.

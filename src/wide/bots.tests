@@ -18,9 +18,13 @@ test "each lane has the plain bots' match" (seed: Int, first: u32, size: u8, max
 
 // A generator gives 0 when its second word is 0, and the library throws that away.
 test "a draw that the library would throw away puts its lane in doubt" {
-  var bots = Bots(1, [1; lane_count], Leap(9), 8), frames = Frames {}
-  bots.players[2].connect(5, :jittery(2))
-  bots.players[2].dice[0].set(5, random.Rng.from_stand_in((1, 2, 3, 4)) else panic("no generator"))
+  var bots = Bots(1, arrays.filled_by(lane => lane), Leap(9), 8), frames = Frames {}
+  edit bot = bots.players[2]
+  lane = bot.jitter.find_last(255) else panic("no link is jittery")
+  seat = Int(bot.seats[lane])
+  rng = random.Rng.from_stand_in((1, 2, 3, 4)) else panic("no generator")
+  bot.dice[seat / group_size].set(seat % group_size, rng)
+
   bots.next(edit frames)
-  expect rows.set_lanes(bots.doubts) == 1 << 5
+  expect rows.set_lanes(bots.doubts) == 1 << lane
 }

@@ -2,7 +2,7 @@
 // each older one as its XOR with the next. Lanes rewind by different amounts, so calls take a mask.
 import hint
 import cpu/simd512
-import ./layout { Packer }
+import ./layout { Packer, quad_count }
 import ./rows { Row, Rows, at_least, lane_count, row_count }
 
 pub type History {
@@ -14,9 +14,10 @@ pub type History {
 pub fn History.new(packer: Packer, games: Rows, capacity: Size) -> History {
   require capacity > 0
 
-  var newest = [rows.zeros; row_count]
-  packer.pack(games, (index, packed) => { newest[index] = packed })
-  History { newest, differences: List.filled(capacity, [rows.zeros; row_count]) }
+  History {
+    newest: packer.snapshots(games),
+    differences: List.filled(capacity, [rows.zeros; row_count]),
+  }
 }
 
 pub inline fn History.difference(self, frame: Size) -> read Rows {
@@ -30,12 +31,13 @@ pub simd fn History.push(edit self, packer: Packer, games: Rows, frame: Size, pl
   simd512.enable()
   edit difference = @differences[frame % @differences.size]
   packer.pack(games, (index, packed) => {
-    for lane in 0..lane_count {
-      change = @newest[index][lane] ^ packed[lane]
-      difference[index][lane] = (difference[index][lane] & ~playing[lane]) | change
+    edit newest = @newest[index]
+    edit stored = difference[index]
+    for at in 0..quad_count {
+      kept = stored.load_le32(4 * at) & ~playing.load_le32(4 * at)
+      stored.store_le32(4 * at, kept | (newest.load_le32(4 * at) ^ packed[at]))
+      newest.store_le32(4 * at, packed[at])
     }
-
-    @newest[index] = packed
   })
 }
 

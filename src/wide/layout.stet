@@ -5,10 +5,12 @@ import hint
 import cpu/simd512
 import ../layout { Layout }
 import ../state { Bit, bit_count }
-import ./rows { Row, RowIndex, Rows, blend, byte_of, lane_count, row_count }
+import ./rows { Row, RowIndex, Rows, byte_of, lane_count, row_count }
 
-// Processors can't rotate bytes, so this module reads a row as words of four lanes each.
-const quad_count = lane_count / 4
+// Processors can't rotate bytes, so this module works on words of four lanes each.
+pub const quad_count = lane_count / 4
+
+pub type Quads = [u32; quad_count]
 
 type Turn = u32 where it < 32
 
@@ -31,7 +33,7 @@ type Shuffle {
 pub type Packer {
   packing: Shuffle,
   unpacking: Shuffle,
-  left_out: [u8; row_count],
+  listed: [u32; row_count],  // Each row's bits that a restore replaces, in all four bytes.
   pub readonly saved: [u8; row_count],
 }
 
@@ -44,7 +46,7 @@ pub fn Packer.new(layout: Layout) -> Packer {
   Packer {
     packing: Shuffle(places),
     unpacking: Shuffle(places.map(((bit, place)) => (place, bit))),
-    left_out: arrays.filled_by(index => byte_of(layout.left_out, index)),
+    listed: arrays.filled_by(index => 0x0101_0101 * u32(~byte_of(layout.left_out, index))),
     saved: arrays.filled_by(index => byte_of(layout.saved, index)),
   }
 }
@@ -91,7 +93,7 @@ fn recipe<n>(target: RowIndex, moves: [Move]) -> Recipe<n> {
   }
 }
 
-inline fn Shuffle.each_row(self, from: Rows, handle: fn(RowIndex, Row)) {
+inline fn Shuffle.each_row(self, from: Rows, handle: fn(RowIndex, Quads)) {
   for recipe in @ones { handle(recipe.target, made_row(recipe.moves, from)) }
   for recipe in @twos { handle(recipe.target, made_row(recipe.moves, from)) }
   for recipe in @threes { handle(recipe.target, made_row(recipe.moves, from)) }
@@ -99,22 +101,31 @@ inline fn Shuffle.each_row(self, from: Rows, handle: fn(RowIndex, Row)) {
   for recipe in @eights { handle(recipe.target, made_row(recipe.moves, from)) }
 }
 
-inline fn made_row<n>(moves: [Move; n], from: Rows) -> Row {
-  var quads = [u32(0); quad_count], row = rows.zeros
+inline fn made_row<n>(moves: [Move; n], from: Rows) -> Quads {
+  var quads = [u32(0); quad_count]
   for nth in 0..n {
     Move { source, turn, mask } = moves[nth]
+    turns = [turn; quad_count]
     for at in 0..quad_count {
-      quads[at] |= from[source].load_le32(4 * at).rotate_left(Int(turn)) & mask
+      quads[at] |= from[source].load_le32(4 * at).rotate_left(Int(turns[at])) & mask
     }
   }
 
-  for at in 0..quad_count { row.store_le32(4 * at, quads[at]) }
-  row
+  quads
 }
 
 // Passes on each row of the games' snapshots, in no particular order.
-pub inline fn Packer.pack(self, games: Rows, handle: fn(RowIndex, Row)) {
+pub inline fn Packer.pack(self, games: Rows, handle: fn(RowIndex, Quads)) {
   @packing.each_row(games, handle)
+}
+
+pub fn Packer.snapshots(self, games: Rows) -> Rows {
+  var snapshots = [rows.zeros; row_count]
+  @pack(games, (index, packed) => {
+    for at in 0..quad_count { snapshots[index].store_le32(4 * at, packed[at]) }
+  })
+
+  snapshots
 }
 
 // Loads the snapshots over the live states, in the lanes that the mask `loading` picks.
@@ -122,10 +133,11 @@ pub simd fn Packer.restore(self, snapshots: Rows, edit live: Rows, loading: Row)
   hint.no_inline()
   simd512.enable()
   @unpacking.each_row(snapshots, (index, loaded) => {
-    left_out = @left_out[index]
+    listed = @listed[index]
     edit row = live[index]
-    for lane in 0..lane_count {
-      row[lane] = blend(loading[lane], (row[lane] & left_out) | loaded[lane], row[lane])
+    for at in 0..quad_count {
+      mask = loading.load_le32(4 * at) & listed
+      row.store_le32(4 * at, (loaded[at] & mask) | (row.load_le32(4 * at) & ~mask))
     }
   })
 }

@@ -11,8 +11,7 @@ test "each lane packs and restores as the plain layout does" (seed: Int, cuts: L
   loading = any_mask(edit rng)
 
   (packer, games) = (Packer(layout), rows_of(saved))
-  var snapshots = [rows.every_lane; row_count]
-  packer.pack(games, (index, packed) => { snapshots[index] = packed })
+  snapshots = packer.snapshots(games)
   var restored = rows_of(live)
   packer.restore(snapshots, edit restored, loading)
   for lane in 0..lane_count {

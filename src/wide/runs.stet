@@ -11,7 +11,7 @@ import ../state { player_count }
 import ./bots { Bots, Frames }
 import ./game { InputRows }
 import ./history { History }
-import ./layout { Packer }
+import ./layout { Packer, quad_count }
 import ./rows { Row, RowIndex, Rows, at_least, blend, lane_count, row_count, set_lanes }
 
 // The bits of one row that the layout doesn't save, and so that the history can't give back.
@@ -106,9 +106,9 @@ simd fn Bench.play_tick(edit self, packer: Packer, tick: Size, oldest: Size, fra
   }
 
   var deepest: u8 = 0
+  for lane in 0..lane_count { deepest = max(deepest, reach[lane]) }
   overtime = u8(tick - saved_count)
   for lane in 0..lane_count {
-    deepest = max(deepest, reach[lane])
     @rewinds[lane] += u32(min(reach[lane], 1))
     @replayed_frames[lane] += u32(reach[lane].saturating_sub(overtime))
   }
@@ -157,14 +157,22 @@ simd fn Bench.settle(edit self, packer: Packer, frame: Size) {
   hint.no_inline()
   simd512.enable()
   slot = frame % @recent.size
-  var found = @differences
-  next = @history.difference(frame)
+  var mismatches = [u32(0); quad_count]
   packer.pack(@straight, (index, packed) => {
-    for lane in 0..lane_count {
-      found[lane] |= packed[lane] ^ @oldest[index][lane]
-      @oldest[index][lane] ^= next[index][lane]
+    for at in 0..quad_count {
+      mismatches[at] |= packed[at] ^ @oldest[index].load_le32(4 * at)
     }
   })
+
+  var found = rows.zeros
+  for at in 0..quad_count {
+    found.store_le32(4 * at, mismatches[at] | @differences.load_le32(4 * at))
+  }
+
+  next = @history.difference(frame)
+  for index in 0..row_count {
+    for lane in 0..lane_count { @oldest[index][lane] ^= next[index][lane] }
+  }
 
   for part in @unsaved {
     for lane in 0..lane_count {

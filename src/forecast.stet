@@ -20,6 +20,16 @@ pub type Forecast {
 
 pub fn Forecast.new() -> Forecast { Forecast {} }
 
+// Takes a match up at the end of these frames, in which nothing has gone wrong.
+pub fn Forecast.after(frames: [Frame], straight: State) -> Forecast {
+  var last_arrival = 0
+  for at in max(frames.size - runs.max_delay, 0)..frames.size {
+    last_arrival = max(last_arrival, at + frames[at].longest_delay())
+  }
+
+  Forecast { frame: frames.size, straight, last_arrival }
+}
+
 // Returns what `compare.check` would find. `known` has followed some of these frames already.
 pub fn first_desync(layout: Layout, frames: [Frame], known: Forecast = Forecast()) -> Desync? {
   tested claim result == compare.check(layout, frames).desync
@@ -34,11 +44,11 @@ pub fn first_desync(layout: Layout, frames: [Frame], known: Forecast = Forecast(
 pub fn Forecast.follow(edit self, layout: Layout, frames: [Frame]) {
   if @desync is not none { return }
 
+  cleared = layout.cleared_bits()
   var straight = @straight, last_arrival = @last_arrival
   for at in @frame..frames.size {
-    delays = frames[at].delays
-    arrival = at + max(max(delays[0], delays[1]), max(delays[2], delays[3]))
-    if arrival > max(last_arrival, at) and not layout.can_hold(straight) {
+    arrival = at + frames[at].longest_delay()
+    if arrival > max(last_arrival, at) and have_a_bit_in_common(straight, cleared) {
       @desync = desync_at(at, straight, layout)
       return
     }
@@ -48,6 +58,12 @@ pub fn Forecast.follow(edit self, layout: Layout, frames: [Frame]) {
   }
 
   (@frame, @straight, @last_arrival) = (frames.size, straight, last_arrival)
+}
+
+inline fn have_a_bit_in_common(a: State, b: State) -> Bool {
+  var common: u64 = 0
+  for index in 0..state.word_count { common |= a.words[index] & b.words[index] }
+  common != 0
 }
 
 fn desync_at(frame: Size, straight: State, layout: Layout) -> Desync {

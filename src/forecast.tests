@@ -36,3 +36,18 @@ test "a rewind that's replayed over by a later one does no harm" {
   frames[7].delays[1] = u8(each(3, 4))
   expect first_desync(layout, frames) is none
 }
+
+test "a field that's left out isn't taken for one that's too narrow" {
+  var known = Forecast()
+  known.follow(layout_with(:sweeper(1, :x), 0), [Frame { delays: [1, 0, 0, 0] }; 3])
+  expect known.desync is none and known.frame == 3
+}
+
+test "a match that's taken up part of the way through remembers the inputs that are on their way" {
+  layout = layout_with(:world(:clock), 8)
+  var frames = List.filled(260, Frame {})
+  frames[256].delays[0] = 1
+  frames[2].delays[3] = u8(each(254, 255))
+  known = Forecast.after(frames[..256], runs.straight(frames)[256])
+  expect (first_desync(layout, frames, known) is none) == (frames[2].delays[3] == 255)
+}

@@ -3,6 +3,7 @@
 // Fields are packed end to end, lowest bit first, and may cross from one word into the next.
 part proofs/layout
 
+import arrays
 import ./state { Bit, Field, State, Width, Words, bit_count, is_set, word_count }
 
 pub data Snapshot { words: Words }
@@ -76,15 +77,9 @@ pub fn Layout.saved_width(self, field: Field) -> Int {
 
 pub fn Layout.leaves_out_any(self) -> Bool { @left_out != [0; word_count] }
 
-// Whether none of the state's values is too wide for the bits that its field is given. A field
-// that's left out isn't cut short, so it doesn't count.
-pub inline fn Layout.can_hold(self, game: State) -> Bool {
-  var lost: u64 = 0
-  for index in 0..word_count {
-    lost |= game.words[index] & ~(@saved[index] | @left_out[index])
-  }
-
-  lost == 0
+// Returns the bits that a restore clears, which are the high ones of fields that are too narrow.
+pub fn Layout.cleared_bits(self) -> State {
+  State { words: arrays.filled_by(index => ~(@saved[index] | @left_out[index])) }
 }
 
 // Returns where a bit of the state goes in the snapshot, if it's saved.

@@ -17,6 +17,10 @@ pub data Frame {
   delays: [u8; player_count] = [0; player_count],
 }
 
+pub inline fn Frame.longest_delay(self) -> u8 {
+  max(max(@delays[0], @delays[1]), max(@delays[2], @delays[3]))
+}
+
 // How much work a run with rewinds took.
 pub data Effort { rewinds: Int = 0, replayed_frames: Int = 0 }
 

@@ -12,7 +12,7 @@ import ./runs { Frame }
 import ./state { Player, State, player_count }
 import ./wide/game as wide_game { dash_bit }
 import ./wide/rows { lane_count }
-import ./wide/screen
+import ./wide/screen { Screening }
 
 pub data Reproduction {
   frames: List<Frame>,
@@ -43,6 +43,7 @@ type Shrinker {
   layout: Layout,
   frames: List<Frame>,  // The simplest failing match so far.
   desync: Desync,
+  meter: Meter,
   budget: Int,
 }
   claim every method {
@@ -65,7 +66,7 @@ pub fn shrink(
   claim result.desync.field == desync.field
   claim result.frames.size <= (old frames).size
 
-  var shrinker = Shrinker { layout, frames, desync, budget }
+  var shrinker = Shrinker { layout, meter: Meter(frames), frames, desync, budget }
   shrinker.cut_tail()
 
   // A short rewind at every frame is cheap to play, and catches a bad value as soon as it appears.
@@ -123,14 +124,25 @@ fn Shrinker.try_until_kept(
   length: Size,
   known: Forecast,
 ) -> Size? {
-  hopeful = @hopeful_lanes(change, starts, length, known)
-  meter = Meter(@frames)
+  screening = @screen(change, starts, length, known)
   for lane, start in starts {
     if @budget <= 0 { break }
 
     end = min(start + length, @frames.size)
-    @budget -= meter.cost_after(@frames, start, end, change)
-    if (hopeful >> lane) & 1 == 1 and @keep_if_failing(edited(@frames, start, end, change), known) {
+    price = @meter.cost_after(@frames, start, end, change)
+    @budget -= price
+    if screening is some(found) and (found.overflows >> lane) & 1 == 0 { continue }
+
+    candidate = edited(@frames, start, end, change)
+    head_start = match screening {
+      some(found) => Forecast.after(candidate[..found.safe_frames], State {
+        words: rows.words_in(found.states, lane),
+      })
+      none => known
+    }
+
+    if @keep_if_failing(candidate, head_start) {
+      @meter.whole = price
       return start
     }
   }
@@ -138,24 +150,21 @@ fn Shrinker.try_until_kept(
   none
 }
 
-// Returns a bit for each edit that isn't ruled out. A field that's too narrow can only go wrong if
-// the straight run overflows it, but there's no such test for one that's left out.
-fn Shrinker.hopeful_lanes(
+// A field that's too narrow can only go wrong if the straight run overflows it, but there's no such
+// test for one that's left out. Returns none if every edit has to be tried.
+fn Shrinker.screen(
   self,
   change: Edit,
   starts: [Size],
   length: Size,
   known: Forecast,
-) -> u64 {
+) -> Screening? {
   field = @desync.field
-  width = @layout.saved_width(field)
-  if width == 0 or known.desync is not none or starts.size < fewest_to_screen {
-    return u64.max_value()
+  if @layout.saved_width(field) == 0 or known.desync is not none or starts.size < fewest_to_screen {
+    return none
   }
 
-  var lost = State { words: [0; state.word_count] }
-  lost.set(field, field.largest() >> width << width)
-  screen.overflows(@frames, known.straight, starts, length, effect_on_inputs(change), lost.words)
+  screen.screen(@layout, field, @frames, known.straight, starts, length, effect_on_inputs(change))
 }
 
 fn effect_on_inputs(change: Edit) -> screen.Change {
@@ -179,8 +188,9 @@ fn Shrinker.cut_tail(edit self) {
 fn Shrinker.attempt(edit self, take candidate: List<Frame>) {
   proved require candidate.size <= @frames.size
 
-  @budget -= cost(candidate)
-  _ = @keep_if_failing(candidate, Forecast())
+  meter = Meter(candidate)
+  @budget -= meter.whole
+  if @keep_if_failing(candidate, Forecast()) { @meter = meter }
 }
 
 // Keeps the candidate if it fails in the same field. Nothing else changes the frames.
@@ -198,15 +208,13 @@ fn Shrinker.keep_if_failing(edit self, take candidate: List<Frame>, known: Forec
 // How many frames the two runs of a match play between them.
 fn cost(frames: [Frame]) -> Int { 2 * (frames.size + 1) + runs.effort(frames).replayed_frames }
 
-// Works out the cost of each edit of one match from the frames around the edit.
+// Works out the cost of each edit of one match from the frames around the edit. No edit makes a
+// delay longer, so only the whole match's cost has to change when one is kept.
 type Meter { whole: Int, longest_delay: u8 }
 
 fn Meter.new(frames: [Frame]) -> Meter {
   var longest_delay: u8 = 0
-  for frame in frames {
-    for delay in frame.delays { longest_delay = max(longest_delay, delay) }
-  }
-
+  for frame in frames { longest_delay = max(longest_delay, frame.longest_delay()) }
   Meter { whole: cost(frames), longest_delay }
 }
 

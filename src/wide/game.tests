@@ -1,6 +1,6 @@
 import random { Rng }
 import ../state { State }
-import ./helpers { any_words, rows_of, words_in }
+import ./helpers { any_words, rows_of }
 
 fn any_input(edit rng: Rng) -> Input {
   Input { walk: plain.Direction.all.get(rng.below(5)), dash: rng.chance(0.4) }
@@ -42,7 +42,7 @@ fn expect_same_as_plain(take games: List<State>, frame_count: Size, edit rng: Rn
     }
 
     step(edit wide, codes, playing)
-    for lane in 0..lane_count { expect words_in(wide, lane) == games[lane].words }
+    for lane in 0..lane_count { expect rows.words_in(wide, lane) == games[lane].words }
   }
 }
 

@@ -1,7 +1,7 @@
-// Ways to put words into one lane and take them out, which this folder's tests share.
+// Ways to fill the lanes, which this folder's tests share.
 import random { Rng }
 import ../state { Words }
-import ./rows { Lane, Rows, byte_of, lane_count, row_count }
+import ./rows { Rows, byte_of, lane_count, row_count }
 
 pub fn rows_of(words: [Words]) -> Rows {
   var made = [rows.zeros; row_count]
@@ -10,15 +10,6 @@ pub fn rows_of(words: [Words]) -> Rows {
   }
 
   made
-}
-
-pub fn words_in(all: Rows, lane: Lane) -> Words {
-  var words: Words = [0; 4]
-  for index in 0..row_count {
-    words[index / 8] |= u64(all[index][lane]) << (8 * (index % 8))
-  }
-
-  words
 }
 
 pub fn any_words(edit rng: Rng) -> Words { [rng.next(), rng.next(), rng.next(), rng.next()] }

@@ -1,7 +1,7 @@
 import arrays
 import random
 import ../helpers { full_layout }
-import ./helpers as wide_helpers { any_words, rows_of, words_in }
+import ./helpers as wide_helpers { any_words, rows_of }
 import ../state
 
 const capacity = 5
@@ -23,7 +23,7 @@ test "each lane's history agrees with a list of whole snapshots" (seed: Int) {
     history.rewind(oldest, tick, tick, arrays.filled_by(lane => u8(tick - firsts[lane])))
     for lane, first in firsts {
       models[lane].truncate(first + 1)
-      expect words_in(history.newest, lane) == models[lane][first]
+      expect rows.words_in(history.newest, lane) == models[lane][first]
     }
 
     for frame in oldest..=tick {

@@ -1,7 +1,7 @@
 import random
 import ../helpers { layout_of, shuffled_entries }
 import ../state { Field, State }
-import ./helpers as wide_helpers { any_mask, any_words, rows_of, words_in }
+import ./helpers as wide_helpers { any_mask, any_words, rows_of }
 
 test "each lane packs and restores as the plain layout does" (seed: Int, cuts: List<(Field, u8)>) {
   var rng = random.new(seed)
@@ -16,9 +16,9 @@ test "each lane packs and restores as the plain layout does" (seed: Int, cuts: L
   packer.restore(snapshots, edit restored, loading)
   for lane in 0..lane_count {
     snapshot = layout.pack(State { words: saved[lane] })
-    expect words_in(snapshots, lane) == snapshot.words
+    expect rows.words_in(snapshots, lane) == snapshot.words
 
     loaded = layout.restore(snapshot, State { words: live[lane] }).words
-    expect words_in(restored, lane) == if loading[lane] == 0 { live[lane] } else { loaded }
+    expect rows.words_in(restored, lane) == if loading[lane] == 0 { live[lane] } else { loaded }
   }
 }

@@ -28,6 +28,15 @@ pub fn spread(words: Words) -> Rows {
   rows
 }
 
+pub fn words_in(all: Rows, lane: Lane) -> Words {
+  var words: Words = [0; state.word_count]
+  for index in 0..row_count {
+    words[index / 8] |= u64(all[index][lane]) << (8 * (index % 8))
+  }
+
+  words
+}
+
 // Returns a number with a bit for each lane that isn't 0.
 pub inline fn set_lanes(row: Row) -> u64 {
   var found: u64 = 0

@@ -1,6 +1,6 @@
 import ../bots as plain_bots
+import ../helpers { layout_of, shuffled_entries }
 import ../runs as plain_runs
-import ../state { Field }
 
 type Length = Int where 1 <= it <= 9
 
@@ -12,17 +12,23 @@ test "a lane overflows just when its own match does" (seed: Int, length: Length,
     .filled_by(lane_count, lane => Size(gap + lane * (length + gap / 8)))
     .filter(start => start < frames.size)
 
-  var watched = State { words: [0; 4] }
-  watched.set(field, field.largest() >> width << width)
+  // Another field overflows too, which mustn't count against this one.
+  cuts = [(field, u8(width)), (:sweeper(2, :score), 4)]
+  layout = layout_of(shuffled_entries(seed, cuts))
   from = plain_runs.straight(frames)[gap]
-  found = overflows(frames, from, starts, length, change, watched.words)
+  found = screen(layout, field, frames, from, starts, length, change)
   for lane, start in starts {
     var edited = copy frames
     end = min(start + length, frames.size)
     for edit frame in edited[start..end] { frame.inputs[1].walk = none }
     if change is :drop { edited.remove_range(start, end) }
 
-    played = plain_runs.straight(edited)[gap..edited.size]
-    expect ((found >> lane) & 1 == 1) == played.any(state => state.get(field) >> width != 0)
+    states = plain_runs.straight(edited)
+    overflows = states[gap..edited.size].any(state => state.get(field) >> width != 0)
+    expect ((found.overflows >> lane) & 1 == 1) == overflows
+    expect rows.words_in(found.states, lane) == states[found.safe_frames].words
+    expect states[gap..found.safe_frames].all(
+      state => cuts.all(((cut, bits)) => state.get(cut) >> bits == 0)
+    )
   }
 }

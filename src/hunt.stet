@@ -9,7 +9,7 @@ import ./wide/bots as wide_bots { Bots }
 import ./wide/dice { Leap }
 import ./wide/layout as wide_layout { Packer }
 import ./wide/rows { lane_count }
-import ./wide/runs as wide_runs
+import ./wide/runs as wide_runs { Tally }
 import ./forecast
 
 pub type MatchCount = Int where it >= 1
@@ -23,6 +23,10 @@ pub data Outcome { matches_played: Int = 0, effort: Effort = Effort {}, desync: 
 // Matches run side by side in batches. These start small, since most bad layouts fail at once.
 const first_batch = 4 * lane_count
 const largest_batch = 64 * lane_count
+
+// The lanes take as long for one match as for 64, so a hunt this small is quicker without them.
+const most_plain_matches = 16
+const plain_batch = 4
 
 // Matches count from 1.
 pub fn Plan.match_at(self, number: Int) -> List<Frame> {
@@ -38,22 +42,20 @@ pub fn search(layout: Layout, plan: Plan) -> Outcome {
     compare.check(layout, plan.match_at(number)).desync is none
   }
 
+  if plan.matches <= most_plain_matches { return search_plainly(layout, plan) }
+
   (packer, leap) = (Packer(layout), Leap(plan.frames))
   var outcome = Outcome {}
   while outcome.matches_played < plan.matches {
     done = outcome.matches_played
     size =
       min((3 * min(done, largest_batch)).clamp(first_batch, largest_batch), plan.matches - done)
-    for clean_effort in play_batch(packer, plan, leap, done + 1, size) {
-      outcome.matches_played += 1
-      verdict = match clean_effort {
-        some(effort) => Verdict { desync: none, effort }
-        none => verdict_on(layout, plan.match_at(outcome.matches_played))
-      }
+    for entry in play_batch(packer, plan, leap, done + 1, size) {
+      outcome.add(match entry.tally {
+        some(tally) => Verdict { desync: none, effort: tally.effort() }
+        none => verdict_on(layout, plan.match_at(outcome.matches_played + 1))
+      })
 
-      outcome.effort.rewinds += verdict.effort.rewinds
-      outcome.effort.replayed_frames += verdict.effort.replayed_frames
-      outcome.desync = verdict.desync
       if outcome.desync is not none { return outcome }
     }
   }
@@ -61,38 +63,69 @@ pub fn search(layout: Layout, plan: Plan) -> Outcome {
   outcome
 }
 
+fn search_plainly(layout: Layout, plan: Plan) -> Outcome {
+  claim 1 <= result.matches_played <= plan.matches
+  claim result.desync == compare.check(layout, plan.match_at(result.matches_played)).desync
+  claim result.desync is not none or result.matches_played == plan.matches
+  claim every number in 1..result.matches_played {
+    compare.check(layout, plan.match_at(number)).desync is none
+  }
+
+  var outcome = Outcome {}
+  while outcome.matches_played < plan.matches {
+    done = outcome.matches_played
+    size = min(plain_batch, plan.matches - done)
+    for verdict in parallel.filled_by(
+      size,
+      i => compare.check(layout, plan.match_at(done + i + 1)),
+    ) {
+      outcome.add(verdict)
+      if outcome.desync is not none { return outcome }
+    }
+  }
+
+  outcome
+}
+
+inline fn Outcome.add(edit self, verdict: Verdict) {
+  @matches_played += 1
+  @effort.rewinds += verdict.effort.rewinds
+  @effort.replayed_frames += verdict.effort.replayed_frames
+  @desync = verdict.desync
+}
+
+// For a match that the lanes didn't clear. It has almost always gone wrong, and this says where.
 fn verdict_on(layout: Layout, frames: [Frame]) -> Verdict {
   Verdict { desync: forecast.first_desync(layout, frames), effort: runs.effort(frames) }
 }
 
-// Returns the effort of each match that's found to be clean, from the one numbered `first`.
-fn play_batch(packer: Packer, plan: Plan, leap: Leap, first: Int, size: Size) -> List<Effort?> {
-  var numbers = List.filled_by(size, at => first + at)
-  delays = parallel
-    .map(numbers.chunks(lane_count).list(), group => {
-      lineup = plan.lineup(group, leap)
-      List.filled_by(group.size, lane => lineup.longest_delay(lane))
-    })
-    .flatten()
+// One match of a batch. It has a tally once the lanes have played it and found it clean.
+data Entry { offset: u16, longest_delay: u8 = 0, tally: Tally? = none }
 
-  // A group takes as long as its deepest rewinds do, so like goes with like. The slowest start
-  // first.
-  numbers.sort_by_int(number => -Int(delays[number - first]))
-  groups = numbers.chunks(lane_count).map(group => group.sorted())
-  results = parallel.map(
-    groups,
-    group => wide_runs.clean_efforts(packer, plan.lineup(group, leap), plan.frames),
-  )
+// Plays the matches from the one numbered `first`, and returns them in order.
+fn play_batch(packer: Packer, plan: Plan, leap: Leap, first: Int, size: Size) -> List<Entry> {
+  var entries = List.filled_by(size, offset => Entry { offset: u16(offset) })
+  entries.parallel_chunks(lane_count, (_, edit group) => {
+    lineup = plan.lineup(first, group, leap)
+    for lane, edit entry in group { entry.longest_delay = lineup.longest_delay(lane) }
+  })
 
-  var efforts = List<Effort?>.filled(size, none)
-  for at, group in groups {
-    for lane, number in group { efforts[number - first] = results[at][lane] }
-  }
+  // A group takes as long as its deepest rewinds do, so like goes with like, the slowest first.
+  entries.sort_by(entry => ~entry.longest_delay)
+  entries.parallel_chunks(lane_count, (_, edit group) => {
+    // If the earliest match goes wrong, the rest don't matter. That's the one to have in lane 0.
+    group.sort_by(entry => entry.offset)
+    tallies = wide_runs.tally_clean_matches(packer, plan.lineup(first, group, leap), plan.frames)
+    for lane, edit entry in group { entry.tally = tallies[lane] }
+  })
 
-  efforts
+  entries.sort_by(entry => entry.offset)
+  entries
 }
 
 // Any spare lanes repeat the last match.
-fn Plan.lineup(self, numbers: [Int], leap: Leap) -> Bots {
-  Bots(@seed, arrays.filled_by(lane => numbers[min(lane, numbers.size - 1)]), leap, @max_delay)
+fn Plan.lineup(self, first: Int, group: [Entry], leap: Leap) -> Bots {
+  numbers: [Int; lane_count] =
+    arrays.filled_by(lane => first + group[min(lane, group.size - 1)].offset)
+  Bots(@seed, numbers, leap, @max_delay)
 }

@@ -15,7 +15,7 @@ const top_term: Polynomial = [
 ]
 
 // Some number of steps, as x to that power.
-pub type Leap { terms: Polynomial }
+pub type Leap { terms: Polynomial, term_count: Int where 0 <= it <= 256 }
 
 pub fn Leap.new(steps: Size) -> Leap {
   var terms: Polynomial = [1, 0, 0, 0]
@@ -24,7 +24,7 @@ pub fn Leap.new(steps: Size) -> Leap {
     if (steps >> bit) & 1 == 1 { terms = times_x(terms) }
   }
 
-  Leap { terms }
+  Leap { terms, term_count: min(steps, 255) + 1 }
 }
 
 inline fn has_term(terms: Polynomial, power: Int) -> Bool {
@@ -88,7 +88,7 @@ pub inline fn Dice.step(edit self, at: Int, is_used: Bool = true) {
 pub simd fn Dice.after(self, leap: Leap) -> Dice {
   simd512.enable()
   var dice = self, total = Dice {}
-  for power in 0..256 {
+  for power in 0..leap.term_count {
     mask = if has_term(leap.terms, power) { u64.max_value() } else { 0 }
     for word in 0..4 {
       for at in 0..group_size { total.words[word][at] ^= dice.words[word][at] & mask }

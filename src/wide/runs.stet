@@ -14,6 +14,13 @@ import ./history { History }
 import ./layout { Packer, quad_count }
 import ./rows { Row, RowIndex, Rows, at_least, blend, lane_count, row_count, set_lanes }
 
+// One match's effort, in half the space.
+pub data Tally { rewinds: u32, replayed_frames: u32 }
+
+pub fn Tally.effort(self) -> Effort {
+  Effort { rewinds: @rewinds, replayed_frames: @replayed_frames }
+}
+
 // The bits of one row that the layout doesn't save, and so that the history can't give back.
 type Unsaved {
   index: RowIndex,
@@ -33,9 +40,9 @@ type Bench {
   unsaved: List<Unsaved>,
 }
 
-// Returns the effort of each match whose two runs were the same, and none for the rest. If the
+// Returns a tally for each match whose two runs were the same, and none for the rest. If the
 // match in lane 0 goes wrong, it stops there and returns none for them all.
-pub simd fn clean_efforts(packer: Packer, lineup: Bots, frame_count: Size) -> List<Effort?> {
+pub simd fn tally_clean_matches(packer: Packer, lineup: Bots, frame_count: Size) -> List<Tally?> {
   simd512.enable()
   var bots = copy lineup  // Only this function's own variables are sure to be aligned for vectors.
   var longest: u8 = 0
@@ -58,7 +65,7 @@ pub simd fn clean_efforts(packer: Packer, lineup: Bots, frame_count: Size) -> Li
 
   List.filled_by(lane_count, lane => {
     if faults[lane] != 0 or bots.doubts[lane] != 0 { return none }
-    Effort { rewinds: bench.rewinds[lane], replayed_frames: bench.replayed_frames[lane] }
+    Tally { rewinds: bench.rewinds[lane], replayed_frames: bench.replayed_frames[lane] }
   })
 }
 

@@ -17,7 +17,7 @@ fn expect_same_as_plain(layout: Layout, seed: Int, size: Size, max_delay: Lag) -
 
   expected.swap(0, expected.find_where(((_, effort)) => effort is not none) else 0)
   bots = Bots(seed, arrays.filled_by(lane => expected[lane].0), Leap(size), max_delay)
-  efforts = clean_efforts(Packer(layout), bots, size)
+  efforts = tally_clean_matches(Packer(layout), bots, size).map(tally => tally?.effort())
   expect efforts == expected.map(((_, effort)) => effort)
   efforts.count(effort => effort is not none)
 }
@@ -61,5 +61,5 @@ test "delays can be as long as is allowed, and longer than the match" {
 
 test "it stops early if the first match goes wrong" {
   bots = Bots(1, [1; lane_count], Leap(1 << 40), 8)
-  expect clean_efforts(Packer(Layout.empty()), bots, 1 << 40) == List.filled(lane_count, none)
+  expect tally_clean_matches(Packer(Layout.empty()), bots, 1 << 40) == List.filled(lane_count, none)
 }

@@ -20,7 +20,7 @@ pub fn make_match(seed: Int, number: Int, frame_count: Size, max_delay: Lag) -> 
   local_player = rng.below(player_count)
   for player in 0..player_count {
     link = if player == local_player { Link.local } else { remote_link(edit rng, max_delay) }
-    var input = Input {}
+    var input = Input()
     for edit frame in frames {
       input = next_input(rng.next(), input)
       frame.inputs[player] = input
@@ -53,5 +53,5 @@ fn next_delay(edit rng: Rng, link: Link) -> u8 {
 // bins are. It holds dash down in one frame of eight.
 fn next_input(dice: u64, previous: Input) -> Input {
   new_walk = Direction.all.get(Int((dice >> 5) % 5))  // The fifth choice is to stand still.
-  Input { walk: if dice & 3 == 0 { new_walk } else { previous.walk }, dash: (dice >> 2) & 7 == 0 }
+  Input(if dice & 3 == 0 { new_walk } else { previous.walk }, dash: (dice >> 2) & 7 == 0)
 }

@@ -26,8 +26,27 @@ pub table Direction | dx: Int | dy: Int {
   west              | -1      | 0
 }
 
-// What one player is pressing. The default is nothing.
-pub data Input { walk: Direction? = none, dash: Bool = false }
+// What one player is pressing. As a table it takes one byte, where a record would take three.
+pub table Input | walk: Direction? | dash: Bool {
+  stand         | none             | false
+  walk_north    | :north           | false
+  walk_east     | :east            | false
+  walk_south    | :south           | false
+  walk_west     | :west            | false
+  dash_ahead    | none             | true
+  dash_north    | :north           | true
+  dash_east     | :east            | true
+  dash_south    | :south           | true
+  dash_west     | :west            | true
+}
+
+// The default is to press nothing.
+pub inline fn Input.new(walk: Direction? = none, dash: Bool = false) -> Input {
+  claim result.walk == walk and result.dash == dash
+
+  way = if walk is some(direction) { 1 + Int(direction) } else { 0 }
+  Input.all[if dash { 5 + way } else { way }]
+}
 
 pub type Inputs = [Input; player_count]
 

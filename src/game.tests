@@ -1,8 +1,8 @@
 import ./state { Field }
 
-const east = Input { walk: :east }
-const west = Input { walk: :west }
-const dash_east = Input { walk: :east, dash: true }
+const east = Input(walk: :east)
+const west = Input(walk: :west)
+const dash_east = Input(walk: :east, dash: true)
 
 fn start_with(changes: [(Field, u64)]) -> State {
   var game = start()
@@ -13,7 +13,7 @@ fn start_with(changes: [(Field, u64)]) -> State {
 // Plays a frame for each of the first player's inputs, while the others stand still.
 fn after(from: State, inputs: [Input]) -> State {
   var game = from
-  for input in inputs { game = step(game, [input, Input {}, Input {}, Input {}]) }
+  for input in inputs { game = step(game, [input, Input(), Input(), Input()]) }
   game
 }
 
@@ -35,19 +35,19 @@ test "a full pan leaves the dust, and a score stops at its limit" {
 }
 
 test "walls and rivals stop a walk" {
-  expect square_of(after(start(), [west, Input { walk: :north }]), 0) == 0
+  expect square_of(after(start(), [west, Input(walk: :north)]), 0) == 0
 
   blocked = after(start(), [east; 9])
   expect square_of(blocked, 0) == 6 and blocked.get(:sweeper(1, :stun)) == 0
 }
 
 test "a dash goes three squares, and needs a new press after its cooldown" {
-  hold = Input { dash: true }
+  hold = Input(dash: true)
   dashed = after(start(), [dash_east])
   expect square_of(dashed, 0) == 3
   expect square_of(after(dashed, [hold; 20]), 0) == 3
-  expect square_of(after(after(dashed, [Input {}; 11]), [hold]), 0) == 3
-  expect square_of(after(after(dashed, [Input {}; 12]), [hold]), 0) == 6
+  expect square_of(after(after(dashed, [Input(); 11]), [hold]), 0) == 3
+  expect square_of(after(after(dashed, [Input(); 12]), [hold]), 0) == 6
 }
 
 test "a dash into a rival empties its pan, and costs it six turns" {
@@ -55,9 +55,9 @@ test "a dash into a rival empties its pan, and costs it six turns" {
   expect square_of(game, 0) == 1 and game.get(:sweeper(1, :load)) == 0
 
   // The rival lost its first turn in the frame of the dash.
-  for _ in 0..5 { game = step(game, [Input {}, east, Input {}, Input {}]) }
+  for _ in 0..5 { game = step(game, [Input(), east, Input(), Input()]) }
   expect square_of(game, 1) == 2
-  expect square_of(step(game, [Input {}, east, Input {}, Input {}]), 1) == 3
+  expect square_of(step(game, [Input(), east, Input(), Input()]), 1) == 3
 }
 
 test "a coin is worth five points, once" {

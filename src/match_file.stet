@@ -88,8 +88,8 @@ fn parse_frame(line: Line) -> Frame {
 fn parse_buttons(buttons: Str) -> Input? {
   dash = buttons.ends_with("!")
   letter = buttons.trim_suffix("!")
-  if letter == symbol(none) { return Input { dash } }
-  Input { walk: try Direction.all.first_where(way => symbol(way) == letter), dash }
+  if letter == symbol(none) { return Input(dash: dash) }
+  Input(walk: try Direction.all.first_where(way => symbol(way) == letter), dash)
 }
 
 fn parse_delay(digits: Str) -> u8? { u8.of(try digits.to_u64()) }

@@ -5,12 +5,7 @@ fn mistake_in(text: Str) -> Text {
 
 test "the format, worked by hand" {
   busy = Frame {
-    inputs: [
-      Input { walk: :north },
-      Input { dash: true },
-      Input { walk: :west, dash: true },
-      Input {},
-    ],
+    inputs: [Input(walk: :north), Input(dash: true), Input(walk: :west, dash: true), Input()],
     delays: [0, 0, 255, 1],
   }
 

@@ -21,11 +21,11 @@ fn newest_known(frames: [Frame], player: Int, frame: Int, tick: Int) -> Input {
     if at + frames[at].delays[player] <= tick { return frames[at].inputs[player] }
   }
 
-  Input {}
+  Input()
 }
 
 fn known_inputs(frames: [Frame], frame: Int, tick: Int) -> Inputs {
-  var inputs = [Input {}; 4]
+  var inputs = [Input(); 4]
   for player in 0..4 { inputs[player] = newest_known(frames, player, frame, tick) }
   inputs
 }

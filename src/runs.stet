@@ -13,7 +13,7 @@ pub const max_delay = 255
 
 // One frame of a match: what each player pressed, and how many frames late it arrives.
 pub data Frame {
-  inputs: Inputs = [Input {}; player_count],
+  inputs: Inputs = [Input(); player_count],
   delays: [u8; player_count] = [0; player_count],
 }
 
@@ -52,7 +52,7 @@ pub fn with_rewinds(layout: Layout, frames: [Frame]) -> Rollback {
   var states = List.filled(frames.size + 1, live), saved = History(layout.pack(live))
 
   // Item f has the inputs that were last used for the frame before f.
-  var previous = List.filled(frames.size + 1, [Input {}; player_count])
+  var previous = List.filled(frames.size + 1, [Input(); player_count])
 
   // Each frame's state as it was saved, before any restore could damage it.
   spec var reached = states

@@ -9,7 +9,7 @@ fn noisy_match(seed: Int, size: Size, longest_delay: u8) -> List<Frame> {
   for edit frame in frames {
     for player in 0..player_count {
       walk = game.Direction.all.get(rng.below(5))
-      frame.inputs[player] = Input { walk, dash: rng.chance(0.2) }
+      frame.inputs[player] = Input(walk, dash: rng.chance(0.2))
       frame.delays[player] = u8(rng.between(0, longest_delay))
     }
   }
@@ -18,9 +18,9 @@ fn noisy_match(seed: Int, size: Size, longest_delay: u8) -> List<Frame> {
 }
 
 test "a late input is guessed, and then put right" {
-  east = Input { walk: :east }
+  east = Input(walk: :east)
   frames = [
-    Frame { inputs: [east, Input {}, Input {}, Input {}] },
+    Frame { inputs: [east, Input(), Input(), Input()] },
     Frame { delays: [2, 0, 0, 0] },
     Frame { delays: [1, 0, 0, 0] },
     Frame {},

@@ -255,10 +255,10 @@ fn simplified(frame: Frame, change: Edit) -> Frame? {
   var simpler = frame
   match change {
     :drop => return none
-    :let_go(player) => simpler.inputs[player] = Input {}
+    :let_go(player) => simpler.inputs[player] = Input()
     :arrive_on_time => simpler.delays = [0; player_count]
-    :release_dash(player) => simpler.inputs[player].dash = false
-    :stand_still(player) => simpler.inputs[player].walk = none
+    :release_dash(player) => simpler.inputs[player] = Input(frame.inputs[player].walk)
+    :stand_still(player) => simpler.inputs[player] = Input(dash: frame.inputs[player].dash)
     :shorten_delay(player) => simpler.delays[player] /= 2
   }
 

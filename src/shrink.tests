@@ -119,7 +119,7 @@ test "a clock of four bits needs 16 idle frames, and one late one" {
 test "a button that isn't saved needs one frame" {
   result = shrunk(layout_with(:sweeper(2, :held), 0), bots.make_match(1, 1, 200, 8), ample)
   expect result.frames.size == 1
-  expect result.frames[0].inputs == [Input {}, Input {}, Input { dash: true }, Input {}]
+  expect result.frames[0].inputs == [Input(), Input(), Input(dash: true), Input()]
 }
 
 test "a reproduction fails in the plain version too, whatever the budget" (
@@ -160,5 +160,5 @@ test "with no budget, the match is only cut short" {
 
 test "a long match is emptied before its frames are tried one by one" {
   result = shrunk(layout_with(:world(:clock), 10), bots.make_match(1, 1, 1100, 2), 100_000)
-  expect result.frames.all(frame => frame.inputs == [Input {}; 4])
+  expect result.frames.all(frame => frame.inputs == [Input(); 4])
 }

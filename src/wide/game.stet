@@ -16,7 +16,11 @@ pub const direction_bits: u8 = 0b11
 pub const walk_bit: u8 = 0b100
 pub const dash_bit: u8 = 0x80
 
-pub inline fn encode(input: Input) -> u8 {
+pub inline fn encode(input: Input) -> u8 { codes[Int(input)] }
+
+const codes: [u8; 10] = arrays.map(Input.all, code_for)
+
+fn code_for(input: Input) -> u8 {
   walk = if input.walk is some(direction) { walk_bit | u8(Int(direction)) } else { 0 }
   if input.dash { walk | dash_bit } else { walk }
 }

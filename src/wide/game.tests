@@ -3,7 +3,7 @@ import ../state { State }
 import ./helpers { any_words, rows_of }
 
 fn any_input(edit rng: Rng) -> Input {
-  Input { walk: plain.Direction.all.get(rng.below(5)), dash: rng.chance(0.4) }
+  Input(walk: plain.Direction.all.get(rng.below(5)), dash: rng.chance(0.4))
 }
 
 // Any bits at all, but with the timers often run out and the counts often near their limits.
@@ -29,7 +29,7 @@ fn expect_same_as_plain(take games: List<State>, frame_count: Size, edit rng: Rn
     idle = rng.below(2 * player_count)
     var codes = [rows.zeros; player_count], playing = rows.zeros
     for lane in 0..lane_count {
-      var inputs = [Input {}; player_count]
+      var inputs = [Input(); player_count]
       for player in 0..player_count {
         if player != idle { inputs[player] = any_input(edit rng) }
         codes[player][lane] = encode(inputs[player])

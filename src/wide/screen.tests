@@ -1,4 +1,5 @@
 import ../bots as plain_bots
+import ../game as plain
 import ../helpers { layout_of, shuffled_entries }
 import ../runs as plain_runs
 
@@ -20,7 +21,10 @@ test "a lane overflows just when its own match does" (seed: Int, length: Length,
   for lane, start in starts {
     var edited = copy frames
     end = min(start + length, frames.size)
-    for edit frame in edited[start..end] { frame.inputs[1].walk = none }
+    for edit frame in edited[start..end] {
+      frame.inputs[1] = plain.Input(dash: frame.inputs[1].dash)
+    }
+
     if change is :drop { edited.remove_range(start, end) }
 
     states = plain_runs.straight(edited)

@@ -9,7 +9,7 @@ import ./forecast { Forecast }
 import ./game { Input }
 import ./layout { Layout }
 import ./runs { Frame }
-import ./state { Player, State, player_count }
+import ./state { Player, player_count }
 import ./wide/game as wide_game { dash_bit }
 import ./wide/rows { lane_count }
 import ./wide/screen { Screening }
@@ -135,9 +135,7 @@ fn Shrinker.try_until_kept(
 
     candidate = edited(@frames, start, end, change)
     head_start = match screening {
-      some(found) => Forecast.after(candidate[..found.safe_frames], State {
-        words: rows.words_in(found.states, lane),
-      })
+      some(found) => Forecast.after(candidate[..found.safe_frames], found.state_in(lane))
       none => known
     }
 
@@ -240,8 +238,14 @@ fn next_starts(frames: [Frame], from: Size, length: Size, change: Edit) -> List<
 // Rules out an edit that changes nothing, and a drop that comes to the same as the one before it.
 fn is_worth_trying(frames: [Frame], start: Size, end: Size, change: Edit) -> Bool {
   stretch = frames[start..end]
-  if change is :drop { return frames.slice(start - stretch.size, start) != stretch }
-  stretch.any(frame => simplified(frame, change) != frame)
+  match change {
+    :drop => frames.slice(start - stretch.size, start) != stretch
+    :let_go(player) => stretch.any(frame => frame.inputs[player] != Input())
+    :arrive_on_time => stretch.any(frame => frame.longest_delay() > 0)
+    :release_dash(player) => stretch.any(frame => frame.inputs[player].dash)
+    :stand_still(player) => stretch.any(frame => frame.inputs[player].walk is not none)
+    :shorten_delay(player) => stretch.any(frame => frame.delays[player] > 0)
+  }
 }
 
 fn edited(frames: [Frame], start: Size, end: Size, change: Edit) -> List<Frame> {

@@ -97,6 +97,13 @@ test "so is one for a field that's left out, and rests through many rewinds" {
   expect_same_as_plain(layout, frames, ample)
 }
 
+test "an edit is worth trying just if it changes the frame" (frame: Frame, change: Edit) {
+  for each_frame in [frame, Frame { inputs: frame.inputs }, Frame {}] {
+    changes = simplified(each_frame, change) != each_frame
+    expect is_worth_trying([each_frame], 0, 1, change) == changes
+  }
+}
+
 test "an edit's cost can be had from the frames around it" (
   seed: Int,
   max_delay: bots.Lag,

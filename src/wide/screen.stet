@@ -21,6 +21,10 @@ pub data Screening {
   states: Rows,
 }
 
+pub fn Screening.state_in(self, lane: rows.Lane) -> State {
+  State { words: rows.words_in(@states, lane) }
+}
+
 // Lane i has the match with `length` frames changed from `starts[i]` on, which have to be in order
 // and not overlap. It's played from the first of them, where the state is `from`.
 pub simd fn screen(

@@ -30,7 +30,7 @@ test "a lane overflows just when its own match does" (seed: Int, length: Length,
     states = plain_runs.straight(edited)
     overflows = states[gap..edited.size].any(state => state.get(field) >> width != 0)
     expect ((found.overflows >> lane) & 1 == 1) == overflows
-    expect rows.words_in(found.states, lane) == states[found.safe_frames].words
+    expect found.state_in(lane) == states[found.safe_frames]
     expect states[gap..found.safe_frames].all(
       state => cuts.all(((cut, bits)) => state.get(cut) >> bits == 0)
     )

@@ -3,6 +3,7 @@ import arrays
 import parallel
 import ./bots { Lag }
 import ./compare { Desync, Verdict }
+import ./forecast
 import ./layout { Layout }
 import ./runs { Effort, Frame }
 import ./wide/bots as wide_bots { Bots }
@@ -10,7 +11,6 @@ import ./wide/dice { Leap }
 import ./wide/layout as wide_layout { Packer }
 import ./wide/rows { lane_count }
 import ./wide/runs as wide_runs { Tally }
-import ./forecast
 
 pub type MatchCount = Int where it >= 1
 pub type FrameCount = Int where 1 <= it <= runs.max_frames
@@ -35,9 +35,9 @@ pub fn Plan.match_at(self, number: Int) -> List<Frame> {
 
 // The outcome is that of playing the matches in order, however many cores there are.
 pub fn search(layout: Layout, plan: Plan) -> Outcome {
-  tested claim 1 <= result.matches_played <= plan.matches
+  claim 1 <= result.matches_played <= plan.matches
   tested claim result.desync == compare.check(layout, plan.match_at(result.matches_played)).desync
-  tested claim result.desync is not none or result.matches_played == plan.matches
+  claim result.desync is not none or result.matches_played == plan.matches
   tested claim every number in 1..result.matches_played {
     compare.check(layout, plan.match_at(number)).desync is none
   }
@@ -48,8 +48,8 @@ pub fn search(layout: Layout, plan: Plan) -> Outcome {
   var outcome = Outcome {}
   while outcome.matches_played < plan.matches {
     done = outcome.matches_played
-    size =
-      min((3 * min(done, largest_batch)).clamp(first_batch, largest_batch), plan.matches - done)
+    usual_size = if done < largest_batch / 4 { max(3 * done, first_batch) } else { largest_batch }
+    size = min(usual_size, plan.matches - done)
     for entry in play_batch(packer, plan, leap, done + 1, size) {
       outcome.add(match entry.tally {
         some(tally) => Verdict { desync: none, effort: tally.effort() }
@@ -104,6 +104,8 @@ data Entry { offset: u16, longest_delay: u8 = 0, tally: Tally? = none }
 
 // Plays the matches from the one numbered `first`, and returns them in order.
 fn play_batch(packer: Packer, plan: Plan, leap: Leap, first: Int, size: Size) -> List<Entry> {
+  claim result.size == size
+
   var entries = List.filled_by(size, offset => Entry { offset: u16(offset) })
   entries.parallel_chunks(lane_count, (_, edit group) => {
     lineup = plan.lineup(first, group, leap)

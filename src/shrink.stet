@@ -46,6 +46,7 @@ type Shrinker {
   meter: Meter,
   budget: Int,
 }
+  tested claim compare.check(@layout, @frames).desync == @desync
   claim every method {
     @layout == old @layout
       and @desync.field == old @desync.field
@@ -61,7 +62,6 @@ pub fn shrink(
   desync: Desync,
   budget: Int,
 ) -> Reproduction {
-  proved require compare.check(layout, frames).desync == desync
   claim compare.check(layout, result.frames).desync == result.desync
   claim result.desync.field == desync.field
   claim result.frames.size <= (old frames).size

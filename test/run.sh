@@ -49,3 +49,20 @@ for cut in 'clock 15' 'p1.score 11' 'p2.score 11' 'p3.score 11' 'p4.score 11'; d
   expect_text out "Desync $place in $field,"
   expect_exit 0 "$PROGRAM" replay full case
 done
+
+# The tests run vector code a lane at a time. With --thorough, this script runs the instructions
+# themselves. Sorting the layout makes its fields cross bytes and words.
+sort full > sorted
+expect_exit 0 "$PROGRAM" hunt sorted --matches 17 --frames 600 --max-delay 255
+
+# A hunt of 16 matches doesn't use the lanes, and one of 64 has to find the same first desync.
+for field in $(sed -n 's/^\([a-z][^ ]*\) .*/\1/p' full); do
+  for bits in 0 1; do
+    case "$field $bits" in *held\ 1 | has_coin\ 1) continue ;; esac  # That's their full width.
+    sed "s/^$field .*/$field $bits/" sorted > cut
+    expect_exit 1 "$PROGRAM" hunt cut --frames 300 --matches 16
+    mv out plain
+    expect_exit 1 "$PROGRAM" hunt cut --frames 300 --matches 64
+    cmp plain out || { echo "$field $bits: the lanes and the plain check disagree"; exit 1; }
+  done
+done

@@ -1,6 +1,6 @@
 // Checks a layout on one made-up match after another, until one goes wrong.
-import arrays
 import parallel
+import ./array
 import ./bots { Lag }
 import ./compare { Desync, Verdict }
 import ./forecast
@@ -128,6 +128,6 @@ fn play_batch(packer: Packer, plan: Plan, leap: Leap, first: Int, size: Size) ->
 // Any spare lanes repeat the last match.
 fn Plan.lineup(self, first: Int, group: [Entry], leap: Leap) -> Bots {
   numbers: [Int; lane_count] =
-    arrays.filled_by(lane => first + group[min(lane, group.size - 1)].offset)
+    array.filled_by(lane => first + group[min(lane, group.size - 1)].offset)
   Bots(@seed, numbers, leap, @max_delay)
 }

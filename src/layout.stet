@@ -3,7 +3,7 @@
 // Fields are packed end to end, lowest bit first, and may cross from one word into the next.
 part proofs/layout
 
-import arrays
+import ./array
 import ./state { Bit, Field, State, Width, Words, bit_count, is_set, word_count }
 
 pub data Snapshot { words: Words }
@@ -79,7 +79,7 @@ pub fn Layout.leaves_out_any(self) -> Bool { @left_out != [0; word_count] }
 
 // Returns the bits that a restore clears, which are the high ones of fields that are too narrow.
 pub fn Layout.cleared_bits(self) -> State {
-  State { words: arrays.filled_by(index => ~(@saved[index] | @left_out[index])) }
+  State { words: array.filled_by(index => ~(@saved[index] | @left_out[index])) }
 }
 
 // Returns where a bit of the state goes in the snapshot, if it's saved.

@@ -2,7 +2,6 @@
 //
 // The matches are those of ../bots.stet. That takes all of one player's frames from the generator
 // before the next player's, so here each player has a copy that has leapt over the earlier ones.
-import hint
 import random
 import cpu/simd512
 import ../bots as plain { Lag }
@@ -112,7 +111,6 @@ pub fn Bots.longest_delay(self, lane: rows.Lane) -> u8 {
 }
 
 pub simd fn Bots.next(edit self, edit frames: Frames) {
-  hint.no_inline()
   simd512.enable()
   for player in 0..player_count {
     @players[player].next(edit frames.inputs[player], edit frames.delays[player], edit @doubts)

@@ -1,7 +1,7 @@
-import arrays
+import ../array
 
 test "each lane has the plain bots' match" (seed: Int, first: u32, size: u8, max_delay: Lag) {
-  numbers: [Int; lane_count] = arrays.filled_by(lane => Int(first) + 3 * lane)
+  numbers: [Int; lane_count] = array.filled_by(lane => Int(first) + 3 * lane)
   expected = numbers.map(number => plain.make_match(seed, number, size, max_delay))
   var bots = Bots(seed, numbers, Leap(size), max_delay), frames = Frames {}
   for at in 0..size {
@@ -18,7 +18,7 @@ test "each lane has the plain bots' match" (seed: Int, first: u32, size: u8, max
 
 // A generator gives 0 when its second word is 0, and the library throws that away.
 test "a draw that the library would throw away puts its lane in doubt" {
-  var bots = Bots(1, arrays.filled_by(lane => lane), Leap(9), 8), frames = Frames {}
+  var bots = Bots(1, array.filled_by(lane => lane), Leap(9), 8), frames = Frames {}
   edit bot = bots.players[2]
   lane = bot.jitter.find_last(255) else panic("no link is jittery")
   seat = Int(bot.seats[lane])

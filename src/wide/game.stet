@@ -3,8 +3,8 @@
 //
 // A loop over the lanes can't branch, so it works out how far each sweeper goes, which may be
 // nowhere, and then takes the whole path at once. For the same reason it joins tests with `&`.
-import arrays
 import cpu/simd512
+import ../array
 import ../game as plain { Direction, Input }
 import ../state { Player, player_count }
 import ./rows { Lane, Row, Rows, blend, lane_count, set_lanes }
@@ -18,7 +18,7 @@ pub const dash_bit: u8 = 0x80
 
 pub inline fn encode(input: Input) -> u8 { codes[Int(input)] }
 
-const codes: [u8; 10] = arrays.map(Input.all, code_for)
+const codes: [u8; 10] = array.filled_by(at => code_for(Input.all[at]))
 
 fn code_for(input: Input) -> u8 {
   walk = if input.walk is some(direction) { walk_bit | u8(Int(direction)) } else { 0 }
@@ -46,28 +46,28 @@ const cooldown_unit: u8 = 0x08
 const has_coin_bit: u8 = 0x80
 
 // Each table has 64 bytes, since that's the size that a vector looks up in a single instruction.
-const one_bit: [u8; 64] = arrays.filled_by(at => u8(1) << (at % 8))
+const one_bit: [u8; 64] = array.filled_by(at => u8(1) << (at % 8))
 
 // For 8 * facing + steps: what that many steps add to a place, modulo 256.
-const strides: [u8; 64] = arrays.filled_by(at => u8.wrap(offset(Direction.all[at / 8 % 4], at % 8)))
+const strides: [u8; 64] = array.filled_by(at => u8.wrap(offset(Direction.all[at / 8 % 4], at % 8)))
 
 // For the difference of two squares, modulo 64: the facing that leads from one to the other, and
 // how many squares lie between them. It's 63 if a dash couldn't get there.
-const gaps: [u8; 64] = arrays.filled_by(gap_for)
+const gaps: [u8; 64] = array.filled_by(gap_for)
 
 // A sweeper moves along a line, which is a row or a column of the floor, with a bit for each
 // square. For 8 * facing + its place on that line, this has its course, which is an index of the
 // next two.
-const courses: [u8; 64] = arrays.filled_by(at => {
+const courses: [u8; 64] = array.filled_by(at => {
   direction = Direction.all[at / 8 % 4]
   u8(4 * (at % 8) + if direction.dx + direction.dy < 0 { 32 } else { 0 })
 })
 
 // For a course + steps: the squares of the line that those steps land on.
-const paths: [u8; 64] = arrays.filled_by(path_for)
+const paths: [u8; 64] = array.filled_by(path_for)
 
 // For a course: how many steps of a dash there's room for before the wall.
-const rooms: [u8; 64] = arrays.filled_by(at => u8(path_for(at | plain.dash_length).count_ones()))
+const rooms: [u8; 64] = array.filled_by(at => u8(path_for(at | plain.dash_length).count_ones()))
 
 fn offset(direction: Direction, steps: Int) -> Int {
   steps * (plain.side * direction.dy + direction.dx)

@@ -1,6 +1,5 @@
 // Every lane's saved frames, kept as ../history.stet keeps them: the newest snapshot whole, and
 // each older one as its XOR with the next. Lanes rewind by different amounts, so calls take a mask.
-import hint
 import cpu/simd512
 import ./layout { Packer, quad_count }
 import ./rows { Row, Rows, at_least, lane_count, row_count }
@@ -27,7 +26,6 @@ pub inline fn History.difference(self, frame: Size) -> read Rows {
 // Saves the games in the lanes that `playing` picks, which have just played this frame. Each other
 // lane's game has to be the one that's in its newest snapshot.
 pub simd fn History.push(edit self, packer: Packer, games: Rows, frame: Size, playing: Row) {
-  hint.no_inline()
   simd512.enable()
   edit difference = @differences[frame % @differences.size]
   packer.pack(games, (index, packed) => {
@@ -44,7 +42,6 @@ pub simd fn History.push(edit self, packer: Packer, games: Rows, frame: Size, pl
 // Undoes the frames from `first` up to `end` that are at most `reach` ticks old in each lane. The
 // last of them has to be the last one that was saved.
 pub simd fn History.rewind(edit self, first: Size, end: Size, tick: Size, reach: Row) {
-  hint.no_inline()
   simd512.enable()
 
   // Half of the rows fit in registers.

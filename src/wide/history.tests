@@ -1,5 +1,5 @@
-import arrays
 import random
+import ../array
 import ../helpers { full_layout }
 import ./helpers as wide_helpers { any_words, rows_of }
 import ../state
@@ -8,7 +8,7 @@ const capacity = 5
 
 // Returns a mask of the lanes that go back to this frame, or further.
 fn reaching(firsts: [Int], frame: Int) -> Row {
-  arrays.filled_by(lane => if firsts[lane] <= frame { 255 } else { 0 })
+  array.filled_by(lane => if firsts[lane] <= frame { 255 } else { 0 })
 }
 
 // The full layout's snapshots are the states themselves.
@@ -20,7 +20,7 @@ test "each lane's history agrees with a list of whole snapshots" (seed: Int) {
   for tick in 0..3 * capacity {
     oldest = max(tick - capacity, 0)
     firsts = List.filled_by(lane_count, _ => rng.between(oldest, tick))
-    history.rewind(oldest, tick, tick, arrays.filled_by(lane => u8(tick - firsts[lane])))
+    history.rewind(oldest, tick, tick, array.filled_by(lane => u8(tick - firsts[lane])))
     for lane, first in firsts {
       models[lane].truncate(first + 1)
       expect rows.words_in(history.newest, lane) == models[lane][first]

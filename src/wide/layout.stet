@@ -1,8 +1,7 @@
 // Packs and restores every lane's state at once. Each lane's snapshot has the same words that
 // ../layout.stet would give it.
-import arrays
-import hint
 import cpu/simd512
+import ../array
 import ../layout { Layout }
 import ../state { Bit, bit_count }
 import ./rows { Row, RowIndex, Rows, byte_of, lane_count, row_count }
@@ -46,8 +45,8 @@ pub fn Packer.new(layout: Layout) -> Packer {
   Packer {
     packing: Shuffle(places),
     unpacking: Shuffle(places.map(((bit, place)) => (place, bit))),
-    listed: arrays.filled_by(index => 0x0101_0101 * u32(~byte_of(layout.left_out, index))),
-    saved: arrays.filled_by(index => byte_of(layout.saved, index)),
+    listed: array.filled_by(index => 0x0101_0101 * u32(~byte_of(layout.left_out, index))),
+    saved: array.filled_by(index => byte_of(layout.saved, index)),
   }
 }
 
@@ -89,7 +88,7 @@ fn recipe<n>(target: RowIndex, moves: [Move]) -> Recipe<n> {
 
   Recipe {
     target,
-    moves: arrays.filled_by(at => moves.get(at) else Move { source: 0, turn: 0, mask: 0 }),
+    moves: array.filled_by(at => moves.get(at) else Move { source: 0, turn: 0, mask: 0 }),
   }
 }
 
@@ -130,7 +129,6 @@ pub fn Packer.snapshots(self, games: Rows) -> Rows {
 
 // Loads the snapshots over the live states, in the lanes that the mask `loading` picks.
 pub simd fn Packer.restore(self, snapshots: Rows, edit live: Rows, loading: Row) {
-  hint.no_inline()
   simd512.enable()
   @unpacking.each_row(snapshots, (index, loaded) => {
     listed = @listed[index]

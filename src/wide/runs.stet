@@ -3,7 +3,6 @@
 // The lanes share a tick. Each rewinds as far as its own late inputs need, and then sits out until
 // the replay gets to its frame. A frame is settled once it's too old for any input to arrive for
 // it, and that's when the straight run plays it. So only the unsettled frames are held.
-import hint
 import cpu/simd512
 import ../game as plain
 import ../runs { Effort }
@@ -42,13 +41,14 @@ type Bench {
 
 // Returns a tally for each match whose two runs were the same, and none for the rest. If the
 // match in lane 0 goes wrong, it stops there and returns none for them all.
-pub simd fn tally_clean_matches(packer: Packer, lineup: Bots, frame_count: Size) -> List<Tally?> {
-  simd512.enable()
-  var bots = copy lineup  // Only this function's own variables are sure to be aligned for vectors.
+pub fn tally_clean_matches(packer: Packer, lineup: Bots, frame_count: Size) -> List<Tally?> {
+  // This isn't a `simd fn`, so that the ones it calls aren't merged into a loop that's too large to
+  // run well. Its own variables wouldn't be aligned for their vectors, but what's in a Box is.
+  var bots = Box.of(lineup)
   var longest: u8 = 0
   for lane in 0..lane_count { longest = max(longest, bots.longest_delay(lane)) }
 
-  var bench = Bench(packer, Int(longest) + 1)
+  var bench = Box.of(Bench(packer, Int(longest) + 1))
   for tick in 0..frame_count + longest {
     if tick < frame_count { bots.next(edit bench.recent[tick % bench.recent.size]) }
     bench.play_tick(packer, tick, max(tick - longest, 0), frame_count)
@@ -94,7 +94,6 @@ fn Bench.new(packer: Packer, span: Size) -> Bench {
 
 // Rewinds for the inputs that arrive at this tick, and plays up to and including its new frame.
 simd fn Bench.play_tick(edit self, packer: Packer, tick: Size, oldest: Size, frame_count: Size) {
-  hint.no_inline()
   simd512.enable()
   saved_count = min(tick, frame_count)
 
@@ -161,7 +160,6 @@ inline fn take_arrivals(edit guesses: InputRows, frames: Frames, age: u8) {
 
 // Compares the two runs' states at the start of a frame, and has the straight run play it.
 simd fn Bench.settle(edit self, packer: Packer, frame: Size) {
-  hint.no_inline()
   simd512.enable()
   slot = frame % @recent.size
   var mismatches = [u32(0); quad_count]

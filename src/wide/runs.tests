@@ -1,4 +1,4 @@
-import arrays
+import ../array
 import ../bots as plain_bots { Lag }
 import ../compare
 import ../helpers { full_layout, layout_of, layout_with, shuffled_entries }
@@ -16,7 +16,7 @@ fn expect_same_as_plain(layout: Layout, seed: Int, size: Size, max_delay: Lag) -
   })
 
   expected.swap(0, expected.find_where(((_, effort)) => effort is not none) else 0)
-  bots = Bots(seed, arrays.filled_by(lane => expected[lane].0), Leap(size), max_delay)
+  bots = Bots(seed, array.filled_by(lane => expected[lane].0), Leap(size), max_delay)
   efforts = tally_clean_matches(Packer(layout), bots, size).map(tally => tally?.effort())
   expect efforts == expected.map(((_, effort)) => effort)
   efforts.count(effort => effort is not none)

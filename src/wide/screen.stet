@@ -1,5 +1,4 @@
 // Plays 64 edits of one match straight through, to rule out those that can't overflow a field.
-import hint
 import cpu/simd512
 import ../layout { Layout }
 import ../runs { Frame }
@@ -91,7 +90,6 @@ pub simd fn screen(
 
 // Returns the rows in which a state has any bits set, and those bits.
 fn set_rows(bits: State) -> List<(RowIndex, u8)> {
-  hint.no_inline()
   var found = List<(RowIndex, u8)>()
   for index in 0..row_count {
     byte = byte_of(bits.words, index)

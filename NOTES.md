@@ -25,6 +25,8 @@
   `desync layout` prints, whatever the order of the user's layout.
 - Every match starts from the same state. The seed picks only the inputs and the delays.
 - A layout is refused if it has an unknown field, lists one twice, or gives one more bits than it has.
-- Shrinking stops after about `--shrink-work` frames of play, and the report says if it stopped early.
-- The report is on standard output. The speed, which varies, is on standard error.
+- Shrinking stops after about `--shrink-work` frames, and the report says if it stopped early. Each
+  edit counts as both of its runs in full, even if it's ruled out with less play than that.
+- The report is on standard output. The speed, which varies, is on standard error. Its counts of
+  rewinds and frames include all of a match that went wrong, though play may have stopped sooner.
 - `--out` is written only if there's a desync. It replaces any file but the layout.

@@ -35,8 +35,9 @@ Save the reproduction, and replay it as you mend the layout:
     tmp/desync replay tmp/game.layout tmp/case.txt
 
 A hunt plays 1,000 matches of 3,600 frames, with inputs up to 8 frames late, and `hunt --help` says
-how to change that. On four cores it takes under a second, at about 4 million rewinds a second. A
-clean hunt doesn't show that a narrow field is safe, since a longer match might overflow it.
+how to change that. On four cores with AVX-512 it takes about 50 ms, at 60 to 100 million rewinds a
+second, and with AVX2 about four times as long. A clean hunt doesn't show that a narrow field is
+safe, since a longer match might overflow it.
 
 The exit code is 0 for no desync, 1 for a desync, 2 for a bad option or file, and 3 if output was lost.
 
@@ -61,16 +62,36 @@ sweeper's own corner. A new press of dash goes three squares, and can't be used 
 frames. Dashing into a rival empties their pan and costs them six turns. Dust falls on every second
 frame. Now and then a gust blows it all one square, and drops a coin worth 5 points if there's none.
 
+## How it works
+The *plain check* plays one match both ways and compares every frame. `replay` uses it, and so does
+a hunt of up to 16 matches.
+
+A larger hunt plays 64 matches side by side, one in each lane of a vector (src/wide/). Each lane
+does all of its match's packing, rewinding and replaying. That code has its own copy of the game's
+rules and of the bots, so a change to either has to be made twice.
+
+If no field is left out, where a match goes wrong can be worked out from its straight run alone
+(src/forecast.stet). A larger hunt uses that to describe the desync that its rewinds caught, and the
+shrinker uses it to judge edits, after ruling most of them out 64 at a time.
+
+slow/hunts.sh times the four hunts that it was tuned on.
+
 ## What's proved
-For every layout, and any inputs and delays:
+Of the plain check, for every layout, and any inputs and delays:
 - The frame that's found is the first at which the two runs differ, and the field that's found has
   the first bit that differs there. If no desync is found, the runs are the same in every frame.
 - That bit is never one that the layout saves. So a layout that saves every bit, in any order,
   never raises an alarm. This covers the packing, the XOR history, and the rewinding and replaying.
-- A shortened reproduction still fails, in the same field, and is no longer than the original.
-- A hunt stops at the first match that fails, and otherwise plays them all.
+- A hunt of up to 16 matches stops at the first match that fails, and otherwise plays them all.
+
+A shortened reproduction is no longer than the match that it came from. That it still fails, in the
+field that was reported, is checked on every call, by the plain check.
 
 ## What's only tested
+- **That a hunt of more than 16 matches, as the default one is, gives the plain check's answers.**
+  So for such a hunt the three rules above are tested, and not proved. The lanes' game, bots,
+  packing, history and verdicts are each compared with the plain ones, and so are the forecasts.
+- That the shrinker keeps the same edits as a plain one that puts each through the plain check.
 - Reading layouts and matches, writing reproductions, the reports' words and the game's rules.
 - That the rewinds happen when they should, and treat unsaved bits as described above. This is
   compared with a plain version that has no packing or XOR.

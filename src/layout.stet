@@ -38,6 +38,11 @@ pub type Layout {
     }
   }
 
+  // No other bit has one.
+  claim every bit: Bit, place: Bit {
+    if carry(@moves, bit, place) { is_set(@saved, bit) }
+  }
+
 // Whether one of the moves takes this bit of the state to this place in the snapshot.
 spec fn carry(moves: [Move], bit: Bit, place: Bit) -> Bool {
   any move in moves { move.carries(bit, place) }
@@ -50,6 +55,35 @@ spec fn Move.carries(self, bit: Bit, place: Bit) -> Bool {
 }
 
 pub spec fn Layout.saves(self, bit: Bit) -> Bool { is_set(@saved, bit) }
+
+pub spec fn Layout.leaves_out(self, bit: Bit) -> Bool { is_set(@left_out, bit) }
+
+// What loading a saved state over the live one comes to, with no packing.
+pub spec fn Layout.restored(self, game: State, live: State) -> State {
+  opaque
+
+  claim every bit: Bit {
+    result.has(bit) == if @saves(bit) { game.has(bit) } else { @leaves_out(bit) and live.has(bit) }
+  }
+
+  State {
+    words: [
+      mixed(game.words[0], @saved[0], live.words[0], @left_out[0]),
+      mixed(game.words[1], @saved[1], live.words[1], @left_out[1]),
+      mixed(game.words[2], @saved[2], live.words[2], @left_out[2]),
+      mixed(game.words[3], @saved[3], live.words[3], @left_out[3]),
+    ],
+  }
+}
+
+spec fn mixed(a: u64, from_a: u64, b: u64, from_b: u64) -> u64 {
+  claim every k in 0..64 {
+    has_bit(result, k)
+      == ((has_bit(a, k) and has_bit(from_a, k)) or (has_bit(b, k) and has_bit(from_b, k)))
+  } by bits
+
+  (a & from_a) | (b & from_b)
+}
 
 pub spec fn Layout.sees_as_same(self, a: State, b: State) -> Bool {
   every bit: Bit {
@@ -172,21 +206,33 @@ pub fn Layout.pack(self, game: State) -> Snapshot {
 // that was saved too narrowly loses its high bits.
 pub fn Layout.restore(self, snapshot: Snapshot, live: State) -> State {
   claim every game: State {
-    if @is_snapshot_of(snapshot, game) { @sees_as_same(result, game) }
+    if @is_snapshot_of(snapshot, game) { result == @restored(game, live) }
   }
 
   var words = live.words
   for index in 0..word_count { words[index] &= @left_out[index] }
   for at, move in @moves {
     invariant every bit: Bit {
-      if @saves(bit) {
-        is_set(words, bit) == any place: Bit {
-          carry(@moves[..at], bit, place) and is_set(snapshot.words, place)
+      is_set(words, bit)
+        == if @saves(bit) {
+          any place: Bit {
+            carry(@moves[..at], bit, place) and is_set(snapshot.words, place)
+          }
+        } else {
+          @leaves_out(bit) and live.has(bit)
         }
-      }
     }
 
     move.load(snapshot.words, edit words)
+  }
+
+  prove every game: State {
+    if @is_snapshot_of(snapshot, game) { State { words } == @restored(game, live) }
+  } by {
+    if @is_snapshot_of(snapshot, game) {
+      prove every bit: Bit { is_set(words, bit) == @restored(game, live).has(bit) }
+      state.bits_decide(State { words }, @restored(game, live))
+    }
   }
 
   State { words }

@@ -129,3 +129,9 @@ fn first_difference_in_word(a: u64, b: u64) -> Int {
 
   (a ^ b).trailing_zeros()
 }
+
+pub proof fn bits_decide(a: State, b: State) {
+  claim if every bit: Bit { a.has(bit) == b.has(bit) } { a == b }
+
+  if a.first_difference(b) is some(bit) { prove a.has(bit) != b.has(bit) }
+}

@@ -54,6 +54,9 @@ pub type Inputs = [Input; player_count]
 pub const bins: [Square; player_count] = [0, 7, 56, 63]
 
 pub fn start() -> State {
+  claim never panics
+  claim terminates
+
   var game = State { words: [0; state.word_count] }
   game.set(:world(:dust), 0x2a55_aa55_aa55_aa54)
   game.set(:world(:rng), 1)
@@ -64,6 +67,9 @@ pub fn start() -> State {
 
 // Returns the state one frame later.
 pub fn step(before: State, inputs: Inputs) -> State {
+  claim never panics
+  claim terminates
+
   var game = before
   play(edit game, 0, inputs[0])
   play(edit game, 1, inputs[1])

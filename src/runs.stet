@@ -6,6 +6,7 @@ import ./game { Input, Inputs }
 import ./history { History }
 import ./layout { Layout }
 import ./state { Player, State, player_count }
+import ./timeline { first_to_play, frames_undone, known_input, known_inputs, rewound_at }
 
 // The game's clock has 16 bits.
 pub const max_frames = 65_535
@@ -30,9 +31,15 @@ pub data Rollback { states: List<State>, effort: Effort }
 pub fn straight(frames: [Frame]) -> List<State> {
   claim result.size == frames.size + 1 and result[0] == game.start()
   claim every at, frame in frames { result[at + 1] == game.step(result[at], frame.inputs) }
+  claim every at in 0..=frames.size { result[at] == timeline.straight_after(frames[..at]) }
 
   var states = List.filled(frames.size + 1, game.start())
-  for at, frame in frames { states[at + 1] = game.step(states[at], frame.inputs) }
+  for at, frame in frames {
+    invariant every f in 0..=at { states[f] == timeline.straight_after(frames[..f]) }
+
+    states[at + 1] = game.step(states[at], frame.inputs)
+  }
+
   states
 }
 
@@ -41,6 +48,12 @@ pub fn straight(frames: [Frame]) -> List<State> {
 // was last played from, so it's what the player is left with.
 pub fn with_rewinds(layout: Layout, frames: [Frame]) -> Rollback {
   claim result.states.size == frames.size + 1
+  claim every at in 0..=frames.size { result.states[at] == timeline.rewound(layout, frames, at) }
+
+  // There's a rewind at each tick when a late input arrives, and it goes back to the earliest.
+  spec ticks = range_list(0, frames.size + max_delay)
+  claim result.effort.rewinds == ticks.count(tick => frames_undone(frames, tick) > 0)
+  claim result.effort.replayed_frames == ticks.sum(tick => frames_undone(frames, tick))
 
   // In the bits that are saved, each state follows from the one before by the real inputs.
   claim layout.sees_as_same(result.states[0], game.start())
@@ -61,11 +74,30 @@ pub fn with_rewinds(layout: Layout, frames: [Frame]) -> Rollback {
     invariant saved.frame == min(tick, frames.size) and live == states[saved.frame]
     invariant is_chain(layout, saved, states, reached, previous)
     invariant every f in 0..saved.frame { has_arrivals(previous[f + 1], frames[f], tick - 1 - f) }
+    invariant every f in 0..=saved.frame { states[f] == rewound_at(layout, frames, f, tick) }
+    invariant every f in 0..=saved.frame {
+      every player: Player {
+        previous[f][player] == known_input(frames, player, f - 1, tick - 1)
+      }
+    }
+
+    invariant work.rewinds == range_list(0, tick).count(t => frames_undone(frames, t) > 0)
+    invariant work.replayed_frames == range_list(0, tick).sum(t => frames_undone(frames, t))
+
+    prove first == first_to_play(frames, tick)
+    prove every f in 0..=first {
+      every player: Player {
+        previous[f][player] == known_input(frames, player, f - 1, tick)
+      }
+    } by {
+      timeline.nothing_new_is_known(frames, player, f - 1, tick)
+    }
 
     if first < saved.frame {
       work.rewinds += 1
       work.replayed_frames += saved.frame - first
       saved.rewind(first)
+      proof layout.only_saved_bits_count(states[first], reached[first], live)
       live = layout.restore(saved.newest, live)
       states[first] = live
     }
@@ -74,8 +106,15 @@ pub fn with_rewinds(layout: Layout, frames: [Frame]) -> Rollback {
       invariant saved.frame == at and live == states[at]
       invariant is_chain(layout, saved, states, reached, previous)
       invariant every f in 0..at { has_arrivals(previous[f + 1], frames[f], tick - f) }
+      invariant every f in 0..=at { states[f] == rewound_at(layout, frames, f, tick + 1) }
+      invariant every f in 0..=at {
+        every player: Player {
+          previous[f][player] == known_input(frames, player, f - 1, tick)
+        }
+      }
 
       inputs = best_guess(frames[at], tick - at, previous[at])
+      prove inputs == known_inputs(frames, at, tick)
       live = game.step(live, inputs)
       saved.push(layout.pack(live))
       previous[at + 1] = inputs
@@ -112,14 +151,33 @@ pub fn effort(frames: [Frame]) -> Effort {
 // frame. The ticks go on after the last frame, until every input has had time to arrive.
 fn first_frames_to_play(frames: [Frame]) -> List<Size> {
   claim result.size == frames.size + max_delay
-  claim every tick, first in result { first <= min(tick, frames.size) }
-  claim every at, frame in frames {
-    every player: Player { result[at + frame.delays[player]] <= at }
-  }
+  claim every tick, first in result { first == first_to_play(frames, tick) }
 
   var firsts = List.filled_by(frames.size + max_delay, tick => Size(min(tick, frames.size)))
   for at, frame in frames {
-    for delay in frame.delays { firsts[at + delay] = min(firsts[at + delay], at) }
+    invariant every tick, first in firsts {
+      first
+        == if first_to_play(frames, tick) < at {
+          first_to_play(frames, tick)
+        } else {
+          min(tick, frames.size)
+        }
+    }
+
+    for done, delay in frame.delays {
+      invariant every tick, first in firsts {
+        first
+          == if first_to_play(frames, tick) < at {
+            first_to_play(frames, tick)
+          } else if any player in 0..done { at + frame.delays[player] == tick } {
+            at
+          } else {
+            min(tick, frames.size)
+          }
+      }
+
+      firsts[at + delay] = min(firsts[at + delay], at)
+    }
   }
 
   firsts
@@ -128,7 +186,10 @@ fn first_frames_to_play(frames: [Frame]) -> List<Size> {
 // Returns the inputs to use for a frame that's `age` ticks old. A player whose input hasn't come is
 // taken to be pressing the same as in the frame before.
 inline fn best_guess(frame: Frame, age: Int, previous: Inputs) -> Inputs {
-  claim has_arrivals(result, frame, age)
+  claim every player: Player {
+    result[player]
+      == if frame.delays[player] <= age { frame.inputs[player] } else { previous[player] }
+  }
 
   var inputs = previous
   for player in 0..player_count {

@@ -1,4 +1,4 @@
-// What the operations on whole words do to each bit.
+// What the operations on whole words do to each bit, and what follows for a restore.
 part of layout
 
 proof fn masking(a: u64, b: u64) {
@@ -13,4 +13,11 @@ proof fn rotating(word: u64, turn: Turn) {
   claim every k in 0..64 {
     has_bit(word.rotate_right(turn), k) == has_bit(word, (k + turn) % 64)
   } by bits
+}
+
+pub proof fn Layout.only_saved_bits_count(self, a: State, b: State, live: State) {
+  require @sees_as_same(a, b)
+  claim @restored(a, live) == @restored(b, live)
+
+  state.bits_decide(@restored(a, live), @restored(b, live))
 }

@@ -1,0 +1,109 @@
+// What the two runs of a match have to come to, in terms for claims. None of this is compiled.
+//
+// It has no packing, no XOR and no rings. The plain check, the forecasts and the lanes are each
+// proved against it, which is how they're known to agree.
+import ./game { Input, Inputs }
+import ./layout { Layout }
+import ./runs { Frame, max_delay }
+import ./state { Player, State }
+
+// The state that the straight run has reached after these frames.
+pub spec fn straight_after(frames: [Frame]) -> State {
+  last = frames.last() else return game.start()
+  game.step(straight_after(frames[..frames.size - 1]), last.inputs)
+}
+
+// Whether one of this frame's inputs is late, and arrives at this tick.
+pub spec fn arrives(frames: [Frame], frame: Int, tick: Int) -> Bool {
+  0 <= frame < min(tick, frames.size)
+    and any player: Player { frame + frames[frame].delays[player] == tick }
+}
+
+// The frame that play starts from at a tick. That's the earliest to have a late input arriving, or
+// else the next new frame.
+pub spec fn first_to_play(frames: [Frame], tick: Int) -> Int {
+  opaque
+
+  require tick >= 0
+  claim 0 <= result <= min(tick, frames.size)
+  claim result == min(tick, frames.size) or arrives(frames, result, tick)
+  claim every frame in 0..result { not arrives(frames, frame, tick) }
+
+  for frame in 0..min(tick, frames.size) {
+    if arrives(frames, frame, tick) { return frame }
+  }
+
+  min(tick, frames.size)
+}
+
+// How many frames are undone at a tick. It's 0 if there's no rewind.
+pub spec fn frames_undone(frames: [Frame], tick: Int) -> Int {
+  if tick < 0 { 0 } else { min(tick, frames.size) - first_to_play(frames, tick) }
+}
+
+// A player's newest input, up to this frame, that has arrived by this tick.
+pub spec fn known_input(frames: [Frame], player: Player, frame: Int, tick: Int) -> Input {
+  decreases max(frame + 1, 0)
+
+  if not (0 <= frame < frames.size) { return :stand }
+  if frame + frames[frame].delays[player] <= tick { return frames[frame].inputs[player] }
+  known_input(frames, player, frame - 1, tick)
+}
+
+pub spec fn known_inputs(frames: [Frame], frame: Int, tick: Int) -> Inputs {
+  claim every player: Player { result[player] == known_input(frames, player, frame, tick) }
+
+  [
+    known_input(frames, 0, frame, tick),
+    known_input(frames, 1, frame, tick),
+    known_input(frames, 2, frame, tick),
+    known_input(frames, 3, frame, tick),
+  ]
+}
+
+// The state that the run with rewinds has for the start of a frame, after this many ticks.
+pub spec fn rewound_at(layout: Layout, frames: [Frame], frame: Int, ticks: Int) -> State {
+  decreases (max(ticks, 0), max(frame, 0))
+
+  if ticks <= 0 { return game.start() }
+
+  tick = ticks - 1
+  (first, newest) = (first_to_play(frames, tick), min(tick, frames.size))
+  if frame > first {
+    game.step(rewound_at(layout, frames, frame - 1, ticks), known_inputs(frames, frame - 1, tick))
+  } else if frame == first and first < newest {
+    layout.restored(
+      rewound_at(layout, frames, frame, tick),
+      live: rewound_at(layout, frames, newest, tick),
+    )
+  } else {
+    rewound_at(layout, frames, frame, tick)
+  }
+}
+
+// The same, once every input has had time to arrive.
+pub spec fn rewound(layout: Layout, frames: [Frame], frame: Int) -> State {
+  rewound_at(layout, frames, frame, frames.size + max_delay)
+}
+
+// Every late input forces a rewind, which undoes its frame and all that have been played since.
+pub proof fn late_inputs_force_rewinds(frames: [Frame], frame: Size, player: Player) {
+  require frame < frames.size
+
+  spec delay = Int(frames[frame].delays[player])
+  claim frames_undone(frames, frame + delay) >= min(delay, frames.size - frame)
+
+  prove if delay > 0 { arrives(frames, frame, frame + delay) }
+}
+
+// What's known of the frames before the first to be played doesn't change in a tick.
+pub proof fn nothing_new_is_known(frames: [Frame], player: Player, frame: Int, tick: Int) {
+  require tick >= 0, frame < first_to_play(frames, tick)
+  decreases max(frame + 1, 0)
+  claim known_input(frames, player, frame, tick) == known_input(frames, player, frame, tick - 1)
+
+  if frame >= 0 {
+    prove not arrives(frames, frame, tick)
+    nothing_new_is_known(frames, player, frame - 1, tick)
+  }
+}

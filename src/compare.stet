@@ -2,6 +2,7 @@
 import ./layout { Layout }
 import ./runs { Effort, Frame }
 import ./state { Bit, Field, State }
+import ./timeline
 
 // The first frame at which the runs differ, their states then, and the first bit that differs.
 pub data Desync { frame: Size, bit: Bit, field: Field, straight: State, rewound: State }
@@ -14,9 +15,35 @@ pub spec fn is_first_desync(found: Desync, straight: [State], rewound: [State]) 
     and (every earlier in 0..found.frame { straight[earlier] == rewound[earlier] })
     and found.straight == straight[found.frame]
     and found.rewound == rewound[found.frame]
-    and found.field.has(found.bit)
+    and is_first_bit(found)
+}
+
+// The same of a match's two runs as timeline.stet gives them, where none says that they never part.
+pub spec fn is_verdict(layout: Layout, frames: [Frame], desync: Desync?) -> Bool {
+  found = desync else return timeline.is_clean(layout, frames)
+  found.frame <= frames.size
+    and timeline.agree_until(layout, frames, found.frame)
+    and found.straight == timeline.straight_after(frames[..found.frame])
+    and found.rewound == timeline.rewound(layout, frames, found.frame)
+    and is_first_bit(found)
+}
+
+pub spec fn is_first_bit(found: Desync) -> Bool {
+  found.field.has(found.bit)
     and found.straight.has(found.bit) != found.rewound.has(found.bit)
     and every lower in 0..found.bit { found.straight.has(lower) == found.rewound.has(lower) }
+}
+
+// A match has only one verdict, so whatever gives it agrees with `check`.
+pub proof fn verdict_is_unique(layout: Layout, frames: [Frame], a: Desync?, b: Desync?) {
+  require is_verdict(layout, frames, a), is_verdict(layout, frames, b)
+  claim a == b
+
+  if a is some(one) and b is some(other) {
+    prove one.frame == other.frame
+    prove one.bit == other.bit
+    state.fields_are_apart(one.field, other.field, one.bit)
+  }
 }
 
 pub fn check(layout: Layout, frames: [Frame]) -> Verdict {
@@ -25,6 +52,8 @@ pub fn check(layout: Layout, frames: [Frame]) -> Verdict {
       is_first_desync(found, runs.straight(frames), runs.with_rewinds(layout, frames).states)
     none => runs.straight(frames) == runs.with_rewinds(layout, frames).states
   }
+
+  claim is_verdict(layout, frames, result.desync)
 
   // No field is blamed for a bit that was saved, so a layout that saves them all always passes.
   claim if result.desync is some(found) { not layout.saves(found.bit) }

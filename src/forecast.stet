@@ -4,52 +4,97 @@
 // Up to the first desync, each frame is reached in the straight run's state. So it goes wrong just
 // when that state has a bit that a restore clears, and the last rewind to pass the frame stops at
 // it. This holds only if no field is left out, since those take their values from wrong guesses.
+part proofs/forecast
+
 import ./compare { Desync }
 import ./game
 import ./layout { Layout }
 import ./runs { Frame }
-import ./state { Field, State, word_count }
+import ./state { Bit, Field, State, word_count }
+import ./timeline { arrives, first_to_play, known_inputs, rewound_at, straight_after }
 
 // A match that has been followed up to the start of some frame.
 pub type Forecast {
   pub readonly frame: Size = 0,
   pub readonly straight: State = game.start(),
   pub readonly desync: Desync? = none,  // Once there is one, the rest stays as it was then.
-  last_arrival: Int = 0,                // The tick by which every input so far will have come.
+  last_arrival: Int = 0,  // The tick by which every input so far will have come.
+  pub readonly seen: ProofOnly<List<Frame>> = proof_only([]),  // The frames that it has followed.
+}
+
+// Whether it has followed some of these frames, or none yet, under this layout.
+pub spec fn Forecast.is_for(self, layout: Layout, frames: [Frame]) -> Bool {
+  @seen.is_prefix_of(frames) and match @desync {
+    some(found) => ends_in(layout, @seen, found)
+    none => @frame == @seen.size
+      and @straight == straight_after(@seen)
+      and max(@last_arrival, @frame) == max(last_arrival_in(@seen), @frame)
+      and is_all_clear(layout, @seen)
+  }
 }
 
 pub fn Forecast.new() -> Forecast { Forecast {} }
 
 // Takes a match up at the end of these frames, in which nothing has gone wrong.
 pub fn Forecast.after(frames: [Frame], straight: State) -> Forecast {
+  claim every layout: Layout {
+    if straight == straight_after(frames) and is_all_clear(layout, frames) {
+      result.is_for(layout, frames)
+    }
+  }
+
   var last_arrival = 0
   for at in max(frames.size - runs.max_delay, 0)..frames.size {
+    invariant max(last_arrival, frames.size) == max(last_arrival_in(frames[..at]), frames.size)
+
     last_arrival = max(last_arrival, at + frames[at].longest_delay())
   }
 
-  Forecast { frame: frames.size, straight, last_arrival }
+  Forecast { frame: frames.size, straight, last_arrival, seen: proof_only(frames) }
 }
 
 // Returns what `compare.check` would find. `known` has followed some of these frames already.
 pub fn first_desync(layout: Layout, frames: [Frame], known: Forecast = Forecast()) -> Desync? {
-  tested claim result == compare.check(layout, frames).desync
+  spec is_sound = layout.leaves_out_any() or known.is_for(layout, frames)
+  claim if is_sound { compare.is_verdict(layout, frames, result) }
+  claim if is_sound and compare.check(layout, frames) returns verdict {
+    result == verdict.desync
+  } by {
+    if compare.check(layout, frames) returns verdict {
+      compare.verdict_is_unique(layout, frames, result, verdict.desync)
+    }
+  }
 
   if layout.leaves_out_any() { return compare.check(layout, frames).desync }
   var forecast = copy known
   forecast.follow(layout, frames)
+  proof if is_sound { gives_the_verdict(layout, frames, forecast) }
   forecast.desync
 }
 
 // Goes on to the end of these frames, which begin with those that it has followed so far.
 pub fn Forecast.follow(edit self, layout: Layout, frames: [Frame]) {
+  claim if not layout.leaves_out_any() and (old self).is_for(layout, frames) {
+    @is_for(layout, frames) and (@desync is not none or @frame == frames.size)
+  }
+
   if @desync is not none { return }
+  spec is_sound = not layout.leaves_out_any() and @is_for(layout, frames)
 
   cleared = layout.cleared_bits()
   var straight = @straight, last_arrival = @last_arrival
   for at in @frame..frames.size {
+    invariant if is_sound {
+      straight == straight_after(frames[..at])
+        and max(last_arrival, at) == max(last_arrival_in(frames[..at]), at)
+        and is_all_clear(layout, frames[..at])
+    }
+
+    prove frames[..at + 1][..at] == frames[..at]
     arrival = at + frames[at].longest_delay()
     if arrival > max(last_arrival, at) and have_a_bit_in_common(straight, cleared) {
       @desync = desync_at(at, straight, layout)
+      @seen = proof_only(frames[..at + 1])
       return
     }
 
@@ -58,16 +103,21 @@ pub fn Forecast.follow(edit self, layout: Layout, frames: [Frame]) {
   }
 
   (@frame, @straight, @last_arrival) = (frames.size, straight, last_arrival)
+  @seen = proof_only(frames)
 }
 
 inline fn have_a_bit_in_common(a: State, b: State) -> Bool {
+  claim result == a.meets(b)
+
   var common: u64 = 0
   for index in 0..state.word_count { common |= a.words[index] & b.words[index] }
   common != 0
 }
 
 fn desync_at(frame: Size, straight: State, layout: Layout) -> Desync {
+  proved require layout.restored(straight, straight) != straight
+
   rewound = layout.restore(layout.pack(straight), straight)
-  bit = straight.first_difference(rewound) else panic("a bit that isn't saved is cleared")
+  bit = straight.first_difference(rewound) else never
   Desync { frame, bit, field: Field.holding(bit), straight, rewound }
 }

@@ -97,6 +97,11 @@ pub spec fn is_set(words: Words, bit: Bit) -> Bool { has_bit(words[bit / 64], bi
 
 pub spec fn State.has(self, bit: Bit) -> Bool { is_set(@words, bit) }
 
+// Whether some bit is set in both.
+pub spec fn State.meets(self, other: State) -> Bool {
+  any index in 0..word_count { @words[index] & other.words[index] != 0 }
+}
+
 pub fn Field.holding(bit: Bit) -> Field {
   claim result.has(bit)
 
@@ -134,4 +139,8 @@ pub proof fn bits_decide(a: State, b: State) {
   claim if every bit: Bit { a.has(bit) == b.has(bit) } { a == b }
 
   if a.first_difference(b) is some(bit) { prove a.has(bit) != b.has(bit) }
+}
+
+pub proof fn fields_are_apart(a: Field, b: Field, bit: Bit) {
+  claim if a.has(bit) and b.has(bit) { a == b }
 }

@@ -86,6 +86,16 @@ pub spec fn rewound(layout: Layout, frames: [Frame], frame: Int) -> State {
   rewound_at(layout, frames, frame, frames.size + max_delay)
 }
 
+// Whether the two runs are the same in the first `count` states.
+pub spec fn agree_until(layout: Layout, frames: [Frame], count: Int) -> Bool {
+  count <= frames.size + 1
+    and every at in 0..count { rewound(layout, frames, at) == straight_after(frames[..at]) }
+}
+
+pub spec fn is_clean(layout: Layout, frames: [Frame]) -> Bool {
+  agree_until(layout, frames, frames.size + 1)
+}
+
 // Every late input forces a rewind, which undoes its frame and all that have been played since.
 pub proof fn late_inputs_force_rewinds(frames: [Frame], frame: Size, player: Player) {
   require frame < frames.size
@@ -105,5 +115,42 @@ pub proof fn nothing_new_is_known(frames: [Frame], player: Player, frame: Int, t
   if frame >= 0 {
     prove not arrives(frames, frame, tick)
     nothing_new_is_known(frames, player, frame - 1, tick)
+  }
+}
+
+// In the bits that are saved, each state follows from the one before by the inputs that are known.
+pub proof fn saved_bits_follow(layout: Layout, frames: [Frame], frame: Int, ticks: Int) {
+  require 0 <= frame <= min(ticks, frames.size)
+  decreases ticks
+  claim layout.sees_as_same(
+    rewound_at(layout, frames, frame, ticks),
+    if frame == 0 {
+      game.start()
+    } else {
+      game.step(
+        rewound_at(layout, frames, frame - 1, ticks),
+        known_inputs(frames, frame - 1, ticks - 1),
+      )
+    },
+  )
+
+  if ticks > 0 and frame <= first_to_play(frames, ticks - 1) {
+    saved_bits_follow(layout, frames, frame, ticks - 1)
+    prove layout.sees_as_same(
+      rewound_at(layout, frames, frame, ticks),
+      rewound_at(layout, frames, frame, ticks - 1),
+    )
+    if frame > 0 {
+      prove rewound_at(layout, frames, frame - 1, ticks)
+        == rewound_at(layout, frames, frame - 1, ticks - 1)
+      prove every player: Player {
+        known_input(frames, player, frame - 1, ticks - 1)
+          == known_input(frames, player, frame - 1, ticks - 2)
+      } by {
+        nothing_new_is_known(frames, player, frame - 1, ticks - 1)
+      }
+
+      prove known_inputs(frames, frame - 1, ticks - 1) == known_inputs(frames, frame - 1, ticks - 2)
+    }
   }
 }

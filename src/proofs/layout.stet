@@ -21,3 +21,23 @@ pub proof fn Layout.only_saved_bits_count(self, a: State, b: State, live: State)
 
   state.bits_decide(@restored(a, live), @restored(b, live))
 }
+
+proof fn Layout.loses_cleared_bits(self, game: State, cleared: State) {
+  require every index in 0..word_count {
+    cleared.words[index] == ~(@saved[index] | @left_out[index])
+  }
+
+  claim game.meets(cleared) == (@restored(game, game) != game)
+
+  prove every index in 0..word_count {
+    (game.words[index] & cleared.words[index] == 0)
+      == (@restored(game, game).words[index] == game.words[index])
+  } by {
+    unfold @restored(game, game)
+    mixing_with_itself(game.words[index], @saved[index], @left_out[index])
+  }
+}
+
+proof fn mixing_with_itself(word: u64, a: u64, b: u64) {
+  claim (word & ~(a | b) == 0) == (mixed(word, a, word, b) == word) by bits
+}

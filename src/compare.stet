@@ -54,6 +54,8 @@ pub fn check(layout: Layout, frames: [Frame]) -> Verdict {
   }
 
   claim is_verdict(layout, frames, result.desync)
+  claim never panics
+  claim terminates
 
   // No field is blamed for a bit that was saved, so a layout that saves them all always passes.
   claim if result.desync is some(found) { not layout.saves(found.bit) }

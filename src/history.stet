@@ -31,7 +31,10 @@ pub fn History.new(first: Snapshot) -> History {
 
 // Saves the next frame.
 pub inline fn History.push(edit self, snapshot: Snapshot) {
+  require @frame < 1 << 48
+  claim never panics
   claim @whole == old @whole + [snapshot]
+  claim @depth == min(old @depth + 1, capacity)
 
   @differences[@frame % capacity] = xor(@newest.words, snapshot.words)
   @newest = snapshot
@@ -44,6 +47,7 @@ pub inline fn History.push(edit self, snapshot: Snapshot) {
 pub fn History.rewind(edit self, to: Size) {
   require @frame - @depth <= to <= @frame
   claim @whole == (old @whole)[..to + 1]
+  claim @frame - @depth == old (@frame - @depth)
 
   var words = @newest.words
   for frame in reverse to..@frame {

@@ -47,6 +47,7 @@ pub fn straight(frames: [Frame]) -> List<State> {
 // forces a rewind, even if the guess was right. Each frame's state in the result is the one that it
 // was last played from, so it's what the player is left with.
 pub fn with_rewinds(layout: Layout, frames: [Frame]) -> Rollback {
+  claim never panics  // In particular, no rewind reaches further back than the history does.
   claim result.states.size == frames.size + 1
   claim every at in 0..=frames.size { result.states[at] == timeline.rewound(layout, frames, at) }
 
@@ -56,9 +57,15 @@ pub fn with_rewinds(layout: Layout, frames: [Frame]) -> Rollback {
   claim result.effort.replayed_frames == ticks.sum(tick => frames_undone(frames, tick))
 
   // In the bits that are saved, each state follows from the one before by the real inputs.
-  claim layout.sees_as_same(result.states[0], game.start())
+  claim layout.sees_as_same(result.states[0], game.start()) by {
+    timeline.saved_bits_follow(layout, frames, 0, frames.size + max_delay)
+  }
+
   claim every at, frame in frames {
     layout.sees_as_same(result.states[at + 1], game.step(result.states[at], frame.inputs))
+  } by {
+    prove known_inputs(frames, at, frames.size + max_delay - 1) == frame.inputs
+    timeline.saved_bits_follow(layout, frames, at + 1, frames.size + max_delay)
   }
 
   var live = game.start(), work = Effort {}
@@ -67,13 +74,10 @@ pub fn with_rewinds(layout: Layout, frames: [Frame]) -> Rollback {
   // Item f has the inputs that were last used for the frame before f.
   var previous = List.filled(frames.size + 1, [Input(); player_count])
 
-  // Each frame's state as it was saved, before any restore could damage it.
-  spec var reached = states
-
   for tick, first in first_frames_to_play(frames) {
     invariant saved.frame == min(tick, frames.size) and live == states[saved.frame]
-    invariant is_chain(layout, saved, states, reached, previous)
-    invariant every f in 0..saved.frame { has_arrivals(previous[f + 1], frames[f], tick - 1 - f) }
+    invariant saved.frame - saved.depth <= max(tick - history.capacity, 0)
+    invariant every f in 0..=saved.frame { layout.is_snapshot_of(saved.whole[f], states[f]) }
     invariant every f in 0..=saved.frame { states[f] == rewound_at(layout, frames, f, tick) }
     invariant every f in 0..=saved.frame {
       every player: Player {
@@ -81,10 +85,12 @@ pub fn with_rewinds(layout: Layout, frames: [Frame]) -> Rollback {
       }
     }
 
+    invariant 0 <= work.rewinds <= tick and 0 <= work.replayed_frames <= max_delay * tick
     invariant work.rewinds == range_list(0, tick).count(t => frames_undone(frames, t) > 0)
     invariant work.replayed_frames == range_list(0, tick).sum(t => frames_undone(frames, t))
 
     prove first == first_to_play(frames, tick)
+    prove saved.frame - first <= max_delay and (first == saved.frame or first >= tick - max_delay)
     prove every f in 0..=first {
       every player: Player {
         previous[f][player] == known_input(frames, player, f - 1, tick)
@@ -97,15 +103,14 @@ pub fn with_rewinds(layout: Layout, frames: [Frame]) -> Rollback {
       work.rewinds += 1
       work.replayed_frames += saved.frame - first
       saved.rewind(first)
-      proof layout.only_saved_bits_count(states[first], reached[first], live)
       live = layout.restore(saved.newest, live)
       states[first] = live
     }
 
     for at in first..min(tick + 1, frames.size) {
       invariant saved.frame == at and live == states[at]
-      invariant is_chain(layout, saved, states, reached, previous)
-      invariant every f in 0..at { has_arrivals(previous[f + 1], frames[f], tick - f) }
+      invariant saved.frame - saved.depth <= max(tick + 1 - history.capacity, 0)
+      invariant every f in 0..=saved.frame { layout.is_snapshot_of(saved.whole[f], states[f]) }
       invariant every f in 0..=at { states[f] == rewound_at(layout, frames, f, tick + 1) }
       invariant every f in 0..=at {
         every player: Player {
@@ -119,7 +124,6 @@ pub fn with_rewinds(layout: Layout, frames: [Frame]) -> Rollback {
       saved.push(layout.pack(live))
       previous[at + 1] = inputs
       states[at + 1] = live
-      spec reached = reached.with_item_at(at + 1, live)
     }
   }
 
@@ -197,29 +201,4 @@ inline fn best_guess(frame: Frame, age: Int, previous: Inputs) -> Inputs {
   }
 
   inputs
-}
-
-// Whether each frame so far was reached by a step from the one before, was saved as it was reached,
-// and has kept its saved bits since.
-spec fn is_chain(
-  layout: Layout,
-  saved: History,
-  states: [State],
-  reached: [State],
-  previous: [Inputs],
-) -> Bool {
-  saved.frame < states.size
-    and reached.size == states.size
-    and previous.size == states.size
-    and reached[0] == game.start()
-    and (every f in 0..saved.frame { reached[f + 1] == game.step(states[f], previous[f + 1]) })
-    and (every f in 0..=saved.frame { layout.is_snapshot_of(saved.whole[f], reached[f]) })
-    and every f in 0..=saved.frame { layout.sees_as_same(states[f], reached[f]) }
-}
-
-// Whether these are the real inputs of each player whose input has come.
-spec fn has_arrivals(inputs: Inputs, frame: Frame, age: Int) -> Bool {
-  every player: Player {
-    if frame.delays[player] <= age { inputs[player] == frame.inputs[player] }
-  }
 }

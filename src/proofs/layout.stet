@@ -15,13 +15,6 @@ proof fn rotating(word: u64, turn: Turn) {
   } by bits
 }
 
-pub proof fn Layout.only_saved_bits_count(self, a: State, b: State, live: State) {
-  require @sees_as_same(a, b)
-  claim @restored(a, live) == @restored(b, live)
-
-  state.bits_decide(@restored(a, live), @restored(b, live))
-}
-
 proof fn Layout.loses_cleared_bits(self, game: State, cleared: State) {
   require every index in 0..word_count {
     cleared.words[index] == ~(@saved[index] | @left_out[index])

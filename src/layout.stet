@@ -42,6 +42,16 @@ pub type Layout {
   claim every bit: Bit, place: Bit {
     if carry(@moves, bit, place) { is_set(@saved, bit) }
   }
+  claim @packed_bits == count_below(@saved, bit_count)
+
+// How many of the bits below `end` are set.
+spec fn count_below(words: Words, end: Int) -> Int {
+  require 0 <= end <= bit_count
+  claim 0 <= result <= end
+  claim if words == [0; word_count] { result == 0 }
+
+  if end == 0 { 0 } else { count_below(words, end - 1) + Int(is_set(words, end - 1)) }
+}
 
 // Whether one of the moves takes this bit of the state to this place in the snapshot.
 spec fn carry(moves: [Move], bit: Bit, place: Bit) -> Bool {
@@ -98,7 +108,7 @@ pub spec fn Layout.is_snapshot_of(self, snapshot: Snapshot, game: State) -> Bool
 }
 
 pub fn Layout.empty() -> Layout {
-  claim every bit: Bit { not result.saves(bit) }
+  claim every bit: Bit { result.leaves_out(bit) and not result.saves(bit) }
 
   proof zero_has_no_bits()  // This saves the prover a long search.
   Layout {}
@@ -133,7 +143,16 @@ pub fn Layout.place_of(self, bit: Bit) -> Bit? {
 
 // Saves a field's lowest `width` bits, after all that's saved so far.
 pub fn Layout.add(edit self, field: Field, width: Width) {
-  require width <= field.width(), @saved_width(field) == 0
+  require width <= field.width()
+  proved require every bit: Bit {
+    if field.has(bit) { not @saves(bit) }
+  }
+
+  claim never panics
+  claim every bit: Bit {
+    @leaves_out(bit) == ((old self).leaves_out(bit) and not field.has(bit))
+  }
+
   claim every bit: Bit {
     @saves(bit) == ((old self).saves(bit) or field.start() <= bit < field.start() + width)
   }
@@ -152,18 +171,21 @@ pub fn Layout.add(edit self, field: Field, width: Width) {
 
 fn Layout.mark_as_listed(edit self, start: Bit, end: Int) {
   require end <= bit_count
-  claim every bit in start..end { not is_set(@left_out, bit) }
+  claim every bit: Bit {
+    @leaves_out(bit) == ((old self).leaves_out(bit) and not (start <= bit < end))
+  }
 
   for bit in start..end { set_bit(edit @left_out, bit, false) }
 }
 
 fn Layout.add_bit(edit self, bit: Bit) {
-  require @packed_bits < bit_count
-  proved require not is_set(@left_out, bit)
+  proved require not @leaves_out(bit) and not @saves(bit)
+  claim never panics
   claim every other: Bit { @saves(other) == ((old self).saves(other) or other == bit) }
 
-  add_move(edit @moves, bit, @packed_bits)
   set_bit(edit @saved, bit, true)
+  proof one_more_is_set(old @saved, @saved, bit)
+  add_move(edit @moves, bit, @packed_bits)
   @packed_bits += 1
 }
 

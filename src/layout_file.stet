@@ -1,7 +1,9 @@
 // The file in which the user edits a layout. Each line has a field, and how many bits to save.
+import ./compare
 import ./layout { Layout }
-import ./source
-import ./state { Field }
+import ./runs { Frame }
+import ./source { Line }
+import ./state { Bit, Field }
 
 const heading = """
   # A snapshot layout. Each line has a field, and how many of its low bits are saved.
@@ -26,12 +28,56 @@ pub fn template() -> Text {
   text
 }
 
+// The field that a line names, and how many of its bits the line asks for.
+spec fn entry_on(line: Line) -> (Field, Int)? {
+  [label, bits] = line.words else return none
+  (try Field.labeled(label), try bits.to_int())
+}
+
+// Whether each line has a field and a width that fits it, and no field is listed twice.
+pub spec fn is_well_formed(lines: [Line]) -> Bool {
+  every at, line in lines {
+    entry_on(line) is some((field, width))
+      and 0 <= width <= field.width()
+      and every earlier in lines[..at] { entry_on(earlier)?.0 != field }
+  }
+}
+
+// Whether some line asks for this bit to be saved.
+pub spec fn asks_for(lines: [Line], bit: Bit) -> Bool {
+  any line in lines {
+    entry_on(line) is some((field, width)) and field.start() <= bit < field.start() + width
+  }
+}
+
+// Whether some line asks for any bits of the field that has this one.
+pub spec fn asks_for_field_of(lines: [Line], bit: Bit) -> Bool {
+  any line in lines {
+    entry_on(line) is some((field, width)) and width > 0 and field.has(bit)
+  }
+}
+
 pub fn parse(text: Str) -> Layout {
+  spec lines = source.lines(text)
+  claim succeeds == is_well_formed(lines)
+  claim if succeeds {
+    every bit: Bit {
+      result.saves(bit) == asks_for(lines, bit)
+        and result.leaves_out(bit) != asks_for_field_of(lines, bit)
+    }
+  }
+
   var parsed = Layout.empty(), listed = List<Field>()
-  for line in source.lines(text) {
+  for at, line in source.lines(text) {
+    invariant is_well_formed(lines[..at])
+    invariant listed.size == at and every k in 0..at { entry_on(lines[k])?.0 == listed[k] }
+    invariant every bit: Bit { parsed.saves(bit) == asks_for(lines[..at], bit) }
+    invariant every bit: Bit {
+      parsed.leaves_out(bit) != asks_for_field_of(lines[..at], bit)
+    }
+
     [label, bits] = line.words else fail line.mistake("expected a field and a number of bits")
-    field = state.fields.first_where(field => field.label() == label)
-      else fail line.mistake("there's no field called {label}")
+    field = Field.labeled(label) else fail line.mistake("there's no field called {label}")
 
     if listed.has(field) { fail line.mistake("{label} is listed twice") }
     listed.push(field)
@@ -44,4 +90,25 @@ pub fn parse(text: Str) -> Layout {
   }
 
   parsed
+}
+
+// A field that the file lists at its full width is never blamed, whatever the match.
+pub proof fn only_cut_fields_are_blamed(text: Str, frames: [Frame]) {
+  claim if parse(text) returns layout and compare.check(layout, frames).desync is some(found) {
+    not lists_in_full(source.lines(text), found.field)
+  }
+}
+
+// So a file that lists them all in full, in any order, never raises an alarm.
+pub proof fn full_file_raises_no_alarm(text: Str, frames: [Frame]) {
+  claim if parse(text) returns layout
+      and every field: Field { lists_in_full(source.lines(text), field) } {
+    compare.check(layout, frames).desync is none
+  }
+
+  only_cut_fields_are_blamed(text, frames)
+}
+
+pub spec fn lists_in_full(lines: [Line], field: Field) -> Bool {
+  any line in lines { entry_on(line) == (field, field.width()) }
 }

@@ -7,6 +7,14 @@ pub data Mistake { line_number: Int, message: Text }
 
 // Returns the lines that have any words.
 pub fn lines(text: Str) -> List<Line> {
+  spec all = text.lines()
+  claim every line in result {
+    1 <= line.number <= all.size and line.words == words_on(all[line.number - 1])
+  }
+
+  claim result.map(line => line.number - 1) == range_list(0, all.size)
+    .filter(index => 0 <= index < all.size and not words_on(all[index]).is_empty())
+
   var found = List<Line>()
   for index, line in text.lines() {
     words = line.cut('#').0.words().list()
@@ -19,3 +27,5 @@ pub fn lines(text: Str) -> List<Line> {
 pub fn Line.mistake(self, take message: Text) -> Mistake {
   Mistake { line_number: @number, message }
 }
+
+spec fn words_on(line: [u8]) -> [[u8]] { line[..line.find('#') else line.size].word_list() }

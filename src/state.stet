@@ -79,6 +79,16 @@ pub fn Field.label(self) -> Text {
   }
 }
 
+const labels: List<Text> = fields.map(field => field.label())
+
+// Returns the field that has this label.
+pub fn Field.labeled(label: Str) -> Field? { fields[try labels.find_where(each => each == label)] }
+
+// The build tries every field, and finds that each one's label leads back to it.
+const labels_lead_back: Bool = fields.all(field => Field.labeled(field.label()) == field)
+claim labels_lead_back
+claim every field: Field { fields.has(field) }
+
 pub inline fn State.get(self, field: Field) -> u64 {
   (@words[field.start() / 64] >> (field.start() % 64)) & field.largest()
 }
@@ -142,5 +152,6 @@ pub proof fn bits_decide(a: State, b: State) {
 }
 
 pub proof fn fields_are_apart(a: Field, b: Field, bit: Bit) {
+  about a.has(bit), b.has(bit)
   claim if a.has(bit) and b.has(bit) { a == b }
 }

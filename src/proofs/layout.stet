@@ -34,3 +34,17 @@ proof fn Layout.loses_cleared_bits(self, game: State, cleared: State) {
 proof fn mixing_with_itself(word: u64, a: u64, b: u64) {
   claim (word & ~(a | b) == 0) == (mixed(word, a, word, b) == word) by bits
 }
+
+proof fn one_more_is_set(before: Words, after: Words, bit: Bit) {
+  require not is_set(before, bit)
+  require every other: Bit {
+    is_set(after, other) == (other == bit or is_set(before, other))
+  }
+
+  claim count_below(after, bit_count) == count_below(before, bit_count) + 1
+  claim count_below(after, bit_count) <= bit_count
+
+  prove every end in 0..=bit_count {
+    count_below(after, end) == count_below(before, end) + Int(bit < end)
+  }
+}

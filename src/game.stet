@@ -1,12 +1,13 @@
 // Dust Up, a game for four sweepers on a floor of 8 by 8 squares. README.md has its rules.
 //
 // A frame depends only on the state before it and the four inputs, which is what rollback needs.
+import ./board { Board, World, seen_by, sweeper_of, world_of }
 import ./state { Player, State, SweeperField, WorldField, player_count }
 
 pub const side = 8
 
 pub const pan_size = 15
-const max_score = 4095
+pub const max_score = 4095
 pub const coin_points = 5
 pub const dash_length = 3
 pub const dash_cooldown = 12
@@ -69,6 +70,7 @@ pub fn start() -> State {
 pub fn step(before: State, inputs: Inputs) -> State {
   claim never panics
   claim terminates
+  claim seen_by(result, 0) == seen_by(before, 0).stepped(inputs)
 
   var game = before
   play(edit game, 0, inputs[0])
@@ -80,6 +82,8 @@ pub fn step(before: State, inputs: Inputs) -> State {
 }
 
 pub inline fn square_of(game: State, player: Player) -> Square {
+  claim result == sweeper_of(game, player).square()
+
   Int(side * game.get(:sweeper(player, :y)) + game.get(:sweeper(player, :x)))
 }
 
@@ -90,6 +94,12 @@ inline fn place(edit game: State, player: Player, square: Square) {
 
 // This is inlined for each player, so that the shifts and masks of its fields are constants.
 inline fn play(edit game: State, player: Player, input: Input) {
+  spec before = seen_by(old game, player)
+  claim seen_by(game, player) == before.played(input, bins[player])
+  claim seen_by(game, (player + 1) % player_count) == before.after_turn(player, input)
+
+  proof board.standing_still(before.pressing(input), false, bins[player])
+  proof board.standing_still(before.pressing(input), true, bins[player])
   is_new_press = input.dash and game.get(:sweeper(player, :held)) == 0
   game.set(:sweeper(player, :held), u64(Int(input.dash)))
   is_cooling = count_down(edit game, :sweeper(player, :cooldown))
@@ -98,8 +108,14 @@ inline fn play(edit game: State, player: Player, input: Input) {
   if input.walk is some(direction) { game.set(:sweeper(player, :facing), u64(Int(direction))) }
   if is_new_press and not is_cooling {
     game.set(:sweeper(player, :cooldown), dash_cooldown)
-    for _ in 0..dash_length { advance(edit game, player, is_dashing: true) }
+    for done in 0..dash_length {
+      invariant seen_by(game, player) == before.pressing(input).walked(done, true, bins[player])
+
+      proof board.one_more_step(before.pressing(input), done, true, bins[player])
+      advance(edit game, player, is_dashing: true)
+    }
   } else if input.walk is not none {
+    prove seen_by(game, player) == before.pressing(input)
     advance(edit game, player, is_dashing: false)
   }
 }
@@ -113,13 +129,23 @@ inline fn count_down(edit game: State, timer: state.Field) -> Bool {
 
 // Moves a sweeper one square the way that it's facing, unless a wall or a rival is there.
 inline fn advance(edit game: State, player: Player, is_dashing: Bool) {
+  spec before = seen_by(old game, player)
+  claim seen_by(game, player) == before.walked(1, is_dashing, bins[player])
+
+  proof board.one_step(before, is_dashing, bins[player])
   facing = Direction.all[Int(game.get(:sweeper(player, :facing)))]
   x = Int(game.get(:sweeper(player, :x))) + facing.dx
   y = Int(game.get(:sweeper(player, :y))) + facing.dy
+  prove x == before.me.moved(1).x and y == before.me.moved(1).y
+  prove (0 <= x < side and 0 <= y < side) == (before.me.room() > 0)
   if not (0 <= x < side and 0 <= y < side) { return }
 
   square = side * y + x
+  prove square == before.me.ahead(1) and square != before.me.square()
   for rival in 0..player_count {
+    invariant game == old game
+    invariant every earlier in 0..rival { sweeper_of(game, earlier).square() != square }
+
     if square_of(game, rival) == square {
       if is_dashing { knock_over(edit game, rival) }
       return
@@ -127,18 +153,40 @@ inline fn advance(edit game: State, player: Player, is_dashing: Bool) {
   }
 
   place(edit game, player, square)
+  prove seen_by(game, player) == Board { ..before, me: before.me.moved(1) }
   sweep(edit game, player, square)
 }
 
 inline fn knock_over(edit game: State, player: Player) {
+  claim world_of(game) == world_of(old game)
+  claim every other: Player {
+    sweeper_of(game, other) == sweeper_of(old game, other).knocked_over(other == player)
+  }
+
   game.set(:sweeper(player, :stun), stun_frames)
   game.set(:sweeper(player, :load), 0)
 }
 
 inline fn sweep(edit game: State, player: Player, square: Square) {
+  spec before = seen_by(old game, player)
+  spec pan = before.pan().swept(square)
+  spec gets_coin = before.world.has_coin == 1 and before.world.coin_square == square
+  spec world = World {
+    ..before.world,
+    dust: pan.dust,
+    has_coin: if gets_coin { 0 } else { before.world.has_coin },
+  }
+
+  claim seen_by(game, player)
+    == Board { ..before, world }.scored(pan.load, gets_coin, square == bins[player])
+
   dust = game.get(:world(:dust))
   load = game.get(:sweeper(player, :load))
   swept = if load < pan_size { (dust >> square) & 1 } else { 0 }
+  prove pan == board.Pan { dust: dust ^ (swept << square), load: load + swept } by {
+    unfold before.pan().swept(square)
+  }
+
   game.set(:world(:dust), dust ^ (swept << square))
   game.set(:sweeper(player, :load), load + swept)
 
@@ -161,6 +209,9 @@ inline fn award(edit game: State, player: Player, points: u64) {
 pub inline fn next_roll(roll: u32) -> u32 { roll *% 1_664_525 +% 1_013_904_223 }
 
 inline fn advance_world(edit game: State) {
+  claim world_of(game) == world_of(old game).advanced()
+  claim every player: Player { sweeper_of(game, player) == sweeper_of(old game, player) }
+
   roll = u64(next_roll(u32(game.get(:world(:rng)))))
   clock = u16(game.get(:world(:clock))) +% 1
   game.set(:world(:rng), roll)
@@ -183,6 +234,8 @@ inline fn advance_world(edit game: State) {
 
 // Moves all the dust one square. What goes over the edge is lost.
 fn blown(dust: u64, wind: Direction) -> u64 {
+  claim result == board.blown(dust, Int(wind))
+
   match wind {
     :north => dust >> side
     :east => (dust & ~east_column) << 1

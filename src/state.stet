@@ -6,6 +6,7 @@
 //   word 3   sweepers 3 and 4
 //
 // Every bit belongs to exactly one field, so there's nowhere for the game to hide any other state.
+part proofs/state
 
 pub const word_count = 4
 pub const bit_count = 64 * word_count
@@ -89,12 +90,27 @@ const labels_lead_back: Bool = fields.all(field => Field.labeled(field.label()) 
 claim labels_lead_back
 claim every field: Field { fields.has(field) }
 
+pub spec fn State.value(self, field: Field) -> u64 {
+  opaque
+
+  claim result <= field.largest()
+
+  (@words[field.start() / 64] >> (field.start() % 64)) & field.largest()
+}
+
 pub inline fn State.get(self, field: Field) -> u64 {
+  claim result == @value(field)
+
   (@words[field.start() / 64] >> (field.start() % 64)) & field.largest()
 }
 
 pub inline fn State.set(edit self, field: Field, value: u64) {
   require value <= field.largest()
+  claim every other: Field {
+    @value(other) == if other == field { value } else { (old self).value(other) }
+  } by {
+    sets_one_field(old self, self, field, value, other)
+  }
 
   shift = field.start() % 64
   edit word = @words[field.start() / 64]
@@ -143,15 +159,4 @@ fn first_difference_in_word(a: u64, b: u64) -> Int {
   } by bits
 
   (a ^ b).trailing_zeros()
-}
-
-pub proof fn bits_decide(a: State, b: State) {
-  claim if every bit: Bit { a.has(bit) == b.has(bit) } { a == b }
-
-  if a.first_difference(b) is some(bit) { prove a.has(bit) != b.has(bit) }
-}
-
-pub proof fn fields_are_apart(a: Field, b: Field, bit: Bit) {
-  about a.has(bit), b.has(bit)
-  claim if a.has(bit) and b.has(bit) { a == b }
 }

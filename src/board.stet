@@ -210,6 +210,22 @@ pub spec fn World.gusted(self) -> World {
   }
 }
 
+pub spec fn Board.rolled(self, is_due: Bool) -> Board {
+  if is_due {
+    Board { ..self, world: World { ..@world, rng: game.next_roll(@world.rng) } }
+  } else {
+    self
+  }
+}
+
+pub spec fn Board.dusted(self, is_due: Bool) -> Board {
+  if is_due { Board { ..self, world: @world.dusted() } } else { self }
+}
+
+pub spec fn Board.gusted(self, is_due: Bool) -> Board {
+  if is_due { Board { ..self, world: @world.gusted() } } else { self }
+}
+
 pub spec fn blown(dust: u64, wind: Int) -> u64 {
   if wind == 0 {
     dust >> 8

@@ -35,7 +35,16 @@ pub spec fn is_first_bit(found: Desync) -> Bool {
 }
 
 // A match has only one verdict, so whatever gives it agrees with `check`.
-pub proof fn verdict_is_unique(layout: Layout, frames: [Frame], a: Desync?, b: Desync?) {
+pub proof fn check_agrees(layout: Layout, frames: [Frame], desync: Desync?) {
+  require is_verdict(layout, frames, desync)
+  claim if check(layout, frames) returns verdict { verdict.desync == desync }
+
+  if check(layout, frames) returns verdict {
+    verdict_is_unique(layout, frames, desync, verdict.desync)
+  }
+}
+
+proof fn verdict_is_unique(layout: Layout, frames: [Frame], a: Desync?, b: Desync?) {
   require is_verdict(layout, frames, a), is_verdict(layout, frames, b)
   claim a == b
 

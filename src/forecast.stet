@@ -16,7 +16,7 @@ import ./timeline { arrives, first_to_play, known_inputs, rewound_at, straight_a
 // A match that has been followed up to the start of some frame.
 pub type Forecast {
   pub readonly frame: Size = 0,
-  pub readonly straight: State = game.start(),
+  pub readonly straight: State,
   pub readonly desync: Desync? = none,  // Once there is one, the rest stays as it was then.
   last_arrival: Int = 0,  // The tick by which every input so far will have come.
   pub readonly seen: ProofOnly<List<Frame>> = proof_only([]),  // The frames that it has followed.
@@ -33,7 +33,11 @@ pub spec fn Forecast.is_for(self, layout: Layout, frames: [Frame]) -> Bool {
   }
 }
 
-pub fn Forecast.new() -> Forecast { Forecast {} }
+pub fn Forecast.new() -> Forecast {
+  claim result.seen.is_empty() and every layout: Layout { result.is_for(layout, []) }
+
+  Forecast { straight: game.start() }
+}
 
 // Takes a match up at the end of these frames, in which nothing has gone wrong.
 pub fn Forecast.after(frames: [Frame], straight: State) -> Forecast {
@@ -55,20 +59,16 @@ pub fn Forecast.after(frames: [Frame], straight: State) -> Forecast {
 
 // Returns what `compare.check` would find. `known` has followed some of these frames already.
 pub fn first_desync(layout: Layout, frames: [Frame], known: Forecast = Forecast()) -> Desync? {
-  spec is_sound = layout.leaves_out_any() or known.is_for(layout, frames)
-  claim if is_sound { compare.is_verdict(layout, frames, result) }
-  claim if is_sound and compare.check(layout, frames) returns verdict {
-    result == verdict.desync
-  } by {
-    if compare.check(layout, frames) returns verdict {
-      compare.verdict_is_unique(layout, frames, result, verdict.desync)
-    }
+  proved require layout.leaves_out_any() or known.is_for(layout, frames)
+  claim compare.is_verdict(layout, frames, result)
+  claim if compare.check(layout, frames) returns verdict { result == verdict.desync } by {
+    compare.check_agrees(layout, frames, result)
   }
 
   if layout.leaves_out_any() { return compare.check(layout, frames).desync }
   var forecast = copy known
   forecast.follow(layout, frames)
-  proof if is_sound { gives_the_verdict(layout, frames, forecast) }
+  proof gives_the_verdict(layout, frames, forecast)
   forecast.desync
 }
 
@@ -115,7 +115,7 @@ inline fn have_a_bit_in_common(a: State, b: State) -> Bool {
 }
 
 fn desync_at(frame: Size, straight: State, layout: Layout) -> Desync {
-  proved require layout.restored(straight, straight) != straight
+  proved require not layout.survives(straight)
 
   rewound = layout.restore(layout.pack(straight), straight)
   bit = straight.first_difference(rewound) else never

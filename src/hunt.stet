@@ -38,6 +38,10 @@ pub fn search(layout: Layout, plan: Plan) -> Outcome {
   claim 1 <= result.matches_played <= plan.matches
   tested claim result.desync == compare.check(layout, plan.match_at(result.matches_played)).desync
   claim result.desync is not none or result.matches_played == plan.matches
+  claim if result.desync is not none {
+    compare.is_verdict(layout, plan.match_at(result.matches_played), result.desync)
+  }
+
   tested claim every number in 1..result.matches_played {
     compare.check(layout, plan.match_at(number)).desync is none
   }
@@ -47,10 +51,14 @@ pub fn search(layout: Layout, plan: Plan) -> Outcome {
   (packer, leap) = (Packer(layout), Leap(plan.frames))
   var outcome = Outcome {}
   while outcome.matches_played < plan.matches {
+    invariant outcome.desync is none
+
     done = outcome.matches_played
     usual_size = if done < largest_batch / 4 { max(3 * done, first_batch) } else { largest_batch }
     size = min(usual_size, plan.matches - done)
     for entry in play_batch(packer, plan, leap, done + 1, size) {
+      invariant outcome.desync is none
+
       outcome.add(match entry.tally {
         some(tally) => Verdict { desync: none, effort: tally.effort() }
         none => verdict_on(layout, plan.match_at(outcome.matches_played + 1))
@@ -65,6 +73,7 @@ pub fn search(layout: Layout, plan: Plan) -> Outcome {
 
 fn search_plainly(layout: Layout, plan: Plan) -> Outcome {
   claim 1 <= result.matches_played <= plan.matches
+  claim compare.is_verdict(layout, plan.match_at(result.matches_played), result.desync)
   claim result.desync == compare.check(layout, plan.match_at(result.matches_played)).desync
   claim result.desync is not none or result.matches_played == plan.matches
   claim every number in 1..result.matches_played {
@@ -96,6 +105,8 @@ inline fn Outcome.add(edit self, verdict: Verdict) {
 
 // For a match that the lanes didn't clear. It has almost always gone wrong, and this says where.
 fn verdict_on(layout: Layout, frames: [Frame]) -> Verdict {
+  claim compare.is_verdict(layout, frames, result.desync)
+
   Verdict { desync: forecast.first_desync(layout, frames), effort: runs.effort(frames) }
 }
 

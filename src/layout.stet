@@ -86,6 +86,9 @@ pub spec fn Layout.restored(self, game: State, live: State) -> State {
   }
 }
 
+// Whether a state has no bit that a restore clears.
+pub spec fn Layout.survives(self, game: State) -> Bool { @restored(game, game) == game }
+
 spec fn mixed(a: u64, from_a: u64, b: u64, from_b: u64) -> u64 {
   claim every k in 0..64 {
     has_bit(result, k)
@@ -123,7 +126,7 @@ pub fn Layout.leaves_out_any(self) -> Bool { @left_out != [0; word_count] }
 
 // Returns the bits that a restore clears, which are the high ones of fields that are too narrow.
 pub fn Layout.cleared_bits(self) -> State {
-  claim every game: State { game.meets(result) == (@restored(game, game) != game) } by {
+  claim every game: State { game.meets(result) != @survives(game) } by {
     prove every index in 0..word_count {
       result.words[index] == ~(@saved[index] | @left_out[index])
     }

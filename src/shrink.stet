@@ -4,12 +4,15 @@
 // edit only if the match still fails in the same field. Most edits don't, and those are ruled out
 // 64 at a time. The result is that of trying them one by one, which is how the tests' version does
 // it.
+part proofs/shrink
+
 import ./compare { Desync }
 import ./forecast { Forecast }
 import ./game { Input }
 import ./layout { Layout }
 import ./runs { Frame }
 import ./state { Player, player_count }
+import ./timeline { straight_after }
 import ./wide/game as wide_game { dash_bit }
 import ./wide/rows { lane_count }
 import ./wide/screen { Screening }
@@ -46,7 +49,7 @@ type Shrinker {
   meter: Meter,
   budget: Int,
 }
-  tested claim compare.check(@layout, @frames).desync == @desync
+  claim compare.is_verdict(@layout, @frames, @desync)
   claim every method {
     @layout == old @layout
       and @desync.field == old @desync.field
@@ -62,7 +65,14 @@ pub fn shrink(
   desync: Desync,
   budget: Int,
 ) -> Reproduction {
-  claim compare.check(layout, result.frames).desync == result.desync
+  proved require compare.is_verdict(layout, frames, desync)
+  claim compare.is_verdict(layout, result.frames, result.desync)
+  claim if compare.check(layout, result.frames) returns verdict {
+    verdict.desync == result.desync
+  } by {
+    compare.check_agrees(layout, result.frames, result.desync)
+  }
+
   claim result.desync.field == desync.field
   claim result.frames.size <= (old frames).size
 
@@ -74,11 +84,6 @@ pub fn shrink(
   shrinker.cut_tail()
 
   while shrinker.budget > 0 and shrinker.try_every_length() {}
-
-  // The search went by forecasts, so the match that it ends with is put through the real rewinds.
-  if compare.check(layout, shrinker.frames).desync != shrinker.desync {
-    panic("a reproduction doesn't fail as it was forecast to")
-  }
 
   Reproduction { frames: shrinker.frames, desync: shrinker.desync, is_minimal: shrinker.budget > 0 }
 }
@@ -99,8 +104,15 @@ fn Shrinker.try_every_length(edit self) -> Bool {
 
 // Tries an edit on each stretch of this length, and returns whether it kept any.
 fn Shrinker.try_everywhere(edit self, change: Edit, length: Size) -> Bool {
+  proved require length >= 1
+
   var kept_any = false, start = 0, known = Forecast()
   while @budget > 0 {
+    invariant start >= 0
+    invariant @layout.leaves_out_any()
+      or start >= @frames.size
+      or known.is_for(@layout, @frames[..start])
+
     starts = next_starts(@frames, start, length, change)
     if starts.is_empty() { break }
 
@@ -124,8 +136,17 @@ fn Shrinker.try_until_kept(
   length: Size,
   known: Forecast,
 ) -> Size? {
+  proved require are_stretches(@frames, starts, length),
+    has_reached(known, @layout, @frames[..starts[0]])
+  claim match result {
+    some(start) => starts[0] <= start <= @frames.size and @frames[..start] == (old @frames)[..start]
+    none => @frames == old @frames
+  }
+
   screening = @screen(change, starts, length, known)
   for lane, start in starts {
+    invariant @frames == old @frames and @layout == old @layout
+
     if @budget <= 0 { break }
 
     end = min(start + length, @frames.size)
@@ -134,6 +155,20 @@ fn Shrinker.try_until_kept(
     if screening is some(found) and (found.overflows >> lane) & 1 == 0 { continue }
 
     candidate = edited(@frames, start, end, change)
+    prove candidate[..starts[0]] == @frames[..starts[0]]
+    proof if screening is some(found) and not @layout.leaves_out_any() {
+      screening_gives_a_head_start(
+        @layout,
+        @frames,
+        candidate,
+        start,
+        length,
+        change,
+        starts[0],
+        found.safe_frames,
+      )
+    }
+
     head_start = match screening {
       some(found) => Forecast.after(candidate[..found.safe_frames], found.state_in(lane))
       none => known
@@ -157,6 +192,31 @@ fn Shrinker.screen(
   length: Size,
   known: Forecast,
 ) -> Screening? {
+  proved require are_stretches(@frames, starts, length),
+    has_reached(known, @layout, @frames[..starts[0]])
+  spec effect = effect_on_inputs(change)
+  claim if result is some(found) {
+    known.desync is none
+      and starts[0] <= found.safe_frames <= @frames.size
+      and (change is not :drop or found.safe_frames <= max(starts[0], @frames.size - length))
+  }
+
+  claim if result is some(found) and not @layout.leaves_out_any() {
+    every lane, start in starts {
+      found.state_in(lane)
+          == screen.changed_state(@frames, start, length, effect, found.safe_frames)
+        and screen.stays_narrow(
+          @layout,
+          @frames,
+          start,
+          length,
+          effect,
+          starts[0],
+          found.safe_frames,
+        )
+    }
+  }
+
   field = @desync.field
   if @layout.saved_width(field) == 0 or known.desync is not none or starts.size < fewest_to_screen {
     return none
@@ -180,11 +240,14 @@ fn effect_on_inputs(change: Edit) -> screen.Change {
 
 // Tries to end the match with the frame that goes wrong.
 fn Shrinker.cut_tail(edit self) {
+  claim @frames.is_prefix_of(old @frames)
+
   if @desync.frame + 1 < @frames.size { @attempt(copy @frames[..@desync.frame + 1]) }
 }
 
 fn Shrinker.attempt(edit self, take candidate: List<Frame>) {
   proved require candidate.size <= @frames.size
+  claim @frames == candidate or @frames == old @frames
 
   meter = Meter(candidate)
   @budget -= meter.whole
@@ -194,6 +257,8 @@ fn Shrinker.attempt(edit self, take candidate: List<Frame>) {
 // Keeps the candidate if it fails in the same field. Nothing else changes the frames.
 fn Shrinker.keep_if_failing(edit self, take candidate: List<Frame>, known: Forecast) -> Bool {
   proved require candidate.size <= @frames.size
+  proved require @layout.leaves_out_any() or known.is_for(@layout, candidate)
+  claim @frames == if result { candidate } else { old @frames }
 
   found = forecast.first_desync(@layout, candidate, known) else return false
   if found.field != @desync.field { return false }
@@ -225,8 +290,17 @@ fn Meter.cost_after(self, frames: [Frame], start: Size, end: Size, change: Edit)
 
 // Returns the starts of the next stretches that are worth trying, up to one for each lane.
 fn next_starts(frames: [Frame], from: Size, length: Size, change: Edit) -> List<Size> {
+  claim result.is_empty()
+    or length == 0
+    or (are_stretches(frames, result, length) and from <= result[0])
+
   var starts = List<Size>(), start = from
   while start < frames.size and starts.size < lane_count {
+    invariant start >= from and starts.size <= lane_count and screen.are_apart(starts, length)
+    invariant every each in starts {
+      from <= each < frames.size and min(each + length, frames.size) <= start
+    }
+
     end = min(start + length, frames.size)
     if is_worth_trying(frames, start, end, change) { starts.push(start) }
     start = end
@@ -249,9 +323,17 @@ fn is_worth_trying(frames: [Frame], start: Size, end: Size, change: Edit) -> Boo
 }
 
 fn edited(frames: [Frame], start: Size, end: Size, change: Edit) -> List<Frame> {
-  frames[..start]
-    + frames[start..end].filter_map(frame => simplified(frame, change))
-    + frames[end..]
+  require start <= end <= frames.size
+  claim is_edit(result, frames, start, end, change)
+
+  frames[..start] + simplified_stretch(frames[start..end], change) + frames[end..]
+}
+
+fn simplified_stretch(stretch: [Frame], change: Edit) -> List<Frame> {
+  claim result.size == if change is :drop { 0 } else { stretch.size }
+  claim every at, frame in result { simplified(stretch[at], change) == frame }
+
+  stretch.filter_map(frame => simplified(frame, change))
 }
 
 // Returns none if the frame is dropped.

@@ -17,8 +17,7 @@ spec fn is_restored_last(before: [Frame], frame: Frame) -> Bool {
 }
 
 spec fn goes_wrong(layout: Layout, before: [Frame], frame: Frame) -> Bool {
-  straight = straight_after(before)
-  is_restored_last(before, frame) and layout.restored(straight, straight) != straight
+  is_restored_last(before, frame) and not layout.survives(straight_after(before))
 }
 
 // Whether the forecast for these frames is that nothing goes wrong.
@@ -163,5 +162,18 @@ proof fn gives_the_verdict(layout: Layout, frames: [Frame], forecast: Forecast) 
   } else {
     prove forecast.seen == frames[..frames.size]
     agree_while_clear(layout, frames, frames.size)
+  }
+}
+
+// A forecast stays clear through frames whose states a restore wouldn't harm.
+pub proof fn stays_clear(layout: Layout, frames: [Frame], from: Int, to: Int) {
+  require 0 <= from <= to <= frames.size, is_all_clear(layout, frames[..from])
+  require every at in from..to { layout.survives(straight_after(frames[..at])) }
+  decreases to - from
+  claim is_all_clear(layout, frames[..to])
+
+  if from < to {
+    prove frames[..to][..to - 1] == frames[..to - 1]
+    stays_clear(layout, frames, from, to - 1)
   }
 }

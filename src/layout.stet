@@ -38,7 +38,10 @@ pub type Layout {
     }
   }
 
-  // No other bit has one.
+  // No bit has two, and no other bit has one.
+  claim every bit: Bit, a: Bit, b: Bit {
+    if carry(@moves, bit, a) and carry(@moves, bit, b) { a == b }
+  }
   claim every bit: Bit, place: Bit {
     if carry(@moves, bit, place) { is_set(@saved, bit) }
   }
@@ -63,6 +66,8 @@ spec fn Move.carries(self, bit: Bit, place: Bit) -> Bool {
     and has_bit(@mask, bit % 64)
     and place == 64 * @target + (bit % 64 + @turn) % 64
 }
+
+pub spec fn Layout.puts(self, bit: Bit, place: Bit) -> Bool { carry(@moves, bit, place) }
 
 pub spec fn Layout.saves(self, bit: Bit) -> Bool { is_set(@saved, bit) }
 
@@ -110,6 +115,17 @@ pub spec fn Layout.is_snapshot_of(self, snapshot: Snapshot, game: State) -> Bool
   }
 }
 
+// A state's snapshot, as a State so that it has bits and bytes.
+pub spec fn Layout.packed(self, game: State) -> State {
+  opaque
+
+  claim every place: Bit {
+    result.has(place) == any bit: Bit { @puts(bit, place) and game.has(bit) }
+  }
+
+  State { words: @pack(game).words }
+}
+
 pub fn Layout.empty() -> Layout {
   claim every bit: Bit { result.leaves_out(bit) and not result.saves(bit) }
 
@@ -139,8 +155,11 @@ pub fn Layout.cleared_bits(self) -> State {
 
 // Returns where a bit of the state goes in the snapshot, if it's saved.
 pub fn Layout.place_of(self, bit: Bit) -> Bit? {
+  claim every place: Bit { @puts(bit, place) == (result == place) }
+
   move =
     try @moves.first_where(move => move.source == bit / 64 and (move.mask >> (bit % 64)) & 1 == 1)
+  prove move.carries(bit, 64 * move.target + (bit % 64 + move.turn) % 64)
   64 * move.target + (bit % 64 + move.turn) % 64
 }
 
@@ -222,6 +241,9 @@ fn add_move(edit moves: List<Move>, bit: Bit, place: Bit) {
 
 pub fn Layout.pack(self, game: State) -> Snapshot {
   claim @is_snapshot_of(result, game)
+  claim every place: Bit {
+    is_set(result.words, place) == any bit: Bit { @puts(bit, place) and game.has(bit) }
+  }
 
   var words: Words = [0; word_count]
   for at, move in @moves {

@@ -48,3 +48,24 @@ proof fn one_more_is_set(before: Words, after: Words, bit: Bit) {
     count_below(after, end) == count_below(before, end) + Int(bit < end)
   }
 }
+
+// A snapshot has each saved bit in its place, and nothing else.
+pub proof fn Layout.unpacking(self, game: State) {
+  claim every bit: Bit {
+    (any place: Bit { @puts(bit, place) and @packed(game).has(place) })
+      == (@saves(bit) and game.has(bit))
+  }
+
+  claim every bit: Bit { not (@saves(bit) and @leaves_out(bit)) }
+}
+
+pub proof fn Layout.snapshots_show_saved_bits(self, a: State, b: State) {
+  claim (@packed(a) == @packed(b)) == @sees_as_same(a, b)
+
+  @unpacking(a)
+  @unpacking(b)
+  if @sees_as_same(a, b) {
+    prove every place: Bit { @packed(a).has(place) == @packed(b).has(place) }
+    state.bits_decide(@packed(a), @packed(b))
+  }
+}

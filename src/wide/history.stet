@@ -1,12 +1,13 @@
 // Every lane's saved frames, kept as ../history.stet keeps them: the newest snapshot whole, and
 // each older one as its XOR with the next. Lanes rewind by different amounts, so calls take a mask.
 import cpu/simd512
-import ./layout { Packer, quad_count }
+import ./layout { Packer }
 import ./rows { Row, Rows, at_least, lane_count, row_count }
 
 pub type History {
   pub readonly newest: Rows,
   differences: List<Rows>,  // A ring, with frame f's XOR with the next at f modulo its size.
+  packed: Rows = [rows.zeros; row_count],  // Room for the snapshots that are being saved.
 }
 
 // Starts with the snapshots of frame 0. The last `capacity` frames can be undone.
@@ -28,15 +29,20 @@ pub inline fn History.difference(self, frame: Size) -> read Rows {
 pub simd fn History.push(edit self, packer: Packer, games: Rows, frame: Size, playing: Row) {
   simd512.enable()
   edit difference = @differences[frame % @differences.size]
-  packer.pack(games, (index, packed) => {
-    edit newest = @newest[index]
-    edit stored = difference[index]
-    for at in 0..quad_count {
-      kept = stored.load_le32(4 * at) & ~playing.load_le32(4 * at)
-      stored.store_le32(4 * at, kept | (newest.load_le32(4 * at) ^ packed[at]))
-      newest.store_le32(4 * at, packed[at])
-    }
-  })
+  packer.pack(games, edit @packed)
+  for index in 0..row_count {
+    save_row(edit difference[index], edit @newest[index], @packed[index], playing)
+  }
+}
+
+inline fn save_row(edit difference: Row, edit newest: Row, packed: Row, playing: Row) {
+  var row = rows.zeros
+  for lane in 0..lane_count {
+    row[lane] = (difference[lane] & ~playing[lane]) | (newest[lane] ^ packed[lane])
+  }
+
+  difference = row
+  newest = packed
 }
 
 // Undoes the frames from `first` up to `end` that are at most `reach` ticks old in each lane. The

@@ -1,17 +1,18 @@
 // Packs and restores every lane's state at once. Each lane's snapshot has the same words that
 // ../layout.stet would give it.
+part proofs/layout
+
 import cpu/simd512
 import ../array
 import ../layout { Layout }
-import ../state { Bit, bit_count }
-import ./rows { Row, RowIndex, Rows, byte_of, lane_count, row_count }
+import ../state { Bit, State, bit_count }
+import ./rows {
+  Lane, Row, RowIndex, Rows, byte_in, byte_of, lane_count, quad_count, quad_of, row_count, state_in,
+}
 
-// Processors can't rotate bytes, so this module works on words of four lanes each.
-pub const quad_count = lane_count / 4
-
-pub type Quads = [u32; quad_count]
-
+// Processors can't rotate bytes, so this module works on quads.
 type Turn = u32 where it < 32
+type BitOfByte = Int where 0 <= it < 8
 
 // Some bits of one row, which a single rotation puts in their places in another. The mask has those
 // places in each of its bytes, and so drops whatever the rotation brings in from the next lane.
@@ -19,6 +20,9 @@ data Move { source: RowIndex, turn: Turn, mask: u32 }
 
 // All the moves that make one row. Any spare ones have an empty mask.
 data Recipe<n> { target: RowIndex, moves: [Move; n] }
+
+// A bit of one state, and the bit of another that it goes to.
+type Pair = (Bit, Bit)
 
 // A recipe for every row. They're sorted by size, so that no loop has to ask how long one is.
 type Shuffle {
@@ -32,35 +36,55 @@ type Shuffle {
 pub type Packer {
   packing: Shuffle,
   unpacking: Shuffle,
-  listed: [u32; row_count],  // Each row's bits that a restore replaces, in all four bytes.
+  listed: [u8; row_count],  // Each row's bits that a restore replaces.
   pub readonly saved: [u8; row_count],
+  pub readonly layout: ProofOnly<Layout>,
+  places: ProofOnly<List<Pair>>,
 }
+  claim every bit: Bit, place: Bit { @places.has((bit, place)) == @layout.puts(bit, place) }
+  claim @packing.follows(@places, row_count) and @unpacking.follows(reversed(@places), row_count)
+  claim every index: RowIndex {
+    @listed[index] == ~byte_of(@layout.left_out, index)
+      and @saved[index] == byte_of(@layout.saved, index)
+  }
 
 pub fn Packer.new(layout: Layout) -> Packer {
-  var places = List<(Bit, Bit)>()
+  claim result.layout == layout
+
+  var places = List<Pair>()
   for bit in 0..bit_count {
+    invariant every from: Bit, to: Bit {
+      places.has((from, to)) == (from < bit and layout.puts(from, to))
+    }
+
     if layout.place_of(bit) is some(place) { places.push((bit, place)) }
   }
 
   Packer {
     packing: Shuffle(places),
-    unpacking: Shuffle(places.map(((bit, place)) => (place, bit))),
-    listed: array.filled_by(index => 0x0101_0101 * u32(~byte_of(layout.left_out, index))),
+    unpacking: Shuffle(places.map(pair => (pair.1, pair.0))),
+    listed: array.filled_by(index => ~byte_of(layout.left_out, index)),
     saved: array.filled_by(index => byte_of(layout.saved, index)),
+    layout: proof_only(layout),
+    places: proof_only(places),
   }
 }
 
 // Takes each pair's first bit to its second.
-fn Shuffle.new(pairs: [(Bit, Bit)]) -> Shuffle {
+fn Shuffle.new(pairs: [Pair]) -> Shuffle {
+  claim result.follows(pairs, row_count)
+
   var shuffle = Shuffle {}
   for target in 0..row_count {
-    moves = moves_for(pairs.filter(((_, to)) => to / 8 == target))
+    invariant shuffle.follows(pairs, target)
+
+    moves = moves_for(pairs, target)
     match moves.size {
-      0..=1 => shuffle.ones.push(recipe<1>(target, moves))
-      2 => shuffle.twos.push(recipe<2>(target, moves))
-      3 => shuffle.threes.push(recipe<3>(target, moves))
-      4 => shuffle.fours.push(recipe<4>(target, moves))
-      else => shuffle.eights.push(recipe<8>(target, moves))
+      0..=1 => add_recipe(edit shuffle.ones, target, moves, proof_only(pairs))
+      2 => add_recipe(edit shuffle.twos, target, moves, proof_only(pairs))
+      3 => add_recipe(edit shuffle.threes, target, moves, proof_only(pairs))
+      4 => add_recipe(edit shuffle.fours, target, moves, proof_only(pairs))
+      else => add_recipe(edit shuffle.eights, target, moves, proof_only(pairs))
     }
   }
 
@@ -68,74 +92,215 @@ fn Shuffle.new(pairs: [(Bit, Bit)]) -> Shuffle {
 }
 
 // Bits share a move if they come from the same row and go the same distance.
-fn moves_for(pairs: [(Bit, Bit)]) -> List<Move> {
+fn moves_for(pairs: [Pair], target: RowIndex) -> List<Move> {
+  claim make(result, pairs, target)
+
   var moves = List<Move>()
-  for (from, to) in pairs {
-    (source, turn) = (from / 8, u32((to % 8 - from % 8).floor_mod(32)))
-    mask: u32 = 0x0101_0101 << (to % 8)
-    if moves.find_where(move => move.source == source and move.turn == turn) is some(at) {
-      moves[at].mask |= mask
-    } else {
-      moves.push(Move { source, turn, mask })
-    }
+  for done, (from, to) in pairs {
+    invariant make(moves, pairs[..done], target) by { unfold make(moves, pairs[..done], target) }
+
+    if to / 8 == target { add_move(edit moves, from, to % 8) }
   }
 
   moves
 }
 
-fn recipe<n>(target: RowIndex, moves: [Move]) -> Recipe<n> {
-  require moves.size <= n
-
-  Recipe {
-    target,
-    moves: array.filled_by(at => moves.get(at) else Move { source: 0, turn: 0, mask: 0 }),
+// Has the moves take this bit of a state to a bit of the row that they make.
+fn add_move(edit moves: List<Move>, from: Bit, to: BitOfByte) {
+  proved require every move in moves { move.is_valid() }
+  claim every move in moves { move.is_valid() }
+  claim every bit: Bit, k: BitOfByte {
+    carry(moves, bit, k) == (carry(old moves, bit, k) or (bit == from and k == to))
   }
+
+  (source, turn) = (from / 8, u32((to - from % 8).floor_mod(32)))
+  at = moves.find_where(move => move.source == source and move.turn == turn) else moves.size
+  if at == moves.size { moves.push(Move { source, turn, mask: 0 }) }
+  proof zero_has_no_bits()
+  spec before = moves
+  prove every bit: Bit, k: BitOfByte { carry(moves, bit, k) == carry(old moves, bit, k) }
+  moves[at] = moves[at].with_bit(from, to)
+  prove moves[at].carries(from, to)
 }
 
-inline fn Shuffle.each_row(self, from: Rows, handle: fn(RowIndex, Quads)) {
-  for recipe in @ones { handle(recipe.target, made_row(recipe.moves, from)) }
-  for recipe in @twos { handle(recipe.target, made_row(recipe.moves, from)) }
-  for recipe in @threes { handle(recipe.target, made_row(recipe.moves, from)) }
-  for recipe in @fours { handle(recipe.target, made_row(recipe.moves, from)) }
-  for recipe in @eights { handle(recipe.target, made_row(recipe.moves, from)) }
+fn Move.with_bit(self, _from: Bit, to: BitOfByte) -> Move {
+  proved require @is_valid(), @source == _from / 8, @turn == (to - _from % 8).floor_mod(32)
+  claim result.is_valid() by { widening(@mask, @turn, to) }
+  claim every bit: Bit, k: BitOfByte {
+    result.carries(bit, k) == (@carries(bit, k) or (bit == _from and k == to))
+  } by {
+    widening(@mask, @turn, to)
+  }
+
+  Move { ..self, mask: @mask | (0x0101_0101 << to) }
 }
 
-inline fn made_row<n>(moves: [Move; n], from: Rows) -> Quads {
-  var quads = [u32(0); quad_count]
-  for nth in 0..n {
-    Move { source, turn, mask } = moves[nth]
-    turns = [turn; quad_count]
-    for at in 0..quad_count {
-      quads[at] |= from[source].load_le32(4 * at).rotate_left(Int(turns[at])) & mask
+fn add_recipe<n>(
+  edit recipes: List<Recipe<n>>,
+  target: RowIndex,
+  moves: [Move],
+  _pairs: ProofOnly<List<Pair>>,
+) {
+  require moves.size <= n
+  proved require make(moves, _pairs, target), all_follow(recipes, _pairs)
+  claim all_follow(recipes, _pairs)
+  claim every index: RowIndex {
+    covers(recipes, index) == (index == target or covers(old recipes, index))
+  }
+
+  var padded = [Move { source: 0, turn: 0, mask: 0 }; n]
+  for at, move in moves { padded[at] = move }
+  proof padding(moves, padded, _pairs, target)
+  recipes.push(Recipe { target, moves: padded })
+  prove recipes[recipes.size - 1].target == target
+}
+
+inline fn Shuffle.apply(self, from: Rows, edit made: Rows, pairs: ProofOnly<List<Pair>>) {
+  proved require @follows(pairs, row_count)
+  claim every index: RowIndex { is_shuffled(made[index], index, from, pairs) }
+
+  make_rows(@ones, from, edit made, pairs)
+  make_rows(@twos, from, edit made, pairs)
+  make_rows(@threes, from, edit made, pairs)
+  make_rows(@fours, from, edit made, pairs)
+  make_rows(@eights, from, edit made, pairs)
+}
+
+inline fn make_rows<n>(
+  recipes: [Recipe<n>],
+  from: Rows,
+  edit made: Rows,
+  _pairs: ProofOnly<List<Pair>>,
+) {
+  proved require all_follow(recipes, _pairs)
+  claim every index: RowIndex {
+    if covers(recipes, index) {
+      is_shuffled(made[index], index, from, _pairs)
+    } else {
+      made[index] == (old made)[index]
     }
   }
 
-  quads
+  for done, recipe in recipes {
+    invariant every index: RowIndex {
+      if covers(recipes[..done], index) {
+        is_shuffled(made[index], index, from, _pairs)
+      } else {
+        made[index] == (old made)[index]
+      }
+    }
+
+    make_row(recipe.moves, from, edit made[recipe.target])
+    proof following(recipe.moves, _pairs, recipe.target, from, made[recipe.target])
+  }
 }
 
-// Passes on each row of the games' snapshots, in no particular order.
-pub inline fn Packer.pack(self, games: Rows, handle: fn(RowIndex, Quads)) {
-  @packing.each_row(games, handle)
+inline fn make_row<n>(moves: [Move; n], from: Rows, edit row: Row) {
+  proved require every move in moves { move.is_valid() }
+  claim every lane: Lane { row[lane] == gathered(moves, from, lane) }
+
+  var quads = [u32(0); quad_count]
+  for nth in 0..n {
+    invariant every lane: Lane {
+      byte_in(quads[lane / 4], lane) == gathered(moves[..nth], from, lane)
+    }
+
+    Move { source, turn, mask } = moves[nth]
+    turns = [turn; quad_count]
+    spec before = quads
+    for at in 0..quad_count {
+      invariant every each in at..quad_count { quads[each] == before[each] }
+      invariant every lane in 0..4 * at {
+        byte_in(quads[lane / 4], lane)
+          == byte_in(before[lane / 4], lane) | moves[nth].taken(from[source][lane])
+      }
+
+      quad = quad_of(from[source], at)
+      proof rotating_a_quad(moves[nth], quads[at], quad)
+      quads[at] |= quad.rotate_left(Int(turns[at])) & mask
+    }
+
+    prove moves[..nth + 1][..nth] == moves[..nth]
+  }
+
+  for at in 0..quad_count {
+    invariant rows.has_bytes(quads, row, at)
+
+    rows.set_quad(edit row, at, quads[at])
+  }
+}
+
+// Replaces `snapshots` with those of the games.
+pub inline fn Packer.pack(self, games: Rows, edit snapshots: Rows) {
+  claim every lane: Lane {
+    state_in(snapshots, lane) == @layout.packed(state_in(games, lane))
+  } by {
+    packing_a_lane(@layout, @places, games, snapshots, lane)
+  }
+
+  @packing.apply(games, edit snapshots, @places)
 }
 
 pub fn Packer.snapshots(self, games: Rows) -> Rows {
-  var snapshots = [rows.zeros; row_count]
-  @pack(games, (index, packed) => {
-    for at in 0..quad_count { snapshots[index].store_le32(4 * at, packed[at]) }
-  })
+  claim every lane: Lane {
+    state_in(result, lane) == @layout.packed(state_in(games, lane))
+  }
 
+  var snapshots = [rows.zeros; row_count]
+  @pack(games, edit snapshots)
   snapshots
 }
 
 // Loads the snapshots over the live states, in the lanes that the mask `loading` picks.
 pub simd fn Packer.restore(self, snapshots: Rows, edit live: Rows, loading: Row) {
-  simd512.enable()
-  @unpacking.each_row(snapshots, (index, loaded) => {
-    listed = @listed[index]
-    edit row = live[index]
-    for at in 0..quad_count {
-      mask = loading.load_le32(4 * at) & listed
-      row.store_le32(4 * at, (loaded[at] & mask) | (row.load_le32(4 * at) & ~mask))
+  claim every lane: Lane {
+    if loading[lane] == 0 { state_in(live, lane) == state_in(old live, lane) }
+  } by {
+    if loading[lane] == 0 {
+      prove every index: RowIndex { live[index][lane] == (old live)[index][lane] }
+      rows.same_bytes(live, old live, lane)
     }
-  })
+  }
+
+  claim every lane: Lane, game: State {
+    if loading[lane] == 255 and state_in(snapshots, lane) == @layout.packed(game) {
+      state_in(live, lane) == @layout.restored(game, state_in(old live, lane))
+    }
+  }
+
+  simd512.enable()
+  var loaded = [rows.zeros; row_count]
+  @unpacking.apply(snapshots, edit loaded, proof_only(reversed(@places)))
+  for index in 0..row_count {
+    invariant every each in index..row_count { live[each] == (old live)[each] }
+    invariant every each in 0..index {
+      every lane: Lane {
+        live[each][lane]
+          == rows.blend(loading[lane] & @listed[each], loaded[each][lane], (old live)[each][lane])
+      }
+    }
+
+    load_row(edit live[index], loaded[index], loading, @listed[index])
+  }
+
+  prove every lane: Lane, game: State {
+    if loading[lane] == 255 and state_in(snapshots, lane) == @layout.packed(game) {
+      state_in(live, lane) == @layout.restored(game, state_in(old live, lane))
+    }
+  } by {
+    if loading[lane] == 255 and state_in(snapshots, lane) == @layout.packed(game) {
+      unpacking_a_lane(@layout, @places, snapshots, loaded, lane, game)
+      loading_a_lane(@layout, loaded, old live, live, lane, game)
+    }
+  }
+}
+
+inline fn load_row(edit row: Row, loaded: Row, loading: Row, listed: u8) {
+  claim every lane: Lane {
+    row[lane] == rows.blend(loading[lane] & listed, loaded[lane], (old row)[lane])
+  }
+
+  for lane in 0..lane_count {
+    row[lane] = rows.blend(loading[lane] & listed, loaded[lane], row[lane])
+  }
 }

@@ -1,6 +1,6 @@
 // The modules in this folder play 64 matches side by side. Each match has a lane, and a row has one
 // byte from every lane, so that a loop over a row becomes a single vector instruction.
-import ../state { State, Words }
+import ../state { Bit, State, Words }
 
 pub const lane_count = 64
 pub const row_count = state.bit_count / 8
@@ -67,10 +67,36 @@ pub proof fn bytes_decide(all: Rows, lane: Lane, game: State) {
   }
 }
 
+pub proof fn same_bytes(a: Rows, b: Rows, lane: Lane) {
+  require every index: RowIndex { a[index][lane] == b[index][lane] }
+  claim state_in(a, lane) == state_in(b, lane)
+
+  bytes_decide(a, lane, state_in(b, lane))
+}
+
 pub proof fn is_made_of_bytes(all: Rows, lane: Lane, first: Int, word: u64) {
   require 0 <= first <= row_count - 8
   require every k in 0..8 { all[first + k][lane] == u8.wrap(word >> (8 * k)) }
   claim word_in(all, lane, first) == word
+}
+
+pub proof fn bits_of_bytes(words: Words, bit: Bit) {
+  claim has_bit(byte_of(words, bit / 8), bit % 8) == state.is_set(words, bit)
+
+  bits_of_byte(words[bit / 64], bit / 8 % 8, bit % 8)
+}
+
+proof fn bits_of_byte(word: u64, byte: Int, k: Int) {
+  require 0 <= byte < 8, 0 <= k < 8
+  claim has_bit(u8.wrap(word >> (8 * byte)), k) == has_bit(word, 8 * byte + k) by bits
+}
+
+pub proof fn bits_in_lane(all: Rows, lane: Lane) {
+  claim every bit: Bit {
+    state_in(all, lane).has(bit) == has_bit(all[bit / 8][lane], bit % 8)
+  } by {
+    bits_of_bytes(state_in(all, lane).words, bit)
+  }
 }
 
 pub fn byte_of(words: Words, index: RowIndex) -> u8 {
@@ -114,7 +140,12 @@ pub inline fn set_lanes(row: Row) -> u64 {
 }
 
 // Takes the bits of `picked` where the mask has them, and those of `other` elsewhere.
-pub inline fn blend(mask: u8, picked: u8, other: u8) -> u8 { (picked & mask) | (other & ~mask) }
+pub inline fn blend(mask: u8, picked: u8, other: u8) -> u8 {
+  claim if mask == 0 { result == other }
+  claim if mask == 255 { result == picked }
+
+  (picked & mask) | (other & ~mask)
+}
 
 // Returns a mask of the lanes that have this number or more.
 pub inline fn at_least(row: Row, least: u8) -> Row {

@@ -10,7 +10,7 @@ import ../state { player_count }
 import ./bots { Bots, Frames }
 import ./game { InputRows }
 import ./history { History }
-import ./layout { Packer, quad_count }
+import ./layout { Packer }
 import ./rows { Row, RowIndex, Rows, at_least, blend, lane_count, row_count, set_lanes }
 
 // One match's effort, in half the space.
@@ -29,8 +29,9 @@ type Unsaved {
 
 type Bench {
   live: Rows,
-  straight: Rows,                 // At the start of the oldest frame that isn't settled.
-  oldest: Rows,                   // The snapshots that the run with rewinds has for that frame.
+  straight: Rows,  // At the start of the oldest frame that isn't settled.
+  oldest: Rows,  // The snapshots that the run with rewinds has for that frame.
+  packed: Rows = [rows.zeros; row_count],  // Room for the straight run's snapshots.
   differences: Row = rows.zeros,  // This isn't 0 in a lane whose runs have differed.
   rewinds: [u32; lane_count] = [0; lane_count],
   replayed_frames: [u32; lane_count] = [0; lane_count],
@@ -162,16 +163,10 @@ inline fn take_arrivals(edit guesses: InputRows, frames: Frames, age: u8) {
 simd fn Bench.settle(edit self, packer: Packer, frame: Size) {
   simd512.enable()
   slot = frame % @recent.size
-  var mismatches = [u32(0); quad_count]
-  packer.pack(@straight, (index, packed) => {
-    for at in 0..quad_count {
-      mismatches[at] |= packed[at] ^ @oldest[index].load_le32(4 * at)
-    }
-  })
-
-  var found = rows.zeros
-  for at in 0..quad_count {
-    found.store_le32(4 * at, mismatches[at] | @differences.load_le32(4 * at))
+  var found = @differences
+  packer.pack(@straight, edit @packed)
+  for index in 0..row_count {
+    for lane in 0..lane_count { found[lane] |= @packed[index][lane] ^ @oldest[index][lane] }
   }
 
   next = @history.difference(frame)

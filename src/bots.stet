@@ -20,7 +20,11 @@ pub fn make_match(seed: Int, number: Int, frame_count: Size, max_delay: Lag) -> 
   claim result.size == frame_count
   claim every cast: Cast {
     if cast.max_delay == max_delay and cast.is_of(seed, number, frame_count) {
-      every player: Player { cast.script(player).is_played_in(result, player) }
+      result == cast.frames(frame_count)
+    }
+  } by {
+    if cast.max_delay == max_delay and cast.is_of(seed, number, frame_count) {
+      cast.plays_one_match(result, frame_count)
     }
   }
 
@@ -36,6 +40,14 @@ pub fn make_match(seed: Int, number: Int, frame_count: Size, max_delay: Lag) -> 
     }
 
     (link, rng) = connection(origin, player == local_player, max_delay)
+    prove every cast: Cast {
+      if cast.max_delay == max_delay and cast.is_of(seed, number, frame_count) {
+        cast.script(player) == Script { link, start: rng.stand_in() }
+      }
+    } by {
+      unfold cast.script(player)
+    }
+
     origin = add_player(edit frames, player, link, rng)
   }
 
@@ -111,7 +123,7 @@ inline fn pick(edit rng: Rng, choices: Int) -> Int {
   rng.below(choices)
 }
 
-pub fn remote_link(edit rng: Rng, max_delay: Lag) -> Link {
+fn remote_link(edit rng: Rng, max_delay: Lag) -> Link {
   lag = rng.between(1, max_delay)
   match rng.below(3) {
     0 => :steady(lag)

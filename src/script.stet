@@ -1,5 +1,5 @@
-// What one bot does in each frame, in terms for claims. None of this is compiled. bots.stet and
-// wide/bots.stet are both proved to follow it.
+// What one bot does in each frame, in terms for claims. bots.stet and wide/bots.stet are both
+// proved to follow it.
 import random { Rng }
 import ./bots { Lag, Link }
 import ./game { Input }
@@ -44,6 +44,8 @@ pub spec fn is_kept(link: Link, draw: u64) -> Bool {
 }
 
 pub spec fn delay_from(link: Link, draw: u64) -> u8 {
+  claim result <= lag_of(link)
+
   drawn = u8.wrap(random.scale_to_range(choices_of(link), draw))
   if link is :jittery(_) { drawn } else if drawn == 0 { u8(lag_of(link)) } else { 0 }
 }
@@ -96,15 +98,55 @@ pub spec fn Script.is_played_in(self, frames: [Frame], player: Player) -> Bool {
 pub data Cast { origins: [Rng; player_count], local_player: Int, max_delay: Lag }
 
 pub spec fn Cast.script(self, player: Player) -> Script {
+  opaque
+
   script_from(@origins[player], player == @local_player, @max_delay)
 }
 
-// Whether it's the cast of this match of a hunt. Each player has to take up where the last left
-// off.
-pub spec fn Cast.is_of(self, seed: Int, number: Int, frame_count: Int) -> Bool {
-  (@origins[0], @local_player) == bots.opening(seed, number)
-    and (every player: Player { @script(player).is_regular(frame_count) })
+// Whether no draw is thrown away, and each player takes up where the last left off.
+pub spec fn Cast.is_unbroken(self, frame_count: Int) -> Bool {
+  (every player: Player { @script(player).is_regular(frame_count) })
     and every player in 1..player_count {
       @origins[player].stand_in() == @script(player - 1).seed_at(frame_count)
     }
+}
+
+pub spec fn Cast.opens(self, seed: Int, number: Int) -> Bool {
+  (@origins[0], @local_player) == bots.opening(seed, number)
+}
+
+// Whether it's the cast of this match of a hunt.
+pub spec fn Cast.is_of(self, seed: Int, number: Int, frame_count: Int) -> Bool {
+  @opens(seed, number) and @is_unbroken(frame_count)
+}
+
+spec fn Cast.frame_at(self, at: Int) -> Frame {
+  (a, b, c, d) = (@script(0), @script(1), @script(2), @script(3))
+  Frame {
+    inputs: [a.input_at(at), b.input_at(at), c.input_at(at), d.input_at(at)],
+    delays: [a.delay_at(at), b.delay_at(at), c.delay_at(at), d.delay_at(at)],
+  }
+}
+
+// The match that it plays.
+pub spec fn Cast.frames(self, count: Size) -> [Frame] {
+  opaque
+
+  claim result.size == count
+  claim every player: Player { @script(player).is_played_in(result, player) } by { cases player }
+
+  range_list(0, count).map(at => @frame_at(at))
+}
+
+pub proof fn Cast.plays_one_match(self, frames: [Frame], count: Size) {
+  require frames.size == count,
+    every player: Player { @script(player).is_played_in(frames, player) }
+  claim frames == @frames(count)
+
+  prove every at in 0..count { frames[at] == @frames(count)[at] } by {
+    prove every player: Player {
+      frames[at].inputs[player] == @frames(count)[at].inputs[player]
+        and frames[at].delays[player] == @frames(count)[at].delays[player]
+    }
+  }
 }

@@ -2,19 +2,35 @@
 //
 // The matches are those of ../bots.stet. That takes all of one player's frames from the generator
 // before the next player's, so here each player has a copy that has leapt over the earlier ones.
-import random
+// Once the match is over, each leap is checked against where the earlier player really ended.
+part proofs/bots
+
+import random { Rng }
 import cpu/simd512
-import ../bots as plain { Lag }
-import ../state { player_count }
-import ./dice { Dice, Leap, group_count, group_size }
-import ./game { InputRows, dash_bit, direction_bits, walk_bit }
-import ./rows { Row, lane_count }
+import ../array
+import ../bots as plain { Lag, Link }
+import ../game as plain_game { Input }
+import ../runs { Frame }
+import ../script { Cast, Seed, choices_of, lag_of, peeked, stepped }
+import ../state { Player, player_count }
+import ./dice { Dice, Die, Leap, group_count, group_size }
+import ./game { InputRows, dash_bit, decoded, direction_bits, walk_bit }
+import ./rows { Lane, Row, lane_count }
 
 // One frame of each lane's match.
 pub data Frames {
   inputs: InputRows = [rows.zeros; player_count],
   delays: [Row; player_count] = [rows.zeros; player_count],
 }
+
+pub spec fn Frames.has(self, lane: Lane, frame: Frame) -> Bool {
+  every player: Player {
+    decoded(@inputs[player][lane]) == frame.inputs[player]
+      and @delays[player][lane] == frame.delays[player]
+  }
+}
+
+type Seat = Int where 0 <= it < lane_count
 
 // One player in every lane. About half of the links take a second draw in each frame, for the
 // delay. So that whole groups of generators can skip it, those links get the first seats.
@@ -30,61 +46,106 @@ type Bot {
 }
 
 pub type Bots {
-  players: [Bot; player_count] = [Bot {}; player_count],
+  players: [Bot; player_count],
+  pub readonly casts: [Cast; lane_count],
+  pub readonly frames_made: Size = 0,
 
   // Very rarely the library throws a draw away and takes another, which moves every later draw
   // along. This isn't 0 in a lane where that may have happened, so that its match may be wrong.
-  pub readonly doubts: Row = rows.zeros,
+  doubts: Row = rows.zeros,
 }
+  claim every player: Player {
+    @players[player].plays(@casts, player, @frames_made, @doubts)
+  }
 
 // The matches that have these numbers, with `leap` made for their count of frames.
 pub fn Bots.new(seed: Int, numbers: [Int; lane_count], leap: Leap, max_delay: Lag) -> Bots {
-  var made = Bots {}
-  for group in 0..group_count {
-    var dice = Dice(), local_players = [0; group_size]
-    for at in 0..group_size {
-      var rng = random.stream(seed, numbers[group_size * group + at])
-      local_players[at] = rng.below(player_count)
-      dice.set(at, rng)
+  claim result.frames_made == 0
+  claim every lane: Lane {
+    result.casts[lane].opens(seed, numbers[lane]) and result.casts[lane].max_delay == max_delay
+  }
+
+  var casts: [Cast; lane_count] = array.filled_by(lane => {
+    (origin, local_player) = plain.opening(seed, numbers[lane])
+    Cast { origins: [origin; player_count], local_player, max_delay }
+  })
+
+  var players = [Bot {}; player_count]
+  for player in 0..player_count {
+    invariant every lane: Lane {
+      casts[lane].opens(seed, numbers[lane]) and casts[lane].max_delay == max_delay
     }
 
-    for player in 0..player_count {
-      edit bot = made.players[player]
-      for at in 0..group_size {
-        if player == local_players[at] { continue }
-        var rng = dice.get(at)
-        bot.connect(group_size * group + at, plain.remote_link(edit rng, max_delay))
-        dice.set(at, rng)
+    invariant every done in 0..player { players[done].plays(casts, done, 0, rows.zeros) }
+
+    players[player] = Bot(casts, player)
+    if player + 1 < player_count {
+      spec before = casts
+      players[player].guess_next_origins(edit casts, player + 1, leap)
+      prove every done in 0..=player { players[done].plays(casts, done, 0, rows.zeros) } by {
+        prove every lane: Lane { casts[lane].script(done) == before[lane].script(done) } by {
+          unfold casts[lane].script(done)
+          unfold before[lane].script(done)
+        }
+
+        unfold players[done].plays(before, done, 0, rows.zeros)
+        unfold players[done].plays(casts, done, 0, rows.zeros)
       }
-
-      bot.dice[group] = dice
-      if player + 1 < player_count { dice = bot.dice_at_end(group, leap) }
     }
   }
 
-  for edit bot in made.players { bot.take_seats() }
-  made
+  Bots { players, casts }
 }
 
-// Until now, each lane has had the seat with its own number.
-fn Bot.take_seats(edit self) {
-  (dice, choices) = (@dice, @choices)
-  var seat = 0
-  for has_draw in [true, false] {
-    for lane in 0..lane_count {
-      if (choices[lane] != 0) != has_draw { continue }
-      @dice[seat / group_size].set(
-        seat % group_size,
-        dice[lane / group_size].get(lane % group_size),
-      )
-      (@choices[seat], @seats[lane]) = (choices[lane], u8(seat))
-      seat += 1
+fn Bot.new(casts: [Cast; lane_count], player: Player) -> Bot {
+  claim result.plays(casts, player, 0, rows.zeros)
+
+  // The links that draw fill the seats from the front, and the others from the back.
+  var bot = Bot {}, front = 0, back = lane_count
+  for lane, cast in casts {
+    invariant 0 <= front and back <= lane_count and back - front == lane_count - lane
+    invariant every seat: Seat {
+      (bot.choices[seat] != 0) == (seat < front) and bot.choices[seat] <= 256
     }
+
+    invariant every each: Lane { bot.walk[each] == 0 }
+    invariant every done in 0..lane {
+      part = casts[done].script(player)
+      not (front <= bot.seats[done] < back)
+        and bot.has_link(done, part.link)
+        and bot.seed_in(done) == part.start
+    }
+
+    (link, rng) =
+      plain.connection(cast.origins[player], player == cast.local_player, cast.max_delay)
+    proof unfold cast.script(player)
+    has_draw = link is :jittery(_) | :spiky(_)
+    seat = if has_draw { front } else { back - 1 }
+    if has_draw { front += 1 } else { back -= 1 }
+    bot.connect(lane, seat, link, rng)
   }
+
+  bot
 }
 
-fn Bot.connect(edit self, lane: Int, link: plain.Link) {
-  (@lag[lane], @choices[lane], @jitter[lane]) = match link {
+fn Bot.connect(edit self, lane: Lane, seat: Seat, link: Link, rng: Rng) {
+  claim @seats[lane] == seat and @has_link(lane, link) and @seed_in(lane) == rng.stand_in()
+  claim every other: Seat {
+    other == seat
+      or (@choices[other] == (old @choices)[other]
+        and seed_at(@dice, other) == seed_at(old @dice, other))
+  }
+
+  claim every other: Lane {
+    other == lane
+      or (@seats[other] == (old @seats)[other]
+        and @lag[other] == (old @lag)[other]
+        and @jitter[other] == (old @jitter)[other])
+  }
+
+  @seats[lane] = u8(seat)
+  @dice[seat / group_size].set(seat % group_size, rng)
+  (@lag[lane], @choices[seat], @jitter[lane]) = match link {
     :local => (0, 0, 0)
     :steady(lag) => (u8(lag), 0, 0)
     :jittery(lag) => (u8(lag), u32(lag + 1), 255)
@@ -92,81 +153,317 @@ fn Bot.connect(edit self, lane: Int, link: plain.Link) {
   }
 }
 
-// A frame takes one draw for the input, and perhaps another for the delay.
-fn Bot.dice_at_end(self, group: Int, leap: Leap) -> Dice {
-  var dice = @dice[group].after(leap)
-  further = dice.after(leap)
-  for at in 0..group_size {
-    if @choices[group_size * group + at] != 0 { dice.set(at, further.get(at)) }
+// Leaps to where this bot will end, which is where the next player's draws begin. A frame takes one
+// draw for the input, and perhaps another for the delay.
+fn Bot.guess_next_origins(self, edit casts: [Cast; lane_count], next_player: Player, leap: Leap) {
+  claim every lane: Lane { only_differ_for(next_player, casts[lane], (old casts)[lane]) }
+
+  var once = @dice, twice = @dice
+  for group in 0..group_count {
+    once[group] = @dice[group].after(leap)
+    if @choices[group_size * group] != 0 { twice[group] = once[group].after(leap) }
   }
 
-  dice
+  for lane in 0..lane_count {
+    invariant every each: Lane { only_differ_for(next_player, casts[each], (old casts)[each]) }
+
+    seat = @seat_of(lane)
+    end = if @choices[seat] == 0 { seed_at(once, seat) } else { seed_at(twice, seat) }
+
+    // Only a wrong leap could land on all zeros, and `is_sure_of` catches any wrong leap.
+    if Rng.from_stand_in(end) is some(rng) { casts[lane].origins[next_player] = rng }
+  }
+}
+
+inline fn Bot.seat_of(self, lane: Lane) -> Seat { @seats[lane] & 63 }
+
+inline fn Bot.seed_in(self, lane: Lane) -> Seed { seed_at(@dice, @seat_of(lane)) }
+
+inline fn seed_at(dice: [Dice; group_count], seat: Seat) -> Seed {
+  dice[seat / group_size].seed(seat % group_size)
+}
+
+// Whether the frames that one lane has been given are surely the whole of the plain bots' match.
+pub fn Bots.is_sure_of(self, lane: Lane) -> Bool {
+  claim if result { @casts[lane].is_unbroken(@frames_made) }
+
+  prove every player: Player {
+    @players[player].is_at(lane, @casts[lane].script(player), @frames_made, @doubts[lane])
+  } by {
+    unfold @players[player].plays(@casts, player, @frames_made, @doubts)
+  }
+
+  for player in 1..player_count {
+    if @players[player - 1].seed_in(lane) != @casts[lane].origins[player].stand_in() {
+      return false
+    }
+  }
+
+  @doubts[lane] == 0
 }
 
 // Returns the latest that an input can be in one lane.
-pub fn Bots.longest_delay(self, lane: rows.Lane) -> u8 {
+pub fn Bots.longest_delay(self, lane: Lane) -> u8 {
+  claim every player: Player { lag_of(@casts[lane].script(player).link) <= result }
+
+  prove every player: Player {
+    @players[player].lag[lane] == lag_of(@casts[lane].script(player).link)
+  } by {
+    unfold @players[player].plays(@casts, player, @frames_made, @doubts)
+  }
+
   var longest: u8 = 0
   for bot in @players { longest = max(longest, bot.lag[lane]) }
   longest
 }
 
 pub simd fn Bots.next(edit self, edit frames: Frames) {
+  require @frames_made < runs.max_frames
+  claim @frames_made == old @frames_made + 1
+  claim every player: Player {
+    has_frame(frames.inputs[player], frames.delays[player], @casts, player, old @frames_made)
+  }
+
   simd512.enable()
   for player in 0..player_count {
+    invariant @frames_made == old @frames_made
+    invariant every each: Player {
+      @players[each].plays(@casts, each, @frames_made + Int(each < player), @doubts)
+    }
+
+    invariant every done in 0..player {
+      has_frame(frames.inputs[done], frames.delays[done], @casts, done, @frames_made)
+    }
+
+    spec (before, doubts) = (@players, @doubts)
+    proof unfold @players[player].plays(@casts, player, @frames_made, @doubts)
     @players[player].next(edit frames.inputs[player], edit frames.delays[player], edit @doubts)
+    proof playing_on(
+      before[player],
+      @players[player],
+      @casts,
+      player,
+      @frames_made,
+      doubts,
+      @doubts,
+      frames.inputs[player],
+      frames.delays[player],
+    )
+    prove every other: Player {
+      other == player
+        or @players[other].plays(@casts, other, @frames_made + Int(other < player), @doubts)
+    } by {
+      unfold before[other].plays(@casts, other, @frames_made + Int(other < player), doubts)
+      unfold @players[other].plays(@casts, other, @frames_made + Int(other < player), @doubts)
+    }
   }
+
+  @frames_made += 1
 }
 
 // The encoded walk for each result of `walk_eighths`: north, east, south, west, and standing still.
 const walks: [u8; 16] = [4, 5, 0, 6, 7, 0, 0, 0, 0, 0, 0, 0, 0, 0, 0, 0]
 
+// What each seat's draws come to in one frame.
+type Draws { short_rolls: Row = rows.zeros, numbers: Row = rows.zeros, doubts: Row = rows.zeros }
+
 inline fn Bot.next(edit self, edit inputs: Row, edit delays: Row, edit doubts: Row) {
-  var rolls = [u64(0); lane_count], draws = [u64(0); lane_count]
-  for group in 0..group_count {
-    edit dice = @dice[group]
-    for at in 0..group_size {
-      rolls[group_size * group + at] = dice.peek(at)
-      dice.step(at)
+  proved require draw_first(@choices)
+  claim self == Bot { ..old self, dice: @dice, walk: @walk }
+  claim every lane: Lane {
+    (old self).leads_to(self, lane, inputs[lane], delays[lane], doubts[lane])
+      and (doubts[lane] != 0 or (old doubts)[lane] == 0)
+  }
+
+  draws = draw(edit @dice, @choices)
+  spec drawn_from = self
+  for lane in 0..lane_count {
+    invariant self == Bot { ..drawn_from, walk: @walk }
+    invariant every each in lane..lane_count {
+      @walk[each] == (old @walk)[each] and doubts[each] == (old doubts)[each]
     }
 
-    if @choices[group_size * group] == 0 { continue }
-    for at in 0..group_size {
-      seat = group_size * group + at
-      draws[seat] = scaled(dice.peek(at), @choices[seat])
-      dice.step(at, @choices[seat] != 0)
+    invariant every each in 0..lane {
+      seat = @seat_of(each)
+      @walk[each] == walk_after(draws.short_rolls[seat], (old @walk)[each])
+        and inputs[each] == input_for(draws.short_rolls[seat], @walk[each])
+        and delays[each] == delay_for(draws.numbers[seat], @lag[each], @jitter[each])
+        and doubts[each] == (old doubts)[each] | draws.doubts[seat]
     }
+
+    seat = @seats[lane] & 63
+    roll = draws.short_rolls[seat]
+    @walk[lane] = walk_after(roll, @walk[lane])
+    inputs[lane] = input_for(roll, @walk[lane])
+    delays[lane] = delay_for(draws.numbers[seat], @lag[lane], @jitter[lane])
+    doubts[lane] |= draws.doubts[seat]
+  }
+}
+
+inline fn walk_after(short_roll: u8, walk: u8) -> u8 {
+  if short_roll & 3 == 0 { walks[short_roll >> 5] } else { walk }
+}
+
+inline fn input_for(short_roll: u8, walk: u8) -> u8 {
+  walk | if short_roll & 0b1_1100 == 0 { dash_bit } else { 0 }
+}
+
+inline fn delay_for(number: u8, lag: u8, jitter: u8) -> u8 {
+  rows.blend(jitter, number, if number == 0 { lag } else { 0 })
+}
+
+// Takes one frame's draws from every seat's generator.
+inline fn draw(edit dice: [Dice; group_count], choices: [u32; lane_count]) -> Draws {
+  proved require draw_first(choices)
+  claim every seat: Seat {
+    before = seed_at(old dice, seat)
+    seed_at(dice, seat) == seed_after(before, choices[seat])
+      and result.short_rolls[seat] == short_roll_of(peeked(before))
+      and result.numbers[seat] == u8.wrap(scaled_draw(before, choices[seat]) >> 32)
+      and (result.doubts[seat] != 0)
+        == (u32.wrap(scaled_draw(before, choices[seat])) == 0 and choices[seat] != 0)
+  }
+
+  var rolls = [u64(0); lane_count], draws = [u64(0); lane_count]
+  for group in 0..group_count {
+    invariant every each in group..group_count { dice[each] == (old dice)[each] }
+    invariant every seat in group_size * group..lane_count { draws[seat] == 0 }
+    invariant every seat in 0..group_size * group {
+      before = seed_at(old dice, seat)
+      seed_at(dice, seat) == seed_after(before, choices[seat])
+        and rolls[seat] == peeked(before)
+        and draws[seat] == scaled_draw(before, choices[seat])
+    }
+
+    roll_group(edit dice[group], group, edit rolls)
+    if choices[group_size * group] != 0 { draw_group(edit dice[group], group, choices, edit draws) }
   }
 
   // Each of a digest's low three bytes is for one of the rows below.
   var digests = [u32(0); lane_count]
   for seat in 0..lane_count {
-    (low, high) = (u32.wrap(rolls[seat]), u32.wrap(rolls[seat] >> 32))
-    (fraction, drawn) = (u32.wrap(draws[seat]), u32.wrap(draws[seat] >> 32))
-    doubt: u32 = if (fraction == 0) & (@choices[seat] != 0) { 1 } else { 0 }
-    digests[seat] = (low & 31) | (walk_eighths(low, high) << 5) | (drawn <<% 8) | (doubt << 16)
+    invariant every done in 0..seat {
+      is_digest(digests[done], rolls[done], draws[done], choices[done])
+    }
+
+    digests[seat] = digest(rolls[seat], draws[seat], choices[seat])
   }
 
-  var short_rolls = rows.zeros, numbers = rows.zeros, seat_doubts = rows.zeros
+  var made = Draws {}
   for seat in 0..lane_count {
-    short_rolls[seat] = u8.wrap(digests[seat])
-    numbers[seat] = u8.wrap(digests[seat] >> 8)
-    seat_doubts[seat] = u8.wrap(digests[seat] >> 16)
+    invariant every done in 0..seat {
+      made.short_rolls[done] == u8.wrap(digests[done])
+        and made.numbers[done] == u8.wrap(digests[done] >> 8)
+        and made.doubts[done] == u8.wrap(digests[done] >> 16)
+    }
+
+    made.short_rolls[seat] = u8.wrap(digests[seat])
+    made.numbers[seat] = u8.wrap(digests[seat] >> 8)
+    made.doubts[seat] = u8.wrap(digests[seat] >> 16)
   }
 
-  for lane in 0..lane_count {
-    seat = @seats[lane] & 63
-    (roll, drawn) = (short_rolls[seat], numbers[seat])
-    @walk[lane] = if roll & 3 == 0 { walks[roll >> 5] } else { @walk[lane] }
-    inputs[lane] = @walk[lane] | if roll & 0b1_1100 == 0 { dash_bit } else { 0 }
-    delays[lane] = rows.blend(@jitter[lane], drawn, if drawn == 0 { @lag[lane] } else { 0 })
-    doubts[lane] |= seat_doubts[seat]
+  made
+}
+
+type Group = Int where 0 <= it < group_count
+
+inline fn roll_group(edit dice: Dice, group: Group, edit rolls: [u64; lane_count]) {
+  claim every at: Die { dice.seed(at) == stepped((old dice).seed(at)) }
+  claim every seat: Seat {
+    rolls[seat]
+      == if seat / group_size == group {
+        peeked((old dice).seed(seat % group_size))
+      } else {
+        (old rolls)[seat]
+      }
+  }
+
+  for at in 0..group_size {
+    invariant every each: Die {
+      dice.seed(each)
+        == if each < at { stepped((old dice).seed(each)) } else { (old dice).seed(each) }
+    }
+
+    invariant every seat: Seat {
+      rolls[seat]
+        == if seat / group_size == group and seat % group_size < at {
+          peeked((old dice).seed(seat % group_size))
+        } else {
+          (old rolls)[seat]
+        }
+    }
+
+    rolls[group_size * group + at] = dice.peek(at)
+    dice.step(at)
   }
 }
 
-// Returns draw * choices / 2^32. Its high half is the number that `Rng.below` gives, and its low
+inline fn draw_group(
+  edit dice: Dice,
+  group: Group,
+  choices: [u32; lane_count],
+  edit draws: [u64; lane_count],
+) {
+  claim every at: Die {
+    dice.seed(at)
+      == if choices[group_size * group + at] != 0 {
+        stepped((old dice).seed(at))
+      } else {
+        (old dice).seed(at)
+      }
+  }
+
+  claim every seat: Seat {
+    draws[seat]
+      == if seat / group_size == group {
+        high_product(peeked((old dice).seed(seat % group_size)), choices[seat])
+      } else {
+        (old draws)[seat]
+      }
+  }
+
+  for at in 0..group_size {
+    invariant every each: Die {
+      dice.seed(each)
+        == if each < at and choices[group_size * group + each] != 0 {
+          stepped((old dice).seed(each))
+        } else {
+          (old dice).seed(each)
+        }
+    }
+
+    invariant every seat: Seat {
+      draws[seat]
+        == if seat / group_size == group and seat % group_size < at {
+          high_product(peeked((old dice).seed(seat % group_size)), choices[seat])
+        } else {
+          (old draws)[seat]
+        }
+    }
+
+    draws[group_size * group + at] = scaled(dice.peek(at), choices[group_size * group + at])
+    dice.step(at, choices[group_size * group + at] != 0)
+  }
+}
+
+inline fn digest(roll: u64, product: u64, choices: u32) -> u32 {
+  proved require product >> 32 < 256
+  claim is_digest(result, roll, product, choices)
+
+  (low, high) = (u32.wrap(roll), u32.wrap(roll >> 32))
+  (fraction, drawn) = (u32.wrap(product), u32.wrap(product >> 32))
+  doubt: u32 = if (fraction == 0) & (choices != 0) { 1 } else { 0 }
+  proof digesting(low, walk_eighths(low, high), drawn, doubt)
+  (low & 31) | (walk_eighths(low, high) << 5) | (drawn <<% 8) | (doubt << 16)
+}
+
+// Returns number * choices / 2^32. Its high half is what `Rng.below` gives, and its low
 // half is 0 whenever that would draw again.
-inline fn scaled(draw: u64, choices: u32) -> u64 {
-  (draw >> 32) * u64(choices) + (((draw & 0xffff_ffff) * u64(choices)) >> 32)
+inline fn scaled(number: u64, choices: u32) -> u64 {
+  claim result == high_product(number, choices)
+
+  prove number * choices == (((number >> 32) * choices) << 32) + (number & 0xffff_ffff) * choices
+  (number >> 32) * u64(choices) + (((number & 0xffff_ffff) * u64(choices)) >> 32)
 }
 
 // A bot's walk is (roll >> 5) % 5. This returns that many fifths, rounded down to eighths, which is
@@ -174,7 +471,11 @@ inline fn scaled(draw: u64, choices: u32) -> u64 {
 // remainder. Dividing that by 32 modulo 5 is multiplying it by 3, and the product wraps to leave
 // only the fraction.
 inline fn walk_eighths(low: u32, high: u32) -> u32 {
+  claim result == eighths_of(((4_294_967_296 * Int(high) + low) / 32) % 5)
+
   sum = (low & 0xffe0) + (low >> 16) + (high & 0xffff) + (high >> 16)
+  proof folding(low, high)
+  proof taking_fifths(sum)
   (sum *% three_fifths) >> 29
 }
 

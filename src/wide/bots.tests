@@ -1,5 +1,3 @@
-import ../array
-
 test "each lane has the plain bots' match" (seed: Int, first: u32, size: u8, max_delay: Lag) {
   numbers: [Int; lane_count] = array.filled_by(lane => Int(first) + 3 * lane)
   expected = numbers.map(number => plain.make_match(seed, number, size, max_delay))
@@ -14,6 +12,15 @@ test "each lane has the plain bots' match" (seed: Int, first: u32, size: u8, max
       }
     }
   }
+
+  // A lane that's in doubt is checked again, so only this would notice leaps that always missed.
+  expect every lane in 0..lane_count { bots.is_sure_of(lane) or bots.doubts[lane] != 0 }
+}
+
+test "no lane is trusted if the leaps don't land where the players end" {
+  var bots = Bots(1, array.filled_by(lane => lane), Leap(each(8, 10)), 8), frames = Frames {}
+  for _ in 0..9 { bots.next(edit frames) }
+  expect every lane in 0..lane_count { not bots.is_sure_of(lane) }
 }
 
 // A generator gives 0 when its second word is 0, and the library throws that away.

@@ -4,7 +4,8 @@
 // the next 256 states, and which ones depends only on n. That's what lets it leap ahead.
 import random { Rng }
 import cpu/simd512
-import ./rows { Lane, lane_count }
+import ../script { Seed, peeked, stepped }
+import ./rows { lane_count }
 
 // A polynomial over bits, whose lowest term is in the lowest bit.
 type Polynomial = [u64; 4]
@@ -15,16 +16,18 @@ const top_term: Polynomial = [
 ]
 
 // Some number of steps, as x to that power.
-pub type Leap { terms: Polynomial, term_count: Int where 0 <= it <= 256 }
+pub type Leap { pub readonly steps: Size, terms: Polynomial, term_count: Int where 0 <= it <= 256 }
 
 pub fn Leap.new(steps: Size) -> Leap {
+  claim result.steps == steps
+
   var terms: Polynomial = [1, 0, 0, 0]
   for bit in reverse 0..steps.bit_width() {
     terms = product(terms, terms)
     if (steps >> bit) & 1 == 1 { terms = times_x(terms) }
   }
 
-  Leap { terms, term_count: min(steps, 255) + 1 }
+  Leap { steps, terms, term_count: min(steps, 255) + 1 }
 }
 
 inline fn has_term(terms: Polynomial, power: Int) -> Bool {
@@ -65,26 +68,39 @@ pub type Dice { words: [[u64; group_size]; 4] = [[0; group_size]; 4] }
 
 pub fn Dice.new() -> Dice { Dice {} }
 
-pub fn Dice.get(self, at: Int) -> Rng {
-  Rng.from_stand_in((@words[0][at], @words[1][at], @words[2][at], @words[3][at]))
-    else panic("a generator's state is never all zeros")
+pub type Die = Int where 0 <= it < group_size
+
+pub inline fn Dice.seed(self, at: Die) -> Seed {
+  (@words[0][at], @words[1][at], @words[2][at], @words[3][at])
 }
 
-pub fn Dice.set(edit self, at: Int, rng: Rng) {
+pub fn Dice.set(edit self, at: Die, rng: Rng) {
+  claim every each: Die {
+    @seed(each) == if each == at { rng.stand_in() } else { (old self).seed(each) }
+  }
+
   (@words[0][at], @words[1][at], @words[2][at], @words[3][at]) = rng.stand_in()
 }
 
 // Returns the number that one generator would give next.
-pub inline fn Dice.peek(self, at: Int) -> u64 { (@words[1][at] *% 5).rotate_left(7) *% 9 }
+pub inline fn Dice.peek(self, at: Die) -> u64 {
+  claim result == peeked(@seed(at))
 
-pub inline fn Dice.step(edit self, at: Int, is_used: Bool = true) {
-  (a, b, c, d) = (@words[0][at], @words[1][at], @words[2][at], @words[3][at])
-  @words[0][at] = if is_used { a ^ b ^ d } else { a }
-  @words[1][at] = if is_used { a ^ b ^ c } else { b }
-  @words[2][at] = if is_used { a ^ c ^ (b <<% 17) } else { c }
-  @words[3][at] = if is_used { (b ^ d).rotate_left(45) } else { d }
+  (@words[1][at] *% 5).rotate_left(7) *% 9
 }
 
+pub inline fn Dice.step(edit self, at: Die, is_used: Bool = true) {
+  claim @seed(at) == if is_used { stepped((old self).seed(at)) } else { (old self).seed(at) }
+  claim every other: Die { other == at or @seed(other) == (old self).seed(other) }
+
+  (a, b, c, d) = @seed(at)
+  @words[0][at] = if is_used { a ^ d ^ b } else { a }
+  @words[1][at] = if is_used { b ^ c ^ a } else { b }
+  @words[2][at] = if is_used { c ^ a ^ (b <<% 17) } else { c }
+  @words[3][at] = if is_used { (d ^ b).rotate_left(45) } else { d }
+}
+
+// Nothing is proved of where this lands, so whoever relies on it has to check.
 pub simd fn Dice.after(self, leap: Leap) -> Dice {
   simd512.enable()
   var dice = self, total = Dice {}

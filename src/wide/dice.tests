@@ -16,5 +16,5 @@ test "each generator gives the library's numbers" (seed: Int, uses: List<Bool>) 
 test "a leap lands where that many steps do" (seed: Int, steps: u16) {
   var rng = random.stream(seed, 3)
   for _ in 0..steps { _ = rng.next() }
-  expect dice_of(seed).after(Leap(steps)).get(3).stand_in() == rng.stand_in()
+  expect dice_of(seed).after(Leap(steps)).seed(3) == rng.stand_in()
 }

@@ -65,7 +65,7 @@ pub fn tally_clean_matches(packer: Packer, lineup: Bots, frame_count: Size) -> L
   }
 
   List.filled_by(lane_count, lane => {
-    if faults[lane] != 0 or bots.doubts[lane] != 0 { return none }
+    if faults[lane] != 0 or not bots.is_sure_of(lane) { return none }
     Tally { rewinds: bench.rewinds[lane], replayed_frames: bench.replayed_frames[lane] }
   })
 }

@@ -147,6 +147,13 @@ pub inline fn blend(mask: u8, picked: u8, other: u8) -> u8 {
   (picked & mask) | (other & ~mask)
 }
 
+// XORs a row with another, in the lanes that the mask picks.
+pub inline fn xor_row(edit row: Row, other: Row, mask: Row) {
+  claim every lane: Lane { row[lane] == (old row)[lane] ^ (other[lane] & mask[lane]) }
+
+  for lane in 0..lane_count { row[lane] ^= other[lane] & mask[lane] }
+}
+
 // Returns a mask of the lanes that have this number or more.
 pub inline fn at_least(row: Row, least: u8) -> Row {
   claim every lane: Lane {
@@ -213,4 +220,10 @@ pub inline fn blend_quad(edit row: Row, at: QuadIndex, mask: u32, picked: u32) {
   } by bits
 
   set_quad(edit row, at, (picked & mask) | (other & ~mask))
+}
+
+// Frames that are close together have different slots in a ring.
+pub proof fn slots_differ(a: Int, b: Int, size: Int) {
+  require a >= 0, b >= 0, a != b, a - size < b < a + size
+  claim a % size != b % size
 }

@@ -154,3 +154,20 @@ pub proof fn saved_bits_follow(layout: Layout, frames: [Frame], frame: Int, tick
     }
   }
 }
+
+// A frame's state stays as it is through ticks that don't rewind that far.
+pub proof fn stays_settled(layout: Layout, frames: [Frame], frame: Int, from: Int, to: Int) {
+  require 0 <= frame <= min(from, frames.size), from <= to
+  require every tick in from..to {
+    every earlier in 0..=frame { not arrives(frames, earlier, tick) }
+  }
+
+  decreases to - from
+  claim rewound_at(layout, frames, frame, to) == rewound_at(layout, frames, frame, from)
+
+  if from < to {
+    prove first_to_play(frames, to - 1) > frame
+      or first_to_play(frames, to - 1) == min(to - 1, frames.size)
+    stays_settled(layout, frames, frame, from, to - 1)
+  }
+}

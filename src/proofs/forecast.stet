@@ -37,23 +37,6 @@ spec fn ends_in(layout: Layout, frames: [Frame], found: Desync) -> Bool {
     and compare.is_first_bit(found)
 }
 
-// A frame's state stays as it is through ticks that don't rewind that far.
-proof fn stays_settled(layout: Layout, frames: [Frame], frame: Int, from: Int, to: Int) {
-  require 0 <= frame <= min(from, frames.size), from <= to
-  require every tick in from..to {
-    every earlier in 0..=frame { not arrives(frames, earlier, tick) }
-  }
-
-  decreases to - from
-  claim rewound_at(layout, frames, frame, to) == rewound_at(layout, frames, frame, from)
-
-  if from < to {
-    prove first_to_play(frames, to - 1) > frame
-      or first_to_play(frames, to - 1) == min(to - 1, frames.size)
-    stays_settled(layout, frames, frame, from, to - 1)
-  }
-}
-
 // A frame that's restored last has lost the bits that a restore clears.
 proof fn ends_restored(layout: Layout, frames: [Frame], at: Size) {
   require not layout.leaves_out_any(), at < frames.size, is_restored_last(frames[..at], frames[at])
@@ -68,7 +51,7 @@ proof fn ends_restored(layout: Layout, frames: [Frame], at: Size) {
 
   prove arrives(frames, at, tick)
   prove first_to_play(frames, tick) == at
-  stays_settled(layout, frames, at, tick + 1, frames.size + runs.max_delay)
+  timeline.stays_settled(layout, frames, at, tick + 1, frames.size + runs.max_delay)
   zero_has_no_bits()
 }
 
@@ -83,7 +66,7 @@ proof fn ends_replayed(layout: Layout, frames: [Frame], at: Size) {
     }
 
   if at == 0 {
-    stays_settled(layout, frames, 0, 0, frames.size + runs.max_delay)
+    timeline.stays_settled(layout, frames, 0, 0, frames.size + runs.max_delay)
   } else {
     spec tick = last_arrival_in(frames[..at])
     prove every earlier in 0..at { earlier + frames[earlier].longest_delay() <= tick } by {
@@ -93,8 +76,8 @@ proof fn ends_replayed(layout: Layout, frames: [Frame], at: Size) {
     prove tick == at - 1 or any earlier in 0..at { arrives(frames, earlier, tick) }
     prove first_to_play(frames, tick) < at
     prove known_inputs(frames, at - 1, tick) == frames[at - 1].inputs
-    stays_settled(layout, frames, at, tick + 1, frames.size + runs.max_delay)
-    stays_settled(layout, frames, at - 1, tick + 1, frames.size + runs.max_delay)
+    timeline.stays_settled(layout, frames, at, tick + 1, frames.size + runs.max_delay)
+    timeline.stays_settled(layout, frames, at - 1, tick + 1, frames.size + runs.max_delay)
   }
 }
 

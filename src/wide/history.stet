@@ -12,6 +12,10 @@ pub type History {
 
 pub spec fn History.capacity(self) -> Int { @differences.size }
 
+pub spec fn History.has_same_past(self, other: History) -> Bool {
+  @differences == other.differences
+}
+
 // One byte of one lane's XOR of a frame with the next.
 pub spec fn History.byte(self, frame: Int, index: RowIndex, lane: Lane) -> u8 {
   if frame < 0 { 0 } else { @differences[frame % @differences.size][index][lane] }
@@ -77,6 +81,9 @@ pub simd fn History.push(edit self, packer: Packer, games: Rows, frame: Size, pl
 }
 
 pub inline fn saved_byte(stored: u8, newest: u8, packed: u8, playing: u8) -> u8 {
+  claim if playing == 255 { result == newest ^ packed }
+  claim if playing == 0 and newest == packed { result == stored }
+
   (stored & ~playing) | (newest ^ packed)
 }
 

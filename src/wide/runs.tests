@@ -2,21 +2,20 @@ import ../array
 import ../bots as plain_bots { Lag }
 import ../compare
 import ../helpers { full_layout, layout_of, layout_with, shuffled_entries }
-import ../layout as plain_layout { Layout }
 import ../state { Field }
 import ./dice { Leap }
 
 // Compares each lane with the plain check, and returns how many were clean. Lane 0 is given a clean
 // match if there is one, so that the others are played to the end.
-fn expect_same_as_plain(layout: Layout, seed: Int, size: Size, max_delay: Lag) -> Int {
+fn expect_same_as_plain(layout: Layout, seed: Int, size: Size, most_delay: Lag) -> Int {
   var expected = List.filled_by(lane_count, number => {
-    verdict = compare.check(layout, plain_bots.make_match(seed, number, size, max_delay))
+    verdict = compare.check(layout, plain_bots.make_match(seed, number, size, most_delay))
     effort: Effort? = if verdict.desync is none { verdict.effort } else { none }
     (number, effort)
   })
 
   expected.swap(0, expected.find_where(((_, effort)) => effort is not none) else 0)
-  bots = Bots(seed, array.filled_by(lane => expected[lane].0), Leap(size), max_delay)
+  bots = Bots(seed, array.filled_by(lane => expected[lane].0), Leap(size), most_delay)
   efforts = tally_clean_matches(Packer(layout), bots, size).map(tally => tally?.effort())
   expect efforts == expected.map(((_, effort)) => effort)
   efforts.count(effort => effort is not none)
@@ -29,13 +28,13 @@ test "each lane has the plain check's verdict" (
   seed: Int,
   cuts: List<(Field, u8)>,
   size: Short,
-  max_delay: ShortLag,
+  most_delay: ShortLag,
 ) {
   _ = expect_same_as_plain(
     layout_of(shuffled_entries(seed, cuts.first_items(2))),
     seed,
     size,
-    max_delay,
+    most_delay,
   )
 }
 
@@ -60,6 +59,20 @@ test "delays can be as long as is allowed, and longer than the match" {
 }
 
 test "it stops early if the first match goes wrong" {
-  bots = Bots(1, [1; lane_count], Leap(1 << 40), 8)
-  expect tally_clean_matches(Packer(Layout.empty()), bots, 1 << 40) == List.filled(lane_count, none)
+  bots = Bots(1, [1; lane_count], Leap(max_frames), 8)
+  expect tally_clean_matches(Packer(Layout.empty()), bots, max_frames)
+    == List.filled(lane_count, none)
+}
+
+test "even if a later match is clean" {
+  layout = layout_with(:sweeper(1, :load), 3)
+  is_clean = List.filled_by(
+    lane_count,
+    number => compare.check(layout, plain_bots.make_match(1, number, 30, 5)).desync is none,
+  )
+  failing = is_clean.find(false) else panic("no match fails")
+  clean = is_clean.find(true) else panic("no match is clean")
+
+  bots = Bots(1, array.filled_by(lane => if lane == 0 { failing } else { clean }), Leap(30), 5)
+  expect tally_clean_matches(Packer(layout), bots, 30) == List.filled(lane_count, none)
 }

@@ -6,6 +6,8 @@ import ./compare { Desync, Verdict }
 import ./forecast
 import ./layout { Layout }
 import ./runs { Effort, Frame }
+import ./script { Cast }
+import ./timeline
 import ./wide/bots as wide_bots { Bots }
 import ./wide/dice { Leap }
 import ./wide/layout as wide_layout { Packer }
@@ -30,36 +32,82 @@ const plain_batch = 4
 
 // Matches count from 1.
 pub fn Plan.match_at(self, number: Int) -> List<Frame> {
+  claim never panics
+  claim terminates
+  claim result.size == @frames
+  claim every cast: Cast {
+    if @has_cast(number, cast) { result == cast.frames(@frames) }
+  }
+
   bots.make_match(@seed, number, @frames, @max_delay)
+}
+
+spec fn Plan.has_cast(self, number: Int, cast: Cast) -> Bool {
+  cast.max_delay == @max_delay and cast.is_of(@seed, number, @frames)
+}
+
+pub spec fn Plan.is_clean(self, layout: Layout, number: Int) -> Bool {
+  opaque
+
+  timeline.is_clean(layout, @match_at(number))
 }
 
 // The outcome is that of playing the matches in order, however many cores there are.
 pub fn search(layout: Layout, plan: Plan) -> Outcome {
   claim 1 <= result.matches_played <= plan.matches
-  tested claim result.desync == compare.check(layout, plan.match_at(result.matches_played)).desync
   claim result.desync is not none or result.matches_played == plan.matches
-  claim if result.desync is not none {
-    compare.is_verdict(layout, plan.match_at(result.matches_played), result.desync)
+  claim compare.is_verdict(layout, plan.match_at(result.matches_played), result.desync)
+  claim every number in 1..result.matches_played { plan.is_clean(layout, number) }
+
+  // So it gives the plain check's answers.
+  claim if compare.check(layout, plan.match_at(result.matches_played)) returns verdict {
+    result.desync == verdict.desync
+  } by {
+    compare.check_agrees(layout, plan.match_at(result.matches_played), result.desync)
   }
 
-  tested claim every number in 1..result.matches_played {
-    compare.check(layout, plan.match_at(number)).desync is none
+  claim every number in 1..result.matches_played {
+    if compare.check(layout, plan.match_at(number)) returns verdict { verdict.desync is none }
+  } by {
+    unfold plan.is_clean(layout, number)
+    compare.check_agrees(layout, plan.match_at(number), none)
   }
 
-  if plan.matches <= most_plain_matches { return search_plainly(layout, plan) }
+  if plan.matches <= most_plain_matches {
+    search_plainly(layout, plan)
+  } else {
+    search_in_lanes(layout, plan)
+  }
+}
+
+// Whether every match so far was clean, apart from the last one if there's a desync.
+spec fn Outcome.is_right(self, layout: Layout, plan: Plan) -> Bool {
+  0 <= @matches_played <= plan.matches
+    and (every number in 1..@matches_played { plan.is_clean(layout, number) })
+    and if @desync is none {
+      @matches_played == 0 or plan.is_clean(layout, @matches_played)
+    } else {
+      @matches_played > 0 and compare.is_verdict(layout, plan.match_at(@matches_played), @desync)
+    }
+}
+
+fn search_in_lanes(layout: Layout, plan: Plan) -> Outcome {
+  claim result.is_right(layout, plan)
+  claim result.desync is not none or result.matches_played == plan.matches
 
   (packer, leap) = (Packer(layout), Leap(plan.frames))
   var outcome = Outcome {}
   while outcome.matches_played < plan.matches {
-    invariant outcome.desync is none
+    invariant outcome.is_right(layout, plan) and outcome.desync is none
 
     done = outcome.matches_played
     usual_size = if done < largest_batch / 4 { max(3 * done, first_batch) } else { largest_batch }
     size = min(usual_size, plan.matches - done)
-    for entry in play_batch(packer, plan, leap, done + 1, size) {
-      invariant outcome.desync is none
+    for offset, cleared in play_batch(packer, plan, leap, done + 1, size) {
+      invariant outcome.is_right(layout, plan) and outcome.desync is none
+      invariant outcome.matches_played == done + offset
 
-      outcome.add(match entry.tally {
+      outcome.add(match cleared {
         some(tally) => Verdict { desync: none, effort: tally.effort() }
         none => verdict_on(layout, plan.match_at(outcome.matches_played + 1))
       })
@@ -72,22 +120,20 @@ pub fn search(layout: Layout, plan: Plan) -> Outcome {
 }
 
 fn search_plainly(layout: Layout, plan: Plan) -> Outcome {
-  claim 1 <= result.matches_played <= plan.matches
-  claim compare.is_verdict(layout, plan.match_at(result.matches_played), result.desync)
-  claim result.desync == compare.check(layout, plan.match_at(result.matches_played)).desync
+  claim result.is_right(layout, plan)
   claim result.desync is not none or result.matches_played == plan.matches
-  claim every number in 1..result.matches_played {
-    compare.check(layout, plan.match_at(number)).desync is none
-  }
 
   var outcome = Outcome {}
   while outcome.matches_played < plan.matches {
+    invariant outcome.is_right(layout, plan) and outcome.desync is none
+
     done = outcome.matches_played
     size = min(plain_batch, plan.matches - done)
-    for verdict in parallel.filled_by(
-      size,
-      i => compare.check(layout, plan.match_at(done + i + 1)),
-    ) {
+    verdicts = parallel.filled_by(size, i => compare.check(layout, plan.match_at(done + i + 1)))
+    for offset, verdict in verdicts {
+      invariant outcome.is_right(layout, plan) and outcome.desync is none
+      invariant outcome.matches_played == done + offset
+
       outcome.add(verdict)
       if outcome.desync is not none { return outcome }
     }
@@ -113,31 +159,97 @@ fn verdict_on(layout: Layout, frames: [Frame]) -> Verdict {
 // One match of a batch. It has a tally once the lanes have played it and found it clean.
 data Entry { offset: u16, longest_delay: u8 = 0, tally: Tally? = none }
 
-// Plays the matches from the one numbered `first`, and returns them in order.
-fn play_batch(packer: Packer, plan: Plan, leap: Leap, first: Int, size: Size) -> List<Entry> {
+// Plays the matches from the one numbered `first`, and returns a tally for each that it found
+// clean.
+fn play_batch(packer: Packer, plan: Plan, leap: Leap, first: Int, size: Size) -> List<Tally?> {
+  require size <= largest_batch, first >= 1, size <= Int.max_value() - first + 1
   claim result.size == size
+  claim every offset, tally in result {
+    tally is none or plan.is_clean(packer.layout, first + offset)
+  }
 
   var entries = List.filled_by(size, offset => Entry { offset: u16(offset) })
   entries.parallel_chunks(lane_count, (_, edit group) => {
-    lineup = plan.lineup(first, group, leap)
-    for lane, edit entry in group { entry.longest_delay = lineup.longest_delay(lane) }
+    invariant every entry in entries { entry.offset < size and entry.tally is none }
+
+    note_delays(edit group, plan.lineup(first, group, leap))
   })
 
   // A group takes as long as its deepest rewinds do, so like goes with like, the slowest first.
   entries.sort_by(entry => ~entry.longest_delay)
   entries.parallel_chunks(lane_count, (_, edit group) => {
-    // If the earliest match goes wrong, the rest don't matter. That's the one to have in lane 0.
-    group.sort_by(entry => entry.offset)
-    tallies = wide_runs.tally_clean_matches(packer, plan.lineup(first, group, leap), plan.frames)
-    for lane, edit entry in group { entry.tally = tallies[lane] }
+    invariant every entry in entries {
+      entry.offset < size and entry.is_right(packer.layout, plan, first)
+    }
+
+    play_group(edit group, packer, plan, leap, first)
   })
 
-  entries.sort_by(entry => entry.offset)
-  entries
+  var tallies: List<Tally?> = List.filled(size, none)
+  for entry in entries {
+    invariant tallies.size == size
+    invariant every offset, tally in tallies {
+      tally is none or plan.is_clean(packer.layout, first + offset)
+    }
+
+    tallies[entry.offset] = entry.tally
+  }
+
+  tallies
+}
+
+spec fn Entry.is_right(self, layout: Layout, plan: Plan, first: Int) -> Bool {
+  @tally is none or (first + @offset <= Int.max_value() and plan.is_clean(layout, first + @offset))
+}
+
+fn note_delays(edit group: [Entry], lineup: Bots) {
+  require group.size <= lane_count
+  claim every lane, entry in group {
+    entry.offset == (old group)[lane].offset and entry.tally == (old group)[lane].tally
+  }
+
+  for lane, edit entry in group { entry.longest_delay = lineup.longest_delay(lane) }
+}
+
+fn play_group(edit group: [Entry], packer: Packer, plan: Plan, leap: Leap, first: Int) {
+  require 1 <= group.size <= lane_count
+  claim every entry in group {
+    any before in old group { entry.offset == before.offset }
+  }
+
+  claim every entry in group { entry.is_right(packer.layout, plan, first) }
+
+  // If the earliest match goes wrong, the rest don't matter. That's the one to have in lane 0.
+  group.sort_by(entry => entry.offset)
+  lineup = plan.lineup(first, group, leap)
+  tallies = wide_runs.tally_clean_matches(packer, lineup, plan.frames)
+  spec sorted = group
+  prove every lane, entry in sorted {
+    tallies[lane] is none or plan.is_clean(packer.layout, first + entry.offset)
+  } by {
+    prove tallies[lane] is none or plan.has_cast(first + entry.offset, lineup.casts[lane])
+    unfold plan.is_clean(packer.layout, first + entry.offset)
+  }
+
+  for lane, edit entry in group {
+    invariant every at, each in group {
+      each.offset == sorted[at].offset and (at >= lane or each.tally == tallies[at])
+    }
+
+    entry.tally = tallies[lane]
+  }
 }
 
 // Any spare lanes repeat the last match.
 fn Plan.lineup(self, first: Int, group: [Entry], leap: Leap) -> Bots {
+  require 1 <= group.size <= lane_count
+  claim result.frames_made == 0
+  claim every lane, entry in group {
+    first + entry.offset <= Int.max_value()
+      and result.casts[lane].opens(@seed, first + entry.offset)
+      and result.casts[lane].max_delay == @max_delay
+  }
+
   numbers: [Int; lane_count] =
     array.filled_by(lane => first + group[min(lane, group.size - 1)].offset)
   Bots(@seed, numbers, leap, @max_delay)

@@ -49,8 +49,8 @@ test "so is the outcome of a hunt that fails after its first batch, or not at al
 // About one draw in 2^32 does this, so the seed was found by a search.
 test "a match that's in doubt is checked again, and the hunt goes on" {
   plan = Plan { seed: 282_367, matches: 20, frames: 200, max_delay: 3 }
-  entries = play_batch(Packer(full_layout()), plan, Leap(plan.frames), 1, plan.matches)
-  expect entries.filter(entry => entry.tally is none).map(entry => entry.offset) == [3]
+  tallies = play_batch(Packer(full_layout()), plan, Leap(plan.frames), 1, plan.matches)
+  expect tallies.count(tally => tally is none) == 1 and tallies[3] is none
   expect search(full_layout(), plan) == one_at_a_time(full_layout(), plan)
 }
 

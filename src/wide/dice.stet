@@ -16,18 +16,16 @@ const top_term: Polynomial = [
 ]
 
 // Some number of steps, as x to that power.
-pub type Leap { pub readonly steps: Size, terms: Polynomial, term_count: Int where 0 <= it <= 256 }
+pub type Leap { terms: Polynomial, term_count: Int where 0 <= it <= 256 }
 
 pub fn Leap.new(steps: Size) -> Leap {
-  claim result.steps == steps
-
   var terms: Polynomial = [1, 0, 0, 0]
   for bit in reverse 0..steps.bit_width() {
     terms = product(terms, terms)
     if (steps >> bit) & 1 == 1 { terms = times_x(terms) }
   }
 
-  Leap { steps, terms, term_count: min(steps, 255) + 1 }
+  Leap { terms, term_count: min(steps, 255) + 1 }
 }
 
 inline fn has_term(terms: Polynomial, power: Int) -> Bool {

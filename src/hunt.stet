@@ -129,8 +129,7 @@ fn search_plainly(layout: Layout, plan: Plan) -> Outcome {
 
     done = outcome.matches_played
     size = min(plain_batch, plan.matches - done)
-    verdicts = parallel.filled_by(size, i => compare.check(layout, plan.match_at(done + i + 1)))
-    for offset, verdict in verdicts {
+    for offset, verdict in check_batch(layout, plan, done, size) {
       invariant outcome.is_right(layout, plan) and outcome.desync is none
       invariant outcome.matches_played == done + offset
 
@@ -142,11 +141,26 @@ fn search_plainly(layout: Layout, plan: Plan) -> Outcome {
   outcome
 }
 
+// Checks the matches after the first `done`.
+fn check_batch(layout: Layout, plan: Plan, done: Int, size: Size) -> List<Verdict> {
+  require 0 <= done <= plan.matches - size
+  claim result.size == size
+  claim every offset, verdict in result {
+    compare.is_verdict(layout, plan.match_at(done + offset + 1), verdict.desync)
+  }
+
+  parallel.filled_by(size, offset => compare.check(layout, plan.match_at(done + offset + 1)))
+}
+
 inline fn Outcome.add(edit self, verdict: Verdict) {
   @matches_played += 1
-  @effort.rewinds += verdict.effort.rewinds
-  @effort.replayed_frames += verdict.effort.replayed_frames
+  @effort.rewinds = total(@effort.rewinds, verdict.effort.rewinds)
+  @effort.replayed_frames = total(@effort.replayed_frames, verdict.effort.replayed_frames)
   @desync = verdict.desync
+}
+
+pub inline fn total(a: Int, b: Int) -> Int {
+  a.checked_add(b) else panic("no hunt runs for the centuries that 2^63 frames would take")
 }
 
 // For a match that the lanes didn't clear. It has almost always gone wrong, and this says where.
@@ -213,6 +227,7 @@ fn note_delays(edit group: [Entry], lineup: Bots) {
 
 fn play_group(edit group: [Entry], packer: Packer, plan: Plan, leap: Leap, first: Int) {
   require 1 <= group.size <= lane_count
+  proved require every entry in group { first + entry.offset <= Int.max_value() }
   claim every entry in group {
     any before in old group { entry.offset == before.offset }
   }
@@ -243,6 +258,7 @@ fn play_group(edit group: [Entry], packer: Packer, plan: Plan, leap: Leap, first
 // Any spare lanes repeat the last match.
 fn Plan.lineup(self, first: Int, group: [Entry], leap: Leap) -> Bots {
   require 1 <= group.size <= lane_count
+  proved require every entry in group { first + entry.offset <= Int.max_value() }
   claim result.frames_made == 0
   claim every lane, entry in group {
     first + entry.offset <= Int.max_value()

@@ -1,4 +1,6 @@
 // desync: finds the field that a snapshot layout saves wrongly, by rewinding and replaying a game.
+must only panic explicitly
+
 import cli
 import io
 import system
@@ -127,6 +129,8 @@ fn run(command: Command) -> u8 {
 }
 
 fn main() -> u8 {
+  claim never panics except [hunt.total, shrink.as_cost]
+
   command = cli.read<Command>("desync") catch error { return cli.report(error) }
   run(command) catch failure {
     io.report(failure.exit_code, "desync: {system.unquoted_line(failure.message)}")

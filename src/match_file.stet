@@ -70,6 +70,8 @@ fn parse_count(word: Str) -> u64? {
 }
 
 fn parse_frame(line: Line) -> Frame {
+  require line.words.size >= player_count
+
   var frame = Frame {}
   for player, word in line.words[..player_count] {
     (buttons, lateness) = word.cut('+')

@@ -67,7 +67,7 @@ pub fn clean_hunt(plan: Plan, effort: Effort, layout: Layout) -> Text {
 pub fn speed(effort: Effort, elapsed: Duration) -> Text {
   work = "{counted(effort.rewinds, "rewind")} replayed {counted(effort.replayed_frames, "frame")}"
   if elapsed.micros() <= 0 { return "{work}." }
-  rate = Int(i128(effort.rewinds) * 1_000_000 / elapsed.micros())
+  rate = effort.rewinds.mul_div(1_000_000, elapsed.micros(), :down) else return "{work}."
   "{work} in {elapsed.float_seconds().to_fixed(3)} s ({counted(rate, "rewind")} a second)."
 }
 

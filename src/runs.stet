@@ -132,6 +132,8 @@ pub fn with_rewinds(layout: Layout, frames: [Frame]) -> Rollback {
 
 // Counts the work that a run with rewinds takes, without doing it. It's the same for any layout.
 pub fn effort(frames: [Frame]) -> Effort {
+  claim 0 <= result.replayed_frames <= player_count * max_delay * frames.size
+
   var total = Effort {}, has_rewind = [false; max_delay + 1]  // A ring of the ticks to come.
   for at, frame in frames {
     has_rewind[at % has_rewind.size] = true

@@ -42,6 +42,9 @@ const edits: List<Edit> = [Edit.drop]
 // With fewer edits than this, it's quicker to try each than to play them side by side.
 const fewest_to_screen = 4
 
+// The most that a Size can be. The budget is overdrawn by at most a few edits that cost this much.
+const largest_cost = 1 << 56
+
 type Shrinker {
   layout: Layout,
   frames: List<Frame>,  // The simplest failing match so far.
@@ -65,6 +68,7 @@ pub fn shrink(
   desync: Desync,
   budget: Int,
 ) -> Reproduction {
+  require budget >= 0
   proved require compare.is_verdict(layout, frames, desync)
   claim compare.is_verdict(layout, result.frames, result.desync)
   claim if compare.check(layout, result.frames) returns verdict {
@@ -104,11 +108,11 @@ fn Shrinker.try_every_length(edit self) -> Bool {
 
 // Tries an edit on each stretch of this length, and returns whether it kept any.
 fn Shrinker.try_everywhere(edit self, change: Edit, length: Size) -> Bool {
-  proved require length >= 1
+  proved require 1 <= length <= 1 << 48
 
   var kept_any = false, start = 0, known = Forecast()
   while @budget > 0 {
-    invariant start >= 0
+    invariant 0 <= start <= (old @frames).size + length
     invariant @layout.leaves_out_any()
       or start >= @frames.size
       or known.is_for(@layout, @frames[..start])
@@ -142,6 +146,8 @@ fn Shrinker.try_until_kept(
     some(start) => starts[0] <= start <= @frames.size and @frames[..start] == (old @frames)[..start]
     none => @frames == old @frames
   }
+
+  claim result is none or @budget >= -largest_cost
 
   screening = @screen(change, starts, length, known)
   for lane, start in starts {
@@ -240,14 +246,17 @@ fn effect_on_inputs(change: Edit) -> screen.Change {
 
 // Tries to end the match with the frame that goes wrong.
 fn Shrinker.cut_tail(edit self) {
-  claim @frames.is_prefix_of(old @frames)
+  proved require @budget >= -2 * largest_cost
+  claim @frames.is_prefix_of(old @frames) and @budget >= old @budget - largest_cost
 
   if @desync.frame + 1 < @frames.size { @attempt(copy @frames[..@desync.frame + 1]) }
 }
 
 fn Shrinker.attempt(edit self, take candidate: List<Frame>) {
   proved require candidate.size <= @frames.size
+  proved require @budget >= -2 * largest_cost
   claim @frames == candidate or @frames == old @frames
+  claim @budget >= old @budget - largest_cost
 
   meter = Meter(candidate)
   @budget -= meter.whole
@@ -271,21 +280,27 @@ fn Shrinker.keep_if_failing(edit self, take candidate: List<Frame>, known: Forec
 // How many frames the two runs of a match play between them.
 fn cost(frames: [Frame]) -> Int { 2 * (frames.size + 1) + runs.effort(frames).replayed_frames }
 
+pub fn as_cost(frame_count: Int) -> Size {
+  Size.of(frame_count) else panic("a cost is a count of the frames in one match's runs")
+}
+
 // Works out the cost of each edit of one match from the frames around the edit. No edit makes a
 // delay longer, so only the whole match's cost has to change when one is kept.
-type Meter { whole: Int, longest_delay: u8 }
+type Meter { whole: Size, longest_delay: u8 }
 
 fn Meter.new(frames: [Frame]) -> Meter {
   var longest_delay: u8 = 0
   for frame in frames { longest_delay = max(longest_delay, frame.longest_delay()) }
-  Meter { whole: cost(frames), longest_delay }
+  Meter { whole: as_cost(cost(frames)), longest_delay }
 }
 
 // Frames that are further apart than the longest delay never share a rewind.
-fn Meter.cost_after(self, frames: [Frame], start: Size, end: Size, change: Edit) -> Int {
+fn Meter.cost_after(self, frames: [Frame], start: Size, end: Size, change: Edit) -> Size {
+  require start <= end <= frames.size
+
   from = max(start - @longest_delay, 0)
   near = frames[from..min(end + @longest_delay, frames.size)]
-  @whole - cost(near) + cost(edited(near, start - from, end - from, change))
+  as_cost(@whole - cost(near) + cost(edited(near, start - from, end - from, change)))
 }
 
 // Returns the starts of the next stretches that are worth trying, up to one for each lane.
@@ -311,6 +326,8 @@ fn next_starts(frames: [Frame], from: Size, length: Size, change: Edit) -> List<
 
 // Rules out an edit that changes nothing, and a drop that comes to the same as the one before it.
 fn is_worth_trying(frames: [Frame], start: Size, end: Size, change: Edit) -> Bool {
+  require start <= end <= frames.size
+
   stretch = frames[start..end]
   match change {
     :drop => frames.slice(start - stretch.size, start) != stretch

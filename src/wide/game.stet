@@ -100,6 +100,8 @@ const paths: [u8; 64] = array.filled_by(path_for)
 const rooms: [u8; 64] = array.filled_by(at => u8(path_for(at | plain.dash_length).count_ones()))
 
 fn offset(direction: Direction, steps: Int) -> Int {
+  require 0 <= steps < plain.side
+
   steps * (plain.side * direction.dy + direction.dx)
 }
 
@@ -403,6 +405,7 @@ inline fn sweep(edit games: Rows, moves: Moves, player: Player) -> Row {
   }
 
   loop {
+    decreases steps.sum()
     invariant games == old games
     invariant every lane: Lane { moves.can_stop_at(steps[lane], games, lane, player) }
 
@@ -436,6 +439,8 @@ inline fn sweep(edit games: Rows, moves: Moves, player: Player) -> Row {
 
     spec tried = steps
     for lane in 0..lane_count {
+      invariant steps.sum() <= tried.sum()
+      invariant steps.sum() < tried.sum() or every each in 0..lane { excess[each] == 0 }
       invariant every each: Lane {
         steps[each] == tried[each] - Int(each < lane and excess[each] != 0)
       }

@@ -53,11 +53,18 @@ pub fn Packer.new(layout: Layout) -> Packer {
 
   var places = List<Pair>()
   for bit in 0..bit_count {
+    invariant end_apart(places) and end_apart(reversed(places))
     invariant every from: Bit, to: Bit {
       places.has((from, to)) == (from < bit and layout.puts(from, to))
     }
 
-    if layout.place_of(bit) is some(place) { places.push((bit, place)) }
+    if layout.place_of(bit) is some(place) {
+      prove every pair in places {
+        layout.puts(pair.0, pair.1) and pair.0 < bit and pair.1 != place
+      }
+
+      places.push((bit, place))
+    }
   }
 
   Packer {
@@ -72,6 +79,7 @@ pub fn Packer.new(layout: Layout) -> Packer {
 
 // Takes each pair's first bit to its second.
 fn Shuffle.new(pairs: [Pair]) -> Shuffle {
+  proved require end_apart(pairs)
   claim result.follows(pairs, row_count)
 
   var shuffle = Shuffle {}
@@ -93,13 +101,24 @@ fn Shuffle.new(pairs: [Pair]) -> Shuffle {
 
 // Bits share a move if they come from the same row and go the same distance.
 fn moves_for(pairs: [Pair], target: RowIndex) -> List<Move> {
-  claim make(result, pairs, target)
+  proved require end_apart(pairs)
+  claim make(result, pairs, target) and result.size <= 8
 
   var moves = List<Move>()
+  spec var filled = u8(0)  // The bits of the row that a pair has ended in so far.
   for done, (from, to) in pairs {
+    invariant moves.size <= filled.count_ones()
+    invariant every k: BitOfByte {
+      not has_bit(filled, k) or any pair in pairs[..done] { pair.1 == 8 * target + k }
+    }
+
     invariant make(moves, pairs[..done], target) by { unfold make(moves, pairs[..done], target) }
 
-    if to / 8 == target { add_move(edit moves, from, to % 8) }
+    if to / 8 == target {
+      add_move(edit moves, from, to % 8)
+      proof filling(filled, to % 8)
+      spec filled |= 1 << (to % 8)
+    }
   }
 
   moves
@@ -109,6 +128,7 @@ fn moves_for(pairs: [Pair], target: RowIndex) -> List<Move> {
 fn add_move(edit moves: List<Move>, from: Bit, to: BitOfByte) {
   proved require every move in moves { move.is_valid() }
   claim every move in moves { move.is_valid() }
+  claim moves.size <= old moves.size + 1
   claim every bit: Bit, k: BitOfByte {
     carry(moves, bit, k) == (carry(old moves, bit, k) or (bit == from and k == to))
   }

@@ -306,6 +306,11 @@ inline fn add_effort(
   reach: Row,
   overtime: u8,
 ) {
+  spec most_ticks = max_frames + max_delay
+  proved require every lane: Lane {
+    rewinds[lane] <= most_ticks and replayed_frames[lane] <= max_delay * most_ticks
+  }
+
   claim every lane: Lane {
     rewinds[lane] <= (old rewinds)[lane] + 1
       and replayed_frames[lane] <= (old replayed_frames)[lane] + max_delay

@@ -50,6 +50,13 @@ spec fn Shuffle.follows(self, pairs: [Pair], count: Int) -> Bool {
     }
 }
 
+// Whether no two pairs end in the same bit.
+spec fn end_apart(pairs: [Pair]) -> Bool {
+  every later in 0..pairs.size {
+    every earlier in 0..later { pairs[earlier].1 != pairs[later].1 }
+  }
+}
+
 spec fn reversed(pairs: [Pair]) -> [Pair] { pairs.map(pair => (pair.1, pair.0)) }
 
 spec fn Move.taken(self, byte: u8) -> u8 { u8.wrap(u32(byte).rotate_left(Int(@turn)) & @mask) }
@@ -69,6 +76,12 @@ spec fn is_shuffled(row: Row, index: RowIndex, from: Rows, pairs: [Pair]) -> Boo
       pairs.has((bit, 8 * index + k)) and lane_has(from, lane, bit)
     }
   }
+}
+
+proof fn filling(byte: u8, to: BitOfByte) {
+  spec fuller = byte | (u8(1) << to)
+  claim has_bit(byte, to) or fuller.count_ones() == byte.count_ones() + 1 by bits
+  claim every k in 0..8 { has_bit(fuller, k) == (has_bit(byte, k) or k == to) } by bits
 }
 
 proof fn widening(mask: u32, turn: Turn, to: BitOfByte) {

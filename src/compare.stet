@@ -44,6 +44,20 @@ pub proof fn check_agrees(layout: Layout, frames: [Frame], desync: Desync?) {
   }
 }
 
+// Whatever gives the verdict never blames a bit that the layout saves.
+pub proof fn blames_no_saved_bit(layout: Layout, frames: [Frame], found: Desync) {
+  require is_verdict(layout, frames, found)
+  claim not layout.saves(found.bit)
+
+  spec (at, ticks) = (found.frame, frames.size + runs.max_delay)
+  timeline.saved_bits_follow(layout, frames, at, ticks)
+  if at > 0 {
+    prove timeline.known_inputs(frames, at - 1, ticks - 1) == frames[at - 1].inputs
+    prove frames[..at][..at - 1] == frames[..at - 1]
+    prove timeline.rewound(layout, frames, at - 1) == timeline.straight_after(frames[..at - 1])
+  }
+}
+
 proof fn verdict_is_unique(layout: Layout, frames: [Frame], a: Desync?, b: Desync?) {
   require is_verdict(layout, frames, a), is_verdict(layout, frames, b)
   claim a == b

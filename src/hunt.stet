@@ -53,13 +53,21 @@ pub spec fn Plan.is_clean(self, layout: Layout, number: Int) -> Bool {
 }
 
 // The outcome is that of playing the matches in order, however many cores there are.
-pub fn search(layout: Layout, plan: Plan) -> Outcome {
+pub fn search(layout: Layout, plan: Plan) -> Outcome uses nothing {
   claim 1 <= result.matches_played <= plan.matches
   claim result.desync is not none or result.matches_played == plan.matches
   claim compare.is_verdict(layout, plan.match_at(result.matches_played), result.desync)
   claim every number in 1..result.matches_played { plan.is_clean(layout, number) }
+  claim result.desync is not none or plan.is_clean(layout, plan.matches)
 
-  // So it gives the plain check's answers.
+  // No bit that's saved is blamed, so a layout that saves them all never raises an alarm.
+  claim if result.desync is some(found) { not layout.saves(found.bit) } by {
+    if result.desync is some(blamed) {
+      compare.blames_no_saved_bit(layout, plan.match_at(result.matches_played), blamed)
+    }
+  }
+
+  // It gives the plain check's answers.
   claim if compare.check(layout, plan.match_at(result.matches_played)) returns verdict {
     result.desync == verdict.desync
   } by {

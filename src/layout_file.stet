@@ -1,5 +1,5 @@
 // The file in which the user edits a layout. Each line has a field, and how many bits to save.
-import ./compare
+import ./compare { Desync }
 import ./layout { Layout }
 import ./runs { Frame }
 import ./source { Line }
@@ -92,21 +92,24 @@ pub fn parse(text: Str) -> Layout {
   parsed
 }
 
-// A field that the file lists at its full width is never blamed, whatever the match.
-pub proof fn only_cut_fields_are_blamed(text: Str, frames: [Frame]) {
-  claim if parse(text) returns layout and compare.check(layout, frames).desync is some(found) {
+// A field that the file lists at its full width is never blamed, by a replay or by a hunt.
+pub proof fn only_cut_fields_are_blamed(text: Str, frames: [Frame], found: Desync) {
+  claim if parse(text) returns layout and compare.is_verdict(layout, frames, found) {
     not lists_in_full(source.lines(text), found.field)
+  }
+
+  if parse(text) returns layout and compare.is_verdict(layout, frames, found) {
+    compare.blames_no_saved_bit(layout, frames, found)
   }
 }
 
 // So a file that lists them all in full, in any order, never raises an alarm.
-pub proof fn full_file_raises_no_alarm(text: Str, frames: [Frame]) {
-  claim if parse(text) returns layout
-      and every field: Field { lists_in_full(source.lines(text), field) } {
-    compare.check(layout, frames).desync is none
+pub proof fn full_file_raises_no_alarm(text: Str, frames: [Frame], desync: Desync?) {
+  claim if parse(text) returns layout and compare.is_verdict(layout, frames, desync) {
+    desync is none or any field: Field { not lists_in_full(source.lines(text), field) }
   }
 
-  only_cut_fields_are_blamed(text, frames)
+  if desync is some(found) { only_cut_fields_are_blamed(text, frames, found) }
 }
 
 pub spec fn lists_in_full(lines: [Line], field: Field) -> Bool {

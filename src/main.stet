@@ -5,11 +5,13 @@ import cli
 import io
 import system
 import ./bots { Lag }
-import ./compare
+import ./compare { Desync }
 import ./hunt { FrameCount, MatchCount, Plan }
+import ./layout { Layout }
 import ./layout_file
 import ./match_file
 import ./report
+import ./runs { Frame }
 import ./shrink
 import ./source { Mistake }
 
@@ -40,6 +42,10 @@ const exit_desync: u8 = 1
 const exit_bad_input: u8 = 2
 const exit_output_lost: u8 = 3
 
+spec fn exit_code_for(desync: Desync?) -> u8 {
+  if desync is none { exit_clean } else { exit_desync }
+}
+
 data Failure { exit_code: u8, message: Text }
 
 // Reads a file, and says where any mistake in it is.
@@ -53,6 +59,10 @@ fn read<T: Owned>(file: cli.File, parse: fn(Str) -> T fails Mistake) -> T {
     fail Failure { exit_code: exit_bad_input, message }
   }
 }
+
+fn read_layout(file: cli.File) -> Layout { read(file, layout_file.parse) }
+
+fn read_match(file: cli.File) -> List<Frame> { read(file, match_file.parse) }
 
 fn print(text: Str) {
   io.write_stdout(text) catch error {
@@ -72,7 +82,36 @@ fn print_template() -> u8 {
 }
 
 fn run_hunt(layout_source: cli.File, options: HuntOptions) -> u8 {
-  layout = read(layout_source, layout_file.parse)
+  // What's handed to the reports is true of the layout that was read. Their words are only tested.
+  claim before report.clean_hunt(asked, _, blamed) {
+    last read_layout returned parsed
+      and blamed == parsed
+      and asked.matches == options.matches
+      and every number in 1..=asked.matches { asked.is_clean(parsed, number) }
+  }
+
+  claim before report.failed_hunt(asked, number, desync, blamed) {
+    last read_layout returned parsed
+      and blamed == parsed
+      and compare.is_verdict(parsed, asked.match_at(number), desync)
+  }
+
+  claim before report.reproduction(shrunk, original_size) {
+    last read_layout returned parsed
+      and compare.is_verdict(parsed, shrunk.frames, shrunk.desync)
+      and shrunk.frames.size <= original_size
+      and any report.failed_hunt(_, _, desync, _) returned _ { desync.field == shrunk.desync.field }
+  }
+
+  claim before match_file.format(written) {
+    any report.reproduction(shrunk, _) returned _ { written == shrunk.frames }
+  }
+
+  claim if succeeds {
+    last hunt.search returned searched and result == exit_code_for(searched.desync)
+  }
+
+  layout = read_layout(layout_source)
   out = options.out?.path()
   if out is some(path) { refuse_to_overwrite(layout_source, path) }
 
@@ -108,8 +147,25 @@ fn refuse_to_overwrite(layout_source: cli.File, out: Path) {
 }
 
 fn run_replay(layout_source: cli.File, inputs: cli.File) -> u8 {
-  layout = read(layout_source, layout_file.parse)
-  frames = read(inputs, match_file.parse)
+  claim before report.clean_replay(_, _) {
+    last read_layout returned parsed
+      and last read_match returned played
+      and compare.is_verdict(parsed, played, none)
+  }
+
+  claim before report.desync(desync, blamed) {
+    last read_layout returned parsed
+      and blamed == parsed
+      and last read_match returned played
+      and compare.is_verdict(parsed, played, desync)
+  }
+
+  claim if succeeds {
+    last compare.check returned checked and result == exit_code_for(checked.desync)
+  }
+
+  layout = read_layout(layout_source)
+  frames = read_match(inputs)
   verdict = compare.check(layout, frames)
   found = verdict.desync else {
     print(report.clean_replay(frames.size, verdict.effort))

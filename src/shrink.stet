@@ -62,12 +62,8 @@ type Shrinker {
 // `desync` is how `frames` fails. The budget is about how many frames may be played in all. It's
 // not a time, so the result is the same on every machine. Each edit is charged for both of its runs
 // in full, however it's ruled out.
-pub fn shrink(
-  layout: Layout,
-  take frames: List<Frame>,
-  desync: Desync,
-  budget: Int,
-) -> Reproduction {
+pub fn shrink(layout: Layout, take frames: List<Frame>, desync: Desync, budget: Int) -> Reproduction
+    uses nothing {
   require budget >= 0
   proved require compare.is_verdict(layout, frames, desync)
   claim compare.is_verdict(layout, result.frames, result.desync)

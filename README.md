@@ -68,7 +68,8 @@ a hunt of up to 16 matches.
 
 A larger hunt plays 64 matches side by side, one in each lane of a vector (src/wide/). Each lane
 does all of its match's packing, rewinding and replaying. That code has its own copy of the game's
-rules and of the bots, so a change to either has to be made twice.
+rules and of the bots, so a change to either has to be made twice, and then in
+src/board.stet or src/script.stet, which both copies are proved against.
 
 If no field is left out, where a match goes wrong can be worked out from its straight run alone
 (src/forecast.stet). A larger hunt uses that to describe the desync that its rewinds caught, and the
@@ -77,26 +78,40 @@ shrinker uses it to judge edits, after ruling most of them out 64 at a time.
 slow/hunts.sh times the four hunts that it was tuned on.
 
 ## What's proved
-Of the plain check, for every layout, and any inputs and delays:
+For a replay and for a hunt of any size, with any layout, inputs and delays:
 - The frame that's found is the first at which the two runs differ, and the field that's found has
   the first bit that differs there. If no desync is found, the runs are the same in every frame.
-- That bit is never one that the layout saves. So a layout that saves every bit, in any order,
-  never raises an alarm. This covers the packing, the XOR history, and the rewinding and replaying.
-- A hunt of up to 16 matches stops at the first match that fails, and otherwise plays them all.
+- A hunt stops at the first match that fails, and otherwise plays them all. A match that the lanes
+  clear has no desync, and a forecast is what the rewinds would find.
+- A field that the layout file lists at its full width is never blamed. So a file that lists them
+  all in full, in any order, never raises an alarm.
+- A layout file is accepted just when each line has a known field and a width that fits, and no
+  field is listed twice. The bits that are then saved are those that its lines ask for.
+- Every late input forces a rewind, to the earliest frame that has one arriving. A rewind clears the
+  high bits of a narrow field, and doesn't touch a field that's left out.
+- A shortened reproduction still fails, in the field that was reported, and is no longer than the
+  match that it came from.
+- Those are the answers that the reports are given, and the exit code is 1 just for a desync, unless
+  a file or the output fails. A hunt and its shrinking use no clock, file or outside random numbers.
+- The program panics in at most two places, both checked at run time: if a hunt's counts pass 2^63,
+  and if the shrinker's running cost goes below 0 or above 2^56.
 
-A shortened reproduction is no longer than the match that it came from. That it still fails, in the
-field that was reported, is checked on every call, by the plain check.
+The two runs are defined in src/timeline.stet, which has no packing, XOR or lanes. It's the file to
+read to see what these proofs mean. They're about calls that return, so they don't show that a
+search ends, or that memory doesn't run out.
+
+One step is checked as it runs. The lanes leap ahead in the random numbers, and each leap is compared
+with where the numbers really got to. A match whose leap missed is checked again without the lanes.
 
 ## What's only tested
-- **That a hunt of more than 16 matches, as the default one is, gives the plain check's answers.**
-  So for such a hunt the three rules above are tested, and not proved. The lanes' game, bots,
-  packing, history and verdicts are each compared with the plain ones, and so are the forecasts.
-- That the shrinker keeps the same edits as a plain one that puts each through the plain check.
-- Reading layouts and matches, writing reproductions, the reports' words and the game's rules.
-- That the rewinds happen when they should, and treat unsaved bits as described above. This is
-  compared with a plain version that has no packing or XOR.
-- That a hunt finds each field when it's left out or one bit short, and repeats itself exactly.
-- How short a reproduction gets. The search removes what it can, and may miss a shorter match.
-
-The proofs are about calls that return. Indexes and sums that aren't proved safe, such as how far
-back a rewind reaches, are checked at run time.
+- The reports' words, and writing and reading a match file. So that a *saved* reproduction replays
+  as the one that was proved to fail is tested.
+- That the game follows the rules above, and that the bots' matches are varied. The proofs only show
+  that both copies of each agree.
+- That `desync layout` prints the full layout.
+- The counts of rewinds and frames in a hunt's report. The plain check's are proved.
+- That the lanes do clear a clean match, and that their leaps land. A slip there would slow a hunt
+  down, and not change its answer.
+- That a hunt finds each field when it's left out or one bit short, and prints the same each time.
+- How short a reproduction gets, and that the shrinker keeps the same edits as a plain one. The
+  search removes what it can, and may miss a shorter match.

@@ -5,9 +5,9 @@ import ./layout { Packer }
 import ./rows { Lane, Row, RowIndex, Rows, at_least, lane_count, row_count, state_in }
 
 pub type History {
-  pub readonly newest: Rows,
+  pub readonly newest: Box<Rows>,
   differences: List<Rows>,  // A ring, with frame f's XOR with the next at f modulo its size.
-  packed: Rows = [rows.zeros; row_count],  // Room for the snapshots that are being saved.
+  previous: Box<Rows>,      // A save swaps this with `newest`, so that no snapshot is copied.
 } where differences.size > 0
 
 pub spec fn History.capacity(self) -> Int { @differences.size }
@@ -41,7 +41,8 @@ pub fn History.new(packer: Packer, games: Rows, capacity: Size) -> History {
   }
 
   History {
-    newest: packer.snapshots(games),
+    newest: Box.of(packer.snapshots(games)),
+    previous: Box.of([rows.zeros; row_count]),
     differences: List.filled(capacity, [rows.zeros; row_count]),
   }
 }
@@ -53,17 +54,17 @@ pub inline fn History.difference(self, frame: Size) -> read Rows {
 // Saves the games in the lanes that `playing` picks, which have just played this frame. Each other
 // lane's game has to be the one that's in its newest snapshot.
 pub simd fn History.push(edit self, packer: Packer, games: Rows, frame: Size, playing: Row) {
+  proved require rows.is_mask(playing)
   claim @capacity() == (old self).capacity()
   claim every lane: Lane {
     state_in(@newest, lane) == packer.layout.packed(state_in(games, lane))
   }
 
   claim every lane: Lane, index: RowIndex {
-    @byte(frame, index, lane) == saved_byte(
-      (old self).byte(frame, index, lane),
-      (old @newest)[index][lane],
-      @newest[index][lane],
+    @byte(frame, index, lane) == rows.blend(
       playing[lane],
+      (old @newest)[index][lane] ^ @newest[index][lane],
+      (old self).byte(frame, index, lane),
     )
   }
 
@@ -76,62 +77,14 @@ pub simd fn History.push(edit self, packer: Packer, games: Rows, frame: Size, pl
   }
 
   simd512.enable()
-  packer.pack(games, edit @packed)
-  save_rows(edit @differences[frame % @differences.size], edit @newest, @packed, playing)
-}
-
-pub inline fn saved_byte(stored: u8, newest: u8, packed: u8, playing: u8) -> u8 {
-  claim if playing == 255 { result == newest ^ packed }
-  claim if playing == 0 and newest == packed { result == stored }
-
-  (stored & ~playing) | (newest ^ packed)
-}
-
-inline fn save_rows(edit difference: Rows, edit newest: Rows, packed: Rows, playing: Row) {
-  claim newest == packed
-  claim every lane: Lane, index: RowIndex {
-    difference[index][lane] == saved_byte(
-      (old difference)[index][lane],
-      (old newest)[index][lane],
-      packed[index][lane],
-      playing[lane],
-    )
-  }
-
-  for index in 0..row_count {
-    invariant every each in index..row_count {
-      difference[each] == (old difference)[each] and newest[each] == (old newest)[each]
-    }
-
-    invariant every each in 0..index {
-      newest[each] == packed[each] and every lane: Lane {
-        difference[each][lane] == saved_byte(
-          (old difference)[each][lane],
-          (old newest)[each][lane],
-          packed[each][lane],
-          playing[lane],
-        )
-      }
-    }
-
-    var row = rows.zeros
-    for lane in 0..lane_count {
-      invariant every each in 0..lane {
-        row[each] == saved_byte(
-          difference[index][each],
-          newest[index][each],
-          packed[index][each],
-          playing[each],
-        )
-      }
-
-      row[lane] =
-        saved_byte(difference[index][lane], newest[index][lane], packed[index][lane], playing[lane])
-    }
-
-    difference[index] = row
-    newest[index] = packed[index]
-  }
+  swap(edit @newest, edit @previous)
+  packer.pack_next(
+    games,
+    @previous,
+    playing,
+    edit @newest,
+    edit @differences[frame % @differences.size],
+  )
 }
 
 // Half of the rows fit in registers.

@@ -261,6 +261,109 @@ pub inline fn Packer.pack(self, games: Rows, edit snapshots: Rows) {
   @packing.apply(games, edit snapshots, @places)
 }
 
+// Does the same, and puts each snapshot's XOR with the one before in `difference`, in the lanes
+// that `playing` picks. It's quicker to do that for each row as it's made.
+pub inline fn Packer.pack_next(
+  self,
+  games: Rows,
+  previous: Rows,
+  playing: Row,
+  edit snapshots: Rows,
+  edit difference: Rows,
+) {
+  proved require rows.is_mask(playing)
+  claim every lane: Lane {
+    state_in(snapshots, lane) == @layout.packed(state_in(games, lane))
+  } by {
+    packing_a_lane(@layout, @places, games, snapshots, lane)
+  }
+
+  claim every index: RowIndex {
+    is_difference(
+      difference[index],
+      (old difference)[index],
+      previous[index],
+      snapshots[index],
+      playing,
+    )
+  }
+
+  next_rows(@packing.ones, games, previous, playing, edit snapshots, edit difference, @places)
+  next_rows(@packing.twos, games, previous, playing, edit snapshots, edit difference, @places)
+  next_rows(@packing.threes, games, previous, playing, edit snapshots, edit difference, @places)
+  next_rows(@packing.fours, games, previous, playing, edit snapshots, edit difference, @places)
+  next_rows(@packing.eights, games, previous, playing, edit snapshots, edit difference, @places)
+}
+
+pub spec fn is_difference(
+  stored: Row,
+  before: Row,
+  previous: Row,
+  made: Row,
+  playing: Row,
+) -> Bool {
+  every lane: Lane {
+    stored[lane] == rows.blend(playing[lane], previous[lane] ^ made[lane], before[lane])
+  }
+}
+
+inline fn next_rows<n>(
+  recipes: [Recipe<n>],
+  games: Rows,
+  previous: Rows,
+  playing: Row,
+  edit made: Rows,
+  edit difference: Rows,
+  _pairs: ProofOnly<List<Pair>>,
+) {
+  proved require all_follow(recipes, _pairs), rows.is_mask(playing)
+  claim every index: RowIndex {
+    if covers(recipes, index) {
+      is_shuffled(made[index], index, games, _pairs)
+        and is_difference(
+          difference[index],
+          (old difference)[index],
+          previous[index],
+          made[index],
+          playing,
+        )
+    } else {
+      made[index] == (old made)[index] and difference[index] == (old difference)[index]
+    }
+  }
+
+  for done, recipe in recipes {
+    invariant every index: RowIndex {
+      if covers(recipes[..done], index) {
+        is_shuffled(made[index], index, games, _pairs)
+          and is_difference(
+            difference[index],
+            (old difference)[index],
+            previous[index],
+            made[index],
+            playing,
+          )
+      } else {
+        made[index] == (old made)[index] and difference[index] == (old difference)[index]
+      }
+    }
+
+    var row = rows.zeros
+    make_row(recipe.moves, games, edit row)
+    proof following(recipe.moves, _pairs, recipe.target, games, row)
+    store_difference(edit difference[recipe.target], previous[recipe.target], row, playing)
+    made[recipe.target] = row
+  }
+}
+
+inline fn store_difference(edit stored: Row, previous: Row, made: Row, playing: Row) {
+  claim is_difference(stored, old stored, previous, made, playing)
+
+  for lane in 0..lane_count {
+    stored[lane] = rows.blend(playing[lane], previous[lane] ^ made[lane], stored[lane])
+  }
+}
+
 pub fn Packer.snapshots(self, games: Rows) -> Rows {
   claim every lane: Lane {
     state_in(result, lane) == @layout.packed(state_in(games, lane))

@@ -36,9 +36,8 @@ type Unsaved {
 
 type Bench {
   live: Rows,
-  straight: Rows,  // At the start of the oldest frame that isn't settled.
-  oldest: Rows,  // The snapshots that the run with rewinds has for that frame.
-  packed: Rows = [rows.zeros; row_count],  // Room for the straight run's snapshots.
+  straight: Rows,                 // At the start of the oldest frame that isn't settled.
+  oldest: Rows,                   // The snapshots that the run with rewinds has for that frame.
   differences: Row = rows.zeros,  // This isn't 0 in a lane whose runs have differed.
   rewinds: [u32; lane_count] = [0; lane_count],
   replayed_frames: [u32; lane_count] = [0; lane_count],
@@ -478,8 +477,9 @@ simd fn Bench.settle(edit self, packer: Packer, frame: Size) {
 
   simd512.enable()
   slot = frame % @recent.size
-  packer.pack(@straight, edit @packed)
-  var found = mismatches(@packed, @oldest, @differences)
+  var packed = [rows.zeros; row_count]
+  packer.pack(@straight, edit packed)
+  var found = mismatches(packed, @oldest, @differences)
   spec in_saved_bits = found
   for at, part in @unsaved {
     invariant every lane: Lane {

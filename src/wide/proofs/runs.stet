@@ -447,11 +447,10 @@ proof fn saving(
 
   require state_in(after.newest, lane) == track.layout.packed(state_in(live, lane))
   require every index: RowIndex {
-    after.byte(frame, index, lane) == history.saved_byte(
-      before.byte(frame, index, lane),
-      before.newest[index][lane],
-      after.newest[index][lane],
+    after.byte(frame, index, lane) == blend(
       playing,
+      before.newest[index][lane] ^ after.newest[index][lane],
+      before.byte(frame, index, lane),
     )
   }
 

@@ -113,6 +113,16 @@ test "a hunt prints its reproduction" with scenarios {
   })
 }
 
+test "a desync in the first frame doesn't need the whole match to show it" with scenarios {
+  with_tool(() => {
+    write_file("cut", layout_file.template().replace("\nwind", "\n#").replace("\np1.x", "\n#"))
+    found = run_command("hunt cut --seed 2 --frames 300 --max-delay 60 --shrink-work 0 --out case")
+    expect found.stdout.contains("Desync at frame 0 in wind,")
+    expect match_file.parse(read_file("case") else "").size <= 60
+    expect run_command("replay cut case").stdout.contains(" in wind,")
+  })
+}
+
 test "a saved reproduction fails until the layout is mended" with scenarios {
   with_tool(() => {
     write_cut_layout("p2.load", 2)

@@ -50,6 +50,13 @@ for cut in 'clock 15' 'p1.score 11' 'p2.score 11' 'p3.score 11' 'p4.score 11'; d
   expect_exit 0 "$PROGRAM" replay full case
 done
 
+# One try at a match this long takes a sixth of the usual --shrink-work, and it still gets trimmed.
+grep -v -e '^wind ' -e '^p1.x ' full > cut
+expect_exit 1 "$PROGRAM" hunt cut --seed 5 --matches 1 --frames 65535 --max-delay 255 --out case
+expect_text out 'Desync at frame 0 in wind,'
+size=$(sed -n 's/^Shrunk .* to \([0-9,]*\), which.*/\1/p' out | tr -d ,)
+[ "$size" -le 255 ] || { echo "the reproduction is too long: $(cat out)"; exit 1; }
+
 # The tests run vector code a lane at a time. With --thorough, this script runs the instructions
 # themselves. Sorting the layout makes its fields cross bytes and words.
 sort full > sorted

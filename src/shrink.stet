@@ -76,6 +76,13 @@ pub fn shrink(layout: Layout, take frames: List<Frame>, desync: Desync, budget: 
   claim result.desync.field == desync.field
   claim result.frames.size <= (old frames).size
 
+  // However small the budget, it ends within one delay of where the match went wrong.
+  claim every lag in 1..=runs.max_delay {
+    if every frame in old frames { frame.longest_delay() <= lag } {
+      result.frames.size <= desync.frame + lag
+    }
+  }
+
   var shrinker = Shrinker { layout, meter: Meter(frames), frames, desync, budget }
   shrinker.cut_tail()
 

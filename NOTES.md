@@ -12,6 +12,7 @@
 1. The frame that I'm told about is the first at which the two runs differ.
 2. The field that I'm told about has a bit that differs in that frame.
 3. Every shortened reproduction still fails, in the same field, and is no longer than the original.
+   Its length is at most the frame that I was first told about, plus the longest delay.
 4. A layout that saves the whole state at full width never raises an alarm.
 5. I'm never sent to mend a field that my layout saves in full.
 6. The same layout, options and seed always give me the same report.

@@ -90,7 +90,8 @@ For a replay and for a hunt of any size, with any layout, inputs and delays:
 - Every late input forces a rewind, to the earliest frame that has one arriving. A rewind clears the
   high bits of a narrow field, and doesn't touch a field that's left out.
 - A shortened reproduction still fails, in the field that was reported, and is no longer than the
-  match that it came from.
+  match that it came from. However small `--shrink-work` is, its length is at most the frame at which
+  that match went wrong, plus the match's longest delay.
 - Those are the answers that the reports are given, and the exit code is 1 just for a desync, unless
   a file or the output fails. A hunt and its shrinking use no clock, file or outside random numbers.
 - The program panics in at most two places, both checked at run time: if a hunt's counts pass 2^63,

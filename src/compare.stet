@@ -58,6 +58,20 @@ pub proof fn blames_no_saved_bit(layout: Layout, frames: [Frame], found: Desync)
   }
 }
 
+// A match fails in just the same way if it ends once the frame that goes wrong is settled.
+pub proof fn fails_without_its_tail(layout: Layout, frames: [Frame], found: Desync, size: Size) {
+  require is_verdict(layout, frames, found)
+  require size <= frames.size, timeline.is_settled_by(frames, found.frame, size)
+  claim is_verdict(layout, frames[..size], found)
+
+  prove every at in 0..=found.frame { frames[..size][..at] == frames[..at] }
+  prove every at in 0..=found.frame {
+    timeline.rewound(layout, frames[..size], at) == timeline.rewound(layout, frames, at)
+  } by {
+    timeline.settled_frames_ignore_the_tail(layout, frames, size, at)
+  }
+}
+
 proof fn verdict_is_unique(layout: Layout, frames: [Frame], a: Desync?, b: Desync?) {
   require is_verdict(layout, frames, a), is_verdict(layout, frames, b)
   claim a == b

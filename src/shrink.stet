@@ -78,9 +78,7 @@ pub fn shrink(layout: Layout, take frames: List<Frame>, desync: Desync, budget: 
 
   // However small the budget, it ends within one delay of where the match went wrong.
   claim every lag in 1..=runs.max_delay {
-    if every frame in old frames { frame.longest_delay() <= lag } {
-      result.frames.size <= desync.frame + lag
-    }
+    if has_no_delay_over(old frames, lag) { result.frames.size <= desync.frame + lag }
   }
 
   var shrinker = Shrinker { layout, meter: Meter(frames), frames, desync, budget }
@@ -93,6 +91,10 @@ pub fn shrink(layout: Layout, take frames: List<Frame>, desync: Desync, budget: 
   while shrinker.budget > 0 and shrinker.try_every_length() {}
 
   Reproduction { frames: shrinker.frames, desync: shrinker.desync, is_minimal: shrinker.budget > 0 }
+}
+
+pub spec fn has_no_delay_over(frames: [Frame], lag: Int) -> Bool {
+  every frame in frames { frame.longest_delay() <= lag }
 }
 
 // Returns whether it kept any edit. Long stretches go first, since they gain most for their cost.
@@ -247,12 +249,36 @@ fn effect_on_inputs(change: Edit) -> screen.Change {
   :keep(kept)
 }
 
-// Tries to end the match with the frame that goes wrong.
+// Ends the match with the frame that goes wrong if it can, and otherwise soon after it.
 fn Shrinker.cut_tail(edit self) {
   proved require @budget >= -2 * largest_cost
   claim @frames.is_prefix_of(old @frames) and @budget >= old @budget - largest_cost
+  claim @frames.size <= frames_that_matter(old @frames, old @desync.frame)
+
+  size = frames_that_matter(@frames, @desync.frame)
+  if size < @frames.size {
+    proof compare.fails_without_its_tail(@layout, @frames, @desync, size)
+    @frames.truncate(size)
+    @meter = Meter(@frames)
+  }
 
   if @desync.frame + 1 < @frames.size { @attempt(copy @frames[..@desync.frame + 1]) }
+}
+
+// Returns how many frames have been played by the last rewind that reaches this one. A field that's
+// left out can bring a value back from any of them, and no later frame makes a difference.
+fn frames_that_matter(frames: [Frame], frame: Size) -> Size {
+  claim result <= frames.size
+  claim result == frames.size or timeline.is_settled_by(frames, frame, result)
+  claim every lag in 1..=runs.max_delay {
+    if has_no_delay_over(frames, lag) { result <= frame + lag }
+  }
+
+  if frame >= frames.size { return frames.size }
+
+  var end = frame + 1
+  for at in 0..frame + 1 { end = max(end, at + frames[at].longest_delay()) }
+  min(end, frames.size)
 }
 
 fn Shrinker.attempt(edit self, take candidate: List<Frame>) {

@@ -51,6 +51,12 @@ fn PlainShrinker.try_everywhere(edit self, change: Edit, length: Size) -> Bool {
 }
 
 fn PlainShrinker.cut_tail(edit self) {
+  var end = @desync.frame + 1
+  for at, frame in @frames.first_items(@desync.frame + 1) {
+    for delay in frame.delays { end = max(end, at + delay) }
+  }
+
+  @frames.truncate(end)
   if @desync.frame + 1 < @frames.size { _ = @attempt(copy @frames[..@desync.frame + 1]) }
 }
 

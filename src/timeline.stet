@@ -171,3 +171,75 @@ pub proof fn stays_settled(layout: Layout, frames: [Frame], frame: Int, from: In
     stays_settled(layout, frames, frame, from, to - 1)
   }
 }
+
+// Whether a frame is before this tick, and no later tick rewinds as far as it.
+pub spec fn is_settled_by(frames: [Frame], frame: Int, tick: Int) -> Bool {
+  0 <= frame < min(tick, frames.size)
+    and every at in 0..=frame { at + frames[at].longest_delay() <= tick }
+}
+
+// Ending a match early doesn't change a frame that's settled by then.
+pub proof fn settled_frames_ignore_the_tail(
+  layout: Layout,
+  frames: [Frame],
+  size: Size,
+  frame: Int,
+) {
+  require size <= frames.size, is_settled_by(frames, frame, size)
+  claim rewound(layout, frames[..size], frame) == rewound(layout, frames, frame)
+
+  ticks_ignore_the_tail(layout, frames, size, frame, size + 1)
+  stays_settled(layout, frames, frame, size + 1, frames.size + max_delay)
+  stays_settled(layout, frames[..size], frame, size + 1, size + max_delay)
+}
+
+proof fn ticks_ignore_the_tail(
+  layout: Layout,
+  frames: [Frame],
+  size: Size,
+  frame: Int,
+  ticks: Int,
+) {
+  require 0 <= frame <= size <= frames.size, 0 <= ticks <= size + 1
+  decreases (ticks, frame)
+  claim rewound_at(layout, frames[..size], frame, ticks) == rewound_at(layout, frames, frame, ticks)
+
+  if ticks > 0 {
+    spec tick = ticks - 1
+    prove every at in 0..tick {
+      arrives(frames[..size], at, tick) == arrives(frames, at, tick)
+    }
+
+    prove first_to_play(frames[..size], tick) == first_to_play(frames, tick)
+    if frame > first_to_play(frames, tick) {
+      ticks_ignore_the_tail(layout, frames, size, frame - 1, ticks)
+      prove every player: Player {
+        known_input(frames[..size], player, frame - 1, tick)
+          == known_input(frames, player, frame - 1, tick)
+      } by {
+        guesses_ignore_the_tail(frames, size, player, frame - 1, tick)
+      }
+
+      prove known_inputs(frames[..size], frame - 1, tick) == known_inputs(frames, frame - 1, tick)
+    } else {
+      ticks_ignore_the_tail(layout, frames, size, frame, tick)
+      ticks_ignore_the_tail(layout, frames, size, tick, tick)
+    }
+  }
+}
+
+proof fn guesses_ignore_the_tail(
+  frames: [Frame],
+  size: Size,
+  player: Player,
+  frame: Int,
+  tick: Int,
+) {
+  require frame < size <= frames.size
+  decreases max(frame + 1, 0)
+  claim known_input(frames[..size], player, frame, tick) == known_input(frames, player, frame, tick)
+
+  if frame >= 0 {
+    guesses_ignore_the_tail(frames, size, player, frame - 1, tick)
+  }
+}

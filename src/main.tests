@@ -65,6 +65,21 @@ test "a bad file is reported with its name and line" with scenarios {
   })
 }
 
+test "a full layout whose lines end in CR raises no alarm" with scenarios {
+  with_tool(() => {
+    write_file("cr", layout_file.template().replace("\n", "\r"))
+    expect run_command("hunt cr --matches 1 --frames 9").exit_code == 0
+  })
+}
+
+test "a failing match whose lines end in CR still fails" with scenarios {
+  with_tool(() => {
+    write_cut_layout("clock", 3)
+    write_file("case", "# note\r. . . . x8\r.+1 . . .\r")
+    expect run_command("replay cut case").stdout.starts_with("Desync at frame 8 in clock,")
+  })
+}
+
 test "a clean hunt says what it tried, and what still isn't saved" with scenarios {
   with_tool(() => {
     summary = "No desync in 2 matches of 1 frame, with 2 rewinds.\n"

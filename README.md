@@ -42,7 +42,7 @@ safe, since a longer match might overflow it.
 The exit code is 0 for no desync, 1 for a desync, 2 for a bad option or file, and 3 if output was lost.
 
 ## The files
-In both kinds, `#` begins a comment.
+In both kinds, `#` begins a comment, and a line ends with LF, CR LF or CR.
 
 **A layout** has a field and a number of bits on each line. Fields are packed into 64-bit words in
 that order, and each past frame is stored as its XOR with the next. A rewind clears the high bits

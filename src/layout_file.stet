@@ -105,8 +105,10 @@ pub proof fn only_cut_fields_are_blamed(text: Str, frames: [Frame], found: Desyn
 
 // So a file that lists them all in full, in any order, never raises an alarm.
 pub proof fn full_file_raises_no_alarm(text: Str, frames: [Frame], desync: Desync?) {
-  claim if parse(text) returns layout and compare.is_verdict(layout, frames, desync) {
-    desync is none or any field: Field { not lists_in_full(source.lines(text), field) }
+  claim if source.lines(text) returns lines
+      and parse(text) returns layout
+      and compare.is_verdict(layout, frames, desync) {
+    desync is none or any field: Field { not lists_in_full(lines, field) }
   }
 
   if desync is some(found) { only_cut_fields_are_blamed(text, frames, found) }

@@ -21,6 +21,7 @@ expect_text() {
 
 expect_exit 0 "$PROGRAM" --help
 expect_text out usage
+if [ -c /dev/full ]; then expect_exit 3 sh -c '"$0" --help > /dev/full' "$PROGRAM"; fi
 
 expect_exit 0 "$PROGRAM" layout
 expect_text out 'p4.score    12'

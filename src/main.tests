@@ -20,9 +20,21 @@ test "layout prints the template" with scenarios {
   })
 }
 
-test "output that's lost is reported" with scenarios {
+test "output that's lost is reported, whatever was being printed" with scenarios {
+  command = each(
+    "layout",
+    "hunt full --matches 1 --frames 9",
+    "hunt cut --matches 1 --frames 9",
+    "replay full case",
+    "replay cut case",
+    "--help",
+    "hunt --help",
+  )
+
   with_tool(() => {
-    process = start_command("layout")
+    write_cut_layout("clock", 0)
+    write_file("case", ".+1 . . .\n")
+    process = start_command(command)
     process.close_output()
     expect process.wait_for_exit(1m) == 3
   })

@@ -176,7 +176,13 @@ fn run_replay(layout_source: cli.File, inputs: cli.File) -> u8 {
   exit_desync
 }
 
-fn run(command: Command) -> u8 {
+fn run() -> u8 {
+  command = cli.read<Command>("desync", prints_help: false) catch error {
+    if error.reason is not :help { return cli.report(error) }
+    for line in error.help { print("{line}\n") }
+    return exit_clean
+  }
+
   match command {
     :layout => print_template()
     :hunt(layout, options) => run_hunt(layout, options)
@@ -187,8 +193,7 @@ fn run(command: Command) -> u8 {
 fn main() -> u8 {
   claim never panics except [hunt.total, shrink.as_cost]
 
-  command = cli.read<Command>("desync") catch error { return cli.report(error) }
-  run(command) catch failure {
+  run() catch failure {
     io.report(failure.exit_code, "desync: {system.unquoted_line(failure.message)}")
   }
 }

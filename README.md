@@ -92,8 +92,9 @@ For a replay and for a hunt of any size, with any layout, inputs and delays:
 - A shortened reproduction still fails, in the field that was reported, and is no longer than the
   match that it came from. However small `--shrink-work` is, its length is at most the frame at which
   that match went wrong, plus the match's longest delay.
-- Those are the answers that the reports are given, and the exit code is 1 just for a desync, unless
-  a file or the output fails. A hunt and its shrinking use no clock, file or outside random numbers.
+- Those are the answers that the reports are given, for the text that was read and the seed, sizes
+  and delay that were asked for. A hunt or a replay exits with 1 just for a desync, unless a file or
+  the output fails. A hunt and its shrinking use no clock, file or outside random numbers.
 - The program panics in at most two places, both checked at run time: if a hunt's counts pass 2^63,
   and if the shrinker's running cost goes below 0 or above 2^56.
 

@@ -37,6 +37,10 @@ type Work = Int where it >= 0
 
 HuntOptions is cli.Cli { out as "-o --out" }
 
+spec fn HuntOptions.ask_for(self, plan: Plan) -> Bool {
+  plan == Plan { seed: @seed, matches: @matches, frames: @frames, max_delay: @max_delay }
+}
+
 const exit_clean: u8 = 0
 const exit_desync: u8 = 1
 const exit_bad_input: u8 = 2
@@ -60,9 +64,21 @@ fn read<T: Owned>(file: cli.File, parse: fn(Str) -> T fails Mistake) -> T {
   }
 }
 
-fn read_layout(file: cli.File) -> Layout { read(file, layout_file.parse) }
+fn read_layout(file: cli.File) -> Layout {
+  claim if succeeds {
+    last io.read_text returned text and result == layout_file.parse(text)
+  }
 
-fn read_match(file: cli.File) -> List<Frame> { read(file, match_file.parse) }
+  read(file, layout_file.parse)
+}
+
+fn read_match(file: cli.File) -> List<Frame> {
+  claim if succeeds {
+    last io.read_text returned text and result == match_file.parse(text)
+  }
+
+  read(file, match_file.parse)
+}
 
 fn print(text: Str) {
   io.write_stdout(text) catch error {
@@ -86,19 +102,23 @@ fn run_hunt(layout_source: cli.File, options: HuntOptions) -> u8 {
   claim before report.clean_hunt(asked, _, blamed) {
     last read_layout returned parsed
       and blamed == parsed
-      and asked.matches == options.matches
+      and options.ask_for(asked)
       and every number in 1..=asked.matches { asked.is_clean(parsed, number) }
   }
 
   claim before report.failed_hunt(asked, number, desync, blamed) {
     last read_layout returned parsed
       and blamed == parsed
+      and options.ask_for(asked)
+      and 1 <= number <= asked.matches
       and compare.is_verdict(parsed, asked.match_at(number), desync)
+      and every earlier in 1..number { asked.is_clean(parsed, earlier) }
   }
 
   claim before report.reproduction(shrunk, original_size) {
     last read_layout returned parsed
       and compare.is_verdict(parsed, shrunk.frames, shrunk.desync)
+      and original_size == options.frames
       and shrunk.frames.size <= original_size
       and any report.failed_hunt(_, _, desync, _) returned _ { desync.field == shrunk.desync.field }
   }
@@ -106,6 +126,15 @@ fn run_hunt(layout_source: cli.File, options: HuntOptions) -> u8 {
   claim before match_file.format(written) {
     any report.reproduction(shrunk, _) returned _ { written == shrunk.frames }
   }
+
+  // --out gets the reproduction and nothing else, and only once it's known not to be the layout.
+  claim before save(path, text) {
+    last match_file.format returned formatted
+      and text == formatted
+      and refuse_to_overwrite(out: path) returned _
+  }
+
+  claim if succeeds and result == exit_desync and options.out is not none { save returned _ }
 
   claim if succeeds {
     last hunt.search returned searched and result == exit_code_for(searched.desync)
@@ -147,9 +176,10 @@ fn refuse_to_overwrite(layout_source: cli.File, out: Path) {
 }
 
 fn run_replay(layout_source: cli.File, inputs: cli.File) -> u8 {
-  claim before report.clean_replay(_, _) {
+  claim before report.clean_replay(frame_count, _) {
     last read_layout returned parsed
       and last read_match returned played
+      and frame_count == played.size
       and compare.is_verdict(parsed, played, none)
   }
 
@@ -192,6 +222,8 @@ fn run() -> u8 {
 
 fn main() -> u8 {
   claim never panics except [hunt.total, shrink.as_cost]
+  claim if last run_hunt returned code { result == code }
+  claim if last run_replay returned code { result == code }
 
   run() catch failure {
     io.report(failure.exit_code, "desync: {system.unquoted_line(failure.message)}")

@@ -94,7 +94,7 @@ pub fn shrink(layout: Layout, take frames: List<Frame>, desync: Desync, budget: 
 }
 
 pub spec fn has_no_delay_over(frames: [Frame], lag: Int) -> Bool {
-  every frame in frames { frame.longest_delay() <= lag }
+  every frame in frames, player: Player { frame.delays[player] <= lag }
 }
 
 // Returns whether it kept any edit. Long stretches go first, since they gain most for their cost.

@@ -363,7 +363,9 @@ inline fn move(
   moves.coins[lane] = pick(gets_coin, 1, 0)
 }
 
-inline fn rival(player: Player, nth: Int) -> Player {
+type RivalIndex = Int where 0 <= it < player_count - 1
+
+inline fn rival(player: Player, nth: RivalIndex) -> Player {
   if nth < player { nth } else { nth + 1 }
 }
 

@@ -294,10 +294,7 @@ pub proof fn one_more_step(board: Board, done: Int, is_dashing: Bool, bin: Int) 
   require board.me.is_valid(), 0 <= done < 3, is_corner(bin)
   claim board.walked(done, is_dashing, bin).walked(1, is_dashing, bin)
       == board.walked(done + 1, is_dashing, bin) by {
-    unfold board.walked(done, is_dashing, bin)
     unfold board.walked(done + 1, is_dashing, bin)
-    unfold board.walked(done, is_dashing, bin).walked(1, is_dashing, bin)
-    cases done, board.me.facing
   }
 }
 
@@ -337,9 +334,6 @@ pub proof fn one_step(board: Board, is_dashing: Bool, bin: Int) {
 pub proof fn boards_decide(a: State, b: State, player: Player) {
   require seen_by(a, player) == seen_by(b, player)
   claim a == b
-
-  prove every other: Player { sweeper_of(a, other) == sweeper_of(b, other) }
-  prove every field: Field { a.value(field) == b.value(field) }
 
   state.fields_decide(a, b)
 }

@@ -31,7 +31,6 @@ pub fn make_match(seed: Int, number: Int, frame_count: Size, max_delay: Lag) -> 
   (first_origin, local_player) = opening(seed, number)
   var origin = first_origin, frames = List.filled(frame_count, Frame {})
   for player in 0..player_count {
-    invariant frames.size == frame_count
     invariant every cast: Cast {
       if cast.max_delay == max_delay and cast.is_of(seed, number, frame_count) {
         (player == player_count or origin == cast.origins[player])
@@ -44,8 +43,6 @@ pub fn make_match(seed: Int, number: Int, frame_count: Size, max_delay: Lag) -> 
       if cast.max_delay == max_delay and cast.is_of(seed, number, frame_count) {
         cast.script(player) == Script { link, start: rng.stand_in() }
       }
-    } by {
-      unfold cast.script(player)
     }
 
     origin = add_player(edit frames, player, link, rng)
@@ -79,7 +76,6 @@ fn add_player(edit frames: [Frame], player: Player, link: Link, start: Rng) -> R
 
   var rng = start, input = Input()
   for at, edit frame in frames {
-    invariant every f in 0..frames.size { only_differ_for(player, frames[f], (old frames)[f]) }
     invariant if part.is_regular(frames.size) {
       rng.stand_in() == part.seed_at(at) and input == part.input_at(at - 1) and every f in 0..at {
         frames[f].inputs[player] == part.input_at(f)
@@ -117,9 +113,6 @@ inline fn pick(edit rng: Rng, choices: Int) -> Int {
       and rng.stand_in() == stepped((old rng).stand_in())
   }
 
-  proof unfold peeked(rng.stand_in())
-  proof unfold stepped(rng.stand_in())
-  prove if (draw * choices) % (1 << 64) >= 1 << 32 { random.is_unbiased_draw(choices, draw) }
   rng.below(choices)
 }
 

@@ -38,10 +38,6 @@ pub spec fn is_first_bit(found: Desync) -> Bool {
 pub proof fn check_agrees(layout: Layout, frames: [Frame], desync: Desync?) {
   require is_verdict(layout, frames, desync)
   claim if check(layout, frames) returns verdict { verdict.desync == desync }
-
-  if check(layout, frames) returns verdict {
-    verdict_is_unique(layout, frames, desync, verdict.desync)
-  }
 }
 
 // Whatever gives the verdict never blames a bit that the layout saves.
@@ -52,8 +48,6 @@ pub proof fn blames_no_saved_bit(layout: Layout, frames: [Frame], found: Desync)
   spec (at, ticks) = (found.frame, frames.size + runs.max_delay)
   timeline.saved_bits_follow(layout, frames, at, ticks)
   if at > 0 {
-    prove timeline.known_inputs(frames, at - 1, ticks - 1) == frames[at - 1].inputs
-    prove frames[..at][..at - 1] == frames[..at - 1]
     prove timeline.rewound(layout, frames, at - 1) == timeline.straight_after(frames[..at - 1])
   }
 }
@@ -64,22 +58,10 @@ pub proof fn fails_without_its_tail(layout: Layout, frames: [Frame], found: Desy
   require size <= frames.size, timeline.is_settled_by(frames, found.frame, size)
   claim is_verdict(layout, frames[..size], found)
 
-  prove every at in 0..=found.frame { frames[..size][..at] == frames[..at] }
   prove every at in 0..=found.frame {
     timeline.rewound(layout, frames[..size], at) == timeline.rewound(layout, frames, at)
   } by {
     timeline.settled_frames_ignore_the_tail(layout, frames, size, at)
-  }
-}
-
-proof fn verdict_is_unique(layout: Layout, frames: [Frame], a: Desync?, b: Desync?) {
-  require is_verdict(layout, frames, a), is_verdict(layout, frames, b)
-  claim a == b
-
-  if a is some(one) and b is some(other) {
-    prove one.frame == other.frame
-    prove one.bit == other.bit
-    state.fields_are_apart(one.field, other.field, one.bit)
   }
 }
 

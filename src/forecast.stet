@@ -61,9 +61,7 @@ pub fn Forecast.after(frames: [Frame], straight: State) -> Forecast {
 pub fn first_desync(layout: Layout, frames: [Frame], known: Forecast = Forecast()) -> Desync? {
   proved require layout.leaves_out_any() or known.is_for(layout, frames)
   claim compare.is_verdict(layout, frames, result)
-  claim if compare.check(layout, frames) returns verdict { result == verdict.desync } by {
-    compare.check_agrees(layout, frames, result)
-  }
+  claim if compare.check(layout, frames) returns verdict { result == verdict.desync }
 
   if layout.leaves_out_any() { return compare.check(layout, frames).desync }
   var forecast = copy known

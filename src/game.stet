@@ -143,7 +143,6 @@ inline fn advance(edit game: State, player: Player, is_dashing: Bool) {
   square = side * y + x
   prove square == before.me.ahead(1) and square != before.me.square()
   for rival in 0..player_count {
-    invariant game == old game
     invariant every earlier in 0..rival { sweeper_of(game, earlier).square() != square }
 
     if square_of(game, rival) == square {
@@ -183,9 +182,7 @@ inline fn sweep(edit game: State, player: Player, square: Square) {
   dust = game.get(:world(:dust))
   load = game.get(:sweeper(player, :load))
   swept = if load < pan_size { (dust >> square) & 1 } else { 0 }
-  prove pan == board.Pan { dust: dust ^ (swept << square), load: load + swept } by {
-    unfold before.pan().swept(square)
-  }
+  prove pan == board.Pan { dust: dust ^ (swept << square), load: load + swept }
 
   game.set(:world(:dust), dust ^ (swept << square))
   game.set(:sweeper(player, :load), load + swept)

@@ -70,15 +70,12 @@ pub fn search(layout: Layout, plan: Plan) -> Outcome uses nothing {
   // It gives the plain check's answers.
   claim if compare.check(layout, plan.match_at(result.matches_played)) returns verdict {
     result.desync == verdict.desync
-  } by {
-    compare.check_agrees(layout, plan.match_at(result.matches_played), result.desync)
   }
 
   claim every number in 1..result.matches_played {
     if compare.check(layout, plan.match_at(number)) returns verdict { verdict.desync is none }
   } by {
     unfold plan.is_clean(layout, number)
-    compare.check_agrees(layout, plan.match_at(number), none)
   }
 
   if plan.matches <= most_plain_matches {
@@ -111,10 +108,7 @@ fn search_in_lanes(layout: Layout, plan: Plan) -> Outcome {
     done = outcome.matches_played
     usual_size = if done < largest_batch / 4 { max(3 * done, first_batch) } else { largest_batch }
     size = min(usual_size, plan.matches - done)
-    for offset, cleared in play_batch(packer, plan, leap, done + 1, size) {
-      invariant outcome.is_right(layout, plan) and outcome.desync is none
-      invariant outcome.matches_played == done + offset
-
+    for cleared in play_batch(packer, plan, leap, done + 1, size) {
       outcome.add(match cleared {
         some(tally) => Verdict { desync: none, effort: tally.effort() }
         none => verdict_on(layout, plan.match_at(outcome.matches_played + 1))
@@ -133,8 +127,6 @@ fn search_plainly(layout: Layout, plan: Plan) -> Outcome {
 
   var outcome = Outcome {}
   while outcome.matches_played < plan.matches {
-    invariant outcome.is_right(layout, plan) and outcome.desync is none
-
     done = outcome.matches_played
     size = min(plain_batch, plan.matches - done)
     for offset, verdict in check_batch(layout, plan, done, size) {
@@ -192,8 +184,6 @@ fn play_batch(packer: Packer, plan: Plan, leap: Leap, first: Int, size: Size) ->
 
   var entries = List.filled_by(size, offset => Entry { offset: u16(offset) })
   entries.parallel_chunks(lane_count, (_, edit group) => {
-    invariant every entry in entries { entry.offset < size and entry.tally is none }
-
     note_delays(edit group, plan.lineup(first, group, leap))
   })
 
@@ -208,14 +198,7 @@ fn play_batch(packer: Packer, plan: Plan, leap: Leap, first: Int, size: Size) ->
   })
 
   var tallies: List<Tally?> = List.filled(size, none)
-  for entry in entries {
-    invariant tallies.size == size
-    invariant every offset, tally in tallies {
-      tally is none or plan.is_clean(packer.layout, first + offset)
-    }
-
-    tallies[entry.offset] = entry.tally
-  }
+  for entry in entries { tallies[entry.offset] = entry.tally }
 
   tallies
 }
@@ -246,21 +229,8 @@ fn play_group(edit group: [Entry], packer: Packer, plan: Plan, leap: Leap, first
   group.sort_by(entry => entry.offset)
   lineup = plan.lineup(first, group, leap)
   tallies = wide_runs.tally_clean_matches(packer, lineup, plan.frames)
-  spec sorted = group
-  prove every lane, entry in sorted {
-    tallies[lane] is none or plan.is_clean(packer.layout, first + entry.offset)
-  } by {
-    prove tallies[lane] is none or plan.has_cast(first + entry.offset, lineup.casts[lane])
-    unfold plan.is_clean(packer.layout, first + entry.offset)
-  }
 
-  for lane, edit entry in group {
-    invariant every at, each in group {
-      each.offset == sorted[at].offset and (at >= lane or each.tally == tallies[at])
-    }
-
-    entry.tally = tallies[lane]
-  }
+  for lane, edit entry in group { entry.tally = tallies[lane] }
 }
 
 // Any spare lanes repeat the last match.

@@ -143,10 +143,6 @@ pub fn Layout.leaves_out_any(self) -> Bool { @left_out != [0; word_count] }
 // Returns the bits that a restore clears, which are the high ones of fields that are too narrow.
 pub fn Layout.cleared_bits(self) -> State {
   claim every game: State { game.meets(result) != @survives(game) } by {
-    prove every index in 0..word_count {
-      result.words[index] == ~(@saved[index] | @left_out[index])
-    }
-
     @loses_cleared_bits(game, result)
   }
 

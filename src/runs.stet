@@ -161,15 +161,6 @@ fn first_frames_to_play(frames: [Frame]) -> List<Size> {
 
   var firsts = List.filled_by(frames.size + max_delay, tick => Size(min(tick, frames.size)))
   for at, frame in frames {
-    invariant every tick, first in firsts {
-      first
-        == if first_to_play(frames, tick) < at {
-          first_to_play(frames, tick)
-        } else {
-          min(tick, frames.size)
-        }
-    }
-
     for done, delay in frame.delays {
       invariant every tick, first in firsts {
         first

@@ -142,11 +142,4 @@ pub proof fn Cast.plays_one_match(self, frames: [Frame], count: Size) {
   require frames.size == count,
     every player: Player { @script(player).is_played_in(frames, player) }
   claim frames == @frames(count)
-
-  prove every at in 0..count { frames[at] == @frames(count)[at] } by {
-    prove every player: Player {
-      frames[at].inputs[player] == @frames(count)[at].inputs[player]
-        and frames[at].delays[player] == @frames(count)[at].delays[player]
-    }
-  }
 }

@@ -67,11 +67,7 @@ pub fn shrink(layout: Layout, take frames: List<Frame>, desync: Desync, budget: 
   require budget >= 0
   proved require compare.is_verdict(layout, frames, desync)
   claim compare.is_verdict(layout, result.frames, result.desync)
-  claim if compare.check(layout, result.frames) returns verdict {
-    verdict.desync == result.desync
-  } by {
-    compare.check_agrees(layout, result.frames, result.desync)
-  }
+  claim if compare.check(layout, result.frames) returns verdict { verdict.desync == result.desync }
 
   claim result.desync.field == desync.field
   claim result.frames.size <= (old frames).size
@@ -117,7 +113,6 @@ fn Shrinker.try_everywhere(edit self, change: Edit, length: Size) -> Bool {
 
   var kept_any = false, start = 0, known = Forecast()
   while @budget > 0 {
-    invariant 0 <= start <= (old @frames).size + length
     invariant @layout.leaves_out_any()
       or start >= @frames.size
       or known.is_for(@layout, @frames[..start])
@@ -341,9 +336,6 @@ fn next_starts(frames: [Frame], from: Size, length: Size, change: Edit) -> List<
   var starts = List<Size>(), start = from
   while start < frames.size and starts.size < lane_count {
     invariant start >= from and starts.size <= lane_count and screen.are_apart(starts, length)
-    invariant every each in starts {
-      from <= each < frames.size and min(each + length, frames.size) <= start
-    }
 
     end = min(start + length, frames.size)
     if is_worth_trying(frames, start, end, change) { starts.push(start) }

@@ -102,8 +102,6 @@ pub proof fn late_inputs_force_rewinds(frames: [Frame], frame: Size, player: Pla
 
   spec delay = Int(frames[frame].delays[player])
   claim frames_undone(frames, frame + delay) >= min(delay, frames.size - frame)
-
-  prove if delay > 0 { arrives(frames, frame, frame + delay) }
 }
 
 // What's known of the frames before the first to be played doesn't change in a tick.
@@ -112,10 +110,7 @@ pub proof fn nothing_new_is_known(frames: [Frame], player: Player, frame: Int, t
   decreases max(frame + 1, 0)
   claim known_input(frames, player, frame, tick) == known_input(frames, player, frame, tick - 1)
 
-  if frame >= 0 {
-    prove not arrives(frames, frame, tick)
-    nothing_new_is_known(frames, player, frame - 1, tick)
-  }
+  if frame >= 0 { nothing_new_is_known(frames, player, frame - 1, tick) }
 }
 
 // In the bits that are saved, each state follows from the one before by the inputs that are known.
@@ -136,21 +131,13 @@ pub proof fn saved_bits_follow(layout: Layout, frames: [Frame], frame: Int, tick
 
   if ticks > 0 and frame <= first_to_play(frames, ticks - 1) {
     saved_bits_follow(layout, frames, frame, ticks - 1)
-    prove layout.sees_as_same(
-      rewound_at(layout, frames, frame, ticks),
-      rewound_at(layout, frames, frame, ticks - 1),
-    )
     if frame > 0 {
-      prove rewound_at(layout, frames, frame - 1, ticks)
-        == rewound_at(layout, frames, frame - 1, ticks - 1)
       prove every player: Player {
         known_input(frames, player, frame - 1, ticks - 1)
           == known_input(frames, player, frame - 1, ticks - 2)
       } by {
         nothing_new_is_known(frames, player, frame - 1, ticks - 1)
       }
-
-      prove known_inputs(frames, frame - 1, ticks - 1) == known_inputs(frames, frame - 1, ticks - 2)
     }
   }
 }
@@ -165,11 +152,7 @@ pub proof fn stays_settled(layout: Layout, frames: [Frame], frame: Int, from: In
   decreases to - from
   claim rewound_at(layout, frames, frame, to) == rewound_at(layout, frames, frame, from)
 
-  if from < to {
-    prove first_to_play(frames, to - 1) > frame
-      or first_to_play(frames, to - 1) == min(to - 1, frames.size)
-    stays_settled(layout, frames, frame, from, to - 1)
-  }
+  if from < to { stays_settled(layout, frames, frame, from, to - 1) }
 }
 
 // Whether a frame is before this tick, and no later tick rewinds as far as it.
@@ -210,36 +193,17 @@ proof fn ticks_ignore_the_tail(
       arrives(frames[..size], at, tick) == arrives(frames, at, tick)
     }
 
+    // Up to the cut, both matches rewind alike.
     prove first_to_play(frames[..size], tick) == first_to_play(frames, tick)
     if frame > first_to_play(frames, tick) {
       ticks_ignore_the_tail(layout, frames, size, frame - 1, ticks)
       prove every player: Player {
         known_input(frames[..size], player, frame - 1, tick)
           == known_input(frames, player, frame - 1, tick)
-      } by {
-        guesses_ignore_the_tail(frames, size, player, frame - 1, tick)
       }
-
-      prove known_inputs(frames[..size], frame - 1, tick) == known_inputs(frames, frame - 1, tick)
     } else {
       ticks_ignore_the_tail(layout, frames, size, frame, tick)
       ticks_ignore_the_tail(layout, frames, size, tick, tick)
     }
-  }
-}
-
-proof fn guesses_ignore_the_tail(
-  frames: [Frame],
-  size: Size,
-  player: Player,
-  frame: Int,
-  tick: Int,
-) {
-  require frame < size <= frames.size
-  decreases max(frame + 1, 0)
-  claim known_input(frames[..size], player, frame, tick) == known_input(frames, player, frame, tick)
-
-  if frame >= 0 {
-    guesses_ignore_the_tail(frames, size, player, frame - 1, tick)
   }
 }

@@ -45,14 +45,9 @@ proof fn ends_restored(layout: Layout, frames: [Frame], at: Size) {
   }
 
   spec tick = at + frames[at].longest_delay()
-  prove every earlier in 0..at { earlier + frames[earlier].longest_delay() < tick } by {
-    prove frames[..at][earlier] == frames[earlier]
-  }
 
-  prove arrives(frames, at, tick)
   prove first_to_play(frames, tick) == at
   timeline.stays_settled(layout, frames, at, tick + 1, frames.size + runs.max_delay)
-  zero_has_no_bits()
 }
 
 // Any other frame is left as the one before it led to.
@@ -69,13 +64,8 @@ proof fn ends_replayed(layout: Layout, frames: [Frame], at: Size) {
     timeline.stays_settled(layout, frames, 0, 0, frames.size + runs.max_delay)
   } else {
     spec tick = last_arrival_in(frames[..at])
-    prove every earlier in 0..at { earlier + frames[earlier].longest_delay() <= tick } by {
-      prove frames[..at][earlier] == frames[earlier]
-    }
 
     prove tick == at - 1 or any earlier in 0..at { arrives(frames, earlier, tick) }
-    prove first_to_play(frames, tick) < at
-    prove known_inputs(frames, at - 1, tick) == frames[at - 1].inputs
     timeline.stays_settled(layout, frames, at, tick + 1, frames.size + runs.max_delay)
     timeline.stays_settled(layout, frames, at - 1, tick + 1, frames.size + runs.max_delay)
   }
@@ -99,7 +89,6 @@ proof fn next_state(layout: Layout, frames: [Frame], at: Size) {
 
   if at < frames.size and is_restored_last(frames[..at], frames[at]) {
     ends_restored(layout, frames, at)
-    zero_has_no_bits()
     state.bits_decide(timeline.rewound(layout, frames, at), layout.restored(straight, straight))
   } else {
     ends_replayed(layout, frames, at)
@@ -121,7 +110,6 @@ proof fn agree_while_clear(layout: Layout, frames: [Frame], at: Size) {
     }
 
   if at > 0 {
-    prove frames[..at][..at - 1] == frames[..at - 1]
     agree_while_clear(layout, frames, at - 1)
     prove timeline.rewound(layout, frames, at - 1) == straight_after(frames[..at - 1])
   }
@@ -140,10 +128,8 @@ proof fn gives_the_verdict(layout: Layout, frames: [Frame], forecast: Forecast) 
   claim compare.is_verdict(layout, frames, forecast.desync)
 
   if forecast.desync is some(found) {
-    prove forecast.seen[..found.frame] == frames[..found.frame]
     agree_while_clear(layout, frames, found.frame)
   } else {
-    prove forecast.seen == frames[..frames.size]
     agree_while_clear(layout, frames, frames.size)
   }
 }
@@ -155,8 +141,5 @@ pub proof fn stays_clear(layout: Layout, frames: [Frame], from: Int, to: Int) {
   decreases to - from
   claim is_all_clear(layout, frames[..to])
 
-  if from < to {
-    prove frames[..to][..to - 1] == frames[..to - 1]
-    stays_clear(layout, frames, from, to - 1)
-  }
+  if from < to { stays_clear(layout, frames, from, to - 1) }
 }

@@ -21,18 +21,6 @@ proof fn Layout.loses_cleared_bits(self, game: State, cleared: State) {
   }
 
   claim game.meets(cleared) == (@restored(game, game) != game)
-
-  prove every index in 0..word_count {
-    (game.words[index] & cleared.words[index] == 0)
-      == (@restored(game, game).words[index] == game.words[index])
-  } by {
-    unfold @restored(game, game)
-    mixing_with_itself(game.words[index], @saved[index], @left_out[index])
-  }
-}
-
-proof fn mixing_with_itself(word: u64, a: u64, b: u64) {
-  claim (word & ~(a | b) == 0) == (mixed(word, a, word, b) == word) by bits
 }
 
 proof fn one_more_is_set(before: Words, after: Words, bit: Bit) {
@@ -64,8 +52,5 @@ pub proof fn Layout.snapshots_show_saved_bits(self, a: State, b: State) {
 
   @unpacking(a)
   @unpacking(b)
-  if @sees_as_same(a, b) {
-    prove every place: Bit { @packed(a).has(place) == @packed(b).has(place) }
-    state.bits_decide(@packed(a), @packed(b))
-  }
+  if @sees_as_same(a, b) { state.bits_decide(@packed(a), @packed(b)) }
 }

@@ -34,8 +34,6 @@ proof fn masks_match_edits(frame: Frame, change: Edit) {
     every player: Player {
       simpler.inputs[player] == screen.masked(frame.inputs[player], bits[player])
     }
-  } by {
-    cases change
   }
 }
 
@@ -56,8 +54,6 @@ proof fn lanes_play_the_edit(
 
   if at > 0 {
     masks_match_edits(frames[at - 1], change)
-    prove screen.changed_inputs(frames, start, length, effect, at - 1) == candidate[at - 1].inputs
-    prove candidate[..at][..at - 1] == candidate[..at - 1]
     lanes_play_the_edit(frames, candidate, start, length, change, at - 1)
   }
 }
@@ -88,5 +84,6 @@ proof fn screening_gives_a_head_start(
     lanes_play_the_edit(frames, candidate, start, length, change, at)
   }
 
+  // No state up to there has a bit that a restore clears.
   forecast.stays_clear(layout, candidate, first, safe)
 }

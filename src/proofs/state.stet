@@ -14,13 +14,6 @@ pub proof fn fields_are_apart(a: Field, b: Field, bit: Bit) {
 
 spec fn ones(width: Width) -> u64 { u64.max_value() >> (64 - width) }
 
-proof fn bits_of_part(word: u64, shift: Int, width: Width) {
-  require 0 <= shift < 64
-  claim every k in 0..64 {
-    has_bit((word >> shift) & ones(width), k) == (k < width and has_bit(word, shift + k))
-  } by bits
-}
-
 proof fn bits_of_write(word: u64, shift: Int, width: Width, value: u64) {
   require 0 <= shift < 64, shift + width <= 64, value <= ones(width)
   claim every k in 0..64 {
@@ -33,25 +26,15 @@ proof fn bits_of_write(word: u64, shift: Int, width: Width, value: u64) {
   } by bits
 }
 
-proof fn stays_in_its_word(field: Field) { claim field.start() % 64 + field.width() <= 64 }
-
 proof fn bits_of_field(game: State, field: Field) {
   claim every k in 0..64 {
     has_bit(game.value(field), k) == (k < field.width() and game.has(field.start() + k))
   }
-
-  stays_in_its_word(field)
-  unfold game.value(field)
-  bits_of_part(game.words[field.start() / 64], field.start() % 64, field.width())
 }
 
 proof fn same_bits(a: u64, b: u64) {
   require every k in 0..64 { has_bit(a, k) == has_bit(b, k) }
   claim a == b
-
-  if a != b {
-    prove has_bit(a, first_difference_in_word(a, b)) != has_bit(b, first_difference_in_word(a, b))
-  }
 }
 
 proof fn sets_one_field(before: State, after: State, field: Field, value: u64, other: Field) {
@@ -69,7 +52,6 @@ proof fn sets_one_field(before: State, after: State, field: Field, value: u64, o
 
   claim after.value(other) == if other == field { value } else { before.value(other) }
 
-  stays_in_its_word(field)
   bits_of_write(before.words[index], shift, field.width(), value)
   prove every bit: Bit {
     after.has(bit)
@@ -77,9 +59,7 @@ proof fn sets_one_field(before: State, after: State, field: Field, value: u64, o
   }
 
   bits_of_field(after, other)
-  if other == field {
-    same_bits(after.value(other), value)
-  } else {
+  if other != field {
     bits_of_field(before, other)
     prove every k in 0..other.width() { not field.has(other.start() + k) } by {
       fields_are_apart(field, other, other.start() + k)

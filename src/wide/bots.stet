@@ -72,10 +72,6 @@ pub fn Bots.new(seed: Int, numbers: [Int; lane_count], leap: Leap, max_delay: La
 
   var players = [Bot {}; player_count]
   for player in 0..player_count {
-    invariant every lane: Lane {
-      casts[lane].opens(seed, numbers[lane]) and casts[lane].max_delay == max_delay
-    }
-
     invariant every done in 0..player { players[done].plays(casts, done, 0, rows.zeros) }
 
     players[player] = Bot(casts, player)
@@ -83,13 +79,7 @@ pub fn Bots.new(seed: Int, numbers: [Int; lane_count], leap: Leap, max_delay: La
       spec before = casts
       players[player].guess_next_origins(edit casts, player + 1, leap)
       prove every done in 0..=player { players[done].plays(casts, done, 0, rows.zeros) } by {
-        prove every lane: Lane { casts[lane].script(done) == before[lane].script(done) } by {
-          unfold casts[lane].script(done)
-          unfold before[lane].script(done)
-        }
-
-        unfold players[done].plays(before, done, 0, rows.zeros)
-        unfold players[done].plays(casts, done, 0, rows.zeros)
+        prove every lane: Lane { casts[lane].script(done) == before[lane].script(done) }
       }
     }
   }
@@ -108,7 +98,6 @@ fn Bot.new(casts: [Cast; lane_count], player: Player) -> Bot {
       (bot.choices[seat] != 0) == (seat < front) and bot.choices[seat] <= 256
     }
 
-    invariant every each: Lane { bot.walk[each] == 0 }
     invariant every done in 0..lane {
       part = casts[done].script(player)
       not (front <= bot.seats[done] < back)
@@ -118,7 +107,6 @@ fn Bot.new(casts: [Cast; lane_count], player: Player) -> Bot {
 
     (link, rng) =
       plain.connection(cast.origins[player], player == cast.local_player, cast.max_delay)
-    proof unfold cast.script(player)
     has_draw = link is :jittery(_) | :spiky(_)
     seat = if has_draw { front } else { back - 1 }
     if has_draw { front += 1 } else { back -= 1 }
@@ -165,8 +153,6 @@ fn Bot.guess_next_origins(self, edit casts: [Cast; lane_count], next_player: Pla
   }
 
   for lane in 0..lane_count {
-    invariant every each: Lane { only_differ_for(next_player, casts[each], (old casts)[each]) }
-
     seat = @seat_of(lane)
     end = if @choices[seat] == 0 { seed_at(once, seat) } else { seed_at(twice, seat) }
 
@@ -189,8 +175,6 @@ pub fn Bots.is_sure_of(self, lane: Lane) -> Bool {
 
   prove every player: Player {
     @players[player].is_at(lane, @casts[lane].script(player), @frames_made, @doubts[lane])
-  } by {
-    unfold @players[player].plays(@casts, player, @frames_made, @doubts)
   }
 
   for player in 1..player_count {
@@ -226,17 +210,11 @@ pub simd fn Bots.next(edit self, edit frames: Frames) {
 
   simd512.enable()
   for player in 0..player_count {
-    invariant @frames_made == old @frames_made
     invariant every each: Player {
       @players[each].plays(@casts, each, @frames_made + Int(each < player), @doubts)
     }
 
-    invariant every done in 0..player {
-      has_frame(frames.inputs[done], frames.delays[done], @casts, done, @frames_made)
-    }
-
     spec (before, doubts) = (@players, @doubts)
-    proof unfold @players[player].plays(@casts, player, @frames_made, @doubts)
     @players[player].next(edit frames.inputs[player], edit frames.delays[player], edit @doubts)
     proof playing_on(
       before[player],
@@ -249,13 +227,6 @@ pub simd fn Bots.next(edit self, edit frames: Frames) {
       frames.inputs[player],
       frames.delays[player],
     )
-    prove every other: Player {
-      other == player
-        or @players[other].plays(@casts, other, @frames_made + Int(other < player), @doubts)
-    } by {
-      unfold before[other].plays(@casts, other, @frames_made + Int(other < player), doubts)
-      unfold @players[other].plays(@casts, other, @frames_made + Int(other < player), @doubts)
-    }
   }
 
   @frames_made += 1
@@ -276,21 +247,7 @@ inline fn Bot.next(edit self, edit inputs: Row, edit delays: Row, edit doubts: R
   }
 
   draws = draw(edit @dice, @choices)
-  spec drawn_from = self
   for lane in 0..lane_count {
-    invariant self == Bot { ..drawn_from, walk: @walk }
-    invariant every each in lane..lane_count {
-      @walk[each] == (old @walk)[each] and doubts[each] == (old doubts)[each]
-    }
-
-    invariant every each in 0..lane {
-      seat = @seat_of(each)
-      @walk[each] == walk_after(draws.short_rolls[seat], (old @walk)[each])
-        and inputs[each] == input_for(draws.short_rolls[seat], @walk[each])
-        and delays[each] == delay_for(draws.numbers[seat], @lag[each], @jitter[each])
-        and doubts[each] == (old doubts)[each] | draws.doubts[seat]
-    }
-
     seat = @seats[lane] & 63
     roll = draws.short_rolls[seat]
     @walk[lane] = walk_after(roll, @walk[lane])
@@ -384,15 +341,6 @@ inline fn roll_group(edit dice: Dice, group: Group, edit rolls: [u64; lane_count
         == if each < at { stepped((old dice).seed(each)) } else { (old dice).seed(each) }
     }
 
-    invariant every seat: Seat {
-      rolls[seat]
-        == if seat / group_size == group and seat % group_size < at {
-          peeked((old dice).seed(seat % group_size))
-        } else {
-          (old rolls)[seat]
-        }
-    }
-
     rolls[group_size * group + at] = dice.peek(at)
     dice.step(at)
   }
@@ -432,15 +380,6 @@ inline fn draw_group(
         }
     }
 
-    invariant every seat: Seat {
-      draws[seat]
-        == if seat / group_size == group and seat % group_size < at {
-          high_product(peeked((old dice).seed(seat % group_size)), choices[seat])
-        } else {
-          (old draws)[seat]
-        }
-    }
-
     draws[group_size * group + at] = scaled(dice.peek(at), choices[group_size * group + at])
     dice.step(at, choices[group_size * group + at] != 0)
   }
@@ -453,7 +392,6 @@ inline fn digest(roll: u64, product: u64, choices: u32) -> u32 {
   (low, high) = (u32.wrap(roll), u32.wrap(roll >> 32))
   (fraction, drawn) = (u32.wrap(product), u32.wrap(product >> 32))
   doubt: u32 = if (fraction == 0) & (choices != 0) { 1 } else { 0 }
-  proof digesting(low, walk_eighths(low, high), drawn, doubt)
   (low & 31) | (walk_eighths(low, high) << 5) | (drawn <<% 8) | (doubt << 16)
 }
 
@@ -462,7 +400,6 @@ inline fn digest(roll: u64, product: u64, choices: u32) -> u32 {
 inline fn scaled(number: u64, choices: u32) -> u64 {
   claim result == high_product(number, choices)
 
-  prove number * choices == (((number >> 32) * choices) << 32) + (number & 0xffff_ffff) * choices
   (number >> 32) * u64(choices) + (((number & 0xffff_ffff) * u64(choices)) >> 32)
 }
 
@@ -475,7 +412,7 @@ inline fn walk_eighths(low: u32, high: u32) -> u32 {
 
   sum = (low & 0xffe0) + (low >> 16) + (high & 0xffff) + (high >> 16)
   proof folding(low, high)
-  proof taking_fifths(sum)
+  proof taking_fifths(sum)  // The sum is too small for the rounding of three_fifths to show.
   (sum *% three_fifths) >> 29
 }
 

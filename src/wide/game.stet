@@ -147,16 +147,6 @@ pub simd fn step(edit games: Rows, inputs: InputRows, playing: Row) {
   play(edit games, 2, inputs[2], playing)
   play(edit games, 3, inputs[3], playing)
   advance_world(edit games, playing)
-  prove every lane: Lane {
-    board_in(games, lane, 0)
-      == if playing[lane] == 0 {
-        board_in(old games, lane, 0)
-      } else {
-        board_in(old games, lane, 0).stepped(inputs_in(inputs, lane))
-      }
-  } by {
-    unfold board_in(old games, lane, 0).stepped(inputs_in(inputs, lane))
-  }
 }
 
 inline fn pick(condition: Bool, picked: u8, other: u8) -> u8 {
@@ -217,7 +207,6 @@ inline fn wait(edit games: Rows, player: Player, playing: Row) {
 
     spec before = games
     run_timers(edit games[timer_row(player)][lane], 0, false, playing[lane])
-    prove only_differ_in(games, before, lane, player)
     prove board_in(games, lane, player) == turn_in(before, lane, player, 0, playing[lane]).board
   }
 }
@@ -547,7 +536,6 @@ inline fn score(edit games: Rows, moves: Moves, lane: Lane, player: Player, load
   is_over_limit = low >> 4 > ~high
   games[score_row(player)][lane] = high.saturating_add(low >> 4)
   games[pan_row(player)][lane] = pick(is_over_limit, ~load_bits, low <<% 4) | pick(is_home, 0, load)
-  prove is_home == is_at_bin
   prove sweeper_in(games, lane, player) == before.scored(load, moves.coins[lane] != 0, is_home).me
 }
 
@@ -623,7 +611,6 @@ inline fn tick(edit games: Rows, lane: Lane, playing: u8) -> (u8, u8) {
   )
   claim only_differ_in(games, old games, lane, 0)
 
-  proof unfold board_in(games, lane, 0)
   one = playing & 1
   clock = games[clock_row][lane] +% one
   carry = pick(clock == 0, one, 0)
@@ -635,7 +622,6 @@ inline fn tick(edit games: Rows, lane: Lane, playing: u8) -> (u8, u8) {
   borrow = pick(weather < 4, one, 0)
   games[weather_row][lane] = weather -% (playing & 4)
   games[coin_row][lane] = coin & ~borrow
-  proof unfold board_in(games, lane, 0)
   (one & ~clock, borrow & ~coin)
 }
 
@@ -645,8 +631,6 @@ inline fn roll_dice(edit games: Rows, playing: Row) {
   proved require rows.is_mask(playing)
   claim every lane: Lane {
     board_in(games, lane, 0) == board_in(old games, lane, 0).rolled(playing[lane] != 0)
-  } by {
-    rolling(old games, games, lane, playing[lane])
   }
 
   var words = [[u32(0); quad_count]; 4]
@@ -656,10 +640,6 @@ inline fn roll_dice(edit games: Rows, playing: Row) {
     }
 
     for k in 0..quad_count {
-      invariant every done in 0..part {
-        rows.has_bytes(words[done], games[rng_row + done], quad_count)
-      }
-
       invariant rows.has_bytes(words[part], games[rng_row + part], k)
 
       words[part][k] = quad_of(games[rng_row + part], k)
@@ -680,36 +660,11 @@ inline fn roll_dice(edit games: Rows, playing: Row) {
       rolled(words[0][k], words[1][k], words[2][k], words[3][k])
   }
 
-  for part in 0..4 {
-    invariant every index: RowIndex {
-      rng_row <= index < rng_row + part or games[index] == (old games)[index]
-    }
-
-    invariant every done in 0..part {
-      every lane: Lane {
-        games[rng_row + done][lane] == blend(
-          playing[lane],
-          byte_in(words[done][lane / 4], lane),
-          (old games)[rng_row + done][lane],
-        )
-      }
-    }
-
-    blend_row(edit games[rng_row + part], playing, words[part])
-  }
+  for part in 0..4 { blend_row(edit games[rng_row + part], playing, words[part]) }
 
   prove every lane: Lane {
     rng_in(games, lane)
       == if playing[lane] == 0 { rng_in(old games, lane) } else { roll_in(words, lane) }
-  } by {
-    prove every part in 0..4 {
-      games[rng_row + part][lane]
-        == if playing[lane] == 0 {
-          (old games)[rng_row + part][lane]
-        } else {
-          byte_in(words[part][lane / 4], lane)
-        }
-    }
   }
 }
 
@@ -726,8 +681,6 @@ inline fn rolled(a: u32, b: u32, c: u32, d: u32) -> (u32, u32, u32, u32) {
   claim every k in 0..4 {
     roll_from(result.0, result.1, result.2, result.3, k)
       == plain.next_roll(roll_from(a, b, c, d, k))
-  } by {
-    cases k
   }
 
   (w, x, y, z) = transposed(a, b, c, d)
@@ -762,9 +715,6 @@ inline fn drop_dust(edit games: Rows, lane: Lane, is_due: Bool) {
   speck = pick(is_due, one_bit[roll >> 2], 0)
   for y in 0..plain.side {
     invariant only_dust_differs(games, old games, lane, y)
-    invariant every each in 0..y {
-      games[each][lane] == (old games)[each][lane] | pick(roll >> 5 == u8(each), speck, 0)
-    }
 
     games[y][lane] = pick(roll >> 5 == u8(y), games[y][lane] | speck, games[y][lane])
   }
@@ -805,11 +755,7 @@ inline fn blow_dust(edit games: Rows, lane: Lane, is_due: Bool) {
   wind = games[weather_row][lane] & direction_bits
   var to_north: u8 = 0
   for y in 0..plain.side {
-    invariant only_dust_differs(games, old games, lane, y)
     invariant to_north == if y == 0 { 0 } else { (old games)[y - 1][lane] }
-    invariant every each in 0..y {
-      games[each][lane] == blown_row(old games, lane, each, is_due)
-    }
 
     here = games[y][lane]
     to_south = if y + 1 < plain.side { games[y + 1][lane] } else { 0 }

@@ -72,8 +72,6 @@ pub simd fn History.push(edit self, packer: Packer, games: Rows, frame: Size, pl
     other == frame or every lane: Lane, index: RowIndex {
       @byte(other, index, lane) == (old self).byte(other, index, lane)
     }
-  } by {
-    if other != frame { rows.slots_differ(other, frame, @capacity()) }
   }
 
   simd512.enable()
@@ -105,7 +103,6 @@ pub simd fn History.rewind(edit self, first: Size, end: Size, tick: Size, reach:
 
   simd512.enable()
   for half in 0..2 {
-    invariant self == History { ..old self, newest: @newest }
     invariant every lane: Lane, index: RowIndex {
       @newest[index][lane]
         == if index < half_count * half {

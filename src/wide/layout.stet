@@ -53,7 +53,6 @@ pub fn Packer.new(layout: Layout) -> Packer {
 
   var places = List<Pair>()
   for bit in 0..bit_count {
-    invariant end_apart(places) and end_apart(reversed(places))
     invariant every from: Bit, to: Bit {
       places.has((from, to)) == (from < bit and layout.puts(from, to))
     }
@@ -84,8 +83,6 @@ fn Shuffle.new(pairs: [Pair]) -> Shuffle {
 
   var shuffle = Shuffle {}
   for target in 0..row_count {
-    invariant shuffle.follows(pairs, target)
-
     moves = moves_for(pairs, target)
     match moves.size {
       0..=1 => add_recipe(edit shuffle.ones, target, moves, proof_only(pairs))
@@ -112,7 +109,7 @@ fn moves_for(pairs: [Pair], target: RowIndex) -> List<Move> {
       not has_bit(filled, k) or any pair in pairs[..done] { pair.1 == 8 * target + k }
     }
 
-    invariant make(moves, pairs[..done], target) by { unfold make(moves, pairs[..done], target) }
+    invariant make(moves, pairs[..done], target)
 
     if to / 8 == target {
       add_move(edit moves, from, to % 8)
@@ -136,11 +133,8 @@ fn add_move(edit moves: List<Move>, from: Bit, to: BitOfByte) {
   (source, turn) = (from / 8, u32((to - from % 8).floor_mod(32)))
   at = moves.find_where(move => move.source == source and move.turn == turn) else moves.size
   if at == moves.size { moves.push(Move { source, turn, mask: 0 }) }
-  proof zero_has_no_bits()
   spec before = moves
-  prove every bit: Bit, k: BitOfByte { carry(moves, bit, k) == carry(old moves, bit, k) }
   moves[at] = moves[at].with_bit(from, to)
-  prove moves[at].carries(from, to)
 }
 
 fn Move.with_bit(self, _from: Bit, to: BitOfByte) -> Move {
@@ -148,8 +142,6 @@ fn Move.with_bit(self, _from: Bit, to: BitOfByte) -> Move {
   claim result.is_valid() by { widening(@mask, @turn, to) }
   claim every bit: Bit, k: BitOfByte {
     result.carries(bit, k) == (@carries(bit, k) or (bit == _from and k == to))
-  } by {
-    widening(@mask, @turn, to)
   }
 
   Move { ..self, mask: @mask | (0x0101_0101 << to) }
@@ -172,7 +164,6 @@ fn add_recipe<n>(
   for at, move in moves { padded[at] = move }
   proof padding(moves, padded, _pairs, target)
   recipes.push(Recipe { target, moves: padded })
-  prove recipes[recipes.size - 1].target == target
 }
 
 inline fn Shuffle.apply(self, from: Rows, edit made: Rows, pairs: ProofOnly<List<Pair>>) {
@@ -201,15 +192,7 @@ inline fn make_rows<n>(
     }
   }
 
-  for done, recipe in recipes {
-    invariant every index: RowIndex {
-      if covers(recipes[..done], index) {
-        is_shuffled(made[index], index, from, _pairs)
-      } else {
-        made[index] == (old made)[index]
-      }
-    }
-
+  for recipe in recipes {
     make_row(recipe.moves, from, edit made[recipe.target])
     proof following(recipe.moves, _pairs, recipe.target, from, made[recipe.target])
   }
@@ -229,7 +212,6 @@ inline fn make_row<n>(moves: [Move; n], from: Rows, edit row: Row) {
     turns = [turn; quad_count]
     spec before = quads
     for at in 0..quad_count {
-      invariant every each in at..quad_count { quads[each] == before[each] }
       invariant every lane in 0..4 * at {
         byte_in(quads[lane / 4], lane)
           == byte_in(before[lane / 4], lane) | moves[nth].taken(from[source][lane])
@@ -239,8 +221,6 @@ inline fn make_row<n>(moves: [Move; n], from: Rows, edit row: Row) {
       proof rotating_a_quad(moves[nth], quads[at], quad)
       quads[at] |= quad.rotate_left(Int(turns[at])) & mask
     }
-
-    prove moves[..nth + 1][..nth] == moves[..nth]
   }
 
   for at in 0..quad_count {
@@ -332,22 +312,7 @@ inline fn next_rows<n>(
     }
   }
 
-  for done, recipe in recipes {
-    invariant every index: RowIndex {
-      if covers(recipes[..done], index) {
-        is_shuffled(made[index], index, games, _pairs)
-          and is_difference(
-            difference[index],
-            (old difference)[index],
-            previous[index],
-            made[index],
-            playing,
-          )
-      } else {
-        made[index] == (old made)[index] and difference[index] == (old difference)[index]
-      }
-    }
-
+  for recipe in recipes {
     var row = rows.zeros
     make_row(recipe.moves, games, edit row)
     proof following(recipe.moves, _pairs, recipe.target, games, row)

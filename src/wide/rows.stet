@@ -56,22 +56,11 @@ pub spec fn state_in(all: Rows, lane: Lane) -> State {
 pub proof fn bytes_decide(all: Rows, lane: Lane, game: State) {
   require every index: RowIndex { all[index][lane] == byte_of(game.words, index) }
   claim state_in(all, lane) == game
-
-  unfold state_in(all, lane)
-  prove every word in 0..state.word_count { word_in(all, lane, 8 * word) == game.words[word] } by {
-    prove every k in 0..8 {
-      all[8 * word + k][lane] == u8.wrap(game.words[word] >> (8 * k))
-    }
-
-    is_made_of_bytes(all, lane, 8 * word, game.words[word])
-  }
 }
 
 pub proof fn same_bytes(a: Rows, b: Rows, lane: Lane) {
   require every index: RowIndex { a[index][lane] == b[index][lane] }
   claim state_in(a, lane) == state_in(b, lane)
-
-  bytes_decide(a, lane, state_in(b, lane))
 }
 
 pub proof fn is_made_of_bytes(all: Rows, lane: Lane, first: Int, word: u64) {
@@ -82,20 +71,11 @@ pub proof fn is_made_of_bytes(all: Rows, lane: Lane, first: Int, word: u64) {
 
 pub proof fn bits_of_bytes(words: Words, bit: Bit) {
   claim has_bit(byte_of(words, bit / 8), bit % 8) == state.is_set(words, bit)
-
-  bits_of_byte(words[bit / 64], bit / 8 % 8, bit % 8)
-}
-
-proof fn bits_of_byte(word: u64, byte: Int, k: Int) {
-  require 0 <= byte < 8, 0 <= k < 8
-  claim has_bit(u8.wrap(word >> (8 * byte)), k) == has_bit(word, 8 * byte + k) by bits
 }
 
 pub proof fn bits_in_lane(all: Rows, lane: Lane) {
   claim every bit: Bit {
     state_in(all, lane).has(bit) == has_bit(all[bit / 8][lane], bit % 8)
-  } by {
-    bits_of_bytes(state_in(all, lane).words, bit)
   }
 }
 
@@ -131,8 +111,6 @@ pub inline fn set_lanes(row: Row) -> u64 {
 
   var found: u64 = 0
   for lane in 0..lane_count {
-    invariant (found == 0) == every done in 0..lane { row[done] == 0 }
-
     found |= if row[lane] != 0 { u64(1) << lane } else { 0 }
   }
 
@@ -185,9 +163,7 @@ pub spec fn has_bytes(quads: Quads, row: Row, count: Int) -> Bool {
 }
 
 pub inline fn quad_of(row: Row, at: QuadIndex) -> u32 {
-  claim every lane in 4 * at..4 * at + 4 { byte_in(result, lane) == row[lane] } by {
-    cases lane % 4
-  }
+  claim every lane in 4 * at..4 * at + 4 { byte_in(result, lane) == row[lane] }
 
   row.load_le32(4 * at)
 }
@@ -195,8 +171,6 @@ pub inline fn quad_of(row: Row, at: QuadIndex) -> u32 {
 pub inline fn set_quad(edit row: Row, at: QuadIndex, quad: u32) {
   claim every lane: Lane {
     row[lane] == if lane / 4 == at { byte_in(quad, lane) } else { (old row)[lane] }
-  } by {
-    cases lane % 4
   }
 
   row.store_le32(4 * at, quad)

@@ -65,9 +65,10 @@ pub fn tally_clean_matches(packer: Packer, lineup: Bots, frame_count: Size) -> L
   spec given = Given { layout: packer.layout, casts: lineup.casts, frame_count, longest }
   var bench = Box.of(Bench(packer, Int(longest) + 1, proof_only(given)))
   for tick in 0..frame_count + longest {
-    invariant bots.casts == lineup.casts and bots.frames_made == min(tick, frame_count)
+    // Every frame that's older than the longest delay has been settled and compared.
     invariant bench.given == given and bench.is_set_up(packer)
     invariant bench.has_played(tick, max(tick - longest, 0))
+    invariant bots.casts == lineup.casts and bots.frames_made == min(tick, frame_count)
     invariant bench.has_frames(max(tick - longest, 0), min(tick, frame_count))
 
     if tick < frame_count { bench.take_frame(edit bots, tick) }
@@ -93,15 +94,7 @@ fn longest_delay(bots: Bots) -> u8 {
   claim have_no_delay_over(bots.casts, result)
 
   var longest: u8 = 0
-  for lane in 0..lane_count {
-    invariant every done in 0..lane {
-      every player: Player {
-        script.lag_of(bots.casts[done].script(player).link) <= longest
-      }
-    }
-
-    longest = max(longest, bots.longest_delay(lane))
-  }
+  for lane in 0..lane_count { longest = max(longest, bots.longest_delay(lane)) }
 
   longest
 }
@@ -179,11 +172,6 @@ inline fn Bench.take_frame(edit self, edit bots: Bots, tick: Size) {
   claim @has_frames(oldest, tick + 1)
 
   bots.next(edit @recent[tick % @recent.size])
-  prove every frame in oldest..tick {
-    @recent[frame % @recent.size] == (old @recent)[frame % @recent.size]
-  } by {
-    rows.slots_differ(frame, tick, @recent.size)
-  }
 
   prove every lane: Lane {
     @recent[tick % @recent.size].has(lane, @given.track(lane).frames[tick])
@@ -243,9 +231,7 @@ simd fn Bench.play_tick(edit self, packer: Packer, tick: Size, oldest: Size, fra
     } by {
       spec track = @given.track(lane)
       prove track.is_saved(old @live, old @history, oldest, saved_count, tick)
-      prove state_in(@live, lane) == track.at(first_to_play(track.frames, tick), tick + 1) by {
-        unfold track.is_saved(old @live, old @history, oldest, saved_count, tick)
-      }
+      prove state_in(@live, lane) == track.at(first_to_play(track.frames, tick), tick + 1)
 
       restoring(track, old @live, old @history, @live, @history, @unsaved, oldest, tick)
     }
@@ -268,10 +254,6 @@ inline fn find_reach(recent: [Frames], tick: Size, oldest: Size, saved_count: Si
 
   var reach = rows.zeros
   for frame in reverse oldest..saved_count {
-    invariant every lane: Lane {
-      is_oldest_arrival(recent, lane, tick, frame, saved_count, reach[lane])
-    }
-
     note_arrivals(edit reach, recent[frame % recent.size], u8(tick - frame))
   }
 
@@ -285,11 +267,6 @@ inline fn note_arrivals(edit reach: Row, frames: Frames, age: u8) {
 
   delays = frames.delays
   for lane in 0..lane_count {
-    invariant every each: Lane {
-      reach[each]
-        == if each < lane and has_delay(frames, each, age) { age } else { (old reach)[each] }
-    }
-
     arrives = (delays[0][lane] == age)
       | (delays[1][lane] == age)
       | (delays[2][lane] == age)
@@ -342,10 +319,7 @@ inline fn Bench.replay(
 
   var guesses: InputRows = [rows.zeros; player_count]
   for frame in oldest..end {
-    invariant self == Bench { ..old self, live: @live, history: @history, unsaved: @unsaved }
     invariant @is_set_up(packer) and @is_replaying(tick, oldest, frame)
-    invariant (frame == oldest and oldest > 0)
-      or every lane: Lane { @given.track(lane).is_guess(guesses, frame - 1, tick) }
 
     (age, slot) = (u8(tick - frame), frame % @recent.size)
     spec earlier = guesses
@@ -423,12 +397,7 @@ inline fn remember(
   proved require slot < _span, every part in unsaved { part.played_from.size == _span }
   claim every at, part in unsaved { part.follows((old unsaved)[at], live, slot, playing) }
 
-  for at, edit part in unsaved {
-    invariant every each in at..unsaved.size { unsaved[each] == (old unsaved)[each] }
-    invariant every each in 0..at {
-      unsaved[each].follows((old unsaved)[each], live, slot, playing)
-    }
-
+  for edit part in unsaved {
     part.played_from[slot] = blended(playing, live[part.index], part.played_from[slot])
   }
 }
@@ -495,10 +464,7 @@ simd fn Bench.settle(edit self, packer: Packer, frame: Size) {
   prove every lane: Lane {
     found[lane] != 0 or timeline.agree_until(@given.layout, @given.track(lane).frames, frame + 1)
   } by {
-    if found[lane] == 0 {
-      prove @given.track(lane).is_settled(@straight, @oldest, @differences[lane], frame, ticks)
-      comparing(@given, lane, @straight, @oldest, @unsaved, frame)
-    }
+    if found[lane] == 0 { comparing(@given, lane, @straight, @oldest, @unsaved, frame) }
   }
 
   @differences = found
@@ -507,9 +473,6 @@ simd fn Bench.settle(edit self, packer: Packer, frame: Size) {
   prove every lane: Lane { @given.track(lane).has_played(self, ticks, frame + 1) } by {
     spec track = @given.track(lane)
     prove inputs_in(@recent[slot].inputs, lane) == track.frames[frame].inputs
-    prove every index: RowIndex {
-      @oldest[index][lane] == (old @oldest)[index][lane] ^ @history.byte(frame, index, lane)
-    }
 
     settling(track, old self, self, frame, ticks)
   }

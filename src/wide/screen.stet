@@ -108,7 +108,6 @@ proof fn is_unchanged_until_start(
   claim changed_state(frames, start, length, change, at) == timeline.straight_after(frames[..at])
 
   if at > 0 {
-    prove frames[..at][..at - 1] == frames[..at - 1]
     is_unchanged_until_start(frames, start, length, change, at - 1)
   }
 }
@@ -163,7 +162,6 @@ pub simd fn screen(
   for at in starts[0]..frames.size {
     spec safe = safe_frames else starts[0]
 
-    invariant 0 <= ended <= begun <= starts.size
     invariant every lane, start in starts {
       (lane < begun) == (start < at)
         and (lane < ended) == (change is :keep(_) and start + length < at)
@@ -304,20 +302,8 @@ inline fn bits_in(games: Rows, bits: [(RowIndex, u8)]) -> Row {
   }
 
   var found = rows.zeros
-  for done, (index, byte) in bits {
-    invariant every lane: Lane {
-      found[lane] != 0 or every pair in bits[..done] { games[pair.0][lane] & pair.1 == 0 }
-    }
-
-    spec before = found
-    for lane in 0..lane_count {
-      invariant every each: Lane {
-        found[each]
-          == if each < lane { before[each] | (games[index][each] & byte) } else { before[each] }
-      }
-
-      found[lane] |= games[index][lane] & byte
-    }
+  for (index, byte) in bits {
+    for lane in 0..lane_count { found[lane] |= games[index][lane] & byte }
   }
 
   found
@@ -326,20 +312,4 @@ inline fn bits_in(games: Rows, bits: [(RowIndex, u8)]) -> Row {
 proof fn has_none_of(games: Rows, lane: Lane, bits: State) {
   require every index: RowIndex { games[index][lane] & byte_of(bits.words, index) == 0 }
   claim not rows.state_in(games, lane).meets(bits)
-
-  spec words = rows.state_in(games, lane).words
-  prove every word in 0..state.word_count { words[word] & bits.words[word] == 0 } by {
-    prove every k in 0..8 {
-      u8.wrap(words[word] >> (8 * k)) & u8.wrap(bits.words[word] >> (8 * k)) == 0
-    } by {
-      prove games[8 * word + k][lane] & byte_of(bits.words, 8 * word + k) == 0
-    }
-
-    bytes_are_apart(words[word], bits.words[word])
-  }
-}
-
-proof fn bytes_are_apart(a: u64, b: u64) {
-  require every k in 0..8 { u8.wrap(a >> (8 * k)) & u8.wrap(b >> (8 * k)) == 0 }
-  claim a & b == 0 by bits
 }

@@ -118,14 +118,6 @@ spec fn Bot.leads_to(self, next: Bot, lane: Lane, input: u8, delay: u8, doubt: u
 proof fn folding(low: u32, high: u32) {
   spec sum = (low & 0xffe0) + (low >> 16) + (high & 0xffff) + (high >> 16)
   claim (3 * sum) % 5 == ((4_294_967_296 * Int(high) + low) / 32) % 5
-
-  prove low & 0xffe0 == 32 * ((low >> 5) & 0x7ff)
-    and low >> 5 == 2048 * (low >> 16) + ((low >> 5) & 0x7ff) by bits
-  spec rest = -19 * Int((low >> 5) & 0x7ff)
-    + 409 * Int(low >> 16)
-    + 26_843_545 * Int(high & 0xffff)
-    + 1_759_218_604_441 * Int(high >> 16)
-  prove (4_294_967_296 * Int(high) + low) / 32 == 3 * sum + 5 * rest
 }
 
 proof fn taking_fifths(sum: u32) {
@@ -138,15 +130,6 @@ proof fn taking_fifths(sum: u32) {
   cases left
 }
 
-proof fn digesting(low: u32, eighths: u32, drawn: u32, doubt: u32) {
-  require eighths < 8, drawn < 256, doubt < 2
-
-  spec word = (low & 31) | (eighths <<% 5) | (drawn <<% 8) | (doubt <<% 16)
-  claim u8.wrap(word) == (low & 31) + 32 * eighths
-    and u8.wrap(word >> 8) == drawn
-    and u8.wrap(word >> 16) == doubt by bits
-}
-
 proof fn pressing(roll: u64, walk: u8, previous: Input) {
   require walk < 8, decoded(walk).walk == previous.walk
 
@@ -156,12 +139,7 @@ proof fn pressing(roll: u64, walk: u8, previous: Input) {
   claim decoded(input_for(short_roll_of(roll), next)) == expected
 
   spec (short, fifths) = (short_roll_of(roll), (roll >> 5) % 5)
-  unfold short_roll_of(roll)
   prove short & 31 == roll & 31 and short >> 5 == eighths_of(fifths)
-  prove (short & 3 == 0) == (roll & 3 == 0) and (short & 0b1_1100 == 0) == ((roll >> 2) & 7 == 0)
-  prove next < 8 and decoded(next).walk == expected.walk by { cases fifths }
-  spec pressed = decoded(input_for(short, next))
-  prove pressed.walk == expected.walk and pressed.dash == expected.dash
 }
 
 proof fn delaying(link: Link, number: u64) {
@@ -170,9 +148,6 @@ proof fn delaying(link: Link, number: u64) {
   claim delay_for(u8.wrap(product >> 32), u8(lag_of(link)), jitter)
     == script.delay_from(link, number)
   claim if u32.wrap(product) != 0 { script.is_kept(link, number) }
-
-  unfold high_product(number, u32(choices_of(link)))
-  prove product >> 32 == random.scale_to_range(choices_of(link), number)
 }
 
 proof fn playing_on(
@@ -204,10 +179,7 @@ proof fn playing_on(
       and delays[lane] == part.delay_at(frame)
   } by {
     spec part = casts[lane].script(player)
-    prove before.is_at(lane, part, frame, old_doubts[lane])
     pressing(peeked(part.seed_at(frame)), before.walk[lane], part.input_at(frame - 1))
     delaying(part.link, part.draw_at(frame))
   }
-
-  unfold after.plays(casts, player, frame + 1, doubts)
 }

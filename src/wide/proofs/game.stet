@@ -59,18 +59,6 @@ spec fn board_in(games: Rows, lane: Lane, player: Player) -> Board {
 
 proof fn holds_the_world(games: Rows, lane: Lane) {
   claim world_in(games, lane) == board.world_of(state_in(games, lane))
-
-  spec game = state_in(games, lane)
-  unfold state_in(games, lane)
-  spec word = word_in(games, lane, 8)
-  prove game.words[0] == word_in(games, lane, 0) and game.words[1] == word
-  prove game.value(:world(:dust)) == game.words[0]
-  prove game.value(:world(:rng)) == word & 0xffff_ffff
-  prove game.value(:world(:clock)) == (word >> 32) & 0xffff
-  prove game.value(:world(:wind)) == (word >> 48) & 3
-  prove game.value(:world(:calm)) == (word >> 50) & 127
-  prove game.value(:world(:coin_square)) == (word >> 57) & 63
-  prove game.value(:world(:has_coin)) == word >> 63
 }
 
 spec fn sweeper_at(word: u64) -> Sweeper {
@@ -91,11 +79,8 @@ proof fn holds_a_sweeper(games: Rows, lane: Lane, player: Player) {
 
   spec game = state_in(games, lane)
   spec word = game.words[2 + player / 2] >> (32 * (player % 2))
-  prove board.sweeper_of(game, player) == sweeper_at(word) by { cases player }
-  prove sweeper_in(games, lane, player) == sweeper_at(word) by {
-    unfold state_in(games, lane)
-    cases player
-  }
+  prove board.sweeper_of(game, player) == sweeper_at(word)
+  prove sweeper_in(games, lane, player) == sweeper_at(word) by { unfold state_in(games, lane) }
 }
 
 proof fn holds_a_board(games: Rows, lane: Lane) {
@@ -234,15 +219,8 @@ proof fn one_square_further(pan: Pan, start: Sweeper, steps: Int) {
       } else {
         before
       } by {
-    unfold overfilled(pan, start, steps)
-    unfold overfilled(pan, start, steps - 1)
-    prove every k in 1..=steps {
-      0 <= start.ahead(k) < 64 and (k == steps or start.ahead(k) != square)
-    }
-
     spec earlier = square_bit(start.ahead(1), steps >= 2) | square_bit(start.ahead(2), steps >= 3)
     clearing_another(pan.dust, start.ahead(1), steps >= 2, start.ahead(2), steps >= 3, square)
-    cases steps
   }
 }
 
@@ -269,13 +247,10 @@ proof fn filling_the_pan(pan: Pan, start: Sweeper, steps: Int) {
     steps > 0 and swept == pan.swept_along(start, steps - 1) and swept.load == plain.pan_size
   }
 
-  if steps == 0 {
-    unfold overfilled(pan, start, 0)
-  } else {
+  if steps > 0 {
     filling_the_pan(pan, start, steps - 1)
     one_square_further(pan, start, steps)
     prove swept == pan.swept_along(start, steps - 1).swept(start.ahead(steps))
-    unfold pan.swept_along(start, steps - 1).swept(start.ahead(steps))
   }
 }
 
@@ -362,13 +337,8 @@ proof fn tracing_a_path(dust: u64, place: u8, steps: u8, course: u8, line: u8) {
   prove every step in 1..4 {
     step_bit(place, u8(step), steps) == square_bit(start.ahead(step), steps >= step)
   } by {
-    if step <= steps {
-      striding(place, u8(step))
-      prove square_after(place, u8(step)) == start.ahead(step)
-    }
+    if step <= steps { striding(place, u8(step)) }
   }
-
-  unfold overfilled(Pan { dust, load: 0 }, start, steps)
 }
 
 spec fn Moves.overfilled(self, games: Rows, lane: Lane, player: Player, steps: Int) -> Pan {
@@ -398,10 +368,8 @@ proof fn tracing_in_a_lane(games: Rows, moves: Moves, lane: Lane, player: Player
   prove placed(place).x == start.x
     and placed(place).y == start.y
     and placed(place).facing == start.facing
-  prove is_sideways == (start.facing is 1 | 3)
   prove is_sideways == (place & sideways_bit != 0)
   tracing_a_path(dust, place, steps, moves.course[lane], line)
-  unfold overfilled(Pan { dust, load: 0 }, placed(place), steps)
   unfold overfilled(board_in(games, lane, player).pan(), start, steps)
 }
 
@@ -423,8 +391,6 @@ proof fn a_full_pan_stays_so(games: Rows, moves: Moves, lane: Lane, player: Play
   claim if games[pan_row(player)][lane] & load_bits == plain.pan_size {
     moves.can_stop_at(0, games, lane, player)
   }
-
-  unfold board_in(games, lane, player)
 }
 
 proof fn passing_on(before: Rows, after: Rows, lane: Lane, player: Player, code: u8, playing: u8) {
@@ -436,10 +402,6 @@ proof fn passing_on(before: Rows, after: Rows, lane: Lane, player: Player, code:
     == if playing == 0 { was.passed_on(player) } else { was.after_turn(player, decoded(code)) }
 
   board.standing_still(was, false, plain.bins[player])
-  prove board_in(after, lane, (player + 1) % player_count)
-      == board_in(after, lane, player).passed_on(player) by {
-    cases player
-  }
 }
 
 proof fn agrees_with_plain(
@@ -462,6 +424,5 @@ proof fn agrees_with_plain(
   claim state_in(after, lane) == expected
 
   holds_a_board(before, lane)
-  holds_a_board(after, lane)
   board.boards_decide(state_in(after, lane), expected, 0)
 }

@@ -97,11 +97,6 @@ proof fn padding(moves: [Move], padded: [Move], pairs: [Pair], target: RowIndex)
   require make(moves, pairs, target), moves.is_prefix_of(padded)
   require every at in moves.size..padded.size { padded[at].mask == 0 }
   claim make(padded, pairs, target)
-
-  zero_has_no_bits()
-  unfold make(moves, pairs, target)
-  prove every bit: Bit, k: BitOfByte { carry(padded, bit, k) == carry(moves, bit, k) }
-  unfold make(padded, pairs, target)
 }
 
 proof fn rotating_a_quad(move: Move, so_far: u32, quad: u32) {
@@ -128,18 +123,9 @@ proof fn rotating_by_bits(mask: u32, turn: Turn, so_far: u32, quad: u32, k: u8) 
 
   spec (window, turned) = (u32(0xff).rotate_left(Int(turn)), quad.rotate_left(Int(turn)))
   spec alone = u32(u8.wrap(quad >> (8 * k))).rotate_left(Int(turn))
-  staying_in_the_lane(quad, turn, k)
-  prove u8.wrap(mask >> (8 * k)) == u8.wrap(mask) by { cases k }
+  prove u8.wrap(mask >> (8 * k)) == u8.wrap(mask)
   combining(so_far, turned, mask, k)
   masking(u8.wrap(turned >> (8 * k)), alone, window, mask)
-}
-
-proof fn staying_in_the_lane(quad: u32, turn: Turn, k: u8) {
-  require k < 4
-  claim u8.wrap(quad.rotate_left(Int(turn)) >> (8 * k)) & u8.wrap(u32(0xff).rotate_left(Int(turn)))
-      == u8.wrap(u32(u8.wrap(quad >> (8 * k))).rotate_left(Int(turn))) by {
-    cases k, turn
-  }
 }
 
 proof fn combining(a: u32, b: u32, c: u32, k: u8) {
@@ -170,20 +156,12 @@ proof fn gathering(moves: [Move], from: Rows, lane: Lane, k: BitOfByte) {
     spec earlier = moves[..moves.size - 1]
     gathering(earlier, from, lane, k)
     taking(last, gathered(earlier, from, lane), from[last.source][lane], k)
-    prove every bit: Bit {
-      carry(moves, bit, k) == (carry(earlier, bit, k) or last.carries(bit, k))
-    }
 
     spec at = (k + 32 - last.turn) % 32
-    prove every bit: Bit {
-      last.carries(bit, k) == (has_bit(last.mask, k) and at < 8 and bit == 8 * last.source + at)
-    }
 
     prove if at < 8 {
       lane_has(from, lane, 8 * last.source + at) == has_bit(from[last.source][lane], at)
     }
-  } else {
-    zero_has_no_bits()
   }
 }
 
@@ -191,7 +169,6 @@ proof fn following(moves: [Move], pairs: [Pair], target: RowIndex, from: Rows, r
   require make(moves, pairs, target), every lane: Lane { row[lane] == gathered(moves, from, lane) }
   claim is_shuffled(row, target, from, pairs)
 
-  unfold make(moves, pairs, target)
   prove every lane: Lane, k: BitOfByte {
     has_bit(row[lane], k) == any bit: Bit {
       pairs.has((bit, 8 * target + k)) and lane_has(from, lane, bit)
@@ -251,7 +228,6 @@ proof fn unpacking_a_lane(
   }
 
   shuffling_a_lane(reversed(places), snapshots, loaded, lane)
-  layout.unpacking(game)
 }
 
 proof fn blending(mask: u8, picked: u8, other: u8, k: BitOfByte) {
@@ -282,9 +258,7 @@ proof fn loading_a_lane(
   rows.bits_in_lane(loaded, lane)
   rows.bits_in_lane(before, lane)
   rows.bits_in_lane(after, lane)
-  layout.unpacking(game)
   prove every bit: Bit { state_in(after, lane).has(bit) == expected.has(bit) } by {
-    rows.bits_of_bytes(layout.left_out, bit)
     blending(
       byte_of(layout.left_out, bit / 8),
       loaded[bit / 8][lane],

@@ -223,19 +223,6 @@ spec fn Unsaved.matches(self, straight: Rows, slot: Int, lane: Lane) -> Bool {
   0 <= slot < @played_from.size and (@played_from[slot][lane] ^ straight[@index][lane]) & @bits == 0
 }
 
-proof fn nothing_comes_later(given: Given, lane: Lane) {
-  require given.is_valid()
-
-  spec frames = given.track(lane).frames
-  claim every frame in frames {
-    every player: Player { frame.delays[player] <= given.longest }
-  }
-
-  prove every player: Player {
-    given.casts[lane].script(player).is_played_in(frames, player)
-  }
-}
-
 proof fn reaching(given: Given, recent: [Frames], lane: Lane, tick: Size, oldest: Size, reach: u8) {
   spec (track, end) = (given.track(lane), min(tick, given.frame_count))
 
@@ -246,15 +233,8 @@ proof fn reaching(given: Given, recent: [Frames], lane: Lane, tick: Size, oldest
 
   claim track.is_reach(reach, tick)
 
-  nothing_comes_later(given, lane)
-  prove every frame in 0..oldest { not timeline.arrives(track.frames, frame, tick) }
   prove every frame in oldest..end {
     timeline.arrives(track.frames, frame, tick) == arrives_in(recent, lane, frame, tick)
-  } by {
-    prove recent[frame % recent.size].has(lane, track.frames[frame])
-    prove every player: Player {
-      recent[frame % recent.size].delays[player][lane] == track.frames[frame].delays[player]
-    }
   }
 }
 
@@ -311,15 +291,11 @@ proof fn rewinding(
 
   claim state_in(after.newest, track.lane) == track.snapshot(own_first, tick)
 
-  unfold track.is_saved(live, before, oldest, end, tick)
   prove every index: RowIndex {
     after.newest[index][track.lane] == track.byte(own_first, tick, index)
   } by {
-    prove before.newest[index][track.lane] == track.byte(end, tick, index)
     telescoping(track, before, own_first, end, tick, index)
   }
-
-  rows.bytes_decide(after.newest, track.lane, track.snapshot(own_first, tick))
 }
 
 proof fn restoring(
@@ -349,8 +325,6 @@ proof fn restoring(
 
   claim track.is_replaying(live, after, unsaved, tick, oldest, oldest)
 
-  unfold track.is_saved(old_live, before, oldest, end, tick)
-  unfold track.is_remembered(unsaved, oldest, end, tick)
   prove every frame in 0..=first {
     track.snapshot(frame, tick + 1) == track.snapshot(frame, tick)
       and (frame == first or track.at(frame, tick + 1) == track.at(frame, tick))
@@ -358,13 +332,7 @@ proof fn restoring(
     keeping(track, frame, tick)
   }
 
-  prove track.is_saved(live, after, oldest, first, tick + 1) by {
-    unfold track.is_saved(live, after, oldest, first, tick + 1)
-  }
-
-  prove track.is_remembered(unsaved, oldest, first, tick + 1) by {
-    unfold track.is_remembered(unsaved, oldest, first, tick + 1)
-  }
+  prove track.is_saved(live, after, oldest, first, tick + 1)
 }
 
 proof fn staying_settled(
@@ -380,8 +348,6 @@ proof fn staying_settled(
   claim track.is_settled(straight, snapshots, difference, oldest, tick + 1)
 
   keeping(track, oldest, tick)
-  unfold track.is_settled(straight, snapshots, difference, oldest, tick)
-  unfold track.is_settled(straight, snapshots, difference, oldest, tick + 1)
 }
 
 proof fn guessing(
@@ -407,8 +373,6 @@ proof fn guessing(
   }
 
   claim track.is_guess(after, frame, tick)
-
-  nothing_comes_later(given, lane)
 }
 
 proof fn covering(before: [Unsaved], after: [Unsaved], layout: Layout, span: Int) {
@@ -468,19 +432,7 @@ proof fn saving(
   prove every index: RowIndex {
     after.byte(frame, index, lane)
       == track.byte(frame, tick + 1, index) ^ track.byte(frame + 1, tick + 1, index)
-  } by {
-    prove before.newest[index][lane] == track.byte(max(frame, first), tick + 1, index)
-    prove after.newest[index][lane] == track.byte(end, tick + 1, index)
-    if playing == 0 {
-      prove before.byte(frame, index, lane)
-        == track.byte(frame, tick + 1, index) ^ track.byte(frame + 1, tick + 1, index)
-      prove after.byte(frame, index, lane) == before.byte(frame, index, lane)
-    } else {
-      prove after.byte(frame, index, lane) == before.newest[index][lane] ^ after.newest[index][lane]
-    }
   }
-
-  unfold track.is_saved(live, after, oldest, end, tick + 1)
 }
 
 proof fn remembering(
@@ -507,11 +459,6 @@ proof fn remembering(
   spec end = max(frame + 1, first)
   claim track.is_remembered(after, oldest, end, tick + 1)
 
-  prove state_in(live, lane) == track.at(max(frame, first), tick + 1) by {
-    unfold track.is_saved(live, history, oldest, max(frame, first), tick + 1)
-  }
-
-  unfold track.is_remembered(before, oldest, max(frame, first), tick + 1)
   prove every at, part in after {
     every each in oldest..end {
       part.byte(each, lane) == byte_of(track.at(each, tick + 1).words, part.index)
@@ -519,15 +466,7 @@ proof fn remembering(
   } by {
     prove part.follows(before[at], live, frame % track.span, playing)
     if each != frame { rows.slots_differ(each, frame, track.span) }
-    prove part.byte(each, lane)
-      == if each == frame and frame >= first {
-        live[part.index][lane]
-      } else {
-        before[at].byte(each, lane)
-      }
   }
-
-  unfold track.is_remembered(after, oldest, end, tick + 1)
 }
 
 proof fn masked_bits_agree(a: u8, b: u8, saved: u8, k: Int) {
@@ -561,7 +500,6 @@ proof fn comparing(
   claim timeline.agree_until(given.layout, track.frames, frame + 1)
 
   unfold track.is_settled(straight, snapshots, 0, frame, ticks)
-  unfold track.is_remembered(unsaved, frame, min(ticks, given.frame_count), ticks)
   spec (rewound, expected) = (track.at(frame, ticks), state_in(straight, lane))
   given.layout.snapshots_show_saved_bits(rewound, expected)
   prove every index: RowIndex {
@@ -573,7 +511,6 @@ proof fn comparing(
 
   prove every bit: Bit { rewound.has(bit) == expected.has(bit) } by {
     rows.bits_of_bytes(rewound.words, bit)
-    rows.bits_of_bytes(expected.words, bit)
     rows.bits_of_bytes(given.layout.saved, bit)
     masked_bits_agree(
       byte_of(rewound.words, bit / 8),
@@ -584,7 +521,6 @@ proof fn comparing(
   }
 
   state.bits_decide(rewound, expected)
-  nothing_comes_later(given, lane)
   timeline.stays_settled(given.layout, track.frames, frame, ticks, given.frame_count + max_delay)
 }
 
@@ -607,8 +543,6 @@ proof fn settling(track: Track, before: Bench, after: Bench, frame: Size, ticks:
 
   claim track.has_played(after, ticks, frame + 1)
 
-  unfold track.is_saved(before.live, before.history, frame, end, ticks)
-  unfold track.is_settled(before.straight, before.oldest, before.differences[lane], frame, ticks)
   prove every index: RowIndex {
     after.oldest[index][lane] == track.byte(frame + 1, ticks, index)
   } by {
@@ -616,10 +550,6 @@ proof fn settling(track: Track, before: Bench, after: Bench, frame: Size, ticks:
   }
 
   rows.bytes_decide(after.oldest, lane, track.snapshot(frame + 1, ticks))
-  prove track.frames[..frame + 1][..frame] == track.frames[..frame]
-  prove track.is_saved(after.live, after.history, frame + 1, end, ticks)
-  prove track.is_remembered(after.unsaved, frame + 1, end, ticks)
-  prove track.is_settled(after.straight, after.oldest, after.differences[lane], frame + 1, ticks)
 }
 
 proof fn ending(bench: Bench, lane: Lane) {
@@ -632,7 +562,5 @@ proof fn ending(bench: Bench, lane: Lane) {
   claim timeline.is_clean(given.layout, track.frames)
 
   unfold track.is_saved(bench.live, bench.history, count, count, ticks)
-  unfold track.is_settled(bench.straight, bench.oldest, bench.differences[lane], count, ticks)
-  nothing_comes_later(given, lane)
   timeline.stays_settled(given.layout, track.frames, count, ticks, count + max_delay)
 }

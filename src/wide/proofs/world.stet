@@ -28,19 +28,6 @@ spec fn are_transposed(rolls: (u32, u32, u32, u32), a: u32, b: u32, c: u32, d: u
     and rolls.3 == roll_from(a, b, c, d, 3)
 }
 
-proof fn rolling(before: Rows, after: Rows, lane: Lane, playing: u8) {
-  require every index: RowIndex {
-    rng_row <= index < rng_row + 4 or after[index] == before[index]
-  }
-
-  require rng_in(after, lane)
-    == if playing == 0 { rng_in(before, lane) } else { plain.next_roll(rng_in(before, lane)) }
-  claim board_in(after, lane, 0) == board_in(before, lane, 0).rolled(playing != 0)
-
-  unfold board_in(before, lane, 0)
-  unfold board_in(after, lane, 0)
-}
-
 // A calm that runs out is left at 63, until the gust replaces it.
 spec fn has_ticked(before: Board, after: Board, playing: u8, drops: u8, gusts: u8) -> Bool {
   if playing == 0 { return after == before and drops == 0 and gusts == 0 }
@@ -72,10 +59,7 @@ proof fn dropping_dust(before: Rows, after: Rows, lane: Lane, is_due: Bool) {
 
   spec dust = word_in(before, lane, 0) | if is_due { u64(1) << (roll >> 2) } else { 0 }
   prove rng_in(before, lane) >> 26 == roll >> 2
-  prove every y in 0..plain.side { after[y][lane] == u8.wrap(dust >> (8 * y)) } by { cases y }
-  rows.is_made_of_bytes(after, lane, 0, dust)
-  unfold board_in(before, lane, 0)
-  unfold board_in(after, lane, 0)
+  prove every y in 0..plain.side { after[y][lane] == u8.wrap(dust >> (8 * y)) }
 }
 
 spec fn blown_row(games: Rows, lane: Lane, y: Int, is_due: Bool) -> u8 {
@@ -99,9 +83,5 @@ proof fn blowing_dust(before: Rows, after: Rows, lane: Lane, is_due: Bool) {
 
   prove every y in 0..plain.side {
     blown_row(before, lane, y, is_due) == u8.wrap(dust >> (8 * y))
-  } by {
-    cases y
   }
-
-  rows.is_made_of_bytes(after, lane, 0, dust)
 }

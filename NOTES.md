@@ -7,6 +7,10 @@
 - **What does a rewind do with bits that weren't saved?** Here a field that's left out keeps the
   value that it had just before the rewind, and a field that's saved too narrowly loses its high
   bits. Those are what the two mistakes do in a real game's loader.
+- **Should an empty match be refused?** Here it replays as "No desync in 0 frames", with exit code 0,
+  so a script would take a reproduction that had been emptied for a mended layout.
+- **Should `--out` be written when the report can't be?** Here a hunt stops with exit code 3 as soon
+  as its output is lost, as after `| head -1`, and any older file at `--out` stays as it was.
 
 ## Rules that must always hold
 1. The frame that I'm told about is the first at which the two runs differ.

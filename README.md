@@ -90,8 +90,8 @@ For a replay and for a hunt of any size, with any layout, inputs and delays:
 - Every late input forces a rewind, to the earliest frame that has one arriving. A rewind clears the
   high bits of a narrow field, and doesn't touch a field that's left out.
 - A shortened reproduction still fails, in the field that was reported, and is no longer than the
-  match that it came from. However small `--shrink-work` is, its length is at most the frame at which
-  that match went wrong, plus the match's longest delay.
+  match that it came from. However small `--shrink-work` is, its length is at most the frame at
+  which that match went wrong, plus the match's longest delay.
 - Those are the answers that the reports are given, for the text that was read and the seed, sizes
   and delay that were asked for. A hunt or a replay exits with 1 just for a desync, unless a file or
   the output fails. A hunt and its shrinking use no clock, file or outside random numbers.
@@ -110,10 +110,12 @@ with where the numbers really got to. A match whose leap missed is checked again
   as the one that was proved to fail is tested.
 - That the game follows the rules above, and that the bots' matches are varied. The proofs only show
   that both copies of each agree.
-- That `desync layout` prints the full layout.
-- The counts of rewinds and frames in a hunt's report. The plain check's are proved.
+- That `desync layout` prints the full layout, and how a file is split into lines.
+- The exit codes for a bad option, a bad file and lost output.
+- The counts of rewinds and frames in the reports. One plain run's are proved, but not how they're
+  added up or passed on.
 - That the lanes do clear a clean match, and that their leaps land. A slip there would slow a hunt
   down, and not change its answer.
 - That a hunt finds each field when it's left out or one bit short, and prints the same each time.
-- How short a reproduction gets, and that the shrinker keeps the same edits as a plain one. The
-  search removes what it can, and may miss a shorter match.
+- How much shorter a reproduction gets, and that the shrinker keeps the same edits as a plain one.
+  The search removes what it can, and may miss a shorter match.

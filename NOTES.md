@@ -1,12 +1,6 @@
 # Notes
 
 ## Open questions
-- **When do two runs differ?** SPEC.md doesn't say whether a wrong bit counts before it has
-  affected play. Here it counts at once, in the frame that a rewind restores. Waiting would name
-  the field that the damage had spread to, and not the one that was saved wrongly.
-- **What does a rewind do with bits that weren't saved?** Here a field that's left out keeps the
-  value that it had just before the rewind, and a field that's saved too narrowly loses its high
-  bits. Those are what the two mistakes do in a real game's loader.
 - **Should an empty match be refused?** Here it replays as "No desync in 0 frames", with exit code 0,
   so a script would take a reproduction that had been emptied for a mended layout.
 - **Should `--out` be written when the report can't be?** Here a hunt stops with exit code 3 as soon
@@ -24,6 +18,8 @@
 ## Other rules
 - A frame's state is the one at its start. In the run with rewinds, it's the one that the frame was
   last played from, so a wrong guess that a later rewind puts right isn't a desync.
+- A wrong bit counts at once, in the frame that a rewind restores, even if it hasn't affected play.
+- In a rewind, a field that's left out keeps its live value, and a narrow one loses its high bits.
 - Every late input forces a rewind, even if it was guessed right. Inputs that arrive together share
   one rewind, to the earliest of their frames.
 - If several fields differ in that first frame, the one that's named is the first in the order that

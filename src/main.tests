@@ -180,3 +180,16 @@ test "a reproduction that can't be saved is reported" with scenarios {
     expect lost.stderr.ends_with("no such file or folder\n")
   })
 }
+
+test "a hunt whose output is closed still replaces an earlier reproduction" with scenarios {
+  with_tool(() => {
+    write_cut_layout("p2.score", 3)
+    expect run_command("hunt cut --matches 1 --frames 600 --out expected").exit_code == 1
+
+    write_file("case", "# an earlier reproduction\n.+1 . . .\n")
+    process = start_command("hunt cut --matches 1 --frames 600 --out case")
+    process.close_output()
+    expect process.wait_for_exit(1m) == 3
+    expect read_file("case") == read_file("expected")
+  })
+}

@@ -134,6 +134,11 @@ fn run_hunt(layout_source: cli.File, options: HuntOptions) -> u8 {
       and refuse_to_overwrite(out: path) returned _
   }
 
+  // Whatever else fails, a desync is never found without a try at saving it to --out.
+  claim after hunt.search(_, _) returned searched {
+    if searched.desync is not none and options.out is some(file) { save(file.path(), _) called }
+  }
+
   claim if succeeds and result == exit_desync and options.out is not none { save returned _ }
 
   claim if succeeds {

@@ -1,4 +1,6 @@
 // These tests run the real main on a simulated machine.
+import system { FakeDisk, FakeEnv, FakeLog }
+import unix { FakeStderr }
 import server/scenarios { CommandResult, read_file, run_command, start_command, write_file }
 
 // Runs a test's commands on a machine that has the full layout in the file "full".
@@ -192,4 +194,55 @@ test "a hunt whose output is closed still replaces an earlier reproduction" with
     expect process.wait_for_exit(1m) == 3
     expect read_file("case") == read_file("expected")
   })
+}
+
+// Standard output that takes `room` bytes, and then fails one write. It would take any later ones.
+shared type LossyOutput { room: Size? = none, reason: system.FsError = :closed, out: List<u8> = [] }
+
+LossyOutput is Stdout {
+  fn write(edit self, _data: [u8]) { panic("a buffered write can't say that it was lost") }
+  fn flush(edit self) -> Stdout.flush { :done }
+
+  fn write_unbuffered(edit self, data: [u8], _more_ms: Int) -> Stdout.write_unbuffered {
+    @out.extend(data)
+    if @room is some(room) and @out.size > room {
+      @out.truncate(room)
+      @room = none
+      return :failed(@reason)
+    }
+
+    :done
+  }
+}
+
+test "wherever a report is lost, --out gets the same reproduction or is said to have failed"
+    with Fs, Disk, FileInfo, FileControl = FakeDisk.new(),
+      Env = FakeEnv { trusts_arguments: true },
+      Stdout = LossyOutput {},
+      Stderr = FakeStderr.new(),
+      Log = FakeLog.new() {
+  Fs.files["cut"] = copy layout_file.template().replace("\nclock", "\n#").bytes
+  Env.arguments = ["hunt", "cut", "--matches", "1", "--frames", "9", "--out", "case"]
+  expect main() == 1
+  (whole_report, reproduction) = (replace(edit Stdout.out, []), io.read("case"))
+
+  // Each line is lost from its first byte, and from its last.
+  room = each(
+    List
+      .filled_by(whole_report.size, at => at)
+      .filter(at => at == 0 or whole_report[at - 1..=at].has('\n'))
+  )
+
+  Stdout.room = room
+  Stdout.reason = each(:closed, :full)
+  Stderr.fails = each(false, true)
+  can_save = each(true, false)
+  io.save("case", "earlier")
+  if not can_save { Fs.free_bytes = 0 }
+
+  expect main() == 3
+  expect Stdout.out == whole_report[..room]
+  expect io.read("case") == if can_save { reproduction[..] } else { "earlier".bytes }
+  expect Log.lines[0].starts_with("desync: output was lost: ")
+  expect Log.lines[1..] == if can_save { [] } else { ["desync: case: the disk is full"] }
 }

@@ -51,6 +51,16 @@ for cut in 'clock 15' 'p1.score 11' 'p2.score 11' 'p3.score 11' 'p4.score 11'; d
   expect_exit 0 "$PROGRAM" replay full case
 done
 
+# However the report is lost, and the errors with it, --out gets the same reproduction.
+sed 's/^p2.score .*/p2.score 3/' full > cut
+expect_exit 1 "$PROGRAM" hunt cut --out expected
+for loss in '| head -1' '| grep -q Desync' '2>&1 | true' '>&-' '>&- 2>&-' '> /dev/full 2>&1'; do
+  case $loss in */dev/full*) [ -c /dev/full ] || continue ;; esac
+  echo '.+1 . . .' > case
+  sh -c "\"\$0\" hunt cut --out case $loss" "$PROGRAM" > out 2> err || true
+  cmp expected case || { echo "--out is wrong after $loss"; exit 1; }
+done
+
 # One try at a match this long takes a sixth of the usual --shrink-work, and it still gets trimmed.
 grep -v -e '^wind ' -e '^p1.x ' full > cut
 expect_exit 1 "$PROGRAM" hunt cut --seed 5 --matches 1 --frames 65535 --max-delay 255 --out case

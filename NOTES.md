@@ -3,8 +3,6 @@
 ## Open questions
 - **Should an empty match be refused?** Here it replays as "No desync in 0 frames", with exit code 0,
   so a script would take a reproduction that had been emptied for a mended layout.
-- **Should `--out` be written when the report can't be?** Here a hunt stops with exit code 3 as soon
-  as its output is lost, as after `| head -1`, and any older file at `--out` stays as it was.
 
 ## Rules that must always hold
 1. The frame that I'm told about is the first at which the two runs differ.
@@ -14,6 +12,8 @@
 4. A layout that saves the whole state at full width never raises an alarm.
 5. I'm never sent to mend a field that my layout saves in full.
 6. The same layout, options and seed always give me the same report.
+7. When a hunt finds a desync, `--out` holds that hunt's reproduction, unless the file itself can't
+   be written.
 
 ## Other rules
 - A frame's state is the one at its start. In the run with rewinds, it's the one that the frame was
@@ -31,3 +31,5 @@
 - The report is on standard output. The speed, which varies, is on standard error. Its counts of
   rewinds and frames include all of a match that went wrong, though play may have stopped sooner.
 - `--out` is written only if there's a desync. It replaces any file but the layout.
+- Once part of a report is lost, no more of it is printed. A hunt with `--out` still shrinks and
+  saves as usual, and exits with 3. If the file fails too, standard error has a line for each.

@@ -34,6 +34,8 @@ Save the reproduction, and replay it as you mend the layout:
     tmp/desync hunt tmp/game.layout --out tmp/case.txt
     tmp/desync replay tmp/game.layout tmp/case.txt
 
+`--out` is written even if the report is lost, as after `| head -1`.
+
 A hunt plays 1,000 matches of 3,600 frames, with inputs up to 8 frames late, and `hunt --help` says
 how to change that. On four cores with AVX-512 it takes about 50 ms, at 60 to 100 million rewinds a
 second, and with AVX2 about four times as long. A clean hunt doesn't show that a narrow field is
@@ -95,6 +97,8 @@ For a replay and for a hunt of any size, with any layout, inputs and delays:
 - Those are the answers that the reports are given, for the text that was read and the seed, sizes
   and delay that were asked for. A hunt or a replay exits with 1 just for a desync, unless a file or
   the output fails. A hunt and its shrinking use no clock, file or outside random numbers.
+- A hunt that finds a desync doesn't exit before it has tried to save its reproduction to any
+  `--out`, whatever happens to the report.
 - The program panics in at most two places, both checked at run time: if a hunt's counts pass 2^63,
   and if the shrinker's running cost goes below 0 or above 2^56.
 
@@ -111,7 +115,8 @@ with where the numbers really got to. A match whose leap missed is checked again
 - That the game follows the rules above, and that the bots' matches are varied. The proofs only show
   that both copies of each agree.
 - That `desync layout` prints the full layout, and how a file is split into lines.
-- The exit codes for a bad option, a bad file and lost output.
+- The exit codes and messages for a bad option, a bad file and lost output.
+- That the save reaches the file, with the same bytes whether or not any output was lost.
 - The counts of rewinds and frames in the reports. One plain run's are proved, but not how they're
   added up or passed on.
 - That the lanes do clear a clean match, and that their leaps land. A slip there would slow a hunt

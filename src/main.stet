@@ -52,6 +52,11 @@ spec fn exit_code_for(desync: Desync?) -> u8 {
 
 data Failure { exit_code: u8, message: Text }
 
+// Says what went wrong, and returns the exit code for it.
+fn complain(failure: Failure) -> u8 {
+  io.report(failure.exit_code, "desync: {system.unquoted_line(failure.message)}")
+}
+
 // Reads a file, and says where any mistake in it is.
 fn read<T: Owned>(file: cli.File, parse: fn(Str) -> T fails Mistake) -> T {
   text = io.read_text(file.path()) catch error {
@@ -84,6 +89,16 @@ fn print(text: Str) {
   io.write_stdout(text) catch error {
     fail Failure { exit_code: exit_output_lost, message: "output was lost: {error}" }
   }
+}
+
+// Returns whether the text was printed. If it wasn't, standard error says why.
+fn try_print(text: Str) -> Bool {
+  print(text) catch failure {
+    _ = complain(failure)
+    return false
+  }
+
+  true
 }
 
 fn save(path: Path, text: Str) {
@@ -139,10 +154,11 @@ fn run_hunt(layout_source: cli.File, options: HuntOptions) -> u8 {
     if searched.desync is not none and options.out is some(file) { save(file.path(), _) called }
   }
 
-  claim if succeeds and result == exit_desync and options.out is not none { save returned _ }
+  claim if succeeds and result != exit_clean and options.out is not none { save returned _ }
 
   claim if succeeds {
-    last hunt.search returned searched and result == exit_code_for(searched.desync)
+    last hunt.search returned searched
+      and result == if print failed _ { exit_output_lost } else { exit_code_for(searched.desync) }
   }
 
   layout = read_layout(layout_source)
@@ -162,12 +178,21 @@ fn run_hunt(layout_source: cli.File, options: HuntOptions) -> u8 {
     return exit_clean
   }
 
-  print(report.failed_hunt(plan, outcome.matches_played, found, layout))
+  // Losing the report mustn't stop the save, or --out would be left with an earlier reproduction.
+  var is_printed = try_print(report.failed_hunt(plan, outcome.matches_played, found, layout))
+  if not is_printed and out is none { return exit_output_lost }
+
   short = shrink.shrink(layout, plan.match_at(outcome.matches_played), found, options.shrink_work)
-  print(report.reproduction(short, plan.frames))
+  summary = report.reproduction(short, plan.frames)
   inputs = match_file.format(short.frames)
-  if out is some(path) { save(path, inputs) } else { print("\n{inputs}") }
-  exit_desync
+  if out is some(path) {
+    is_printed = is_printed and try_print(summary)
+    save(path, inputs)
+  } else {
+    print("{summary}\n{inputs}")
+  }
+
+  if is_printed { exit_desync } else { exit_output_lost }
 }
 
 fn refuse_to_overwrite(layout_source: cli.File, out: Path) {
@@ -230,7 +255,5 @@ fn main() -> u8 {
   claim if last run_hunt returned code { result == code }
   claim if last run_replay returned code { result == code }
 
-  run() catch failure {
-    io.report(failure.exit_code, "desync: {system.unquoted_line(failure.message)}")
-  }
+  run() catch failure { complain(failure) }
 }

@@ -79,6 +79,18 @@ test "a bad file is reported with its name and line" with scenarios {
   })
 }
 
+test "an empty reproduction doesn't pass for a mended layout" with scenarios {
+  with_tool(() => {
+    write_cut_layout("p2.score", 3)
+    write_file("case", "")
+    refusal = CommandResult { exit_code: 2, stderr: "desync: case: the match has no frames\n" }
+    expect run_command("replay cut case") == refusal
+
+    write_file("case", "# . . . .+1\r\n\n   \n# x3")
+    expect run_command("replay full case") == refusal
+  })
+}
+
 test "a full layout whose lines end in CR raises no alarm" with scenarios {
   with_tool(() => {
     write_file("cr", layout_file.template().replace("\n", "\r"))

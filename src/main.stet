@@ -224,6 +224,10 @@ fn run_replay(layout_source: cli.File, inputs: cli.File) -> u8 {
     last compare.check returned checked and result == exit_code_for(checked.desync)
   }
 
+  // A match with no frames shows nothing about a layout, so it never gets a report or passes.
+  claim before print(_) { last read_match returned played and played.size > 0 }
+  claim if succeeds { last read_match returned played and played.size > 0 }
+
   layout = read_layout(layout_source)
   frames = read_match(inputs)
   verdict = compare.check(layout, frames)

@@ -88,6 +88,31 @@ test "an empty reproduction doesn't pass for a mended layout" with scenarios {
 
     write_file("case", "# . . . .+1\r\n\n   \n# x3")
     expect run_command("replay full case") == refusal
+
+    // A mistake in the layout still comes first.
+    write_file("bad", "rng 40")
+    expect run_command("replay bad case").stderr.starts_with("desync: bad:1: ")
+  })
+}
+
+table MatchLine | text: Str {
+  blank         | " \t"
+  comment       | "# . . . .+1"
+  on_time       | "e . . . # one frame"
+}
+
+test "a match is refused just if it has no frames" (lines: List<MatchLine>) with scenarios {
+  with_tool(() => {
+    write_file("empty.layout", "")
+    write_file("case", lines.map(line => line.text).join("\n"))
+    frames = lines.count(line => line is :on_time).with_noun("frame", "frames")
+    expected = if lines.has(:on_time) {
+      CommandResult { stdout: "No desync in {frames}, with 0 rewinds.\n" }
+    } else {
+      CommandResult { exit_code: 2, stderr: "desync: case: the match has no frames\n" }
+    }
+
+    expect run_command("replay empty.layout case") == expected
   })
 }
 

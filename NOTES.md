@@ -1,9 +1,5 @@
 # Notes
 
-## Open questions
-- **Should an empty match be refused?** Here it replays as "No desync in 0 frames", with exit code 0,
-  so a script would take a reproduction that had been emptied for a mended layout.
-
 ## Rules that must always hold
 1. The frame that I'm told about is the first at which the two runs differ.
 2. The field that I'm told about has a bit that differs in that frame.
@@ -14,6 +10,7 @@
 6. The same layout, options and seed always give me the same report.
 7. When a hunt finds a desync, `--out` holds that hunt's reproduction, unless the file itself can't
    be written.
+8. `replay` never passes a match that has no frames.
 
 ## Other rules
 - A frame's state is the one at its start. In the run with rewinds, it's the one that the frame was
@@ -26,6 +23,7 @@
   `desync layout` prints, whatever the order of the user's layout.
 - Every match starts from the same state. The seed picks only the inputs and the delays.
 - A layout is refused if it has an unknown field, lists one twice, or gives one more bits than it has.
+- A mistake in the layout is reported before one in the match. An empty layout is allowed.
 - Shrinking stops after about `--shrink-work` frames, and the report says if it stopped early. Each
   edit counts as both of its runs in full, even if it's ruled out with less play than that.
 - The report is on standard output. The speed, which varies, is on standard error. Its counts of

@@ -52,6 +52,14 @@ pub proof fn blames_no_saved_bit(layout: Layout, frames: [Frame], found: Desync)
   }
 }
 
+// A match that fails has frames, so `replay` never refuses a reproduction as empty.
+pub proof fn fails_only_with_frames(layout: Layout, frames: [Frame], found: Desync) {
+  require is_verdict(layout, frames, found)
+  claim frames.size > 0
+
+  if frames.is_empty() { timeline.stays_settled(layout, frames, 0, 0, runs.max_delay) }
+}
+
 // A match fails in just the same way if it ends once the frame that goes wrong is settled.
 pub proof fn fails_without_its_tail(layout: Layout, frames: [Frame], found: Desync, size: Size) {
   require is_verdict(layout, frames, found)

@@ -79,10 +79,15 @@ fn read_layout(file: cli.File) -> Layout {
 
 fn read_match(file: cli.File) -> List<Frame> {
   claim if succeeds {
-    last io.read_text returned text and result == match_file.parse(text)
+    last io.read_text returned text and result == match_file.parse(text) and result.size > 0
   }
 
-  read(file, match_file.parse)
+  frames = read(file, match_file.parse)
+  if frames.is_empty() {
+    fail Failure { exit_code: exit_bad_input, message: "{file.text()}: the match has no frames" }
+  }
+
+  frames
 }
 
 fn print(text: Str) {
@@ -134,7 +139,7 @@ fn run_hunt(layout_source: cli.File, options: HuntOptions) -> u8 {
     last read_layout returned parsed
       and compare.is_verdict(parsed, shrunk.frames, shrunk.desync)
       and original_size == options.frames
-      and shrunk.frames.size <= original_size
+      and 1 <= shrunk.frames.size <= original_size
       and any report.failed_hunt(_, _, desync, _) returned _ { desync.field == shrunk.desync.field }
   }
 
@@ -183,6 +188,7 @@ fn run_hunt(layout_source: cli.File, options: HuntOptions) -> u8 {
   if not is_printed and out is none { return exit_output_lost }
 
   short = shrink.shrink(layout, plan.match_at(outcome.matches_played), found, options.shrink_work)
+  proof compare.fails_only_with_frames(layout, short.frames, short.desync)
   summary = report.reproduction(short, plan.frames)
   inputs = match_file.format(short.frames)
   if out is some(path) {

@@ -2,6 +2,7 @@
 import system { FakeDisk, FakeEnv, FakeLog }
 import unix { FakeStderr }
 import server/scenarios { CommandResult, read_file, run_command, start_command, write_file }
+import ./state
 
 // Runs a test's commands on a machine that has the full layout in the file "full".
 fn with_tool(scene: fn()) {
@@ -198,6 +199,38 @@ test "a saved reproduction fails until the layout is mended" with scenarios {
     replayed = run_command("replay cut case")
     expect replayed.exit_code == 1 and replayed.stdout.contains(" in p2.load, ")
     expect run_command("replay full case").exit_code == 0
+  })
+}
+
+test "a reproduction can fail well before its last frame" with scenarios {
+  with_tool(() => {
+    write_cut_layout("p2.stun", 0)
+    write_file("case", "# an earlier reproduction\n.+1 . . .\n")
+    desync = """
+      Desync at frame 11 in p2.stun, which isn't saved.
+        straight  000 = 0
+        rewound   101 = 5
+                  ^ ^
+
+      """
+    found = run_command("hunt cut --seed 2 --matches 1 --frames 60 --shrink-work 0 --out case")
+    expect found.exit_code == 1
+    expect found.stdout
+      == "Match 1 of seed 2 went wrong.\n{desync}"
+        + "Shrunk from 60 frames to 19, which fails at frame 11 in p2.stun.\n"
+        + "A larger --shrink-work might make it simpler.\n"
+    expect run_command("replay cut case") == CommandResult { exit_code: 1, stdout: desync }
+  })
+}
+
+test "a reproduction is said to fail where replay finds that it does" with scenarios {
+  (field, work) = (each(state.fields), each(0, 2000))
+  with_tool(() => {
+    write_cut_layout(field.label(), 0)
+    found = run_command("hunt cut --matches 16 --frames 100 --shrink-work {work} --out case")
+    place = run_command("replay cut case").stdout.cut(',').0.trim_prefix("Desync ")
+    size = match_file.parse(read_file("case") else "").size
+    expect found.stdout.lines()[5] == "Shrunk from 100 frames to {size}, which fails {place}."
   })
 }
 

@@ -65,6 +65,21 @@ test "replay names the frame, the field and the bits" with scenarios {
   })
 }
 
+test "replay marks the high bits of a wide field" with scenarios {
+  with_tool(() => {
+    write_cut_layout("dust", 32)
+    write_file("case", ".+1 . . .\n")
+    expected = """
+      Desync at frame 0 in dust, which has 32 of its 64 bits saved.
+        straight  0010101001010101101010100101010110101010010101011010101001010100
+        rewound   0000000000000000000000000000000010101010010101011010101001010100
+                    ^ ^ ^  ^ ^ ^ ^^ ^ ^ ^  ^ ^ ^ ^
+
+      """
+    expect run_command("replay cut case") == CommandResult { exit_code: 1, stdout: expected }
+  })
+}
+
 test "a bad file is reported with its name and line" with scenarios {
   with_tool(() => {
     write_file("bad", "# note\nrng 40\n")

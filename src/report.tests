@@ -1,3 +1,6 @@
+import ./helpers { layout_with }
+import ./state { State }
+
 test "a reproduction's line gives its own size, frame and field" (
   found: Desync,
   size: u8,
@@ -7,4 +10,56 @@ test "a reproduction's line gives its own size, frame and field" (
   place = "at frame {found.frame} in {found.field.label()}"
   expect reproduction(short, 3600).lines()[0]
     == "Shrunk from 3,600 frames to {size}, which fails {place}."
+}
+
+fn is_on(game: State, bit: Int) -> Bool { (game.words[bit / 64] >> (bit % 64)) & 1 == 1 }
+
+// The line for one run's value, worked out a bit at a time.
+fn plain_value(game: State, field: Field) -> Text {
+  var digits = "", number: i128 = 0
+  for bit in reverse field.start()..field.start() + field.width() {
+    digits.add(if is_on(game, bit) { "1" } else { "0" })
+    number = 2 * number + Int(is_on(game, bit))
+  }
+
+  if field is :world(:dust | :rng) { digits } else { "{digits} = {number}" }
+}
+
+fn expect_its_bits_shown(found: Desync) {
+  Desync { frame, field, straight, rewound, .. } = found
+  var marks = ""
+  for bit in reverse field.start()..field.start() + field.width() {
+    marks.add(if is_on(straight, bit) != is_on(rewound, bit) { "^" } else { " " })
+  }
+
+  expected = """
+    Desync at frame {frame} in {field.label()}, which isn't saved.
+      straight  {plain_value(straight, field)}
+      rewound   {plain_value(rewound, field)}
+                {marks.trim_end()}
+
+    """
+  expect desync(found, Layout.empty()) == expected
+}
+
+test "any one bit that differs is marked, whichever run has it set" {
+  (bit, word) = (each(0..state.bit_count), each(0, u64.max_value()))
+  straight = State { words: [word; state.word_count] }
+  var rewound = straight
+  rewound.words[bit / 64] ^= 1 << (bit % 64)
+  expect_its_bits_shown(Desync { frame: 7, bit, field: Field.holding(bit), straight, rewound })
+}
+
+test "both values are shown, and just the bits that differ are marked" (found: Desync) {
+  for field in state.fields { expect_its_bits_shown(Desync { ..found, field }) }
+}
+
+test "a failed hunt names its match, and describes it as a replay would" (
+  plan: Plan,
+  number: hunt.MatchCount,
+  found: Desync,
+) {
+  layout = layout_with(found.field, found.field.width() - 1)
+  expect failed_hunt(plan, number, found, layout)
+    == "Match {number} of seed {plan.seed} went wrong.\n{desync(found, layout)}"
 }

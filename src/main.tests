@@ -158,6 +158,16 @@ test "a clean hunt says what it tried, and what still isn't saved" with scenario
     expect run_command("hunt cut --matches 2 --frames 1 --max-delay 1").stdout
       == "{summary}More or longer matches might still find one in:\n"
         + "  clock, which has 15 of its 16 bits saved\n"
+
+    others = layout_file.template().replace("\nclock", "\n#").replace("\np2.score", "\n#")
+    write_file("cut", "{others.replace("\np4.score", "\n#")}clock 12\np2.score 9\n")
+    several = run_command("hunt cut --matches 2 --frames 1 --max-delay 1")
+    expect several.exit_code == 0
+    expect several.stdout
+      == "{summary}More or longer matches might still find one in:\n"
+        + "  clock, which has 12 of its 16 bits saved\n"
+        + "  p2.score, which has 9 of its 12 bits saved\n"
+        + "  p4.score, which isn't saved\n"
   })
 }
 

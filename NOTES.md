@@ -11,6 +11,7 @@
 7. When a hunt finds a desync, `--out` holds that hunt's reproduction, unless the file itself can't
    be written.
 8. `replay` never passes a match that has no frames.
+9. The frames, fields and bits that a report prints are the ones that were found.
 
 ## Other rules
 - A frame's state is the one at its start. In the run with rewinds, it's the one that the frame was

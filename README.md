@@ -99,7 +99,7 @@ For a replay and for a hunt of any size, with any layout, inputs and delays:
   the output fails. A hunt and its shrinking use no clock, file or outside random numbers.
 - A hunt that finds a desync doesn't exit before it has tried to save its reproduction to any
   `--out`, whatever happens to the report.
-- `replay` never reports on or passes a match that has no frames, and a reproduction always has some.
+- `replay` never reports on or passes a match that has no frames, and a reproduction is never empty.
 - The program panics in at most two places, both checked at run time: if a hunt's counts pass 2^63,
   and if the shrinker's running cost goes below 0 or above 2^56.
 
@@ -111,8 +111,10 @@ One step is checked as it runs. The lanes leap ahead in the random numbers, and 
 with where the numbers really got to. A match whose leap missed is checked again without the lanes.
 
 ## What's only tested
-- The reports' words, and writing and reading a match file. So that a *saved* reproduction replays
-  as the one that was proved to fail is tested.
+- That a report prints the answers that it's given: the frames, the field, both values, the marks
+  under the bits that differ, and a clean hunt's list of the fields that aren't saved in full.
+- Writing and reading a match file. So that a *saved* reproduction replays as the one that was
+  proved to fail, at the frame that the hunt gave for it, is tested.
 - That the game follows the rules above, and that the bots' matches are varied. The proofs only show
   that both copies of each agree.
 - That `desync layout` prints the full layout, and how a file is split into lines.

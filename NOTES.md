@@ -12,6 +12,11 @@
    be written.
 8. `replay` never passes a match that has no frames.
 9. The frames, fields and bits that a report prints are the ones that were found.
+10. The layout that a fit writes passes a hunt with the same options, and fitting it again the same
+    way changes nothing.
+11. Every need is exact: with one bit less than a need above 1, that hunt goes wrong in that field,
+    at the match and frame that I'm told.
+12. A fit changes nothing in my layout but the widths that it reports.
 
 ## Other rules
 - A frame's state is the one at its start. In the run with rewinds, it's the one that the frame was
@@ -29,6 +34,14 @@
   edit counts as both of its runs in full, even if it's ruled out with less play than that.
 - The report is on standard output. The speed, which varies, is on standard error. Its counts of
   rewinds and frames include all of a match that went wrong, though play may have stopped sooner.
-- `--out` is written only if there's a desync. It replaces any file but the layout.
-- Once part of a report is lost, no more of it is printed. A hunt with `--out` still shrinks and
-  saves as usual, and exits with 3. If the file fails too, standard error has a line for each.
+- A hunt writes `--out` only if there's a desync, and a fit writes it even if nothing changed. It
+  replaces any file but the layout.
+- Once part of a report is lost, no more of it is printed. A hunt or a fit with `--out` still saves
+  as usual, and exits with 3. If the file fails too, standard error has a line for each.
+- A fit's report has a line for each field that changes, in the order that `desync layout` prints.
+  Its bits and words, before and after, are always given. It prints no speed.
+- A fit replaces a changed width whole, so `+08` may become `9`, and leaves the others as spelled.
+  A field that's listed with 0 bits is widened where it stands.
+- A fit adds the fields that weren't listed at the end, in the order that `desync layout` prints,
+  each as its name, a space, its width and LF. An LF comes before them if the last line has no end.
+  A file that's empty, or has only a byte order mark, has no last line.

@@ -1,5 +1,5 @@
 // Works out where a match goes wrong from its straight run alone, which is far less work than
-// rewinding. It's for shrinking, and for describing a desync that a hunt's rewinds have found.
+// rewinding. It's for shrinking and fitting, and for describing a desync that a hunt has found.
 //
 // Up to the first desync, each frame is reached in the straight run's state. So it goes wrong just
 // when that state has a bit that a restore clears, and the last rewind to pass the frame stops at
@@ -102,6 +102,20 @@ pub fn Forecast.follow(edit self, layout: Layout, frames: [Frame]) {
 
   (@frame, @straight, @last_arrival) = (frames.size, straight, last_arrival)
   @seen = proof_only(frames)
+}
+
+// Returns the bits that are set in any frame at which the last rewind to pass it stops. A layout
+// that leaves no field out passes this match just if it saves them all.
+pub fn needed_bits(frames: [Frame]) -> State {
+  var needed = State { words: [0; word_count] }, straight = game.start(), last_arrival = 0
+  for at, frame in frames {
+    arrival = at + frame.longest_delay()
+    if arrival > max(last_arrival, at) { needed = needed.union(straight) }
+    last_arrival = max(last_arrival, arrival)
+    straight = game.step(straight, frame.inputs)
+  }
+
+  needed
 }
 
 inline fn have_a_bit_in_common(a: State, b: State) -> Bool {

@@ -51,3 +51,27 @@ test "a match that's taken up part of the way through remembers the inputs that 
   known = Forecast.after(frames[..256], runs.straight(frames)[256])
   expect (first_desync(layout, frames, known) is none) == (frames[2].delays[3] == 255)
 }
+
+test "a layout passes a match just if it saves the bits that the match needs" (
+  seed: Int,
+  cuts: List<(Field, u8)>,
+  odd_frames: List<Frame>,
+  max_delay: Lag,
+) {
+  layout = narrow_layout(seed, cuts.first_items(2))
+  for frames in [odd_frames, bots.make_match(seed, 1, 40, max_delay)] {
+    loses_one = have_a_bit_in_common(needed_bits(frames), layout.cleared_bits())
+    expect loses_one == (compare.check(layout, frames).desync is not none)
+  }
+}
+
+test "a bit is only needed in a frame that's restored and not played over" {
+  var frames = List.filled(12, Frame {})
+  expect needed_bits(frames) == State { words: [0; word_count] }
+
+  frames[9].delays[0] = 1
+  expect needed_bits(frames).get(:world(:clock)) == 9
+
+  frames[6].delays[1] = u8(each(4, 5))
+  expect needed_bits(frames).get(:world(:clock)) == 6
+}

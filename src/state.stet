@@ -8,6 +8,8 @@
 // Every bit belongs to exactly one field, so there's nowhere for the game to hide any other state.
 part proofs/state
 
+import ./array
+
 pub const word_count = 4
 pub const bit_count = 64 * word_count
 pub const player_count = 4
@@ -126,6 +128,11 @@ pub spec fn State.has(self, bit: Bit) -> Bool { is_set(@words, bit) }
 // Whether some bit is set in both.
 pub spec fn State.meets(self, other: State) -> Bool {
   any index in 0..word_count { @words[index] & other.words[index] != 0 }
+}
+
+// Returns the bits that are set in either.
+pub inline fn State.union(self, other: State) -> State {
+  State { words: array.filled_by(index => @words[index] | other.words[index]) }
 }
 
 pub fn Field.holding(bit: Bit) -> Field {

@@ -133,6 +133,13 @@ pub fn Layout.empty() -> Layout {
   Layout {}
 }
 
+// Returns the layout that gives every field this width, in the order of their bits.
+pub fn Layout.of(width_of: fn(Field) -> Width) -> Layout {
+  var made = Layout.empty()
+  for field in state.fields { made.add(field, width_of(field)) }
+  made
+}
+
 // Returns how many of a field's low bits are saved.
 pub fn Layout.saved_width(self, field: Field) -> Int {
   State { words: @saved }.get(field).count_ones()

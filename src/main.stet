@@ -6,10 +6,12 @@ import io
 import system
 import ./bots { Lag }
 import ./compare { Desync }
+import ./fit { Fit, Policy, Spare }
 import ./hunt { FrameCount, MatchCount, Plan }
 import ./layout { Layout }
 import ./layout_file
 import ./match_file
+import ./needs { Needs }
 import ./report
 import ./runs { Frame }
 import ./shrink
@@ -19,18 +21,21 @@ import ./source { Mistake }
 type Command =
   | layout                               // print a layout that saves everything, for you to edit
   | hunt(layout: cli.File, HuntOptions)  // check a layout on many made-up matches
+  | fit(layout: cli.File, FitOptions)    // give each field the width that a hunt needs
   // check a layout on one match, such as a reproduction
   | replay(layout: cli.File, inputs: cli.File)
 
 Command is cli.Cli
 
+const usual = Plan { seed: 1, matches: 1000, frames: 3600, max_delay: 8 }
+
 data HuntOptions {
-  matches: MatchCount = 1000,       // how many matches to play
-  frames: FrameCount = 3600,        // how long each one is
-  max_delay: Lag = 8,               // how many frames late an input can be
-  seed: Int = 1,                    // picks the inputs and the delays
-  shrink_work: Work = 100_000_000,  // about how many frames to play while shrinking
-  out: cli.File?,                   // save the reproduction here, in place of printing it
+  matches: MatchCount = usual.matches,  // how many matches to play
+  frames: FrameCount = usual.frames,    // how long each one is
+  max_delay: Lag = usual.max_delay,     // how many frames late an input can be
+  seed: Int = usual.seed,               // picks the inputs and the delays
+  shrink_work: Work = 100_000_000,      // about how many frames to play while shrinking
+  out: cli.File?,                       // save the reproduction here, in place of printing it
 }
 
 type Work = Int where it >= 0
@@ -41,8 +46,20 @@ spec fn HuntOptions.ask_for(self, plan: Plan) -> Bool {
   plan == Plan { seed: @seed, matches: @matches, frames: @frames, max_delay: @max_delay }
 }
 
+data FitOptions {
+  matches: MatchCount = usual.matches,  // how many matches to play
+  frames: FrameCount = usual.frames,    // how long each one is
+  max_delay: Lag = usual.max_delay,     // how many frames late an input can be
+  seed: Int = usual.seed,               // picks the inputs and the delays
+  spare: Spare = 0,                     // how many bits to allow above each field's need
+  trim: Bool,                           // also narrow the fields that have more than that
+}
+
+FitOptions is cli.Cli
+
 const exit_clean: u8 = 0
 const exit_desync: u8 = 1
+const exit_short: u8 = 1
 const exit_bad_input: u8 = 2
 const exit_output_lost: u8 = 3
 
@@ -201,6 +218,17 @@ fn run_hunt(layout_source: cli.File, options: HuntOptions) -> u8 {
   if is_printed { exit_desync } else { exit_output_lost }
 }
 
+fn run_fit(layout_source: cli.File, options: FitOptions) -> u8 {
+  original = read_layout(layout_source)
+
+  FitOptions { matches, frames, max_delay, seed, spare, trim } = options
+  plan = Plan { seed, matches, frames, max_delay }
+  fitted = Fit(original, Needs(plan), Policy { spare, trim })
+
+  print(report.fit(plan, original, fitted))
+  if fitted.was_short { exit_short } else { exit_clean }
+}
+
 fn refuse_to_overwrite(layout_source: cli.File, out: Path) {
   is_layout = io.is_same_file(layout_source.path(), out) catch error {
     fail Failure { exit_code: exit_bad_input, message: "{error.unquoted()}" }
@@ -256,6 +284,7 @@ fn run() -> u8 {
   match command {
     :layout => print_template()
     :hunt(layout, options) => run_hunt(layout, options)
+    :fit(layout, options) => run_fit(layout, options)
     :replay(layout, inputs) => run_replay(layout, inputs)
   }
 }

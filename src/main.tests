@@ -28,6 +28,8 @@ test "output that's lost is reported, whatever was being printed" with scenarios
     "layout",
     "hunt full --matches 1 --frames 9",
     "hunt cut --matches 1 --frames 9",
+    "fit full --matches 1 --frames 9",
+    "fit cut --matches 1 --frames 9",
     "replay full case",
     "replay cut case",
     "--help",
@@ -184,8 +186,9 @@ test "a hunt names the field, and says the same each time" with scenarios {
 
 test "options that are out of range are refused" with scenarios {
   option = each("--matches 0", "--frames 0", "--frames 65536", "--max-delay 0", "--max-delay 256")
+  command = each("hunt", "fit")
   with_tool(() => {
-    refused = run_command("hunt full {option}")
+    refused = run_command("{command} full {option}")
     expect refused.exit_code == 2 and refused.stdout == ""
   })
 }
@@ -340,4 +343,161 @@ test "wherever a report is lost, --out gets the same reproduction or is said to 
   expect io.read("case") == if can_save { reproduction[..] } else { "earlier".bytes }
   expect Log.lines[0].starts_with("desync: output was lost: ")
   expect Log.lines[1..] == if can_save { [] } else { ["desync: case: the disk is full"] }
+}
+
+// Writes the file "game", which has every field in full apart from these. None leaves one out.
+fn write_game_layout(cuts: [(Str, Int?)]) {
+  var text = ""
+  for field in state.fields {
+    cut = cuts.first_where(cut => cut.0 == field.label()) else ("", field.width())
+    if cut.1 is some(width) { text.add("{field.label()} {width}\n") }
+  }
+
+  write_file("game", text)
+}
+
+test "a fit trims to the spare bits, and exits with 0 as nothing was short" with scenarios {
+  with_tool(() => {
+    write_game_layout([])
+    expected = """
+      clock 16 -> 13: needs 12. With 11, match 1 goes wrong at frame 2048.
+      p1.score 12 -> 9: needs 8. With 7, match 1 goes wrong at frame 2683.
+      p2.score 12 -> 9: needs 8. With 7, match 1 goes wrong at frame 3123.
+      p3.score 12 -> 9: needs 8. With 7, match 1 goes wrong at frame 3185.
+      p4.score 12 -> 9: needs 8. With 7, match 1 goes wrong at frame 2402.
+      Bits 256 -> 241, words 4 -> 4.
+      The fitted layout has no desync in 20 matches of 3,600 frames.
+      More or longer matches might still find one in:
+        clock, which has 13 of its 16 bits saved
+        p1.score, which has 9 of its 12 bits saved
+        p2.score, which has 9 of its 12 bits saved
+        p3.score, which has 9 of its 12 bits saved
+        p4.score, which has 9 of its 12 bits saved
+
+      """
+    expect run_command("fit game --matches 20 --spare 1 --trim")
+      == CommandResult { exit_code: 0, stdout: expected }
+  })
+}
+
+test "spare bits stop at a field's full width" with scenarios {
+  with_tool(() => {
+    write_game_layout([("clock", 10), ("p1.score", 7), ("p3.score", 11)])
+    expected = """
+      clock 10 -> 16: needs 10. With 9, match 1 goes wrong at frame 522.
+      p1.score 7 -> 12: needs 6. With 5, match 2 goes wrong at frame 582.
+      p3.score 11 -> 12: needs 6. With 5, match 1 goes wrong at frame 395.
+      Bits 244 -> 256, words 4 -> 4.
+      The fitted layout has no desync in 3 matches of 600 frames.
+
+      """
+    expect run_command("fit game --matches 3 --frames 600 --max-delay 30 --seed 5 --spare 7")
+      == CommandResult { exit_code: 0, stdout: expected }
+  })
+}
+
+test "a field with no bits needs one, though the hunt would miss it" with scenarios {
+  with_tool(() => {
+    write_game_layout([("p2.stun", 0), ("p4.score", none)])
+    expected = """
+      p2.stun 0 -> 1: needs 1.
+      p4.score 0 -> 1: needs 1.
+      Bits 241 -> 243, words 4 -> 4.
+      The fitted layout has no desync in 1 match of 1 frame.
+      More or longer matches might still find one in:
+        p2.stun, which has 1 of its 3 bits saved
+        p4.score, which has 1 of its 12 bits saved
+
+      """
+    expect run_command("fit game --matches 1 --frames 1 --max-delay 1")
+      == CommandResult { exit_code: 1, stdout: expected }
+  })
+}
+
+test "a fit can widen and trim at once, and save a word" with scenarios {
+  with_tool(() => {
+    write_game_layout([("dust", 40)])
+    expected = """
+      dust 40 -> 62: needs 62. With 61, match 1 goes wrong at frame 0.
+      clock 16 -> 3: needs 3. With 2, match 1 goes wrong at frame 5.
+      wind 2 -> 1: needs 1.
+      calm 7 -> 6: needs 6. With 5, match 1 goes wrong at frame 0.
+      coin_square 6 -> 1: needs 1.
+      p1.x 3 -> 1: needs 1.
+      p1.y 3 -> 1: needs 1.
+      p1.facing 2 -> 1: needs 1.
+      p1.load 4 -> 1: needs 1.
+      p1.score 12 -> 1: needs 1.
+      p1.stun 3 -> 1: needs 1.
+      p2.y 3 -> 1: needs 1.
+      p2.load 4 -> 2: needs 2. With 1, match 2 goes wrong at frame 4.
+      p2.score 12 -> 1: needs 1.
+      p2.stun 3 -> 1: needs 1.
+      p3.x 3 -> 2: needs 2. With 1, match 1 goes wrong at frame 5.
+      p3.facing 2 -> 1: needs 1.
+      p3.load 4 -> 2: needs 2. With 1, match 1 goes wrong at frame 5.
+      p3.score 12 -> 1: needs 1.
+      p3.stun 3 -> 1: needs 1.
+      p3.cooldown 4 -> 1: needs 1.
+      p4.facing 2 -> 1: needs 1.
+      p4.load 4 -> 1: needs 1.
+      p4.score 12 -> 1: needs 1.
+      p4.stun 3 -> 1: needs 1.
+      Bits 232 -> 159, words 4 -> 3.
+      The fitted layout has no desync in 2 matches of 6 frames.
+      More or longer matches might still find one in:
+        dust, which has 62 of its 64 bits saved
+        clock, which has 3 of its 16 bits saved
+        wind, which has 1 of its 2 bits saved
+        calm, which has 6 of its 7 bits saved
+        coin_square, which has 1 of its 6 bits saved
+        p1.x, which has 1 of its 3 bits saved
+        p1.y, which has 1 of its 3 bits saved
+        p1.facing, which has 1 of its 2 bits saved
+        p1.load, which has 1 of its 4 bits saved
+        p1.score, which has 1 of its 12 bits saved
+        p1.stun, which has 1 of its 3 bits saved
+        p2.y, which has 1 of its 3 bits saved
+        p2.load, which has 2 of its 4 bits saved
+        p2.score, which has 1 of its 12 bits saved
+        p2.stun, which has 1 of its 3 bits saved
+        p3.x, which has 2 of its 3 bits saved
+        p3.facing, which has 1 of its 2 bits saved
+        p3.load, which has 2 of its 4 bits saved
+        p3.score, which has 1 of its 12 bits saved
+        p3.stun, which has 1 of its 3 bits saved
+        p3.cooldown, which has 1 of its 4 bits saved
+        p4.facing, which has 1 of its 2 bits saved
+        p4.load, which has 1 of its 4 bits saved
+        p4.score, which has 1 of its 12 bits saved
+        p4.stun, which has 1 of its 3 bits saved
+
+      """
+    expect run_command("fit game --matches 2 --frames 6 --seed 2 --trim")
+      == CommandResult { exit_code: 1, stdout: expected }
+  })
+}
+
+test "a fit that changes nothing still gives the sizes" with scenarios {
+  with_tool(() => {
+    expected =
+      "Bits 256 -> 256, words 4 -> 4.\nThe fitted layout has no desync in 1 match of 9 frames.\n"
+    expect run_command("fit full --matches 1 --frames 9") == CommandResult { stdout: expected }
+  })
+}
+
+test "a fit refuses a bad layout as a hunt does, and a --spare that's out of range" with scenarios {
+  with_tool(() => {
+    write_file("bad", "# note\nrng 40\n")
+    for file in ["bad", "gone"] {
+      refused = run_command("fit {file}")
+      expect refused.exit_code == 2 and refused == run_command("hunt {file}")
+    }
+
+    for spare in [-1, 65] {
+      expect run_command("fit full --spare {spare}").exit_code == 2
+    }
+
+    expect run_command("fit full --matches 1 --frames 1 --spare 64").exit_code == 0
+  })
 }

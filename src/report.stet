@@ -1,5 +1,6 @@
 // The words of the reports.
 import ./compare { Desync }
+import ./fit { Fit }
 import ./hunt { Plan }
 import ./layout { Layout }
 import ./runs { Effort }
@@ -51,15 +52,39 @@ pub fn reproduction(short: Reproduction, original_size: Size) -> Text {
   "Shrunk {sizes}, which fails {place}.\n{advice}"
 }
 
-// A clean hunt doesn't show that a layout is safe, so this lists what it still doesn't save.
 pub fn clean_hunt(plan: Plan, effort: Effort, layout: Layout) -> Text {
-  matches = "{counted(plan.matches, "match", "es")} of {counted(plan.frames, "frame")}"
-  var text = "No desync in {matches}, with {counted(effort.rewinds, "rewind")}.\n"
-  short = state.fields.filter(field => layout.saved_width(field) < field.width())
-  if not short.is_empty() {
-    text.add("More or longer matches might still find one in:\n")
+  "No desync in {matches(plan)}, with {counted(effort.rewinds, "rewind")}.\n{risks(layout)}"
+}
+
+pub fn fit(plan: Plan, original: Layout, fitted: Fit) -> Text {
+  var text = ""
+  for change in fitted.changes {
+    text.add("{change.field.label()} {change.before} -> {change.after}: needs {change.need}.")
+    if change.failure is some(place) {
+      text.add(
+        " With {change.need - 1}, match {place.match_number} goes wrong at frame {place.frame}."
+      )
+    }
+
+    text.add("\n")
   }
 
+  (before, after) = (original.packed_bits, fitted.layout.packed_bits)
+  text.add("Bits {before} -> {after}, words {before.ceil_div(64)} -> {after.ceil_div(64)}.\n")
+  text.add("The fitted layout has no desync in {matches(plan)}.\n{risks(fitted.layout)}")
+  text
+}
+
+fn matches(plan: Plan) -> Text {
+  "{counted(plan.matches, "match", "es")} of {counted(plan.frames, "frame")}"
+}
+
+// A clean hunt doesn't show that a layout is safe, so this lists what it still doesn't save.
+fn risks(layout: Layout) -> Text {
+  short = state.fields.filter(field => layout.saved_width(field) < field.width())
+  if short.is_empty() { return "" }
+
+  var text = "More or longer matches might still find one in:\n"
   for field in short { text.add("  {field.label()}, {how_saved(field, layout)}\n") }
   text
 }

@@ -3,7 +3,7 @@ import ./compare { Desync }
 import ./layout { Layout }
 import ./runs { Frame }
 import ./source { Line }
-import ./state { Bit, Field }
+import ./state { Bit, Field, Width }
 
 const heading = """
   # A snapshot layout. Each line has a field, and how many of its low bits are saved.
@@ -26,6 +26,22 @@ pub fn template() -> Text {
   }
 
   text
+}
+
+// Returns a layout file with new widths for these fields. Any that it doesn't list go at the end.
+pub fn with_widths(text: Str, widths: [(Field, Width)]) -> Text {
+  var edited = source.with_last_words(text, words => {
+    field = try Field.labeled(try words.first())
+    (_, width) = try widths.first_where(entry => entry.0 == field)
+    "{width}"
+  })
+
+  listed = source.lines(text).filter_map(line => Field.labeled(try line.words.first()))
+  for (field, width) in widths {
+    if not listed.has(field) { source.add_line(edit edited, "{field.label()} {width}") }
+  }
+
+  edited
 }
 
 // The field that a line names, and how many of its bits the line asks for.

@@ -38,3 +38,7 @@ pub fn Fit.new(original: Layout, needs: Needs, policy: Policy) -> Fit {
     was_short: state.fields.any(field => original.saved_width(field) < needs.of(field)),
   }
 }
+
+pub fn Fit.new_widths(self) -> List<(Field, Width)> {
+  @changes.map(change => (change.field, change.after))
+}

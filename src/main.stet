@@ -53,9 +53,10 @@ data FitOptions {
   seed: Int = usual.seed,               // picks the inputs and the delays
   spare: Spare = 0,                     // how many bits to allow above each field's need
   trim: Bool,                           // also narrow the fields that have more than that
+  out: cli.File?,                       // save the fitted layout here
 }
 
-FitOptions is cli.Cli
+FitOptions is cli.Cli { out as "-o --out" }
 
 const exit_clean: u8 = 0
 const exit_desync: u8 = 1
@@ -92,6 +93,11 @@ fn read_layout(file: cli.File) -> Layout {
   }
 
   read(file, layout_file.parse)
+}
+
+// The text and the layout come from one read, since the file may be a pipe, or may change.
+fn read_layout_with_text(file: cli.File) -> (Layout, Text) {
+  read(file, text => (layout_file.parse(text), copy text))
 }
 
 fn read_match(file: cli.File) -> List<Frame> {
@@ -219,13 +225,21 @@ fn run_hunt(layout_source: cli.File, options: HuntOptions) -> u8 {
 }
 
 fn run_fit(layout_source: cli.File, options: FitOptions) -> u8 {
-  original = read_layout(layout_source)
+  (original, text) = read_layout_with_text(layout_source)
+  out = options.out?.path()
+  if out is some(path) { refuse_to_overwrite(layout_source, path) }
 
-  FitOptions { matches, frames, max_delay, seed, spare, trim } = options
+  FitOptions { matches, frames, max_delay, seed, spare, trim, .. } = options
   plan = Plan { seed, matches, frames, max_delay }
   fitted = Fit(original, Needs(plan), Policy { spare, trim })
 
-  print(report.fit(plan, original, fitted))
+  // Losing the report mustn't stop the save, or --out would be left with an earlier layout.
+  is_printed = try_print(report.fit(plan, original, fitted))
+  if out is some(path) {
+    save(path, layout_file.with_widths(text, fitted.new_widths()))
+  }
+
+  if not is_printed { return exit_output_lost }
   if fitted.was_short { exit_short } else { exit_clean }
 }
 

@@ -501,3 +501,73 @@ test "a fit refuses a bad layout as a hunt does, and a --spare that's out of ran
     expect run_command("fit full --matches 1 --frames 1 --spare 64").exit_code == 0
   })
 }
+
+test "a fit writes the user's own file, which then passes and needs no more fitting"
+    with scenarios {
+  options = "--matches 2 --frames 20 --max-delay 1"
+  with_tool(() => {
+    others = layout_file.template().replace("\nclock", "\n#").replace("\nrng", "\n#")
+    mine = others.replace("\np2.score", "\n#").replace("\np4.held", "\n#").replace("\n", "\r\n")
+    write_file("mine", "\u{feff}clock\t2 # too few\r{mine}p2.score 0\n# the end")
+    write_file("fitted", "an earlier layout")
+
+    expect run_command("fit mine {options} -o fitted").exit_code == 1
+    expect read_file("fitted")
+      == "\u{feff}clock\t5 # too few\r{mine}p2.score 1\n# the end\nrng 32\np4.held 1\n"
+    expect run_command("hunt fitted {options}").exit_code == 0
+
+    again = run_command("fit fitted {options} --out again")
+    expect again.exit_code == 0 and again.stdout.starts_with("Bits 234 -> 234, words 4 -> 4.\n")
+    expect read_file("again") == read_file("fitted")
+  })
+}
+
+test "so does a fit of an empty file, with or without trimming" with scenarios {
+  (options, policy) = ("--matches 2 --frames 20", each("", "--trim", "--trim --spare 2"))
+  with_tool(() => {
+    write_file("empty", "")
+    first = run_command("fit empty {options} {policy} --out fitted")
+    expect first.exit_code == 1 and first.stdout.contains("\nBits 0 -> ")
+    expect run_command("hunt fitted {options}").exit_code == 0
+
+    again = run_command("fit fitted {options} {policy} --out again")
+    expect again.exit_code == 0 and again.stdout.starts_with("Bits ")
+    expect read_file("again") == read_file("fitted")
+  })
+}
+
+test "a fit never changes the layout itself" with scenarios {
+  with_tool(() => {
+    write_file("game", "clock 8\n")
+    expect run_command("fit game --out ./game")
+      == CommandResult { exit_code: 2, stderr: "desync: --out is the layout\n" }
+    expect run_command("fit game --matches 1 --frames 9").exit_code == 1
+    expect read_file("game") == "clock 8\n"
+  })
+}
+
+test "a fit saves its layout or says that it couldn't, whether or not its report is lost"
+    with Fs, Disk, FileInfo, FileControl = FakeDisk.new(),
+      Env = FakeEnv { trusts_arguments: true },
+      Stdout = LossyOutput {},
+      Stderr = FakeStderr.new(),
+      Log = FakeLog.new() {
+  Fs.files["cut"] = copy layout_file.template().replace("\nclock", "\n#").bytes
+  Env.arguments = ["fit", "cut", "--matches", "1", "--frames", "9", "--out", "fitted"]
+  expect main() == 1
+  (whole_report, fitted) = (replace(edit Stdout.out, []), io.read("fitted"))
+
+  room: Size? = each(none, 0, whole_report.size - 1)
+  Stdout.room = room
+  can_save = each(true, false)
+  io.save("fitted", "earlier")
+  if not can_save { Fs.free_bytes = 0 }
+
+  expect main() == if room is none and can_save { 1 } else { 3 }
+  expect Stdout.out == whole_report[..room else whole_report.size]
+  expect io.read("fitted") == if can_save { fitted[..] } else { "earlier".bytes }
+
+  lost = Int(room is not none)
+  expect Log.lines[..lost].all(line => line.starts_with("desync: output was lost: "))
+  expect Log.lines[lost..] == if can_save { [] } else { ["desync: fitted: the disk is full"] }
+}

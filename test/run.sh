@@ -84,3 +84,68 @@ for field in $(sed -n 's/^\([a-z][^ ]*\) .*/\1/p' full); do
     cmp plain out || { echo "$field $bits: the lanes and the plain check disagree"; exit 1; }
   done
 done
+
+# A fit mends five mistakes at once, in a file that has its own order and no last line end.
+printf '%s\n' \
+  '# mine' 'p4.held 1' 'p4.cooldown 4' 'p4.stun 3' 'p4.score 6' 'p4.load 4' 'p4.facing 2' \
+  'p4.y 3' 'p4.x 3' 'p3.cooldown 4' 'p3.stun 3' 'p3.score 12' 'p3.load 4' 'p3.facing 2' \
+  'p3.y 3' 'p3.x 3' 'p2.held 1' 'p2.cooldown 4' 'p2.stun 3' 'p2.score 3' 'p2.load 4' \
+  'p2.facing 2' 'p2.y 3' 'p2.x 3' 'p1.held 1' 'p1.cooldown 4' 'p1.stun 3' 'p1.score 10' \
+  'p1.load 3' 'p1.facing 2' 'p1.y 3' 'p1.x 3' 'has_coin 1' 'coin_square 6' 'calm 7' 'wind 2' \
+  'clock 8' 'rng 32' 'dust 64' > mine
+printf '# the end' >> mine
+cat > risks <<'END'
+More or longer matches might still find one in:
+  clock, which has 12 of its 16 bits saved
+  p1.score, which has 10 of its 12 bits saved
+  p2.score, which has 9 of its 12 bits saved
+  p4.score, which has 9 of its 12 bits saved
+END
+expect_exit 1 "$PROGRAM" fit mine --out fitted
+cat - risks <<'END' | diff - out
+clock 8 -> 12: needs 12. With 11, match 1 goes wrong at frame 2048.
+p1.load 3 -> 4: needs 4. With 3, match 1 goes wrong at frame 62.
+p2.score 3 -> 9: needs 9. With 8, match 33 goes wrong at frame 3450.
+p3.held 0 -> 1: needs 1.
+p4.score 6 -> 9: needs 9. With 8, match 27 goes wrong at frame 3067.
+Bits 229 -> 244, words 4 -> 4.
+The fitted layout has no desync in 1,000 matches of 3,600 frames.
+END
+sed -e 's/^clock 8/clock 12/' -e 's/^p1.load 3/p1.load 4/' -e 's/^\(p[24].score\) ./\1 9/' mine > expected
+printf '\np3.held 1\n' >> expected
+cmp expected fitted
+
+expect_exit 0 "$PROGRAM" hunt fitted
+cat - risks <<'END' | diff - out
+No desync in 1,000 matches of 3,600 frames, with 3,276,440 rewinds.
+END
+
+expect_exit 0 "$PROGRAM" fit fitted --out again
+cat - risks <<'END' | diff - out
+Bits 244 -> 244, words 4 -> 4.
+The fitted layout has no desync in 1,000 matches of 3,600 frames.
+END
+cmp fitted again
+
+# A layout can come from a pipe, and the fitted one is saved though the report is lost.
+expect_exit 1 "$PROGRAM" fit mine --matches 20 --out expected
+for loss in '| true' '>&- 2>&-'; do
+  echo earlier > fitted
+  sh -c "cat mine | \"\$0\" fit /dev/stdin --matches 20 --out fitted $loss" "$PROGRAM" 2> err || true
+  cmp expected fitted || { echo "--out is wrong after $loss"; exit 1; }
+done
+
+# In the longest matches too, a hunt goes wrong just where a fit says that it does with one bit less.
+options='--matches 3 --frames 65535 --max-delay 255'
+: > empty
+expect_exit 1 "$PROGRAM" fit empty $options --out fitted
+sed -n 's/^\([^ ]*\) .* With \(.*\), match \(.*\) goes wrong at frame \(.*\)\.$/\1 \2 \3 \4/p' out > places
+expect_text places 'clock 15 1 '
+expect_exit 0 "$PROGRAM" hunt fitted $options
+grep -e '^clock ' -e '\.score ' places > late
+while read -r field bits number frame; do
+  sed "s/^$field .*/$field $bits/" full > cut
+  expect_exit 1 "$PROGRAM" hunt cut $options --shrink-work 0
+  expect_text out "Match $number of seed 1 went wrong."
+  expect_text out "Desync at frame $frame in $field,"
+done < late

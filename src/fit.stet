@@ -16,6 +16,8 @@ pub data Change { field: Field, before: Int, after: Width, need: Width, failure:
 pub data Fit { layout: Layout, changes: List<Change>, was_short: Bool }
 
 fn Policy.fitted_width(self, field: Field, before: Int, need: Width) -> Width {
+  require before <= field.width()
+
   target = min(need + @spare, field.width())
   if @trim { target } else { max(before, target) }
 }

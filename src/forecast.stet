@@ -107,8 +107,15 @@ pub fn Forecast.follow(edit self, layout: Layout, frames: [Frame]) {
 // Returns the bits that are set in any frame at which the last rewind to pass it stops. A layout
 // that leaves no field out passes this match just if it saves them all.
 pub fn needed_bits(frames: [Frame]) -> State {
+  claim every bit: Bit { result.has(bit) == needs_bit(frames, bit) }
+
   var needed = State { words: [0; word_count] }, straight = game.start(), last_arrival = 0
   for at, frame in frames {
+    invariant straight == straight_after(frames[..at])
+    invariant max(last_arrival, at) == max(last_arrival_in(frames[..at]), at)
+    invariant every bit: Bit { needed.has(bit) == needs_bit(frames[..at], bit) }
+
+    prove frames[..at + 1][..at] == frames[..at]
     arrival = at + frame.longest_delay()
     if arrival > max(last_arrival, at) { needed = needed.union(straight) }
     last_arrival = max(last_arrival, arrival)

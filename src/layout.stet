@@ -73,6 +73,21 @@ pub spec fn Layout.saves(self, bit: Bit) -> Bool { is_set(@saved, bit) }
 
 pub spec fn Layout.leaves_out(self, bit: Bit) -> Bool { is_set(@left_out, bit) }
 
+// Whether the field has a place, and just its lowest `width` bits are saved.
+pub spec fn Layout.gives(self, field: Field, width: Int) -> Bool {
+  1 <= width <= field.width() and every bit: Bit {
+    if field.has(bit) {
+      not @leaves_out(bit) and @saves(bit) == (bit < field.start() + width)
+    }
+  }
+}
+
+pub spec fn Layout.has_same_widths(self, other: Layout) -> Bool {
+  every bit: Bit {
+    @saves(bit) == other.saves(bit) and @leaves_out(bit) == other.leaves_out(bit)
+  }
+}
+
 // What loading a saved state over the live one comes to, with no packing.
 pub spec fn Layout.restored(self, game: State, live: State) -> State {
   opaque
@@ -135,13 +150,41 @@ pub fn Layout.empty() -> Layout {
 
 // Returns the layout that gives every field this width, in the order of their bits.
 pub fn Layout.of(width_of: fn(Field) -> Width) -> Layout {
+  proved require every field: Field { width_of(field) <= field.width() }
+  claim every field: Field { result.gives(field, width_of(field)) }
+
   var made = Layout.empty()
-  for field in state.fields { made.add(field, width_of(field)) }
+  for at, field in state.fields {
+    invariant every done in state.fields[..at] { made.gives(done, width_of(done)) }
+    invariant every bit: Bit {
+      if made.saves(bit) {
+        any done in state.fields[..at] { done.has(bit) }
+      }
+    }
+
+    prove every earlier in 0..at {
+      state.fields[earlier].start() + state.fields[earlier].width() <= field.start()
+    } by {
+      state.fields_are_listed_once(earlier, at)
+    }
+
+    made.add(field, width_of(field))
+  }
+
   made
 }
 
 // Returns how many of a field's low bits are saved.
 pub fn Layout.saved_width(self, field: Field) -> Int {
+  claim 0 <= result <= field.width()
+  claim every width: Int {
+    if @gives(field, width) { result == width }
+  } by {
+    if @gives(field, width) {
+      state.counting_a_field(State { words: @saved }, field, width)
+    }
+  }
+
   State { words: @saved }.get(field).count_ones()
 }
 

@@ -130,10 +130,16 @@ pub spec fn State.meets(self, other: State) -> Bool {
   any index in 0..word_count { @words[index] & other.words[index] != 0 }
 }
 
-pub inline fn State.is_on(self, bit: Bit) -> Bool { (@words[bit / 64] >> (bit % 64)) & 1 == 1 }
+pub inline fn State.is_on(self, bit: Bit) -> Bool {
+  claim result == @has(bit)
+
+  (@words[bit / 64] >> (bit % 64)) & 1 == 1
+}
 
 // Returns the bits that are set in either.
 pub inline fn State.union(self, other: State) -> State {
+  claim every bit: Bit { result.has(bit) == (@has(bit) or other.has(bit)) }
+
   State { words: array.filled_by(index => @words[index] | other.words[index]) }
 }
 

@@ -207,3 +207,22 @@ proof fn ticks_ignore_the_tail(
     }
   }
 }
+
+// The order of a layout's fields makes no difference to a run.
+pub proof fn order_is_ignored(a: Layout, b: Layout, frames: [Frame], frame: Int, ticks: Int) {
+  require a.has_same_widths(b)
+  decreases (max(ticks, 0), max(frame, 0))
+  claim rewound_at(a, frames, frame, ticks) == rewound_at(b, frames, frame, ticks)
+
+  if ticks > 0 {
+    spec (tick, newest) = (ticks - 1, min(ticks - 1, frames.size))
+    if frame > first_to_play(frames, tick) {
+      order_is_ignored(a, b, frames, frame - 1, ticks)
+    } else {
+      order_is_ignored(a, b, frames, frame, tick)
+      order_is_ignored(a, b, frames, newest, tick)
+      spec (saved, live) = (rewound_at(a, frames, frame, tick), rewound_at(a, frames, newest, tick))
+      state.bits_decide(a.restored(saved, live), b.restored(saved, live))
+    }
+  }
+}

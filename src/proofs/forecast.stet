@@ -143,3 +143,58 @@ pub proof fn stays_clear(layout: Layout, frames: [Frame], from: Int, to: Int) {
 
   if from < to { stays_clear(layout, frames, from, to - 1) }
 }
+
+// Whether this bit is set in some frame that's restored last.
+pub spec fn needs_bit(frames: [Frame], bit: Bit) -> Bool {
+  last = frames.last() else return false
+  before = frames[..frames.size - 1]
+  needs_bit(before, bit) or (is_restored_last(before, last) and straight_after(before).has(bit))
+}
+
+spec fn saves_all_needed(layout: Layout, frames: [Frame]) -> Bool {
+  every bit: Bit {
+    if needs_bit(frames, bit) { layout.saves(bit) }
+  }
+}
+
+proof fn clear_if_saved(layout: Layout, frames: [Frame]) {
+  require not layout.leaves_out_any()
+  decreases frames.size
+  claim is_all_clear(layout, frames) == saves_all_needed(layout, frames)
+
+  if frames.size > 0 {
+    spec before = frames[..frames.size - 1]
+    spec straight = straight_after(before)
+    clear_if_saved(layout, before)
+    state.bits_decide(layout.restored(straight, straight), straight)
+    prove every bit: Bit {
+      needs_bit(frames, bit)
+        == (needs_bit(before, bit)
+          or (is_restored_last(before, frames[frames.size - 1]) and straight.has(bit)))
+    }
+  }
+}
+
+proof fn clear_while_agreeing(layout: Layout, frames: [Frame], at: Size) {
+  require not layout.leaves_out_any(), at <= frames.size, timeline.is_clean(layout, frames)
+  decreases at
+  claim is_all_clear(layout, frames[..at])
+
+  if at > 0 {
+    clear_while_agreeing(layout, frames, at - 1)
+    agree_while_clear(layout, frames, at - 1)
+    prove frames[..at][..at - 1] == frames[..at - 1]
+  }
+}
+
+// A layout that leaves no field out passes a match just if it saves each bit that the match needs.
+pub proof fn needed_bits_decide(layout: Layout, frames: [Frame]) {
+  require not layout.leaves_out_any()
+  claim timeline.is_clean(layout, frames) == every bit: Bit {
+    if needs_bit(frames, bit) { layout.saves(bit) }
+  }
+
+  clear_if_saved(layout, frames)
+  if is_all_clear(layout, frames) { agree_while_clear(layout, frames, frames.size) }
+  if timeline.is_clean(layout, frames) { clear_while_agreeing(layout, frames, frames.size) }
+}

@@ -81,3 +81,31 @@ pub proof fn fields_decide(a: State, b: State) {
       == has_bit(b.value(field), bit - field.start())
   }
 }
+
+pub proof fn fields_are_listed_once(a: Int, b: Int) {
+  require 0 <= a < b < fields.size
+  claim fields[a].start() + fields[a].width() <= fields[b].start()
+}
+
+proof fn counting_low_bits(word: u64, width: Width) {
+  require every k in 0..64 { has_bit(word, k) == (k < width) }
+  claim word.count_ones() == width
+
+  prove every k in 0..64 { has_bit(ones(width), k) == (k < width) } by bits
+
+  same_bits(word, ones(width))
+  prove ones(width).count_ones() == width by bits
+}
+
+// A field that has just its lowest `width` bits set has that many.
+pub proof fn counting_a_field(game: State, field: Field, width: Width) {
+  require width <= field.width()
+  require every bit: Bit {
+    if field.has(bit) { game.has(bit) == (bit < field.start() + width) }
+  }
+
+  claim game.value(field).count_ones() == width
+
+  bits_of_field(game, field)
+  counting_low_bits(game.value(field), width)
+}

@@ -1,4 +1,5 @@
 // Gives each field of a layout the width that it needs.
+import ./hunt
 import ./layout { Layout }
 import ./needs { Needs, Place }
 import ./state { Field, Width }
@@ -12,6 +13,13 @@ pub data Policy { spare: Spare, trim: Bool }
 // `need`.
 pub data Change { field: Field, before: Int, after: Width, need: Width, failure: Place? }
 
+spec fn Change.is_from(self, original: Layout, needs: Needs) -> Bool {
+  @before == original.saved_width(@field)
+    and @after != @before
+    and @need == needs.of(@field)
+    and @failure == needs.failure_below(@field)
+}
+
 // The changes are in the order of the fields' bits.
 pub data Fit { layout: Layout, changes: List<Change>, was_short: Bool }
 
@@ -23,8 +31,38 @@ fn Policy.fitted_width(self, field: Field, before: Int, need: Width) -> Width {
 }
 
 pub fn Fit.new(original: Layout, needs: Needs, policy: Policy) -> Fit {
+  claim every field: Field {
+    (before, after) = (original.saved_width(field), result.layout.saved_width(field))
+    target = min(needs.of(field) + policy.spare, field.width())
+    result.layout.gives(field, after)
+      and after == if before < target or policy.trim { target } else { before }
+  }
+
+  claim result.was_short == any field: Field { original.saved_width(field) < needs.of(field) }
+
+  // The changes are just the fields whose widths differ, and all that they say is true.
+  claim every change in result.changes {
+    change.is_from(original, needs) and change.after == result.layout.saved_width(change.field)
+  }
+
+  claim every field: Field {
+    result.layout.saved_width(field) == original.saved_width(field)
+      or any change in result.changes { change.field == field }
+  }
+
   var changes = List<Change>()
-  for field in state.fields {
+  for at, field in state.fields {
+    invariant every change in changes {
+      change.is_from(original, needs)
+        and change.after == policy.fitted_width(change.field, change.before, change.need)
+    }
+
+    invariant every done in state.fields[..at] {
+      policy.fitted_width(done, original.saved_width(done), needs.of(done))
+          == original.saved_width(done)
+        or any change in changes { change.field == done }
+    }
+
     (before, need) = (original.saved_width(field), needs.of(field))
     after = policy.fitted_width(field, before, need)
     if after != before {
@@ -32,6 +70,7 @@ pub fn Fit.new(original: Layout, needs: Needs, policy: Policy) -> Fit {
     }
   }
 
+  prove every field: Field { state.fields.has(field) }
   Fit {
     layout: Layout.of(
       field => policy.fitted_width(field, original.saved_width(field), needs.of(field))
@@ -43,4 +82,28 @@ pub fn Fit.new(original: Layout, needs: Needs, policy: Policy) -> Fit {
 
 pub fn Fit.new_widths(self) -> List<(Field, Width)> {
   @changes.map(change => (change.field, change.after))
+}
+
+// A layout with the fitted widths, in any order, passes the hunt, and a second fit leaves it alone.
+pub proof fn one_fit_is_enough(original: Layout, needs: Needs, policy: Policy, saved: Layout) {
+  claim if Fit(original, needs, policy) returns first and saved.has_same_widths(first.layout) {
+    (if hunt.search(saved, needs.plan) returns outcome { outcome.desync is none })
+      and if Fit(saved, needs, policy) returns second {
+        second.changes.is_empty() and not second.was_short
+      }
+  }
+
+  if Fit(original, needs, policy) returns first and saved.has_same_widths(first.layout) {
+    prove every field: Field { saved.gives(field, first.layout.saved_width(field)) }
+    prove every field: Field { saved.saved_width(field) == first.layout.saved_width(field) }
+    needs.are_enough(saved)
+    if Fit(saved, needs, policy) returns second and second.changes.size > 0 {
+      spec field = second.changes[0].field
+      prove second.layout.saved_width(field) == saved.saved_width(field)
+    }
+
+    if hunt.search(saved, needs.plan) returns outcome {
+      unfold needs.plan.is_clean(saved, outcome.matches_played)
+    }
+  }
 }

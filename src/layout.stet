@@ -177,6 +177,12 @@ pub fn Layout.of(width_of: fn(Field) -> Width) -> Layout {
 // Returns how many of a field's low bits are saved.
 pub fn Layout.saved_width(self, field: Field) -> Int {
   claim 0 <= result <= field.width()
+  claim if every bit: Bit { not (field.has(bit) and @saves(bit)) } { result == 0 } by {
+    if every bit: Bit { not (field.has(bit) and @saves(bit)) } {
+      state.counting_a_field(State { words: @saved }, field, 0)
+    }
+  }
+
   claim every width: Int {
     if @gives(field, width) { result == width }
   } by {

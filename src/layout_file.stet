@@ -108,6 +108,32 @@ pub fn parse(text: Str) -> Layout {
   parsed
 }
 
+// The width that a fit starts from is the one in the file, or 0 for a field that isn't listed.
+pub proof fn widths_are_as_listed(text: Str, field: Field) {
+  claim if source.lines(text) returns lines and parse(text) returns layout {
+    (any line in lines { entry_on(line) == (field, layout.saved_width(field)) })
+      or (layout.saved_width(field) == 0 and every line in lines { entry_on(line)?.0 != field })
+  }
+
+  if source.lines(text) returns lines and parse(text) returns layout {
+    if lines.find_where(line => entry_on(line)?.0 == field) is some(at)
+        and entry_on(lines[at]) is some((_, width)) {
+      prove every line in lines {
+        if entry_on(line)?.0 == field { entry_on(line) == (field, width) }
+      }
+
+      prove every bit: Bit {
+        if field.has(bit) { layout.saves(bit) == (bit < field.start() + width) }
+      }
+
+      prove width == 0 or layout.gives(field, width)
+      prove layout.saved_width(field) == width
+    } else {
+      prove every bit: Bit { not (field.has(bit) and layout.saves(bit)) }
+    }
+  }
+}
+
 // A field that the file lists at its full width is never blamed, by a replay or by a hunt.
 pub proof fn only_cut_fields_are_blamed(text: Str, frames: [Frame], found: Desync) {
   claim if parse(text) returns layout and compare.is_verdict(layout, frames, found) {

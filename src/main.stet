@@ -58,6 +58,11 @@ data FitOptions {
 
 FitOptions is cli.Cli { out as "-o --out" }
 
+spec fn FitOptions.ask_for(self, plan: Plan, policy: Policy) -> Bool {
+  plan == Plan { seed: @seed, matches: @matches, frames: @frames, max_delay: @max_delay }
+    and policy == Policy { spare: @spare, trim: @trim }
+}
+
 const exit_clean: u8 = 0
 const exit_desync: u8 = 1
 const exit_short: u8 = 1
@@ -97,6 +102,10 @@ fn read_layout(file: cli.File) -> Layout {
 
 // The text and the layout come from one read, since the file may be a pipe, or may change.
 fn read_layout_with_text(file: cli.File) -> (Layout, Text) {
+  claim if succeeds {
+    last io.read_text returned text and result.0 == layout_file.parse(text) and result.1 == text
+  }
+
   read(file, text => (layout_file.parse(text), copy text))
 }
 
@@ -225,6 +234,51 @@ fn run_hunt(layout_source: cli.File, options: HuntOptions) -> u8 {
 }
 
 fn run_fit(layout_source: cli.File, options: FitOptions) -> u8 {
+  // What's fitted is the layout that was read, in the way that was asked for.
+  claim before Fit.new(given, found, policy) {
+    last read_layout_with_text returned loaded
+      and given == loaded.0
+      and options.ask_for(found.plan, policy)
+  }
+
+  claim before report.fit(asked, given, shown) {
+    any Fit.new(source, found, _) returned made {
+      shown == made and given == source and asked == found.plan
+    }
+  }
+
+  // --out gets the text that was read with the changes that were reported, and is never the layout.
+  claim before layout_file.with_widths(own_text, widths) {
+    last read_layout_with_text returned loaded
+      and own_text == loaded.1
+      and any report.fit(_, _, shown) returned _ { widths == shown.new_widths() }
+  }
+
+  claim before save(path, saved) {
+    last layout_file.with_widths returned edited
+      and saved == edited
+      and refuse_to_overwrite(out: path) returned _
+  }
+
+  claim if options.out is none { save never called }
+
+  // Whatever else fails, a layout is never fitted without a try at saving it to --out.
+  claim after Fit.new(_, _, _) returned _ {
+    if options.out is some(file) { save(file.path(), _) called }
+  }
+
+  claim if succeeds {
+    last Fit.new returned made
+      and result
+        == if print failed _ {
+          exit_output_lost
+        } else if made.was_short {
+          exit_short
+        } else {
+          exit_clean
+        }
+  }
+
   (original, text) = read_layout_with_text(layout_source)
   out = options.out?.path()
   if out is some(path) { refuse_to_overwrite(layout_source, path) }
@@ -306,6 +360,7 @@ fn run() -> u8 {
 fn main() -> u8 {
   claim never panics except [hunt.total, shrink.as_cost]
   claim if last run_hunt returned code { result == code }
+  claim if last run_fit returned code { result == code }
   claim if last run_replay returned code { result == code }
 
   run() catch failure { complain(failure) }

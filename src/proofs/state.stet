@@ -87,19 +87,23 @@ pub proof fn fields_are_listed_once(a: Int, b: Int) {
   claim fields[a].start() + fields[a].width() <= fields[b].start()
 }
 
-proof fn counting_low_bits(word: u64, width: Width) {
-  require every k in 0..64 { has_bit(word, k) == (k < width) }
+proof fn counting_low_bits(word: u64, width: Int) {
+  require 0 <= width <= 64, every k in 0..64 { has_bit(word, k) == (k < width) }
   claim word.count_ones() == width
 
-  prove every k in 0..64 { has_bit(ones(width), k) == (k < width) } by bits
-
-  same_bits(word, ones(width))
-  prove ones(width).count_ones() == width by bits
+  if width == 0 {
+    zero_has_no_bits()
+    same_bits(word, 0)
+  } else {
+    prove every k in 0..64 { has_bit(ones(width), k) == (k < width) } by bits
+    same_bits(word, ones(width))
+    prove ones(width).count_ones() == width by bits
+  }
 }
 
 // A field that has just its lowest `width` bits set has that many.
-pub proof fn counting_a_field(game: State, field: Field, width: Width) {
-  require width <= field.width()
+pub proof fn counting_a_field(game: State, field: Field, width: Int) {
+  require 0 <= width <= field.width()
   require every bit: Bit {
     if field.has(bit) { game.has(bit) == (bit < field.start() + width) }
   }

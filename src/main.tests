@@ -571,3 +571,14 @@ test "a fit saves its layout or says that it couldn't, whether or not its report
   expect Log.lines[..lost].all(line => line.starts_with("desync: output was lost: "))
   expect Log.lines[lost..] == if can_save { [] } else { ["desync: fitted: the disk is full"] }
 }
+
+test "with one bit less, a hunt goes wrong at the match and frame that a fit gave" with scenarios {
+  options = "--seed 8 --matches 1200 --frames 12 --max-delay 2"
+  with_tool(() => {
+    write_cut_layout("p3.load", 3)
+    expect run_command("fit cut {options}").stdout
+      .starts_with("p3.load 3 -> 4: needs 4. With 3, match 1178 goes wrong at frame 11.\n")
+    expect run_command("hunt cut {options}").stdout
+      .starts_with("Match 1178 of seed 8 went wrong.\nDesync at frame 11 in p3.load,")
+  })
+}

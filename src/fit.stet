@@ -9,8 +9,7 @@ pub type Spare = Int where 0 <= it <= 64
 // How many bits to allow above each need, and whether to narrow a field that has more.
 pub data Policy { spare: Spare, trim: Bool }
 
-// A field whose width changes. `failure` is where the hunt goes wrong with one bit less than
-// `need`.
+// A field whose width changes. The hunt goes wrong at `failure` with one bit less than `need`.
 pub data Change { field: Field, before: Int, after: Width, need: Width, failure: Place? }
 
 spec fn Change.is_from(self, original: Layout, needs: Needs) -> Bool {
@@ -95,7 +94,6 @@ pub proof fn one_fit_is_enough(original: Layout, needs: Needs, policy: Policy, s
 
   if Fit(original, needs, policy) returns first and saved.has_same_widths(first.layout) {
     prove every field: Field { saved.gives(field, first.layout.saved_width(field)) }
-    prove every field: Field { saved.saved_width(field) == first.layout.saved_width(field) }
     needs.are_enough(saved)
     if Fit(saved, needs, policy) returns second and second.changes.size > 0 {
       spec field = second.changes[0].field

@@ -113,9 +113,10 @@ pub fn needed_bits(frames: [Frame]) -> State {
   for at, frame in frames {
     invariant straight == straight_after(frames[..at])
     invariant max(last_arrival, at) == max(last_arrival_in(frames[..at]), at)
+
+    // The prover finds this one by itself, but it's what the loop is for.
     invariant every bit: Bit { needed.has(bit) == needs_bit(frames[..at], bit) }
 
-    prove frames[..at + 1][..at] == frames[..at]
     arrival = at + frame.longest_delay()
     if arrival > max(last_arrival, at) { needed = needed.union(straight) }
     last_arrival = max(last_arrival, arrival)

@@ -164,8 +164,6 @@ pub fn Layout.of(width_of: fn(Field) -> Width) -> Layout {
 
     prove every earlier in 0..at {
       state.fields[earlier].start() + state.fields[earlier].width() <= field.start()
-    } by {
-      state.fields_are_listed_once(earlier, at)
     }
 
     made.add(field, width_of(field))

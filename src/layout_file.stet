@@ -127,9 +127,6 @@ pub proof fn widths_are_as_listed(text: Str, field: Field) {
       }
 
       prove width == 0 or layout.gives(field, width)
-      prove layout.saved_width(field) == width
-    } else {
-      prove every bit: Bit { not (field.has(bit) and layout.saves(bit)) }
     }
   }
 }

@@ -51,9 +51,6 @@ pub fn Needs.new(plan: Plan) -> Needs uses nothing {
 
   var first_match: [Int?; bit_count] = [none; bit_count], done = 0
   while done < plan.matches {
-    invariant 0 <= done <= plan.matches
-    invariant every bit: Bit { is_first_to_need(plan, bit, first_match[bit], done) }
-
     (start, size) = (done, min(batch_size, plan.matches - done))
     for offset, needed in play_batch(plan, start, size) {
       invariant done == start + offset
@@ -61,15 +58,6 @@ pub fn Needs.new(plan: Plan) -> Needs uses nothing {
 
       done += 1
       for bit in 0..bit_count {
-        invariant every other: Bit {
-          is_first_to_need(
-            plan,
-            other,
-            first_match[other],
-            if other < bit { done } else { done - 1 },
-          )
-        }
-
         if first_match[bit] is none and needed.is_on(bit) { first_match[bit] = done }
       }
     }

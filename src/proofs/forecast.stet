@@ -183,7 +183,6 @@ proof fn clear_while_agreeing(layout: Layout, frames: [Frame], at: Size) {
   if at > 0 {
     clear_while_agreeing(layout, frames, at - 1)
     agree_while_clear(layout, frames, at - 1)
-    prove frames[..at][..at - 1] == frames[..at - 1]
   }
 }
 

@@ -54,12 +54,3 @@ pub proof fn Layout.snapshots_show_saved_bits(self, a: State, b: State) {
   @unpacking(b)
   if @sees_as_same(a, b) { state.bits_decide(@packed(a), @packed(b)) }
 }
-
-pub proof fn Layout.lists_every_field(self) {
-  require every bit: Bit { not @leaves_out(bit) }
-  claim not @leaves_out_any()
-
-  proof zero_has_no_bits()
-
-  state.bits_decide(State { words: @left_out }, State { words: [0; word_count] })
-}

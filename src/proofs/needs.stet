@@ -31,9 +31,7 @@ proof fn match_passes(layout: Layout, plan: Plan, number: Int) {
     if is_needed(plan, number, bit) { layout.saves(bit) }
   }
 
-  layout.lists_every_field()
   forecast.needed_bits_decide(layout, plan.match_at(number))
-  unfold plan.is_clean(layout, number)
 }
 
 proof fn bits_of_cut(layout: Layout, field: Field, width: Int) {
@@ -72,7 +70,6 @@ proof fn Needs.cut_passes(self, layout: Layout, field: Field, width: Int, need: 
     @saving_them_passes(layout)
   } else if @first_match[field.start() + need - 1] is some(number) {
     match_passes(layout, @plan, number)
-    prove is_needed(@plan, number, field.start() + need - 1)
   }
 }
 
@@ -88,8 +85,6 @@ proof fn Needs.one_bit_short(self, layout: Layout, field: Field, width: Width, n
 
   bits_of_cut(layout, field, width)
   match_passes(layout, @plan, number)
-  prove is_needed(@plan, number, field.start() + width)
-  unfold @plan.is_clean(layout, number)
 }
 
 proof fn cuts_fail_alike(
@@ -106,7 +101,6 @@ proof fn cuts_fail_alike(
   bits_of_cut(a, field, width)
   bits_of_cut(b, field, width)
   compare.blames_no_saved_bit(a, frames, found)
-  state.fields_are_apart(found.field, field, found.bit)
   prove every at in 0..=found.frame {
     timeline.rewound(a, frames, at) == timeline.rewound(b, frames, at)
   } by {

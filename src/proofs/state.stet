@@ -82,23 +82,11 @@ pub proof fn fields_decide(a: State, b: State) {
   }
 }
 
-pub proof fn fields_are_listed_once(a: Int, b: Int) {
-  require 0 <= a < b < fields.size
-  claim fields[a].start() + fields[a].width() <= fields[b].start()
-}
-
 proof fn counting_low_bits(word: u64, width: Int) {
   require 0 <= width <= 64, every k in 0..64 { has_bit(word, k) == (k < width) }
   claim word.count_ones() == width
 
-  if width == 0 {
-    zero_has_no_bits()
-    same_bits(word, 0)
-  } else {
-    prove every k in 0..64 { has_bit(ones(width), k) == (k < width) } by bits
-    same_bits(word, ones(width))
-    prove ones(width).count_ones() == width by bits
-  }
+  if width > 0 { prove ones(width).count_ones() == width by bits }
 }
 
 // A field that has just its lowest `width` bits set has that many.
@@ -110,6 +98,5 @@ pub proof fn counting_a_field(game: State, field: Field, width: Int) {
 
   claim game.value(field).count_ones() == width
 
-  bits_of_field(game, field)
   counting_low_bits(game.value(field), width)
 }

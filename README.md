@@ -3,7 +3,8 @@
 An online game rewinds and replays frames when an input arrives late, and one bit that isn't saved
 can split the players' worlds. `desync` is a test bench for that. It plays a small four-player game
 once straight through and once with late inputs, using a snapshot layout that you edit. If the two
-runs differ, it names the frame and the field, and trims the inputs to a short reproduction.
+runs differ, it names the frame and the field, and trims the inputs to a short reproduction. It can
+also fit a whole layout, by finding how many bits each field needs.
 
 ## Try it
 Build it, get a layout that saves everything, and make one field too narrow:
@@ -43,6 +44,37 @@ safe, since a longer match might overflow it.
 
 The exit code is 0 for no desync, 1 for a desync, 2 for a bad option or file, and 3 if output was lost.
 
+## Fit a layout in one go
+A hunt names one field and stops. A fit finds how wide every field has to be, and mends them all:
+
+    tmp/desync layout | sed -e 's/^clock .*/clock 8/' -e '/^p3.held/d' > tmp/game.layout
+    tmp/desync fit tmp/game.layout --out tmp/fitted.layout
+
+```text
+clock 8 -> 12: needs 12. With 11, match 1 goes wrong at frame 2048.
+p3.held 0 -> 1: needs 1.
+Bits 247 -> 252, words 4 -> 4.
+The fitted layout has no desync in 1,000 matches of 3,600 frames.
+More or longer matches might still find one in:
+  clock, which has 12 of its 16 bits saved
+```
+
+A field's *need* is the fewest bits, at least 1, with which a hunt is clean when every other field
+is saved in full. `fit` takes a hunt's `--matches`, `--frames`, `--max-delay` and `--seed`, and
+10,000 matches take about 1.6 s on four cores.
+
+**A need holds only for the matches that were played.** 20 matches show that a score needs 8 bits,
+and 1,000 show 9. So `--spare N` sets each field's target N bits above its need, up to its full
+width. A field below its target is widened to it. One above its target is left alone, unless
+`--trim` narrows it, which shows how small a snapshot could be.
+
+`--out` gets your own file, with each changed width replaced and every other byte as it was. Fields
+that you didn't list are added at the end. It's written even if nothing changed or the report is
+lost, and it can't be the layout itself.
+
+The exit code is 1 if any field was *short*, with fewer bits than its need, and otherwise 0. A field
+that's left out is always short. 2 and 3 mean what they do for a hunt.
+
 ## The files
 In both kinds, `#` begins a comment, and a line ends with LF, CR LF or CR.
 
@@ -77,6 +109,9 @@ If no field is left out, where a match goes wrong can be worked out from its str
 (src/forecast.stet). A larger hunt uses that to describe the desync that its rewinds caught, and the
 shrinker uses it to judge edits, after ruling most of them out 64 at a time.
 
+A fit uses it too. It plays each match straight through once, without the lanes, and notes the
+first match to need each bit of the state (src/needs.stet). That settles every width of every field.
+
 slow/hunts.sh times the four hunts that it was tuned on.
 
 ## What's proved
@@ -103,6 +138,17 @@ For a replay and for a hunt of any size, with any layout, inputs and delays:
 - The program panics in at most two places, both checked at run time: if a hunt's counts pass 2^63,
   and if the shrinker's running cost goes below 0 or above 2^56.
 
+For a fit, with any layout and options:
+- Every need is exact. With the other fields in full, in any order, the hunt is clean just when the
+  field has at least that many bits. With one bit less than a need above 1, it first goes wrong in
+  that field, at the match and frame that were found.
+- Each field starts from the width that the file lists, or 0, and ends at the one that `--spare` and
+  `--trim` call for. The changes that the report is given are just the fields whose widths differ.
+- A layout with the fitted widths, in any order, passes the hunt, and a second fit finds nothing
+  short and nothing to change. That the saved file has those widths is only tested.
+- A fit exits with 1 just if a field was short, unless a file or the output fails. Once it has its
+  answer, it doesn't exit before it has tried to save to any `--out`. Without one, it saves nothing.
+
 The two runs are defined in src/timeline.stet, which has no packing, XOR or lanes. It's the file to
 read to see what these proofs mean. They're about calls that return, so they don't show that a
 search ends, or that memory doesn't run out.
@@ -113,6 +159,9 @@ with where the numbers really got to. A match whose leap missed is checked again
 ## What's only tested
 - That a report prints the answers that it's given: the frames, the field, both values, the marks
   under the bits that differ, and a clean hunt's list of the fields that aren't saved in full.
+- That a fit's report prints its changes, in order, and the bits and words before and after.
+- Editing a layout file. So that a fit's `--out` has the fitted widths, and every other byte of your
+  file as it was, is tested.
 - Writing and reading a match file. So that a *saved* reproduction replays as the one that was
   proved to fail, at the frame that the hunt gave for it, is tested.
 - That the game follows the rules above, and that the bots' matches are varied. The proofs only show

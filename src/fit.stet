@@ -7,7 +7,8 @@ import ./state { Field, Width }
 pub type Spare = Int where 0 <= it <= 64
 
 // How many bits to allow above each need, and whether to narrow a field that has more.
-pub data Policy { spare: Spare, trim: Bool }
+// Neither applies to the fields that are kept.
+pub data Policy { spare: Spare, trim: Bool, kept: List<Field> = [] }
 
 // A field whose width changes. The hunt goes wrong at `failure` with one bit less than `need`.
 pub data Change { field: Field, before: Int, after: Width, need: Width, failure: Place? }
@@ -25,6 +26,9 @@ pub data Fit { layout: Layout, changes: List<Change>, was_short: Bool }
 fn Policy.fitted_width(self, field: Field, before: Int, need: Width) -> Width {
   require before <= field.width()
 
+  // Even a kept field gets its need, or the fitted layout could fail its hunt.
+  if @kept.has(field) { return max(before, need) }
+
   target = min(need + @spare, field.width())
   if @trim { target } else { max(before, target) }
 }
@@ -34,7 +38,12 @@ pub fn Fit.new(original: Layout, needs: Needs, policy: Policy) -> Fit {
     (before, after) = (original.saved_width(field), result.layout.saved_width(field))
     target = min(needs.of(field) + policy.spare, field.width())
     result.layout.gives(field, after)
-      and after == if before < target or policy.trim { target } else { before }
+      and after
+        == if policy.kept.has(field) {
+          if before < needs.of(field) { needs.of(field) } else { before }
+        } else {
+          if before < target or policy.trim { target } else { before }
+        }
   }
 
   claim result.was_short == any field: Field { original.saved_width(field) < needs.of(field) }

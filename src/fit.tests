@@ -24,6 +24,14 @@ test fit_clock {
   4, 64, false => (16, true)
 }
 
+test "a kept field stays as it is, unless it's short, and then gets just its need" {
+  before = each(0..=16)
+  policy = Policy { spare: each(0, 2, 64), trim: each(false, true), kept: [clock] }
+  fitted = Fit(layout_with(clock, before), Needs(short_plan), policy)
+  expect (fitted.layout.saved_width(clock), fitted.was_short)
+    == if before < 5 { (5, true) } else { (before, false) }
+}
+
 type Few = Int where 1 <= it <= 20
 type Short = Int where 1 <= it <= 30
 
@@ -51,6 +59,20 @@ test "a fitted layout passes its hunt, has just the listed changes, and is then 
     == Fit { layout: fitted.layout, changes: [], was_short: false }
 }
 
+test "keeping a field makes no difference to the others, or to whether the layout was short" (
+  seed: Int,
+  cuts: List<(Field, u8)>,
+  policy: Policy,
+  field: Field,
+) {
+  (original, needs) = (layout_of(shuffled_entries(seed, cuts)), Needs(Plan { ..short_plan, seed }))
+  plain = Fit(original, needs, policy)
+  keeping = Fit(original, needs, Policy { ..policy, kept: policy.kept + [field] })
+  expect keeping.was_short == plain.was_short
+  expect keeping.changes.filter(change => change.field != field)
+    == plain.changes.filter(change => change.field != field)
+}
+
 test "a field that's left out is short, even if the hunt would miss it" {
   plan = Plan { seed: 1, matches: 1, frames: 1, max_delay: 1 }
   (field, policy) = (Field.sweeper(3, :score), Policy { spare: 0, trim: false })
@@ -60,4 +82,17 @@ test "a field that's left out is short, even if the hunt would miss it" {
   expect fitted.was_short
   expect fitted.changes == [Change { field, before: 0, after: 1, need: 1, failure: none }]
   expect not Fit(full_layout(), Needs(plan), policy).was_short
+}
+
+test "so is a kept one, since whether the hunt misses it depends on the other widths" {
+  (plan, field) =
+    (Plan { seed: 49, matches: 1, frames: 12, max_delay: 8 }, Field.sweeper(0, :score))
+  (original, needs) = (layout_with(field, 0), Needs(plan))
+  trimmed = state.fields.filter(other => other != field).map(other => (other, Int(needs.of(other))))
+  expect hunt.search(original, plan).desync is none
+  expect hunt.search(layout_of(trimmed), plan).desync is not none
+
+  fitted = Fit(original, needs, Policy { spare: 0, trim: true, kept: [field] })
+  expect fitted.was_short and fitted.layout.saved_width(field) == 1
+  expect hunt.search(fitted.layout, plan).desync is none
 }

@@ -16,6 +16,7 @@ import ./report
 import ./runs { Frame }
 import ./shrink
 import ./source { Mistake }
+import ./state { Field }
 
 // Finds the field that a snapshot layout saves wrongly, by rewinding and replaying a game.
 type Command =
@@ -53,14 +54,22 @@ data FitOptions {
   seed: Int = usual.seed,               // picks the inputs and the delays
   spare: Spare = 0,                     // how many bits to allow above each field's need
   trim: Bool,                           // also narrow the fields that have more than that
+  keep: List<cli.AnyText>,              // keep this field's width, unless it's below its need
   out: cli.File?,                       // save the fitted layout here
 }
 
-FitOptions is cli.Cli { out as "-o --out" }
+FitOptions is cli.Cli { keep as "--keep FIELD", out as "-o --out" }
 
 spec fn FitOptions.ask_for(self, plan: Plan, policy: Policy) -> Bool {
   plan == Plan { seed: @seed, matches: @matches, frames: @frames, max_delay: @max_delay }
-    and policy == Policy { spare: @spare, trim: @trim }
+    and policy.spare == @spare
+    and policy.trim == @trim
+    and are_labels_of(@keep, policy.kept)
+}
+
+spec fn are_labels_of(labels: [cli.AnyText], fields: [Field]) -> Bool {
+  labels.size == fields.size
+    and every at, label in labels { Field.labeled(label.text()) == fields[at] }
 }
 
 const exit_clean: u8 = 0
@@ -233,6 +242,19 @@ fn run_hunt(layout_source: cli.File, options: HuntOptions) -> u8 {
   if is_printed { exit_desync } else { exit_output_lost }
 }
 
+// The names are looked up here, since cli's own errors leave out an option's value.
+fn fields_to_keep(labels: [cli.AnyText]) -> List<Field> {
+  claim succeeds == every label in labels { Field.labeled(label.text()) is not none }
+  claim if succeeds { are_labels_of(labels, result) }
+
+  labels.map(label => {
+    Field.labeled(label.text()) else fail Failure {
+      exit_code: exit_bad_input,
+      message: "--keep: there's no field called {label.text()}",
+    }
+  })
+}
+
 fn run_fit(layout_source: cli.File, options: FitOptions) -> u8 {
   // What's fitted is the layout that was read, in the way that was asked for.
   claim before Fit.new(given, found, policy) {
@@ -279,13 +301,14 @@ fn run_fit(layout_source: cli.File, options: FitOptions) -> u8 {
         }
   }
 
+  kept = fields_to_keep(options.keep)
   (original, text) = read_layout_with_text(layout_source)
   out = options.out?.path()
   if out is some(path) { refuse_to_overwrite(layout_source, path) }
 
   FitOptions { matches, frames, max_delay, seed, spare, trim, .. } = options
   plan = Plan { seed, matches, frames, max_delay }
-  fitted = Fit(original, Needs(plan), Policy { spare, trim })
+  fitted = Fit(original, Needs(plan), Policy { spare, trim, kept })
 
   // Losing the report mustn't stop the save, or --out would be left with an earlier layout.
   is_printed = try_print(report.fit(plan, original, fitted))

@@ -582,3 +582,82 @@ test "with one bit less, a hunt goes wrong at the match and frame that a fit gav
       .starts_with("Match 1178 of seed 8 went wrong.\nDesync at frame 11 in p3.load,")
   })
 }
+
+test "--trim doesn't narrow a kept field, in whatever order or however often it's named"
+    with scenarios {
+  keep =
+    each("--keep p4.score --keep clock --keep dust --keep p4.score", "--keep clock --keep=p4.score")
+
+  with_tool(() => {
+    write_game_layout([("p4.score", 10)])
+    expected = """
+      p1.score 12 -> 8: needs 8. With 7, match 1 goes wrong at frame 2683.
+      p2.score 12 -> 8: needs 8. With 7, match 1 goes wrong at frame 3123.
+      p3.score 12 -> 8: needs 8. With 7, match 1 goes wrong at frame 3185.
+      Bits 254 -> 242, words 4 -> 4.
+      The fitted layout has no desync in 20 matches of 3,600 frames.
+      More or longer matches might still find one in:
+        p1.score, which has 8 of its 12 bits saved
+        p2.score, which has 8 of its 12 bits saved
+        p3.score, which has 8 of its 12 bits saved
+        p4.score, which has 10 of its 12 bits saved
+
+      """
+    expect run_command("fit game --matches 20 --trim {keep}") == CommandResult { stdout: expected }
+  })
+}
+
+test "a kept field's line is saved byte for byte" with scenarios {
+  policy = each("--trim", "--spare 4", "--trim --spare 1")
+  with_tool(() => {
+    line = " clock\t+08  # mine\r\n"
+    write_file("mine", line + layout_file.template().replace("\nclock", "\n#"))
+    fitted = run_command("fit mine --matches 2 --frames 20 {policy} --keep clock --out fitted")
+    expect fitted.exit_code == 0 and not fitted.stdout.starts_with("clock ")
+    expect (read_file("fitted") else "").starts_with(line)
+  })
+}
+
+test "a kept field that's short gets just its need, so the saved layout still passes"
+    with scenarios {
+  options = "--matches 2 --frames 20 --max-delay 1"
+  width: Int? = each(4, 0, none)
+  with_tool(() => {
+    write_game_layout([("clock", width)])
+    expected = """
+      clock {width else 0} -> 5: needs 5. With 4, match 1 goes wrong at frame 16.
+      Bits {240 + (width else 0)} -> 245, words 4 -> 4.
+      The fitted layout has no desync in 2 matches of 20 frames.
+      More or longer matches might still find one in:
+        clock, which has 5 of its 16 bits saved
+
+      """
+    expect run_command("fit game {options} --spare 3 --keep clock --out fitted")
+      == CommandResult { exit_code: 1, stdout: expected }
+    expect run_command("hunt fitted {options}").exit_code == 0
+
+    expect run_command("fit fitted {options} --spare 3 --keep clock --out again").exit_code == 0
+    expect read_file("again") == read_file("fitted")
+  })
+}
+
+test "a --keep that names no field is refused, before any file is read or written" with scenarios {
+  (name, layout) =
+    (each("p5.score", "Clock", "score", "clock,dust", "-clock"), each("full", "gone"))
+  with_tool(() => {
+    expect run_command("fit {layout} --trim --keep clock --keep {name} --keep p0.x --out fitted")
+      == CommandResult { exit_code: 2, stderr: "desync: --keep: there's no field called {name}\n" }
+    expect read_file("fitted") is none
+  })
+}
+
+test "only a fit takes --keep" with scenarios {
+  with_tool(() => {
+    expect run_command("fit --help").stdout.contains("--keep FIELD")
+    write_file("case", ". . . .\n")
+    for command in ["layout", "hunt full", "replay full case"] {
+      refused = run_command("{command} --keep clock")
+      expect refused.exit_code == 2 and refused.stderr.contains("unknown option --keep")
+    }
+  })
+}

@@ -149,3 +149,64 @@ while read -r field bits number frame; do
   expect_text out "Match $number of seed 1 went wrong."
   expect_text out "Desync at frame $frame in $field,"
 done < late
+
+# --trim doesn't narrow a kept field, and --spare doesn't widen one.
+expect_exit 0 "$PROGRAM" fit full --trim --keep clock
+diff - out <<'END'
+p1.score 12 -> 9: needs 9. With 8, match 325 goes wrong at frame 3457.
+p2.score 12 -> 9: needs 9. With 8, match 33 goes wrong at frame 3450.
+p3.score 12 -> 9: needs 9. With 8, match 102 goes wrong at frame 3461.
+p4.score 12 -> 9: needs 9. With 8, match 27 goes wrong at frame 3067.
+Bits 256 -> 244, words 4 -> 4.
+The fitted layout has no desync in 1,000 matches of 3,600 frames.
+More or longer matches might still find one in:
+  p1.score, which has 9 of its 12 bits saved
+  p2.score, which has 9 of its 12 bits saved
+  p3.score, which has 9 of its 12 bits saved
+  p4.score, which has 9 of its 12 bits saved
+END
+
+sed -e 's/^clock .*/clock 12/' -e 's/^\(p[12].score\) .*/\1 9/' full > game
+expect_exit 0 "$PROGRAM" fit game --spare 2 --keep p1.score
+diff - out <<'END'
+clock 12 -> 14: needs 12. With 11, match 1 goes wrong at frame 2048.
+p2.score 9 -> 11: needs 9. With 8, match 33 goes wrong at frame 3450.
+Bits 246 -> 250, words 4 -> 4.
+The fitted layout has no desync in 1,000 matches of 3,600 frames.
+More or longer matches might still find one in:
+  clock, which has 14 of its 16 bits saved
+  p1.score, which has 9 of its 12 bits saved
+  p2.score, which has 11 of its 12 bits saved
+END
+
+# The other fields are still mended, and the saved layout doesn't remember what was kept.
+sed -e 's/^clock .*/clock 14/' -e 's/^p2.score .*/p2.score 5/' -e '/^p3.held /d' full > game
+expect_exit 1 "$PROGRAM" fit game --spare 1 --trim --keep clock --out fitted
+diff - out <<'END'
+p1.score 12 -> 10: needs 9. With 8, match 325 goes wrong at frame 3457.
+p2.score 5 -> 10: needs 9. With 8, match 33 goes wrong at frame 3450.
+p3.score 12 -> 10: needs 9. With 8, match 102 goes wrong at frame 3461.
+p3.held 0 -> 1: needs 1.
+p4.score 12 -> 10: needs 9. With 8, match 27 goes wrong at frame 3067.
+Bits 246 -> 246, words 4 -> 4.
+The fitted layout has no desync in 1,000 matches of 3,600 frames.
+More or longer matches might still find one in:
+  clock, which has 14 of its 16 bits saved
+  p1.score, which has 10 of its 12 bits saved
+  p2.score, which has 10 of its 12 bits saved
+  p3.score, which has 10 of its 12 bits saved
+  p4.score, which has 10 of its 12 bits saved
+END
+
+expect_exit 0 "$PROGRAM" fit fitted --spare 1 --trim
+diff - out <<'END'
+clock 14 -> 13: needs 12. With 11, match 1 goes wrong at frame 2048.
+Bits 246 -> 245, words 4 -> 4.
+The fitted layout has no desync in 1,000 matches of 3,600 frames.
+More or longer matches might still find one in:
+  clock, which has 13 of its 16 bits saved
+  p1.score, which has 10 of its 12 bits saved
+  p2.score, which has 10 of its 12 bits saved
+  p3.score, which has 10 of its 12 bits saved
+  p4.score, which has 10 of its 12 bits saved
+END

@@ -114,3 +114,20 @@ pub proof fn one_fit_is_enough(original: Layout, needs: Needs, policy: Policy, s
     }
   }
 }
+
+// Which other fields are kept makes no difference to a field's width, or to its change.
+pub proof fn other_keeps_are_ignored(
+  original: Layout,
+  needs: Needs,
+  a: Policy,
+  b: Policy,
+  field: Field,
+) {
+  require a.spare == b.spare, a.trim == b.trim, a.kept.has(field) == b.kept.has(field)
+  claim if Fit(original, needs, a) returns first and Fit(original, needs, b) returns second {
+    first.layout.saved_width(field) == second.layout.saved_width(field)
+      and every change in first.changes {
+        if change.field == field { second.changes.has(change) }
+      }
+  }
+}

@@ -68,12 +68,22 @@ and 1,000 show 9. So `--spare N` sets each field's target N bits above its need,
 width. A field below its target is widened to it. One above its target is left alone, unless
 `--trim` narrows it, which shows how small a snapshot could be.
 
+`--keep FIELD` keeps a width that you chose yourself, such as a clock for longer matches than a fit
+plays. `--trim` doesn't narrow that field, and `--spare` doesn't widen it. Give it once for each
+field:
+
+    tmp/desync layout > tmp/game.layout
+    tmp/desync fit tmp/game.layout --trim --keep clock --out tmp/fitted.layout
+
+A kept field that's below its need, or left out, is still widened, since a fitted layout always
+passes its hunt. It gets just its need, with no spare bits, and has its line in the report.
+
 `--out` gets your own file, with each changed width replaced and every other byte as it was. Fields
 that you didn't list are added at the end. It's written even if nothing changed or the report is
 lost, and it can't be the layout itself.
 
 The exit code is 1 if any field was *short*, with fewer bits than its need, and otherwise 0. A field
-that's left out is always short. 2 and 3 mean what they do for a hunt.
+that's left out is always short, and a kept one can be too. 2 and 3 mean what they do for a hunt.
 
 ## The files
 In both kinds, `#` begins a comment, and a line ends with LF, CR LF or CR.
@@ -143,9 +153,13 @@ For a fit, with any layout and options:
   field has at least that many bits. With one bit less than a need above 1, it first goes wrong in
   that field, at the match and frame that were found.
 - Each field starts from the width that the file lists, or 0, and ends at the one that `--spare` and
-  `--trim` call for. The changes that the report is given are just the fields whose widths differ.
-- A layout with the fitted widths, in any order, passes the hunt, and a second fit finds nothing
-  short and nothing to change. That the saved file has those widths is only tested.
+  `--trim` call for. A kept field ends where it started, or at its need if it was short. The changes
+  that the report is given are just the fields whose widths differ.
+- The kept fields are just those that `--keep` names. Keeping one makes no difference to any other
+  field's width, or to the change that the report is given for it.
+- A layout with the fitted widths, in any order, passes the hunt, and a second fit with the same
+  options finds nothing short and nothing to change. That the saved file has those widths is only
+  tested.
 - A fit exits with 1 just if a field was short, unless a file or the output fails. Once it has its
   answer, it doesn't exit before it has tried to save to any `--out`. Without one, it saves nothing.
 

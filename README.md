@@ -86,7 +86,7 @@ The exit code is 1 if any field was *short*, with fewer bits than its need, and 
 that's left out is always short, and a kept one can be too. 2 and 3 mean what they do for a hunt.
 
 ## The files
-In both kinds, `#` begins a comment, and a line ends with LF, CR LF or CR.
+Both kinds are UTF-8 text, in which `#` begins a comment, and a line ends with LF, CR LF or CR.
 
 **A layout** has a field and a number of bits on each line. Fields are packed into 64-bit words in
 that order, and each past frame is stored as its XOR with the next. A rewind clears the high bits
@@ -128,44 +128,47 @@ slow/hunts.sh times the four hunts that it was tuned on.
 For a replay and for a hunt of any size, with any layout, inputs and delays:
 - The frame that's found is the first at which the two runs differ, and the field that's found has
   the first bit that differs there. If no desync is found, the runs are the same in every frame.
-- A hunt stops at the first match that fails, and otherwise plays them all. A match that the lanes
-  clear has no desync, and a forecast is what the rewinds would find.
+- A hunt stops at the first match that fails, and otherwise plays them all. The shortcuts that make
+  it fast find just the desyncs that the plain check would.
 - A field that the layout file lists at its full width is never blamed. So a file that lists them
   all in full, in any order, never raises an alarm.
-- A layout file is accepted just when each line has a known field and a width that fits, and no
-  field is listed twice. The bits that are then saved are those that its lines ask for.
+- A layout's text is accepted just when each line, apart from blanks and comments, has a known field
+  and a width that fits, and no field is listed twice. Just the bits that it asks for are saved.
 - Every late input forces a rewind, to the earliest frame that has one arriving. A rewind clears the
   high bits of a narrow field, and doesn't touch a field that's left out.
 - A shortened reproduction still fails, in the field that was reported, and is no longer than the
   match that it came from. However small `--shrink-work` is, its length is at most the frame at
   which that match went wrong, plus the match's longest delay.
-- Those are the answers that the reports are given, for the text that was read and the seed, sizes
-  and delay that were asked for. A hunt or a replay exits with 1 just for a desync, unless a file or
-  the output fails. A hunt and its shrinking use no clock, file or outside random numbers.
-- A hunt that finds a desync doesn't exit before it has tried to save its reproduction to any
-  `--out`, whatever happens to the report.
+- A report is given the true frame and field for your layout and options, and a reproduction that
+  fails in that field. That it's given the shortened match, and not the original, is only tested.
+- A hunt or a replay exits with 1 just for a desync, unless a file or the output fails.
+- A hunt and its shrinking use no clock, file or outside random numbers.
+- A hunt that finds a desync tries to save its reproduction to `--out`, even if the report is lost.
 - `replay` never reports on or passes a match that has no frames, and a reproduction is never empty.
 - The program panics in at most two places, both checked at run time: if a hunt's counts pass 2^63,
   and if the shrinker's running cost goes below 0 or above 2^56.
 
 For a fit, with any layout and options:
-- Every need is exact. With the other fields in full, in any order, the hunt is clean just when the
-  field has at least that many bits. With one bit less than a need above 1, it first goes wrong in
-  that field, at the match and frame that were found.
+- Every need is exact, for widths of 1 or more. With the other fields in full, in any order, the
+  hunt is clean just when the field has at least that many bits. With one bit less than a need above
+  1, it first goes wrong in that field, at the match and frame that were found. A field that's left
+  out or has 0 bits always counts as short, though a small hunt may pass it.
 - Each field starts from the width that the file lists, or 0, and ends at the one that `--spare` and
-  `--trim` call for. A kept field ends where it started, or at its need if it was short. The changes
-  that the report is given are just the fields whose widths differ.
+  `--trim` call for. A kept field ends where it started, or at its need if it was short.
+- The report is given a change for each field whose width changed, and for no other.
 - The kept fields are just those that `--keep` names. Keeping one makes no difference to any other
   field's width, or to the change that the report is given for it.
 - A layout with the fitted widths, in any order, passes the hunt, and a second fit with the same
   options finds nothing short and nothing to change. That the saved file has those widths is only
   tested.
-- A fit exits with 1 just if a field was short, unless a file or the output fails. Once it has its
-  answer, it doesn't exit before it has tried to save to any `--out`. Without one, it saves nothing.
+- A fit exits with 1 just if a field was short, unless a file or the output fails.
+- A fit tries to save its layout to `--out`, even if the report is lost. Without `--out`, it saves
+  nothing.
 
 The two runs are defined in src/timeline.stet, which has no packing, XOR or lanes. It's the file to
-read to see what these proofs mean. They're about calls that return, so they don't show that a
-search ends, or that memory doesn't run out.
+read to see what these proofs mean. They're about commands that run to their end, so they don't show
+that a search ends, or that memory doesn't run out. If you stop a hunt or a fit with Ctrl-C, `--out`
+may still hold an earlier run's file.
 
 One step is checked as it runs. The lanes leap ahead in the random numbers, and each leap is compared
 with where the numbers really got to. A match whose leap missed is checked again without the lanes.
@@ -181,7 +184,9 @@ with where the numbers really got to. A match whose leap missed is checked again
 - That the game follows the rules above, and that the bots' matches are varied. The proofs only show
   that both copies of each agree.
 - That `desync layout` prints the full layout, and how a file is split into lines.
-- The exit codes and messages for a bad option, a bad file and lost output.
+- That good options and files aren't refused, and the exit codes and messages for a bad option, a
+  bad file and lost output.
+- That `--out` is refused if it's the layout itself.
 - That the save reaches the file, with the same bytes whether or not any output was lost.
 - The counts of rewinds and frames in the reports. One plain run's are proved, but not how they're
   added up or passed on.

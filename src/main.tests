@@ -67,6 +67,33 @@ test "replay names the frame, the field and the bits" with scenarios {
   })
 }
 
+// README.md's reproduction for `p2.score 3`, without its last line, which has its only late input.
+const walk_to_score = ". s . . x4\n. w . . x3\n. n . . x2\n. w . . x2\n. e . . x5\n. n . . x2\n"
+
+test "a replay that passes a half-mended layout says what still isn't saved" with scenarios {
+  with_tool(() => {
+    write_file("case", "{walk_to_score}.+1 . . .\n")
+    summary = "No desync in 19 frames, with 1 rewind.\n"
+    heading = "More or longer matches might still find one in:\n"
+    expect run_command("replay full case") == CommandResult { stdout: summary }
+
+    write_cut_layout("p2.score", 4)
+    expect run_command("replay cut case") == CommandResult {
+      stdout: "{summary}{heading}  p2.score, which has 4 of its 12 bits saved\n",
+    }
+
+    write_game_layout([("clock", 12), ("p2.score", 9), ("p3.stun", 0), ("p4.score", none)])
+    write_file("reversed", (read_file("game") else "").lines().reversed().join("\n"))
+    expect run_command("replay reversed case") == CommandResult {
+      stdout: "{summary}{heading}"
+        + "  clock, which has 12 of its 16 bits saved\n"
+        + "  p2.score, which has 9 of its 12 bits saved\n"
+        + "  p3.stun, which isn't saved\n"
+        + "  p4.score, which isn't saved\n",
+    }
+  })
+}
+
 test "replay marks the high bits of a wide field" with scenarios {
   with_tool(() => {
     write_cut_layout("dust", 32)

@@ -45,3 +45,19 @@ pub fn plain_restore(entries: [Entry], saved: state.State, live: state.State) ->
 
   restored
 }
+
+// What has to end any report of a pass. The fields come in the order that `desync layout` prints,
+// whatever the entries' order.
+pub fn plain_risks(entries: [Entry]) -> Text {
+  var listed = ""
+  for field in state.fields {
+    width = entries.first_where(entry => entry.0 == field)?.1 else 0
+    if width == 0 {
+      listed.add("  {field.label()}, which isn't saved\n")
+    } else if width != field.width() {
+      listed.add("  {field.label()}, which has {width} of its {field.width()} bits saved\n")
+    }
+  }
+
+  if listed == "" { "" } else { "More or longer matches might still find one in:\n{listed}" }
+}

@@ -2,6 +2,7 @@
 import system { FakeDisk, FakeEnv, FakeLog }
 import unix { FakeStderr }
 import server/scenarios { CommandResult, read_file, run_command, start_command, write_file }
+import ./helpers { layout_with, plain_risks, shuffled_entries }
 import ./state
 
 // Runs a test's commands on a machine that has the full layout in the file "full".
@@ -90,6 +91,28 @@ test "a replay that passes a half-mended layout says what still isn't saved" wit
         + "  p2.score, which has 9 of its 12 bits saved\n"
         + "  p3.stun, which isn't saved\n"
         + "  p4.score, which isn't saved\n",
+    }
+  })
+}
+
+test "whichever command passes a layout names just the fields that aren't saved in full" (
+  seed: Int,
+  cuts: List<(Field, u8)>,
+) with scenarios {
+  // Both commands play the same match. A cut that it would catch is undone, so that they pass.
+  options = "--matches 1 --frames 1 --max-delay 1"
+  frames = Plan { seed: 1, matches: 1, frames: 1, max_delay: 1 }.match_at(1)
+  entries = shuffled_entries(seed, cuts).map(((field, width)) => {
+    is_caught = compare.check(layout_with(field, width), frames).desync is not none
+    (field, if is_caught { field.width() } else { width })
+  })
+
+  with_tool(() => {
+    write_file("game", entries.map(((field, width)) => "{field.label()} {width}").join("\n"))
+    write_file("case", match_file.format(frames))
+    for command in ["hunt game {options}", "replay game case"] {
+      passed = run_command(command)
+      expect passed.exit_code == 0 and passed.stdout.cut('\n').1 == plain_risks(entries)
     }
   })
 }

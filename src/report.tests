@@ -1,4 +1,4 @@
-import ./helpers { Entry, layout_of, layout_with, shuffled_entries }
+import ./helpers { Entry, layout_of, layout_with, plain_risks, shuffled_entries }
 import ./state { State }
 
 test "a reproduction's line gives its own size, frame and field" (
@@ -64,22 +64,10 @@ test "a failed hunt names its match, and describes it as a replay would" (
     == "Match {number} of seed {plan.seed} went wrong.\n{desync(found, layout)}"
 }
 
-// The fields have to come in the order that `desync layout` prints, whatever the entries' order.
 fn expect_short_fields_listed(entries: [Entry]) {
-  var listed = ""
-  for field in state.fields {
-    width = entries.first_where(entry => entry.0 == field)?.1 else 0
-    if width == 0 {
-      listed.add("  {field.label()}, which isn't saved\n")
-    } else if width != field.width() {
-      listed.add("  {field.label()}, which has {width} of its {field.width()} bits saved\n")
-    }
-  }
-
-  heading = if listed == "" { "" } else { "More or longer matches might still find one in:\n" }
   plan = Plan { seed: 1, matches: 2, frames: 3600, max_delay: 8 }
   expect clean_hunt(plan, Effort { rewinds: 5, replayed_frames: 9 }, layout_of(entries))
-    == "No desync in 2 matches of 3,600 frames, with 5 rewinds.\n{heading}{listed}"
+    == "No desync in 2 matches of 3,600 frames, with 5 rewinds.\n{plain_risks(entries)}"
 }
 
 test "a clean hunt lists just the fields that aren't saved in full" (

@@ -28,6 +28,7 @@ which rule 13 doesn't allow.
     at the match and frame that I'm told.
 12. A fit changes nothing in my layout but the widths that it reports.
 13. Keeping a field makes no difference to any other field's width, or to its line in the report.
+14. A pass names every field that isn't saved in full.
 
 ## Other rules
 - A frame's state is the one at its start. In the run with rewinds, it's the one that the frame was

@@ -35,6 +35,10 @@ Save the reproduction, and replay it as you mend the layout:
     tmp/desync hunt tmp/game.layout --out tmp/case.txt
     tmp/desync replay tmp/game.layout tmp/case.txt
 
+**Once a replay passes, hunt again.** A reproduction is only one short match, so it can pass when a
+field is half mended. This one passes with `p2.score 4`, which the hunt still fails at frame 569. A
+clean replay lists the fields that aren't saved in full, as a clean hunt does.
+
 `--out` is written even if the report is lost, as after `| head -1`.
 
 A hunt plays 1,000 matches of 3,600 frames, with inputs up to 8 frames late, and `hunt --help` says
@@ -175,7 +179,8 @@ with where the numbers really got to. A match whose leap missed is checked again
 
 ## What's only tested
 - That a report prints the answers that it's given: the frames, the field, both values, the marks
-  under the bits that differ, and a clean hunt's list of the fields that aren't saved in full.
+  under the bits that differ, and the list of the fields that aren't saved in full, which ends a
+  clean hunt or replay.
 - That a fit's report prints its changes, in order, and the bits and words before and after.
 - Editing a layout file. So that a fit's `--out` has the fitted widths, and every other byte of your
   file as it was, is tested.

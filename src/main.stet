@@ -331,8 +331,9 @@ fn refuse_to_overwrite(layout_source: cli.File, out: Path) {
 }
 
 fn run_replay(layout_source: cli.File, inputs: cli.File) -> u8 {
-  claim before report.clean_replay(frame_count, _) {
+  claim before report.clean_replay(frame_count, _, blamed) {
     last read_layout returned parsed
+      and blamed == parsed
       and last read_match returned played
       and frame_count == played.size
       and compare.is_verdict(parsed, played, none)
@@ -357,7 +358,7 @@ fn run_replay(layout_source: cli.File, inputs: cli.File) -> u8 {
   frames = read_match(inputs)
   verdict = compare.check(layout, frames)
   found = verdict.desync else {
-    print(report.clean_replay(frames.size, verdict.effort))
+    print(report.clean_replay(frames.size, verdict.effort, layout))
     return exit_clean
   }
 

@@ -175,7 +175,7 @@ test "a match is refused just if it has no frames" (lines: List<MatchLine>) with
     write_file("case", lines.map(line => line.text).join("\n"))
     frames = lines.count(line => line is :on_time).with_noun("frame", "frames")
     expected = if lines.has(:on_time) {
-      CommandResult { stdout: "No desync in {frames}, with 0 rewinds.\n" }
+      CommandResult { stdout: "No desync in {frames}, with 0 rewinds.\n{plain_risks([])}" }
     } else {
       CommandResult { exit_code: 2, stderr: "desync: case: the match has no frames\n" }
     }

@@ -37,8 +37,8 @@ fn value(number: u64, field: Field) -> Text {
   if field.width() <= widest_number { "{bits} = {number}" } else { bits }
 }
 
-pub fn clean_replay(frame_count: Size, effort: Effort) -> Text {
-  "No desync in {counted(frame_count, "frame")}, with {counted(effort.rewinds, "rewind")}.\n"
+pub fn clean_replay(frame_count: Size, effort: Effort, layout: Layout) -> Text {
+  no_desync(counted(frame_count, "frame"), effort, layout)
 }
 
 pub fn failed_hunt(plan: Plan, match_number: Int, found: Desync, layout: Layout) -> Text {
@@ -53,7 +53,11 @@ pub fn reproduction(short: Reproduction, original_size: Size) -> Text {
 }
 
 pub fn clean_hunt(plan: Plan, effort: Effort, layout: Layout) -> Text {
-  "No desync in {matches(plan)}, with {counted(effort.rewinds, "rewind")}.\n{risks(layout)}"
+  no_desync(matches(plan), effort, layout)
+}
+
+fn no_desync(played: Str, effort: Effort, layout: Layout) -> Text {
+  "No desync in {played}, with {counted(effort.rewinds, "rewind")}.\n{risks(layout)}"
 }
 
 pub fn fit(plan: Plan, original: Layout, fitted: Fit) -> Text {
@@ -79,7 +83,7 @@ fn matches(plan: Plan) -> Text {
   "{counted(plan.matches, "match", "es")} of {counted(plan.frames, "frame")}"
 }
 
-// A clean hunt doesn't show that a layout is safe, so this lists what it still doesn't save.
+// A pass doesn't show that a layout is safe, so this lists what it still doesn't save.
 fn risks(layout: Layout) -> Text {
   short = state.fields.filter(field => layout.saved_width(field) < field.width())
   if short.is_empty() { return "" }

@@ -163,6 +163,18 @@ test "an empty reproduction doesn't pass for a mended layout" with scenarios {
   })
 }
 
+test "a reproduction that has lost its late input doesn't pass for a mended layout" with scenarios {
+  layout = each("cut", "empty", "full")
+  inputs = each(copy walk_to_score, "# on time\ne . . .\n", "n+0 e!+0 . w x5\n")
+  with_tool(() => {
+    write_cut_layout("p2.score", 3)
+    write_file("empty", "")
+    write_file("case", inputs)
+    expect run_command("replay {layout} case")
+      == CommandResult { exit_code: 2, stderr: "desync: case: the match has no late input\n" }
+  })
+}
+
 table MatchLine | text: Str {
   blank         | " \t"
   comment       | "# . . . .+1"

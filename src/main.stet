@@ -17,6 +17,7 @@ import ./runs { Frame }
 import ./shrink
 import ./source { Mistake }
 import ./state { Field }
+import ./timeline
 
 // Finds the field that a snapshot layout saves wrongly, by rewinding and replaying a game.
 type Command =
@@ -350,9 +351,15 @@ fn run_replay(layout_source: cli.File, inputs: cli.File) -> u8 {
     last compare.check returned checked and result == exit_code_for(checked.desync)
   }
 
-  // A match with no frames shows nothing about a layout, so it never gets a report or passes.
-  claim before print(_) { last read_match returned played and played.size > 0 }
-  claim if succeeds { last read_match returned played and played.size > 0 }
+  // A match that forces no rewind shows nothing about a layout, so it never gets a report or
+  // passes.
+  claim before print(_) {
+    last read_match returned played and timeline.forces_a_rewind(played)
+  }
+
+  claim if succeeds {
+    last read_match returned played and timeline.forces_a_rewind(played)
+  }
 
   layout = read_layout(layout_source)
   frames = read_match(inputs)

@@ -179,20 +179,29 @@ table MatchLine | text: Str {
   blank         | " \t"
   comment       | "# . . . .+1"
   on_time       | "e . . . # one frame"
+  zero_late     | ".+0 n!+00 . .+0"
+  first_late    | ".+1 . . ."
+  last_late     | ". . . w+255"
 }
 
-test "a match is refused just if it has no frames" (lines: List<MatchLine>) with scenarios {
+test "a match is refused just if it forces no rewind" (lines: List<MatchLine>) with scenarios {
   with_tool(() => {
-    write_file("empty.layout", "")
-    write_file("case", lines.map(line => line.text).join("\n"))
-    frames = lines.count(line => line is :on_time).with_noun("frame", "frames")
-    expected = if lines.has(:on_time) {
-      CommandResult { stdout: "No desync in {frames}, with 0 rewinds.\n{plain_risks([])}" }
-    } else {
+    text = lines.map(line => line.text).join("\n")
+    write_file("case", text)
+    size = lines.count(line => line is not :blank | :comment)
+    rewinds = runs.effort(match_file.parse(text)).rewinds
+    expected = if size == 0 {
       CommandResult { exit_code: 2, stderr: "desync: case: the match has no frames\n" }
+    } else if rewinds == 0 {
+      CommandResult { exit_code: 2, stderr: "desync: case: the match has no late input\n" }
+    } else {
+      frames = size.with_noun("frame", "frames")
+      CommandResult {
+        stdout: "No desync in {frames}, with {rewinds.with_noun("rewind", "rewinds")}.\n",
+      }
     }
 
-    expect run_command("replay empty.layout case") == expected
+    expect run_command("replay full case") == expected
   })
 }
 

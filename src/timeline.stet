@@ -41,6 +41,10 @@ pub spec fn frames_undone(frames: [Frame], tick: Int) -> Int {
   if tick < 0 { 0 } else { min(tick, frames.size) - first_to_play(frames, tick) }
 }
 
+pub spec fn forces_a_rewind(frames: [Frame]) -> Bool {
+  any tick in 0..frames.size + max_delay { frames_undone(frames, tick) > 0 }
+}
+
 // A player's newest input, up to this frame, that has arrived by this tick.
 pub spec fn known_input(frames: [Frame], player: Player, frame: Int, tick: Int) -> Input {
   decreases max(frame + 1, 0)

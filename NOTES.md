@@ -20,7 +20,7 @@ which rule 13 doesn't allow.
 6. The same layout, options and seed always give me the same report.
 7. When a hunt finds a desync, `--out` holds that hunt's reproduction, unless the file itself can't
    be written.
-8. `replay` never passes a match that has no frames.
+8. `replay` never passes a match that forces no rewind.
 9. The frames, fields and bits that a report prints are the ones that were found.
 10. The layout that a fit writes passes a hunt with the same options, and fitting it again the same
     way changes nothing.
@@ -42,6 +42,7 @@ which rule 13 doesn't allow.
 - Every match starts from the same state. The seed picks only the inputs and the delays.
 - A layout is refused if it has an unknown field, lists one twice, or gives one more bits than it has.
 - A mistake in the layout is reported before one in the match. An empty layout is allowed.
+- A match with no frames is said to have no frames, though it has no late input either.
 - Shrinking stops after about `--shrink-work` frames, and the report says if it stopped early. Each
   edit counts as both of its runs in full, even if it's ruled out with less play than that.
 - The report is on standard output. The speed, which varies, is on standard error. Its counts of

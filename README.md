@@ -99,9 +99,9 @@ its value from the frames that were undone.
 
 **A match** has a frame on each line, with a word for each player: `n`, `e`, `s` or `w` to walk or
 `.` to stand, then `!` if dash is held down, then `+3` if the input arrives 3 frames late. A fifth
-word such as `x20` repeats the line. Frames count from 0. A match has from 1 to 65,535 frames, so
-a file with none is refused, and an input is at most 255 late. Until an input comes, the player is
-taken to be pressing the same as before.
+word such as `x20` repeats the line. Frames count from 0. A match has from 1 to 65,535 frames, and
+an input is at most 255 late. Until an input comes, the player is taken to be pressing the same as
+before. A match with no late input would pass any layout, so it's refused. `+0` isn't late.
 
 ## The game
 In Dust Up, four sweepers start in the corners of an 8 by 8 floor, and move in turn in each frame.
@@ -148,7 +148,8 @@ For a replay and for a hunt of any size, with any layout, inputs and delays:
 - A hunt or a replay exits with 1 just for a desync, unless a file or the output fails.
 - A hunt and its shrinking use no clock, file or outside random numbers.
 - A hunt that finds a desync tries to save its reproduction to `--out`, even if the report is lost.
-- `replay` never reports on or passes a match that has no frames, and a reproduction is never empty.
+- `replay` never reports on or passes a match that forces no rewind, and a reproduction always
+  forces one.
 - The program panics in at most two places, both checked at run time: if a hunt's counts pass 2^63,
   and if the shrinker's running cost goes below 0 or above 2^56.
 

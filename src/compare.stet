@@ -52,12 +52,14 @@ pub proof fn blames_no_saved_bit(layout: Layout, frames: [Frame], found: Desync)
   }
 }
 
-// A match that fails has frames, so `replay` never refuses a reproduction as empty.
-pub proof fn fails_only_with_frames(layout: Layout, frames: [Frame], found: Desync) {
+// A match that fails has frames and a late input, so `replay` never refuses a reproduction.
+pub proof fn fails_only_with_a_rewind(layout: Layout, frames: [Frame], found: Desync) {
   require is_verdict(layout, frames, found)
-  claim frames.size > 0
+  claim frames.size > 0 and timeline.forces_a_rewind(frames)
 
-  if frames.is_empty() { timeline.stays_settled(layout, frames, 0, 0, runs.max_delay) }
+  if not timeline.forces_a_rewind(frames) {
+    timeline.only_rewinds_go_wrong(layout, frames, found.frame, frames.size + runs.max_delay)
+  }
 }
 
 // A match fails in just the same way if it ends once the frame that goes wrong is settled.

@@ -121,12 +121,21 @@ fn read_layout_with_text(file: cli.File) -> (Layout, Text) {
 
 fn read_match(file: cli.File) -> List<Frame> {
   claim if succeeds {
-    last io.read_text returned text and result == match_file.parse(text) and result.size > 0
+    last io.read_text returned text
+      and result == match_file.parse(text)
+      and timeline.forces_a_rewind(result)
   }
 
   frames = read(file, match_file.parse)
   if frames.is_empty() {
     fail Failure { exit_code: exit_bad_input, message: "{file.text()}: the match has no frames" }
+  }
+
+  if not runs.has_late_input(frames) {
+    fail Failure {
+      exit_code: exit_bad_input,
+      message: "{file.text()}: the match has no late input",
+    }
   }
 
   frames
@@ -182,6 +191,7 @@ fn run_hunt(layout_source: cli.File, options: HuntOptions) -> u8 {
       and compare.is_verdict(parsed, shrunk.frames, shrunk.desync)
       and original_size == options.frames
       and 1 <= shrunk.frames.size <= original_size
+      and timeline.forces_a_rewind(shrunk.frames)
       and any report.failed_hunt(_, _, desync, _) returned _ { desync.field == shrunk.desync.field }
   }
 
@@ -230,7 +240,7 @@ fn run_hunt(layout_source: cli.File, options: HuntOptions) -> u8 {
   if not is_printed and out is none { return exit_output_lost }
 
   short = shrink.shrink(layout, plan.match_at(outcome.matches_played), found, options.shrink_work)
-  proof compare.fails_only_with_frames(layout, short.frames, short.desync)
+  proof compare.fails_only_with_a_rewind(layout, short.frames, short.desync)
   summary = report.reproduction(short, plan.frames)
   inputs = match_file.format(short.frames)
   if out is some(path) {

@@ -130,6 +130,21 @@ pub fn with_rewinds(layout: Layout, frames: [Frame]) -> Rollback {
   Rollback { states, effort: work }
 }
 
+pub fn has_late_input(frames: [Frame]) -> Bool {
+  claim result == timeline.forces_a_rewind(frames)
+
+  for at, frame in frames {
+    for player in 0..player_count {
+      if frame.delays[player] > 0 {
+        proof timeline.late_inputs_force_rewinds(frames, at, player)
+        return true
+      }
+    }
+  }
+
+  false
+}
+
 // Counts the work that a run with rewinds takes, without doing it. It's the same for any layout.
 pub fn effort(frames: [Frame]) -> Effort {
   claim 0 <= result.replayed_frames <= player_count * max_delay * frames.size

@@ -108,6 +108,28 @@ pub proof fn late_inputs_force_rewinds(frames: [Frame], frame: Size, player: Pla
   claim frames_undone(frames, frame + delay) >= min(delay, frames.size - frame)
 }
 
+// With no rewind, the layout is never used, so the run is the straight one.
+pub proof fn only_rewinds_go_wrong(layout: Layout, frames: [Frame], frame: Int, ticks: Int) {
+  require not forces_a_rewind(frames), 0 <= frame <= min(ticks, frames.size)
+  require ticks <= frames.size + max_delay
+  decreases (ticks, frame)
+  claim rewound_at(layout, frames, frame, ticks) == straight_after(frames[..frame])
+
+  if ticks > 0 {
+    prove frames_undone(frames, ticks - 1) == 0
+    if frame > first_to_play(frames, ticks - 1) {
+      only_rewinds_go_wrong(layout, frames, frame - 1, ticks)
+      prove every player: Player { frames[frame - 1].delays[player] == 0 } by {
+        late_inputs_force_rewinds(frames, frame - 1, player)
+      }
+
+      prove known_inputs(frames, frame - 1, ticks - 1) == frames[frame - 1].inputs
+    } else {
+      only_rewinds_go_wrong(layout, frames, frame, ticks - 1)
+    }
+  }
+}
+
 // What's known of the frames before the first to be played doesn't change in a tick.
 pub proof fn nothing_new_is_known(frames: [Frame], player: Player, frame: Int, tick: Int) {
   require tick >= 0, frame < first_to_play(frames, tick)

@@ -343,6 +343,22 @@ test "--out never replaces the layout, and a clean hunt writes nothing" with sce
   })
 }
 
+test "a mistyped --out is refused before the work, but after a mistake in the layout"
+    with scenarios {
+  (command, layout) = (each("hunt", "fit"), each("cut", "full"))
+  with_tool(() => {
+    write_cut_layout("clock", 0)
+    write_file("saved/old.layout", "")
+    expect run_command("{command} {layout} --matches 1 --frames 9 --out nodir/case")
+      == CommandResult { exit_code: 2, stderr: "desync: nodir/case: no such file or folder\n" }
+    expect run_command("{command} {layout} --matches 1 --frames 9 --out saved")
+      == CommandResult { exit_code: 2, stderr: "desync: saved: it's a folder\n" }
+
+    write_file("bad", "rng 40")
+    expect run_command("{command} bad --out nodir/case").stderr.starts_with("desync: bad:1: ")
+  })
+}
+
 test "a reproduction that can't be saved is reported" with scenarios {
   with_tool(() => {
     write_cut_layout("clock", 0)

@@ -1,4 +1,5 @@
 // These tests run the real main on a simulated machine.
+import file_details
 import system { FakeDisk, FakeEnv, FakeLog }
 import unix { FakeStderr }
 import server/scenarios { CommandResult, read_file, run_command, start_command, write_file }
@@ -430,6 +431,49 @@ test "wherever a report is lost, --out gets the same reproduction or is said to 
   expect io.read("case") == if can_save { reproduction[..] } else { "earlier".bytes }
   expect Log.lines[0].starts_with("desync: output was lost: ")
   expect Log.lines[1..] == if can_save { [] } else { ["desync: case: the disk is full"] }
+}
+
+table Name     | text: Str {
+  folder       | "folder"
+  file         | "file"
+  missing      | "missing"
+  here         | "."
+  up           | "folder/.."
+  nothing      | ""
+  to_folder    | "to_folder"
+  to_file      | "to_file"
+  to_missing   | "to_missing"
+  into_missing | "into_missing"
+}
+
+test "on a sound disk, --out is refused before the work just if nothing can be saved there"
+    with Fs, Disk, FileInfo, FileControl = FakeDisk.new(),
+      Env = FakeEnv { trusts_arguments: true },
+      Stdout = LossyOutput {},
+      Stderr = FakeStderr.new(),
+      Log = FakeLog.new() {
+  Fs.files["cut"] = copy layout_file.template().replace("\nclock", "\n#").bytes
+  Fs.files["file"] = []
+  Fs.files["folder/file"] = []
+  file_details.make_symlink("folder", "to_folder")
+  file_details.make_symlink("file", "to_file")
+  file_details.make_symlink("missing", "to_missing")
+  file_details.make_symlink("missing/file", "into_missing")
+  before = io.walk(".", _ => true).map(entry => copy entry.name)
+
+  out = "./{each(Name.all).text}/{each(Name.all).text}"
+  Env.arguments = [each("hunt", "fit"), "cut", "--matches", "1", "--frames", "9", "--out", out]
+  exit_code = main()
+  after = io.walk(".", _ => true).map(entry => copy entry.name)
+
+  io.save(system.any_path(out), "a plain save") catch _ {
+    expect exit_code == 2 and Stdout.out.is_empty() and Stderr.bytes.is_empty()
+    expect Log.lines.size == 1 and Log.lines[0].starts_with("desync: {out}: ")
+    expect after == before
+    return
+  }
+
+  expect exit_code == 1
 }
 
 // Writes the file "game", which has every field in full apart from these. None leaves one out.

@@ -49,6 +49,8 @@ which rule 13 doesn't allow.
   rewinds and frames include all of a match that went wrong, though play may have stopped sooner.
 - A hunt writes `--out` only if there's a desync, and a fit writes it even if nothing changed. It
   replaces any file but the layout.
+- A mistake in the layout is reported before a bad `--out`. An `--out` that ends in a slash counts
+  as a folder, and a link is judged by where it leads.
 - Once part of a report is lost, no more of it is printed. A hunt or a fit with `--out` still saves
   as usual, and exits with 3. If the file fails too, standard error has a line for each.
 - A fit's report has a line for each field that changes, in the order that `desync layout` prints.

@@ -39,7 +39,8 @@ Save the reproduction, and replay it as you mend the layout:
 field is half mended. This one passes with `p2.score 4`, which the hunt still fails at frame 569. A
 clean replay lists the fields that aren't saved in full, as a clean hunt does.
 
-`--out` is written even if the report is lost, as after `| head -1`.
+`--out` is written even if the report is lost, as after `| head -1`. One that's a folder, or isn't in
+a folder that exists, is a bad option, which a hunt or a fit refuses before it plays any match.
 
 A hunt plays 1,000 matches of 3,600 frames, with inputs up to 8 frames late, and `hunt --help` says
 how to change that. On four cores with AVX-512 it takes about 50 ms, at 60 to 100 million rewinds a
@@ -192,7 +193,7 @@ with where the numbers really got to. A match whose leap missed is checked again
 - That `desync layout` prints the full layout, and how a file is split into lines.
 - That good options and files aren't refused, and the exit codes and messages for a bad option, a
   bad file and lost output.
-- That `--out` is refused if it's the layout itself.
+- That `--out` is refused if it's the layout itself, a folder, or not in a folder that exists.
 - That the save reaches the file, with the same bytes whether or not any output was lost.
 - The counts of rewinds and frames in the reports. One plain run's are proved, but not how they're
   added up or passed on.

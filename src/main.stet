@@ -12,6 +12,7 @@ import ./layout { Layout }
 import ./layout_file
 import ./match_file
 import ./needs { Needs }
+import ./out_file
 import ./report
 import ./runs { Frame }
 import ./shrink
@@ -203,8 +204,10 @@ fn run_hunt(layout_source: cli.File, options: HuntOptions) -> u8 {
   claim before save(path, text) {
     last match_file.format returned formatted
       and text == formatted
-      and refuse_to_overwrite(out: path) returned _
+      and any check_out(_, out) returned _ { identical(out.path(), path) }
   }
+
+  claim before hunt.search(_, _) { options.out is none or check_out returned _ }
 
   // Whatever else fails, a desync is never found without a try at saving it to --out.
   claim after hunt.search(_, _) returned searched {
@@ -219,8 +222,8 @@ fn run_hunt(layout_source: cli.File, options: HuntOptions) -> u8 {
   }
 
   layout = read_layout(layout_source)
+  if options.out is some(file) { check_out(layout_source, file) }
   out = options.out?.path()
-  if out is some(path) { refuse_to_overwrite(layout_source, path) }
 
   HuntOptions { matches, frames, max_delay, seed, .. } = options
   plan = Plan { seed, matches, frames, max_delay }
@@ -290,9 +293,10 @@ fn run_fit(layout_source: cli.File, options: FitOptions) -> u8 {
   claim before save(path, saved) {
     last layout_file.with_widths returned edited
       and saved == edited
-      and refuse_to_overwrite(out: path) returned _
+      and any check_out(_, out) returned _ { identical(out.path(), path) }
   }
 
+  claim before Needs.new(_) { options.out is none or check_out returned _ }
   claim if options.out is none { save never called }
 
   // Whatever else fails, a layout is never fitted without a try at saving it to --out.
@@ -314,8 +318,8 @@ fn run_fit(layout_source: cli.File, options: FitOptions) -> u8 {
 
   kept = fields_to_keep(options.keep)
   (original, text) = read_layout_with_text(layout_source)
+  if options.out is some(file) { check_out(layout_source, file) }
   out = options.out?.path()
-  if out is some(path) { refuse_to_overwrite(layout_source, path) }
 
   FitOptions { matches, frames, max_delay, seed, spare, trim, .. } = options
   plan = Plan { seed, matches, frames, max_delay }
@@ -331,8 +335,12 @@ fn run_fit(layout_source: cli.File, options: FitOptions) -> u8 {
   if fitted.was_short { exit_short } else { exit_clean }
 }
 
-fn refuse_to_overwrite(layout_source: cli.File, out: Path) {
-  is_layout = io.is_same_file(layout_source.path(), out) catch error {
+// Refuses an --out that's the layout, or is no place for a file.
+fn check_out(layout_source: cli.File, out: cli.File) {
+  is_layout = {
+    out_file.check_place(out)
+    io.is_same_file(layout_source.path(), out.path())
+  } catch error {
     fail Failure { exit_code: exit_bad_input, message: "{error.unquoted()}" }
   }
 

@@ -363,9 +363,10 @@ test "a mistyped --out is refused before the work, but after a mistake in the la
 test "a reproduction that can't be saved is reported" with scenarios {
   with_tool(() => {
     write_cut_layout("clock", 0)
-    lost = run_command("hunt cut --frames 9 --out nowhere/case")
+    scenarios.set_disk_fault(:full)
+    lost = run_command("hunt cut --frames 9 --out case")
     expect lost.exit_code == 3 and lost.stdout.contains(" in clock, ")
-    expect lost.stderr.ends_with("no such file or folder\n")
+    expect lost.stderr.ends_with("desync: case: the disk is full\n")
   })
 }
 

@@ -210,3 +210,18 @@ More or longer matches might still find one in:
   p3.score, which has 10 of its 12 bits saved
   p4.score, which has 10 of its 12 bits saved
 END
+
+# A new file in a folder that exists is saved. Kept fields that are short get just their needs.
+mkdir saved
+sed -e 's/^clock .*/clock 8/' -e '/^p2.score /d' full > game
+expect_exit 1 "$PROGRAM" fit game --spare 4 --keep clock --keep p2.score --out saved/new.layout
+diff - out <<'END'
+clock 8 -> 12: needs 12. With 11, match 1 goes wrong at frame 2048.
+p2.score 0 -> 9: needs 9. With 8, match 33 goes wrong at frame 3450.
+Bits 236 -> 249, words 4 -> 4.
+The fitted layout has no desync in 1,000 matches of 3,600 frames.
+More or longer matches might still find one in:
+  clock, which has 12 of its 16 bits saved
+  p2.score, which has 9 of its 12 bits saved
+END
+expect_text saved/new.layout 'p2.score 9'

@@ -1,0 +1,31 @@
+#!/bin/sh
+# Tries --out on the built program, $PROGRAM, with what a fake disk doesn't have: its real limits,
+# standard streams and signals. It runs in an empty folder.
+set -e
+set -u
+
+fail() {
+  echo "$*"
+  exit 1
+}
+
+# Runs a line of shell in which $0 is the program, and checks its exit code. What it prints goes to
+# the files out and err, unless it says otherwise.
+expect_exit() {
+  code=0
+  sh -c "$2" "$PROGRAM" > out 2> err || code=$?
+  [ "$code" = "$1" ] || fail "$2: expected exit code $1, but got $code: $(cat err)"
+}
+
+"$PROGRAM" layout > full
+
+# An --out that's no place for a file is refused at once.
+mkdir folder
+ln -s nodir/case dangling
+for command in hunt fit; do
+  for path in nodir/case nodir/ folder full/case dangling; do
+    expect_exit 2 "\"\$0\" $command full --out $path"
+    grep -q "^desync: $path: " err || fail "$path isn't named in: $(cat err)"
+    [ ! -s out ] && [ ! -e nodir ] || fail "$command --out $path did some work"
+  done
+done

@@ -29,3 +29,13 @@ for command in hunt fit; do
     [ ! -s out ] && [ ! -e nodir ] || fail "$command --out $path did some work"
   done
 done
+
+# The file that standard output goes to keeps what it had, and the report.
+sed 's/^p2.score .*/p2.score 3/' full > cut
+for command in hunt fit; do
+  expect_exit 1 "\"\$0\" $command cut --matches 1 --frames 600 --out $command.saved"
+  mv out $command.report
+  echo earlier > log
+  expect_exit 1 "\"\$0\" $command cut --matches 1 --frames 600 --out log >> log"
+  echo earlier | cat - $command.report $command.saved | diff - log
+done

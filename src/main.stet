@@ -20,6 +20,13 @@ import ./source { Mistake }
 import ./state { Field }
 import ./timeline
 
+// No file is written unless it was just found not to be the one that the report goes to.
+claim never uses files except [files.read, io.save_or_print]
+
+claim before io.save_or_print(out, _) {
+  if out is some(path) { last io.is_same_file(path, out_file.stdout()) returned false }
+}
+
 // Finds the field that a snapshot layout saves wrongly, by rewinding and replaying a game.
 type Command =
   | layout                               // print a layout that saves everything, for you to edit

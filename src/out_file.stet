@@ -4,6 +4,8 @@ import io
 import system { Disk }
 import unix { FileInfo }
 
+pub fn stdout() -> Path { "/dev/stdout" }
+
 // Fails if the path names a folder, or isn't in a folder that exists. It creates nothing.
 pub fn check_place(out: cli.File) {
   path = out.path()

@@ -30,12 +30,21 @@ for command in hunt fit; do
   done
 done
 
-# The file that standard output goes to keeps what it had, and the report.
+# By any name, the file that standard output goes to keeps what it had, and gets the report and then
+# what's saved.
 sed 's/^p2.score .*/p2.score 3/' full > cut
+options='cut --matches 1 --frames 600'
+: > log
+ln log hard_link
+ln -s log soft_link
 for command in hunt fit; do
-  expect_exit 1 "\"\$0\" $command cut --matches 1 --frames 600 --out $command.saved"
+  expect_exit 1 "\"\$0\" $command $options --out $command.saved"
   mv out $command.report
-  echo earlier > log
-  expect_exit 1 "\"\$0\" $command cut --matches 1 --frames 600 --out log >> log"
-  echo earlier | cat - $command.report $command.saved | diff - log
+  for name in /dev/stdout /dev/fd/1 log folder/../log '"$PWD/log"' hard_link soft_link; do
+    echo earlier > log
+    expect_exit 1 "\"\$0\" $command $options --out $name >> log"
+    echo earlier | cat - $command.report $command.saved | diff - log || fail "--out $name >> log"
+    expect_exit 1 "\"\$0\" $command $options --out $name > log"
+    cat $command.report $command.saved | diff - log || fail "--out $name > log"
+  done
 done

@@ -29,6 +29,7 @@ which rule 13 doesn't allow.
 12. A fit changes nothing in my layout but the widths that it reports.
 13. Keeping a field makes no difference to any other field's width, or to its line in the report.
 14. A pass names every field that isn't saved in full.
+15. Saving to `--out` never destroys the report.
 
 ## Other rules
 - A frame's state is the one at its start. In the run with rewinds, it's the one that the frame was
@@ -48,7 +49,7 @@ which rule 13 doesn't allow.
 - The report is on standard output. The speed, which varies, is on standard error. Its counts of
   rewinds and frames include all of a match that went wrong, though play may have stopped sooner.
 - A hunt writes `--out` only if there's a desync, and a fit writes it even if nothing changed. It
-  replaces any file but the layout.
+  replaces any file but the layout and the one that standard output goes to.
 - A mistake in the layout is reported before a bad `--out`. An `--out` that ends in a slash counts
   as a folder, and a link is judged by where it leads.
 - Once part of a report is lost, no more of it is printed. A hunt or a fit with `--out` still saves

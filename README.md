@@ -41,6 +41,8 @@ clean replay lists the fields that aren't saved in full, as a clean hunt does.
 
 `--out` is written even if the report is lost, as after `| head -1`. One that's a folder, or isn't in
 a folder that exists, is a bad option, which a hunt or a fit refuses before it plays any match.
+If it's the file that standard output goes to, by any name, it's added to after the report, as with
+`--out /dev/stdout`. A file that another program writes, as in `| tee log`, can't be recognized.
 
 A hunt plays 1,000 matches of 3,600 frames, with inputs up to 8 frames late, and `hunt --help` says
 how to change that. On four cores with AVX-512 it takes about 50 ms, at 60 to 100 million rewinds a
@@ -171,6 +173,9 @@ For a fit, with any layout and options:
 - A fit tries to save its layout to `--out`, even if the report is lost. Without `--out`, it saves
   nothing.
 
+In any command, no file is written until the system has said that it isn't the one that standard output
+goes to.
+
 The two runs are defined in src/timeline.stet, which has no packing, XOR or lanes. It's the file to
 read to see what these proofs mean. They're about commands that run to their end, so they don't show
 that a search ends, or that memory doesn't run out. If you stop a hunt or a fit with Ctrl-C, `--out`
@@ -194,6 +199,7 @@ with where the numbers really got to. A match whose leap missed is checked again
 - That good options and files aren't refused, and the exit codes and messages for a bad option, a
   bad file and lost output.
 - That `--out` is refused if it's the layout itself, a folder, or not in a folder that exists.
+- That an `--out` which standard output goes to keeps what it had, and is added to after the report.
 - That the save reaches the file, with the same bytes whether or not any output was lost.
 - The counts of rewinds and frames in the reports. One plain run's are proved, but not how they're
   added up or passed on.

@@ -165,8 +165,12 @@ fn try_print(text: Str) -> Bool {
   true
 }
 
+// Replacing the file that standard output goes to would lose the report, so that one is added to.
 fn save(path: Path, text: Str) {
-  io.save_or_print(path, add => add(text)) catch error {
+  {
+    file = if out_file.is_stdout(path) { none } else { path }
+    io.save_or_print(file, add => add(text))
+  } catch error {
     fail Failure { exit_code: exit_output_lost, message: "{error.unquoted()}" }
   }
 }

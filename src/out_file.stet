@@ -6,6 +6,8 @@ import unix { FileInfo }
 
 pub fn stdout() -> Path { "/dev/stdout" }
 
+pub fn is_stdout(path: Path) -> Bool { io.is_same_file(path, stdout()) }
+
 // Fails if the path names a folder, or isn't in a folder that exists. It creates nothing.
 pub fn check_place(out: cli.File) {
   path = out.path()

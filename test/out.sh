@@ -48,3 +48,12 @@ for command in hunt fit; do
     cat $command.report $command.saved | diff - log || fail "--out $name > log"
   done
 done
+
+# A hunt that's stopped once it has told of a desync leaves a match that fails in that field.
+sed 's/^p1.score .*/p1.score 11/' full > late
+echo '.+1 . . .' > case
+sh -c 'echo $$ > pid; exec "$0" "$@"' "$PROGRAM" \
+  hunt late --matches 1 --frames 65535 --shrink-work 100000000000 --out case 2> err |
+  { read -r _ && kill -KILL "$(cat pid)"; } || true
+expect_exit 1 '"$0" replay late case'
+grep -q '^Desync at frame [0-9]* in p1.score,' out || fail "the wrong match was left: $(cat out)"

@@ -1,5 +1,6 @@
 // These tests run the real main on a simulated machine.
 import file_details
+import sim { always }
 import system { FakeDisk, FakeEnv, FakeLog }
 import unix { FakeStderr }
 import server/scenarios { CommandResult, read_file, run_command, start_command, write_file }
@@ -432,6 +433,33 @@ test "wherever a report is lost, --out gets the same reproduction or is said to 
   expect io.read("case") == if can_save { reproduction[..] } else { "earlier".bytes }
   expect Log.lines[0].starts_with("desync: output was lost: ")
   expect Log.lines[1..] == if can_save { [] } else { ["desync: case: the disk is full"] }
+}
+
+fn is_match_that_fails(contents: [u8], layout: Layout, field: Field) -> Bool {
+  text = contents.utf8() else return false
+  frames = match_file.parse(text) catch _ { return false }
+  text.ends_with("\n") and compare.check(layout, frames).desync?.field == field
+}
+
+test "at every moment after a hunt tells of a desync, --out has a match that fails in that field"
+    with Fs, Disk, FileInfo, FileControl = FakeDisk.new(),
+      Env = FakeEnv { trusts_arguments: true },
+      Stdout = LossyOutput {},
+      Stderr = FakeStderr.new(),
+      Log = FakeLog.new() {
+  (label, width) = each(("clock", 5), ("p2.stun", 0), ("p3.load", 2))
+  text = "{layout_file.template().replace("\n{label}", "\n#")}{label} {width}\n"
+  Fs.files["cut"] = copy text.bytes
+  if each(true, false) { io.save("case", "# an earlier reproduction\n.+1 . . .\n") }
+  file_details.make_symlink("case", "link")
+
+  Env.arguments = ["hunt", "cut", "--matches", "16", "--frames", "100", "--seed", "7"]
+    + ["--shrink-work", "2000", "--out", each("case", "link")]
+  (field, layout) = (Field.labeled(label) else panic("no such field"), layout_file.parse(text))
+  expect always(
+    () => Stdout.out.is_empty() or is_match_that_fails(Fs.files.get("case") else [], layout, field),
+    main,
+  ) == 1
 }
 
 table Name     | text: Str {

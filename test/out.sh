@@ -57,3 +57,19 @@ sh -c 'echo $$ > pid; exec "$0" "$@"' "$PROGRAM" \
   { read -r _ && kill -KILL "$(cat pid)"; } || true
 expect_exit 1 '"$0" replay late case'
 grep -q '^Desync at frame [0-9]* in p1.score,' out || fail "the wrong match was left: $(cat out)"
+
+# Whatever can't be replaced gets only the shrunk match, once.
+expect_exit 1 "\"\$0\" hunt $options --out /dev/fd/3 3> log"
+diff hunt.saved log
+
+ln -s /dev/stderr errors
+for name in /dev/stderr errors; do
+  expect_exit 1 "\"\$0\" hunt $options --out $name"
+  sed 1d err | diff hunt.saved -  # The first line is the speed.
+done
+
+mkfifo pipe
+timeout 60 cat pipe > log &
+expect_exit 1 "timeout 60 \"\$0\" hunt $options --out pipe"
+wait
+diff hunt.saved log

@@ -30,6 +30,8 @@ which rule 13 doesn't allow.
 13. Keeping a field makes no difference to any other field's width, or to its line in the report.
 14. A pass names every field that isn't saved in full.
 15. Saving to `--out` never destroys the report.
+16. Once a hunt has told me of a desync, stopping it never leaves me with just an earlier run's match
+    in `--out`, unless the file can't be written.
 
 ## Other rules
 - A frame's state is the one at its start. In the run with rewinds, it's the one that the frame was
@@ -50,6 +52,9 @@ which rule 13 doesn't allow.
   rewinds and frames include all of a match that went wrong, though play may have stopped sooner.
 - A hunt writes `--out` only if there's a desync, and a fit writes it even if nothing changed. It
   replaces any file but the layout and the one that standard output goes to.
+- If the match can't be saved before it's shrunk, standard error has a warning. The exit code goes
+  by the last save, so it's still 1 if the reproduction is saved.
+- An open stream, such as /dev/stderr or /dev/fd/3, isn't an ordinary file, even if it leads to one.
 - A mistake in the layout is reported before a bad `--out`. An `--out` that ends in a slash counts
   as a folder, and a link is judged by where it leads.
 - Once part of a report is lost, no more of it is printed. A hunt or a fit with `--out` still saves

@@ -39,10 +39,15 @@ Save the reproduction, and replay it as you mend the layout:
 field is half mended. This one passes with `p2.score 4`, which the hunt still fails at frame 569. A
 clean replay lists the fields that aren't saved in full, as a clean hunt does.
 
-`--out` is written even if the report is lost, as after `| head -1`. One that's a folder, or isn't in
-a folder that exists, is a bad option, which a hunt or a fit refuses before it plays any match.
-If it's the file that standard output goes to, by any name, it's added to after the report, as with
-`--out /dev/stdout`. A file that another program writes, as in `| tee log`, can't be recognized.
+`--out` is written even if the report is lost, as after `| head -1`. By the time that the desync is
+printed it has the whole failing match, so you can stop a long shrink with Ctrl-C. The shrunk match
+replaces that at the end. An `--out` that isn't an ordinary file, or that standard output goes to,
+gets only the shrunk one.
+
+For a hunt or a fit:
+- An `--out` that's a folder, or isn't in a folder that exists, is refused before any match is played.
+- If it's the file that standard output goes to, by any name, it's added to after the report, as with
+  `--out /dev/stdout`. A file that another program writes, as in `| tee log`, can't be recognized.
 
 A hunt plays 1,000 matches of 3,600 frames, with inputs up to 8 frames late, and `hunt --help` says
 how to change that. On four cores with AVX-512 it takes about 50 ms, at 60 to 100 million rewinds a
@@ -151,6 +156,8 @@ For a replay and for a hunt of any size, with any layout, inputs and delays:
 - A hunt or a replay exits with 1 just for a desync, unless a file or the output fails.
 - A hunt and its shrinking use no clock, file or outside random numbers.
 - A hunt that finds a desync tries to save its reproduction to `--out`, even if the report is lost.
+  Before it tells of the desync, it tries to save a match that fails in just that way, if it finds
+  `--out` to be an ordinary file. Finding that is only tested.
 - `replay` never reports on or passes a match that forces no rewind, and a reproduction always
   forces one.
 - The program panics in at most two places, both checked at run time: if a hunt's counts pass 2^63,
@@ -178,8 +185,8 @@ goes to.
 
 The two runs are defined in src/timeline.stet, which has no packing, XOR or lanes. It's the file to
 read to see what these proofs mean. They're about commands that run to their end, so they don't show
-that a search ends, or that memory doesn't run out. If you stop a hunt or a fit with Ctrl-C, `--out`
-may still hold an earlier run's file.
+that a search ends, or that memory doesn't run out. If you stop a fit with Ctrl-C, or a hunt
+before it has printed a desync, `--out` may still hold an earlier run's file.
 
 One step is checked as it runs. The lanes leap ahead in the random numbers, and each leap is compared
 with where the numbers really got to. A match whose leap missed is checked again without the lanes.
@@ -200,6 +207,7 @@ with where the numbers really got to. A match whose leap missed is checked again
   bad file and lost output.
 - That `--out` is refused if it's the layout itself, a folder, or not in a folder that exists.
 - That an `--out` which standard output goes to keeps what it had, and is added to after the report.
+- That from the moment a desync is printed, the file holds a whole match that fails in that field.
 - That the save reaches the file, with the same bytes whether or not any output was lost.
 - The counts of rewinds and frames in the reports. One plain run's are proved, but not how they're
   added up or passed on.

@@ -165,13 +165,27 @@ fn try_print(text: Str) -> Bool {
   true
 }
 
-// Replacing the file that standard output goes to would lose the report, so that one is added to.
 fn save(path: Path, text: Str) {
-  {
-    file = if out_file.is_stdout(path) { none } else { path }
-    io.save_or_print(file, add => add(text))
-  } catch error {
+  out_file.write(path, text) catch error {
     fail Failure { exit_code: exit_output_lost, message: "{error.unquoted()}" }
+  }
+}
+
+// Saves a match to stand in for its reproduction, in case the shrinking is stopped. A failure is
+// only a warning, since the reproduction is smaller and may still be saved.
+fn save_unshrunk(path: Path, frames: [Frame]) {
+  claim before out_file.write(written, text) {
+    identical(written, path)
+      and last match_file.format(frames) returned formatted
+      and text == formatted
+  }
+
+  claim after out_file.is_replaceable(_) returned true { out_file.write called }
+
+  {
+    if out_file.is_replaceable(path) { out_file.write(path, match_file.format(frames)) }
+  } catch error {
+    io.print_error("desync: couldn't save the match before shrinking it: {error.unquoted()}")
   }
 }
 
@@ -207,14 +221,33 @@ fn run_hunt(layout_source: cli.File, options: HuntOptions) -> u8 {
       and any report.failed_hunt(_, _, desync, _) returned _ { desync.field == shrunk.desync.field }
   }
 
-  claim before match_file.format(written) {
-    any report.reproduction(shrunk, _) returned _ { written == shrunk.frames }
+  // By the time that a desync is told, there's been a try at saving a match that fails in that way.
+  claim before report.failed_hunt(_, _, desync, blamed) {
+    if options.out is some(file) {
+      any save_unshrunk(path, saved) returned _ {
+        identical(path, file.path()) and compare.is_verdict(blamed, saved, desync)
+      }
+    }
   }
 
-  // --out gets the reproduction and nothing else, and only once it's known not to be the layout.
+  // Any match that's formatted after that is the reproduction.
+  claim before match_file.format(written) {
+    not report.failed_hunt called
+      or any report.reproduction(shrunk, _) returned _ { written == shrunk.frames }
+  }
+
+  // --out gets those two and nothing else, and only once it's known not to be the layout.
+  claim never uses out_file.write except [save_unshrunk, save]
+  claim before save_unshrunk(path, _) {
+    not save_unshrunk called
+      and not report.failed_hunt called
+      and any check_out(_, out) returned _ { identical(out.path(), path) }
+  }
+
   claim before save(path, text) {
-    last match_file.format returned formatted
+    last match_file.format(written) returned formatted
       and text == formatted
+      and (any report.reproduction(shrunk, _) returned _ { written == shrunk.frames })
       and any check_out(_, out) returned _ { identical(out.path(), path) }
   }
 
@@ -249,11 +282,14 @@ fn run_hunt(layout_source: cli.File, options: HuntOptions) -> u8 {
     return exit_clean
   }
 
-  // Losing the report mustn't stop the save, or --out would be left with an earlier reproduction.
+  failing = plan.match_at(outcome.matches_played)
+  if out is some(path) { save_unshrunk(path, failing) }
+
+  // Losing the report mustn't stop the shrinking, since --out is owed the reproduction.
   var is_printed = try_print(report.failed_hunt(plan, outcome.matches_played, found, layout))
   if not is_printed and out is none { return exit_output_lost }
 
-  short = shrink.shrink(layout, plan.match_at(outcome.matches_played), found, options.shrink_work)
+  short = shrink.shrink(layout, failing, found, options.shrink_work)
   proof compare.fails_only_with_a_rewind(layout, short.frames, short.desync)
   summary = report.reproduction(short, plan.frames)
   inputs = match_file.format(short.frames)

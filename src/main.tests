@@ -435,6 +435,21 @@ test "wherever a report is lost, --out gets the same reproduction or is said to 
   expect Log.lines[1..] == if can_save { [] } else { ["desync: case: the disk is full"] }
 }
 
+test "a match that doesn't fit on the disk gets a warning, and its reproduction is still saved"
+    with scenarios {
+  with_tool(() => {
+    write_cut_layout("clock", 0)
+    expected = run_command("hunt cut --matches 1 --frames 600 --out expected")
+
+    scenarios.main_host().edit_disk(disk => { disk.max_file_size = 4096 })
+    found = run_command("hunt cut --matches 1 --frames 600 --out case")
+    expect found.exit_code == 1 and found.stdout == expected.stdout
+    expect found.stderr.lines()[1..]
+      == ["desync: couldn't save the match before shrinking it: case: it's too large"]
+    expect read_file("case") == read_file("expected")
+  })
+}
+
 fn is_match_that_fails(contents: [u8], layout: Layout, field: Field) -> Bool {
   text = contents.utf8() else return false
   frames = match_file.parse(text) catch _ { return false }

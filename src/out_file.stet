@@ -1,4 +1,4 @@
-// Finds out what the path in --out leads to.
+// Checks and writes the file that --out names, in the way that suits what it leads to.
 import cli
 import io
 import system { Disk }
@@ -6,7 +6,12 @@ import unix { FileInfo }
 
 pub fn stdout() -> Path { "/dev/stdout" }
 
-pub fn is_stdout(path: Path) -> Bool { io.is_same_file(path, stdout()) }
+fn is_stdout(path: Path) -> Bool { io.is_same_file(path, stdout()) }
+
+// Replacing the file that standard output goes to would lose the report, so that one is added to.
+pub fn write(path: Path, text: Str) {
+  io.save_or_print(if is_stdout(path) { none } else { path }, add => add(text))
+}
 
 // Fails if the path names a folder, or isn't in a folder that exists. It creates nothing.
 pub fn check_place(out: cli.File) {
@@ -24,6 +29,11 @@ pub fn check_place(out: cli.File) {
   }
 
   if is_link_to_no_file(path) { fail io.Error { path: out.text(), reason: :missing } }
+}
+
+// Whether a save would put a new file there, which a later save can replace.
+pub fn is_replaceable(path: Path) -> Bool {
+  io.stat(path)?.kind is none | some(:file) and not is_link_to_no_file(path) and not is_stdout(path)
 }
 
 // Whether it's a link that gives a save no file to replace or create. Such a link leads into a

@@ -73,3 +73,10 @@ timeout 60 cat pipe > log &
 expect_exit 1 "timeout 60 \"\$0\" hunt $options --out pipe"
 wait
 diff hunt.saved log
+
+# A pipe that has lost its reader is lost output, when it's --out too.
+for command in hunt fit; do
+  for name in pipe /dev/stdout; do
+    expect_exit 3 "\"\$0\" $command $options --out $name 3<> pipe > pipe 3<&-"
+  done
+done

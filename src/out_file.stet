@@ -10,7 +10,7 @@ fn is_stdout(path: Path) -> Bool { io.is_same_file(path, stdout()) }
 
 // Replacing the file that standard output goes to would lose the report, so that one is added to.
 pub fn write(path: Path, text: Str) {
-  io.save_or_print(if is_stdout(path) { none } else { path }, add => add(text))
+  if is_stdout(path) { io.write_stdout(text) } else { io.save_or_print(path, add => add(text)) }
 }
 
 // Fails if the path names a folder, or isn't in a folder that exists. It creates nothing.

@@ -1,15 +1,5 @@
 # Notes
 
-## Open question
-**What should `--keep` do with a field that's short?** The ticket says that a kept field stays at my
-layout's width, but a layout with a short field in it would break rule 10. For now the rule wins:
-the field is widened to just its need, with no spare bits. It gets its line in the report, and the
-exit code is 1. The other way to keep the rule would be to refuse the fit, and write nothing.
-
-That goes for a kept field that's left out or has 0 bits too, even in a hunt so small that it might
-miss it. Whether it would depends on the other fields' widths, and so on which of them are kept,
-which rule 13 doesn't allow.
-
 ## Rules that must always hold
 1. The frame that I'm told about is the first at which the two runs differ.
 2. The field that I'm told about has a bit that differs in that frame.
@@ -67,4 +57,5 @@ which rule 13 doesn't allow.
   each as its name, a space, its width and LF. An LF comes before them if the last line has no end.
   A file that's empty, or has only a byte order mark, has no last line.
 - A kept field that has at least its need stays as it is, whatever `--trim` and `--spare` say.
+- A kept field at 0 bits is short, and is widened to its need, even if the hunt would have missed it.
 - A `--keep` that names no field is reported before any mistake in a file. Only the first is named.

@@ -48,6 +48,8 @@ For a hunt or a fit:
 - An `--out` that's a folder, or isn't in a folder that exists, is refused before any match is played.
 - If it's the file that standard output goes to, by any name, it's added to after the report, as with
   `--out /dev/stdout`. A file that another program writes, as in `| tee log`, can't be recognized.
+- It can't be the layout. But a pipe doesn't say where it came from, so after `cat game.layout |`,
+  `--out game.layout` is accepted, and replaces your layout.
 
 A hunt plays 1,000 matches of 3,600 frames, with inputs up to 8 frames late, and `hunt --help` says
 how to change that. On four cores with AVX-512 it takes about 50 ms, at 60 to 100 million rewinds a

@@ -116,14 +116,11 @@ pub proof fn only_rewinds_go_wrong(layout: Layout, frames: [Frame], frame: Int, 
   claim rewound_at(layout, frames, frame, ticks) == straight_after(frames[..frame])
 
   if ticks > 0 {
-    prove frames_undone(frames, ticks - 1) == 0
     if frame > first_to_play(frames, ticks - 1) {
       only_rewinds_go_wrong(layout, frames, frame - 1, ticks)
       prove every player: Player { frames[frame - 1].delays[player] == 0 } by {
         late_inputs_force_rewinds(frames, frame - 1, player)
       }
-
-      prove known_inputs(frames, frame - 1, ticks - 1) == frames[frame - 1].inputs
     } else {
       only_rewinds_go_wrong(layout, frames, frame, ticks - 1)
     }

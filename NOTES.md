@@ -20,8 +20,8 @@
 13. Keeping a field makes no difference to any other field's width, or to its line in the report.
 14. A pass names every field that isn't saved in full.
 15. Saving to `--out` never destroys the report.
-16. Once a hunt has told me of a desync, stopping it never leaves me with just an earlier run's match
-    in `--out`, unless the file can't be written.
+16. Once a hunt has told me of a desync, stopping it never leaves me with just an earlier run's
+    match in `--out`, unless the file can't be written.
 
 ## Other rules
 - A frame's state is the one at its start. In the run with rewinds, it's the one that the frame was
@@ -57,5 +57,5 @@
   each as its name, a space, its width and LF. An LF comes before them if the last line has no end.
   A file that's empty, or has only a byte order mark, has no last line.
 - A kept field that has at least its need stays as it is, whatever `--trim` and `--spare` say.
-- A kept field at 0 bits is short, and is widened to its need, even if the hunt would have missed it.
+- A kept field at 0 bits is short, and is widened to its need, even if the hunt would miss it.
 - A `--keep` that names no field is reported before any mistake in a file. Only the first is named.

@@ -45,9 +45,9 @@ replaces that at the end. An `--out` that isn't an ordinary file, or that standa
 gets only the shrunk one.
 
 For a hunt or a fit:
-- An `--out` that's a folder, or isn't in a folder that exists, is refused before any match is played.
-- If it's the file that standard output goes to, by any name, it's added to after the report, as with
-  `--out /dev/stdout`. A file that another program writes, as in `| tee log`, can't be recognized.
+- An `--out` that's a folder, or isn't in a folder that exists, is refused before any play.
+- If it's the file that standard output goes to, by any name, it's added to after the report, as
+  with `--out /dev/stdout`. A file that another program writes, as in `| tee log`, isn't recognized.
 - It can't be the layout. But a pipe doesn't say where it came from, so after `cat game.layout |`,
   `--out game.layout` is accepted, and replaces your layout.
 
@@ -182,8 +182,8 @@ For a fit, with any layout and options:
 - A fit tries to save its layout to `--out`, even if the report is lost. Without `--out`, it saves
   nothing.
 
-In any command, no file is written until the system has said that it isn't the one that standard output
-goes to.
+In any command, no file is replaced until the system has said that it isn't the one that standard
+output goes to.
 
 The two runs are defined in src/timeline.stet, which has no packing, XOR or lanes. It's the file to
 read to see what these proofs mean. They're about commands that run to their end, so they don't show

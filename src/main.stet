@@ -180,6 +180,7 @@ fn save_unshrunk(path: Path, frames: [Frame]) {
       and text == formatted
   }
 
+  claim out_file.is_replaceable(path) called
   claim after out_file.is_replaceable(_) returned true { out_file.write called }
 
   {

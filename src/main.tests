@@ -18,11 +18,106 @@ fn write_cut_layout(label: Str, bits: Int) {
   write_file("cut", "{others.join("\n")}\n{label} {bits}\n")
 }
 
-test "layout prints the template" with scenarios {
+test "layout prints every field at its full width, with what it means" with scenarios {
+  expected = """
+    # A snapshot layout. Each line has a field, and how many of its low bits are saved.
+    # Fields are packed in the order that they're listed. These are their full widths.
+    # A rewind clears the high bits of a field that's too narrow, and doesn't touch
+    # a field that's left out or has 0 bits.
+
+    dust        64  # a bit for each dusty square
+    rng         32  # the random number generator
+    clock       16  # frames played so far
+    wind         2  # which way the next gust blows
+    calm         7  # frames until the next gust
+    coin_square  6  # where the last coin landed
+    has_coin     1  # whether that coin is still there
+
+    p1.x         3  # column
+    p1.y         3  # row
+    p1.facing    2  # which way a dash goes
+    p1.load      4  # dust in the pan
+    p1.score    12  # points
+    p1.stun      3  # frames until it can move
+    p1.cooldown  4  # frames until it can dash
+    p1.held      1  # whether dash was down last frame
+
+    p2.x         3  # column
+    p2.y         3  # row
+    p2.facing    2  # which way a dash goes
+    p2.load      4  # dust in the pan
+    p2.score    12  # points
+    p2.stun      3  # frames until it can move
+    p2.cooldown  4  # frames until it can dash
+    p2.held      1  # whether dash was down last frame
+
+    p3.x         3  # column
+    p3.y         3  # row
+    p3.facing    2  # which way a dash goes
+    p3.load      4  # dust in the pan
+    p3.score    12  # points
+    p3.stun      3  # frames until it can move
+    p3.cooldown  4  # frames until it can dash
+    p3.held      1  # whether dash was down last frame
+
+    p4.x         3  # column
+    p4.y         3  # row
+    p4.facing    2  # which way a dash goes
+    p4.load      4  # dust in the pan
+    p4.score    12  # points
+    p4.stun      3  # frames until it can move
+    p4.cooldown  4  # frames until it can dash
+    p4.held      1  # whether dash was down last frame
+
+    """
   with_tool(() => {
-    expect run_command("layout") == CommandResult { stdout: layout_file.template() }
+    expect run_command("layout") == CommandResult { stdout: expected }
+    expect layout_file.template() == expected
+  })
+}
+
+test "--help gives the usage, and a command is needed" with scenarios {
+  with_tool(() => {
     expect run_command("--help").stdout.contains("usage")
     expect run_command("").exit_code == 2
+  })
+}
+
+test "a hunt's help lists its options, with their ranges and defaults" with scenarios {
+  expected = """
+    usage: desync hunt [options] LAYOUT
+    check a layout on many made-up matches
+      --matches N      how many matches to play (at least 1) (1000 by default)
+      --frames N       how long each one is (1 to 65535) (3600 by default)
+      --max-delay N    how many frames late an input can be (1 to 255) (8 by default)
+      --seed N         picks the inputs and the delays (1 by default)
+      --shrink-work N  about how many frames to play while shrinking (at least 0) (100000000 by default)
+      -o, --out PATH   save the reproduction here, in place of printing it
+      -h, --help
+
+    """
+  with_tool(() => {
+    expect run_command("hunt --help") == CommandResult { stdout: expected }
+  })
+}
+
+test "a fit's help lists its options, with their ranges and defaults" with scenarios {
+  expected = """
+    usage: desync fit [options] LAYOUT
+    give each field the width that a hunt needs
+      --matches N     how many matches to play (at least 1) (1000 by default)
+      --frames N      how long each one is (1 to 65535) (3600 by default)
+      --max-delay N   how many frames late an input can be (1 to 255) (8 by default)
+      --seed N        picks the inputs and the delays (1 by default)
+      --spare N       how many bits to allow above each field's need (0 to 64) (0 by default)
+      --trim          also narrow the fields that have more than that
+      --keep FIELD    keep this field's width, unless it's below its need (can be repeated)
+      -o, --out PATH  save the fitted layout here
+      -h, --help
+
+    """
+  with_tool(() => {
+    expect run_command("fit --help") == CommandResult { stdout: expected }
   })
 }
 
@@ -219,6 +314,30 @@ test "a failing match whose lines end in CR still fails" with scenarios {
     write_cut_layout("clock", 3)
     write_file("case", "# note\r. . . . x8\r.+1 . . .\r")
     expect run_command("replay cut case").stdout.starts_with("Desync at frame 8 in clock,")
+  })
+}
+
+test "replay reads files that have a byte order mark and mixed line ends" with scenarios {
+  with_tool(() => {
+    write_game_layout([("p1.x", none)])
+    write_file("game", "\u{feff}# mine\r{(read_file("game") else "").replace("\n", "\r")}")
+    write_file("case", "\u{feff}# a wrong guess\re . . .\r\n.+2 . . .\r.+1 . . .\n. . . . x2")
+    expected = """
+      Desync at frame 1 in p1.x, which isn't saved.
+        straight  001 = 1
+        rewound   011 = 3
+                   ^
+
+      """
+    expect run_command("replay game case") == CommandResult { exit_code: 1, stdout: expected }
+  })
+}
+
+test "a mistake's line number counts every kind of line end" with scenarios {
+  with_tool(() => {
+    write_file("bad", "# mine\r\nrng 32\r\rclock 16\nrng 8\n")
+    expect run_command("hunt bad --out nodir/case")
+      == CommandResult { exit_code: 2, stderr: "desync: bad:5: rng is listed twice\n" }
   })
 }
 

@@ -49,6 +49,39 @@ for command in hunt fit; do
   done
 done
 
+# On standard output, a reproduction comes straight after the report, with no blank line.
+sed 's/^p3.load .*/p3.load 2/' full > game
+expect_exit 1 '"$0" hunt game --frames 100 --seed 7 -o /dev/stdout'
+diff - out <<'END'
+Match 4 of seed 7 went wrong.
+Desync at frame 18 in p3.load, which has 2 of its 4 bits saved.
+  straight  0100 = 4
+  rewound   0000 = 0
+             ^
+Shrunk from 100 frames to 18, which fails at frame 17 in p3.load.
+.      .      .      .      x11
+.      .      e      .      x6
+.+1    .      .      .
+END
+
+# A fitted layout does too, with the user's own spacing, spelling and comments.
+sed -n 's/^\([a-z][^ ]*\) *\([0-9]*\) .*/\1 \2/p' full |
+  sed -e '/^clock /d' -e '/^p4.held /d' -e 's/^rng .*/rng 032/' -e 's/^p2.score .*/p2.score 0/' > rest
+printf '\tclock  +02\t# clock 2\n# p4.held 1\n%s\n# the end' "$(cat rest)" > game
+printf '\tclock  5\t# clock 2\n# p4.held 1\n%s\n# the end\np4.held 1\n' \
+  "$(sed 's/^p2.score 0/p2.score 1/' rest)" > fitted
+expect_exit 1 '"$0" fit game --matches 2 --frames 20 --max-delay 1 --out /dev/stdout'
+cat - fitted <<'END' | diff - out
+clock 2 -> 5: needs 5. With 4, match 1 goes wrong at frame 16.
+p2.score 0 -> 1: needs 1.
+p4.held 0 -> 1: needs 1.
+Bits 229 -> 234, words 4 -> 4.
+The fitted layout has no desync in 2 matches of 20 frames.
+More or longer matches might still find one in:
+  clock, which has 5 of its 16 bits saved
+  p2.score, which has 1 of its 12 bits saved
+END
+
 # A hunt that's stopped once it has told of a desync leaves a match that fails in that field.
 sed 's/^p1.score .*/p1.score 11/' full > late
 echo '.+1 . . .' > case

@@ -33,6 +33,26 @@ expect_text out 'No desync in 1,000 matches of 3,600 frames'
 rate=$(sed 's/.*(\([0-9,]*\) rewinds a second.*/\1/' err | tr -d ,)
 [ "$rate" -ge 10000 ] || { echo "too slow: $(cat err)"; exit 1; }
 
+# README.md's first example.
+sed 's/^p2.score .*/p2.score 3/' full > cut
+expect_exit 1 "$PROGRAM" hunt cut
+diff - out <<'END'
+Match 1 of seed 1 went wrong.
+Desync at frame 503 in p2.score, which has 3 of its 12 bits saved.
+  straight  000000001010 = 10
+  rewound   000000000010 = 2
+                    ^
+Shrunk from 3,600 frames to 19, which fails at frame 18 in p2.score.
+
+.      s      .      .      x4
+.      w      .      .      x3
+.      n      .      .      x2
+.      w      .      .      x2
+.      e      .      .      x5
+.      n      .      .      x2
+.+1    .      .      .
+END
+
 # The longest match, with the longest delays.
 expect_exit 0 "$PROGRAM" hunt full --matches 2 --frames 65535 --max-delay 255
 echo 'n+255 e!+255 s+255 w+255 x65535' > longest

@@ -3,9 +3,10 @@ must only panic explicitly
 
 import cli
 import io
-import system
 import ./bots { Lag }
-import ./compare { Desync }
+import ./commands/console { print, try_print }
+import ./commands/exit { Failure }
+import ./compare
 import ./fit { Fit, Policy, Spare }
 import ./hunt { FrameCount, MatchCount, Plan }
 import ./layout { Layout }
@@ -81,32 +82,13 @@ spec fn are_labels_of(labels: [cli.AnyText], fields: [Field]) -> Bool {
     and every at, label in labels { Field.labeled(label.text()) == fields[at] }
 }
 
-const exit_clean: u8 = 0
-const exit_desync: u8 = 1
-const exit_short: u8 = 1
-const exit_bad_input: u8 = 2
-const exit_output_lost: u8 = 3
-
-spec fn exit_code_for(desync: Desync?) -> u8 {
-  if desync is none { exit_clean } else { exit_desync }
-}
-
-data Failure { exit_code: u8, message: Text }
-
-// Says what went wrong, and returns the exit code for it.
-fn complain(failure: Failure) -> u8 {
-  io.report(failure.exit_code, "desync: {system.unquoted_line(failure.message)}")
-}
-
 // Reads a file, and says where any mistake in it is.
 fn read<T: Owned>(file: cli.File, parse: fn(Str) -> T fails Mistake) -> T {
-  text = io.read_text(file.path()) catch error {
-    fail Failure { exit_code: exit_bad_input, message: "{error.unquoted()}" }
-  }
+  text = io.read_text(file.path()) catch error { fail Failure.bad_input("{error.unquoted()}") }
 
   parse(text) catch mistake {
     message = "{file.text()}:{mistake.line_number}: {mistake.message}"
-    fail Failure { exit_code: exit_bad_input, message }
+    fail Failure.bad_input(message)
   }
 }
 
@@ -136,39 +118,18 @@ fn read_match(file: cli.File) -> List<Frame> {
 
   frames = read(file, match_file.parse)
   if frames.is_empty() {
-    fail Failure { exit_code: exit_bad_input, message: "{file.text()}: the match has no frames" }
+    fail Failure.bad_input("{file.text()}: the match has no frames")
   }
 
   if not runs.has_late_input(frames) {
-    fail Failure {
-      exit_code: exit_bad_input,
-      message: "{file.text()}: the match has no late input",
-    }
+    fail Failure.bad_input("{file.text()}: the match has no late input")
   }
 
   frames
 }
 
-fn print(text: Str) {
-  io.write_stdout(text) catch error {
-    fail Failure { exit_code: exit_output_lost, message: "output was lost: {error}" }
-  }
-}
-
-// Returns whether the text was printed. If it wasn't, standard error says why.
-fn try_print(text: Str) -> Bool {
-  print(text) catch failure {
-    _ = complain(failure)
-    return false
-  }
-
-  true
-}
-
 fn save(path: Path, text: Str) {
-  out_file.write(path, text) catch error {
-    fail Failure { exit_code: exit_output_lost, message: "{error.unquoted()}" }
-  }
+  out_file.write(path, text) catch error { fail Failure.output_lost("{error.unquoted()}") }
 }
 
 // Saves a match to stand in for its reproduction, in case the shrinking is stopped. A failure is
@@ -192,7 +153,7 @@ fn save_unshrunk(path: Path, frames: [Frame]) {
 
 fn print_template() -> u8 {
   print(layout_file.template())
-  exit_clean
+  exit.clean
 }
 
 fn run_hunt(layout_source: cli.File, options: HuntOptions) -> u8 {
@@ -259,11 +220,11 @@ fn run_hunt(layout_source: cli.File, options: HuntOptions) -> u8 {
     if searched.desync is not none and options.out is some(file) { save(file.path(), _) called }
   }
 
-  claim if succeeds and result != exit_clean and options.out is not none { save returned _ }
+  claim if succeeds and result != exit.clean and options.out is not none { save returned _ }
 
   claim if succeeds {
     last hunt.search returned searched
-      and result == if print failed _ { exit_output_lost } else { exit_code_for(searched.desync) }
+      and result == if print failed _ { exit.output_lost } else { exit.code_for(searched.desync) }
   }
 
   layout = read_layout(layout_source)
@@ -280,7 +241,7 @@ fn run_hunt(layout_source: cli.File, options: HuntOptions) -> u8 {
 
   found = outcome.desync else {
     print(report.clean_hunt(plan, outcome.effort, layout))
-    return exit_clean
+    return exit.clean
   }
 
   failing = plan.match_at(outcome.matches_played)
@@ -288,7 +249,7 @@ fn run_hunt(layout_source: cli.File, options: HuntOptions) -> u8 {
 
   // Losing the report mustn't stop the shrinking, since --out is owed the reproduction.
   var is_printed = try_print(report.failed_hunt(plan, outcome.matches_played, found, layout))
-  if not is_printed and out is none { return exit_output_lost }
+  if not is_printed and out is none { return exit.output_lost }
 
   short = shrink.shrink(layout, failing, found, options.shrink_work)
   proof compare.fails_only_with_a_rewind(layout, short.frames, short.desync)
@@ -301,7 +262,7 @@ fn run_hunt(layout_source: cli.File, options: HuntOptions) -> u8 {
     print("{summary}\n{inputs}")
   }
 
-  if is_printed { exit_desync } else { exit_output_lost }
+  if is_printed { exit.desync } else { exit.output_lost }
 }
 
 // The names are looked up here, since cli's own errors leave out an option's value.
@@ -310,10 +271,8 @@ fn fields_to_keep(labels: [cli.AnyText]) -> List<Field> {
   claim if succeeds { are_labels_of(labels, result) }
 
   labels.map(label => {
-    Field.labeled(label.text()) else fail Failure {
-      exit_code: exit_bad_input,
-      message: "--keep: there's no field called {label.text()}",
-    }
+    Field.labeled(label.text())
+      else fail Failure.bad_input("--keep: there's no field called {label.text()}")
   })
 }
 
@@ -356,11 +315,11 @@ fn run_fit(layout_source: cli.File, options: FitOptions) -> u8 {
     last Fit.new returned made
       and result
         == if print failed _ {
-          exit_output_lost
+          exit.output_lost
         } else if made.was_short {
-          exit_short
+          exit.short
         } else {
-          exit_clean
+          exit.clean
         }
   }
 
@@ -379,8 +338,8 @@ fn run_fit(layout_source: cli.File, options: FitOptions) -> u8 {
     save(path, layout_file.with_widths(text, fitted.new_widths()))
   }
 
-  if not is_printed { return exit_output_lost }
-  if fitted.was_short { exit_short } else { exit_clean }
+  if not is_printed { return exit.output_lost }
+  if fitted.was_short { exit.short } else { exit.clean }
 }
 
 // Refuses an --out that's the layout, or is no place for a file.
@@ -389,12 +348,10 @@ fn check_out(layout_source: cli.File, out: cli.File) {
     out_file.check_place(out)
     io.is_same_file(layout_source.path(), out.path())
   } catch error {
-    fail Failure { exit_code: exit_bad_input, message: "{error.unquoted()}" }
+    fail Failure.bad_input("{error.unquoted()}")
   }
 
-  if is_layout {
-    fail Failure { exit_code: exit_bad_input, message: "--out is the layout" }
-  }
+  if is_layout { fail Failure.bad_input("--out is the layout") }
 }
 
 fn run_replay(layout_source: cli.File, inputs: cli.File) -> u8 {
@@ -414,7 +371,7 @@ fn run_replay(layout_source: cli.File, inputs: cli.File) -> u8 {
   }
 
   claim if succeeds {
-    last compare.check returned checked and result == exit_code_for(checked.desync)
+    last compare.check returned checked and result == exit.code_for(checked.desync)
   }
 
   // A match that forces no rewind shows nothing about a layout, so it never gets a report or
@@ -432,18 +389,18 @@ fn run_replay(layout_source: cli.File, inputs: cli.File) -> u8 {
   verdict = compare.check(layout, frames)
   found = verdict.desync else {
     print(report.clean_replay(frames.size, verdict.effort, layout))
-    return exit_clean
+    return exit.clean
   }
 
   print(report.desync(found, layout))
-  exit_desync
+  exit.desync
 }
 
 fn run() -> u8 {
   command = cli.read<Command>("desync", prints_help: false) catch error {
     if error.reason is not :help { return cli.report(error) }
     for line in error.help { print("{line}\n") }
-    return exit_clean
+    return exit.clean
   }
 
   match command {
@@ -460,5 +417,5 @@ fn main() -> u8 {
   claim if last run_fit returned code { result == code }
   claim if last run_replay returned code { result == code }
 
-  run() catch failure { complain(failure) }
+  run() catch failure { exit.complain(failure) }
 }

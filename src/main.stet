@@ -6,6 +6,7 @@ import io
 import ./bots { Lag }
 import ./commands/console { print, try_print }
 import ./commands/exit { Failure }
+import ./commands/input_files { LayoutFile, read_layout, read_match, was_read }
 import ./compare
 import ./fit { Fit, Policy, Spare }
 import ./hunt { FrameCount, MatchCount, Plan }
@@ -17,7 +18,6 @@ import ./out_file
 import ./report
 import ./runs { Frame }
 import ./shrink
-import ./source { Mistake }
 import ./state { Field }
 import ./timeline
 
@@ -82,52 +82,6 @@ spec fn are_labels_of(labels: [cli.AnyText], fields: [Field]) -> Bool {
     and every at, label in labels { Field.labeled(label.text()) == fields[at] }
 }
 
-// Reads a file, and says where any mistake in it is.
-fn read<T: Owned>(file: cli.File, parse: fn(Str) -> T fails Mistake) -> T {
-  text = io.read_text(file.path()) catch error { fail Failure.bad_input("{error.unquoted()}") }
-
-  parse(text) catch mistake {
-    message = "{file.text()}:{mistake.line_number}: {mistake.message}"
-    fail Failure.bad_input(message)
-  }
-}
-
-fn read_layout(file: cli.File) -> Layout {
-  claim if succeeds {
-    last io.read_text returned text and result == layout_file.parse(text)
-  }
-
-  read(file, layout_file.parse)
-}
-
-// The text and the layout come from one read, since the file may be a pipe, or may change.
-fn read_layout_with_text(file: cli.File) -> (Layout, Text) {
-  claim if succeeds {
-    last io.read_text returned text and result.0 == layout_file.parse(text) and result.1 == text
-  }
-
-  read(file, text => (layout_file.parse(text), copy text))
-}
-
-fn read_match(file: cli.File) -> List<Frame> {
-  claim if succeeds {
-    last io.read_text returned text
-      and result == match_file.parse(text)
-      and timeline.forces_a_rewind(result)
-  }
-
-  frames = read(file, match_file.parse)
-  if frames.is_empty() {
-    fail Failure.bad_input("{file.text()}: the match has no frames")
-  }
-
-  if not runs.has_late_input(frames) {
-    fail Failure.bad_input("{file.text()}: the match has no late input")
-  }
-
-  frames
-}
-
 fn save(path: Path, text: Str) {
   out_file.write(path, text) catch error { fail Failure.output_lost("{error.unquoted()}") }
 }
@@ -159,24 +113,22 @@ fn print_template() -> u8 {
 fn run_hunt(layout_source: cli.File, options: HuntOptions) -> u8 {
   // What's handed to the reports is true of the layout that was read. Their words are only tested.
   claim before report.clean_hunt(asked, _, blamed) {
-    last read_layout returned parsed
-      and blamed == parsed
+    was_read(blamed)
       and options.ask_for(asked)
-      and every number in 1..=asked.matches { asked.is_clean(parsed, number) }
+      and every number in 1..=asked.matches { asked.is_clean(blamed, number) }
   }
 
   claim before report.failed_hunt(asked, number, desync, blamed) {
-    last read_layout returned parsed
-      and blamed == parsed
+    was_read(blamed)
       and options.ask_for(asked)
       and 1 <= number <= asked.matches
-      and compare.is_verdict(parsed, asked.match_at(number), desync)
-      and every earlier in 1..number { asked.is_clean(parsed, earlier) }
+      and compare.is_verdict(blamed, asked.match_at(number), desync)
+      and every earlier in 1..number { asked.is_clean(blamed, earlier) }
   }
 
   claim before report.reproduction(shrunk, original_size) {
-    last read_layout returned parsed
-      and compare.is_verdict(parsed, shrunk.frames, shrunk.desync)
+    last read_layout returned loaded
+      and compare.is_verdict(loaded.layout, shrunk.frames, shrunk.desync)
       and original_size == options.frames
       and 1 <= shrunk.frames.size <= original_size
       and timeline.forces_a_rewind(shrunk.frames)
@@ -227,7 +179,7 @@ fn run_hunt(layout_source: cli.File, options: HuntOptions) -> u8 {
       and result == if print failed _ { exit.output_lost } else { exit.code_for(searched.desync) }
   }
 
-  layout = read_layout(layout_source)
+  layout = read_layout(layout_source).layout
   if options.out is some(file) { check_out(layout_source, file) }
   out = options.out?.path()
 
@@ -279,9 +231,7 @@ fn fields_to_keep(labels: [cli.AnyText]) -> List<Field> {
 fn run_fit(layout_source: cli.File, options: FitOptions) -> u8 {
   // What's fitted is the layout that was read, in the way that was asked for.
   claim before Fit.new(given, found, policy) {
-    last read_layout_with_text returned loaded
-      and given == loaded.0
-      and options.ask_for(found.plan, policy)
+    was_read(given) and options.ask_for(found.plan, policy)
   }
 
   claim before report.fit(asked, given, shown) {
@@ -292,8 +242,8 @@ fn run_fit(layout_source: cli.File, options: FitOptions) -> u8 {
 
   // --out gets the text that was read with the changes that were reported, and is never the layout.
   claim before layout_file.with_widths(own_text, widths) {
-    last read_layout_with_text returned loaded
-      and own_text == loaded.1
+    last read_layout returned loaded
+      and own_text == loaded.text
       and any report.fit(_, _, shown) returned _ { widths == shown.new_widths() }
   }
 
@@ -324,7 +274,7 @@ fn run_fit(layout_source: cli.File, options: FitOptions) -> u8 {
   }
 
   kept = fields_to_keep(options.keep)
-  (original, text) = read_layout_with_text(layout_source)
+  LayoutFile { layout: original, text } = read_layout(layout_source)
   if options.out is some(file) { check_out(layout_source, file) }
   out = options.out?.path()
 
@@ -356,18 +306,16 @@ fn check_out(layout_source: cli.File, out: cli.File) {
 
 fn run_replay(layout_source: cli.File, inputs: cli.File) -> u8 {
   claim before report.clean_replay(frame_count, _, blamed) {
-    last read_layout returned parsed
-      and blamed == parsed
+    was_read(blamed)
       and last read_match returned played
       and frame_count == played.size
-      and compare.is_verdict(parsed, played, none)
+      and compare.is_verdict(blamed, played, none)
   }
 
   claim before report.desync(desync, blamed) {
-    last read_layout returned parsed
-      and blamed == parsed
+    was_read(blamed)
       and last read_match returned played
-      and compare.is_verdict(parsed, played, desync)
+      and compare.is_verdict(blamed, played, desync)
   }
 
   claim if succeeds {
@@ -384,7 +332,7 @@ fn run_replay(layout_source: cli.File, inputs: cli.File) -> u8 {
     last read_match returned played and timeline.forces_a_rewind(played)
   }
 
-  layout = read_layout(layout_source)
+  layout = read_layout(layout_source).layout
   frames = read_match(inputs)
   verdict = compare.check(layout, frames)
   found = verdict.desync else {

@@ -7,6 +7,7 @@ import ./bots { Lag }
 import ./commands/console { print, try_print }
 import ./commands/exit { Failure }
 import ./commands/input_files { LayoutFile, read_layout, read_match, was_read }
+import ./commands/out_file
 import ./compare
 import ./fit { Fit, Policy, Spare }
 import ./hunt { FrameCount, MatchCount, Plan }
@@ -14,9 +15,7 @@ import ./layout { Layout }
 import ./layout_file
 import ./match_file
 import ./needs { Needs }
-import ./out_file
 import ./report
-import ./runs { Frame }
 import ./shrink
 import ./state { Field }
 import ./timeline
@@ -82,29 +81,6 @@ spec fn are_labels_of(labels: [cli.AnyText], fields: [Field]) -> Bool {
     and every at, label in labels { Field.labeled(label.text()) == fields[at] }
 }
 
-fn save(path: Path, text: Str) {
-  out_file.write(path, text) catch error { fail Failure.output_lost("{error.unquoted()}") }
-}
-
-// Saves a match to stand in for its reproduction, in case the shrinking is stopped. A failure is
-// only a warning, since the reproduction is smaller and may still be saved.
-fn save_unshrunk(path: Path, frames: [Frame]) {
-  claim before out_file.write(written, text) {
-    identical(written, path)
-      and last match_file.format(frames) returned formatted
-      and text == formatted
-  }
-
-  claim out_file.is_replaceable(path) called
-  claim after out_file.is_replaceable(_) returned true { out_file.write called }
-
-  {
-    if out_file.is_replaceable(path) { out_file.write(path, match_file.format(frames)) }
-  } catch error {
-    io.print_error("desync: couldn't save the match before shrinking it: {error.unquoted()}")
-  }
-}
-
 fn print_template() -> u8 {
   print(layout_file.template())
   exit.clean
@@ -138,7 +114,7 @@ fn run_hunt(layout_source: cli.File, options: HuntOptions) -> u8 {
   // By the time that a desync is told, there's been a try at saving a match that fails in that way.
   claim before report.failed_hunt(_, _, desync, blamed) {
     if options.out is some(file) {
-      any save_unshrunk(path, saved) returned _ {
+      any out_file.save_unshrunk(path, saved) returned _ {
         identical(path, file.path()) and compare.is_verdict(blamed, saved, desync)
       }
     }
@@ -151,28 +127,32 @@ fn run_hunt(layout_source: cli.File, options: HuntOptions) -> u8 {
   }
 
   // --out gets those two and nothing else, and only once it's known not to be the layout.
-  claim never uses out_file.write except [save_unshrunk, save]
-  claim before save_unshrunk(path, _) {
-    not save_unshrunk called
+  claim never uses out_file.write except [out_file.save_unshrunk, out_file.save]
+  claim before out_file.save_unshrunk(path, _) {
+    not out_file.save_unshrunk called
       and not report.failed_hunt called
-      and any check_out(_, out) returned _ { identical(out.path(), path) }
+      and out_file.was_checked(path)
   }
 
-  claim before save(path, text) {
+  claim before out_file.save(path, text) {
     last match_file.format(written) returned formatted
       and text == formatted
       and (any report.reproduction(shrunk, _) returned _ { written == shrunk.frames })
-      and any check_out(_, out) returned _ { identical(out.path(), path) }
+      and out_file.was_checked(path)
   }
 
-  claim before hunt.search(_, _) { options.out is none or check_out returned _ }
+  claim before hunt.search(_, _) { options.out is none or out_file.check returned _ }
 
   // Whatever else fails, a desync is never found without a try at saving it to --out.
   claim after hunt.search(_, _) returned searched {
-    if searched.desync is not none and options.out is some(file) { save(file.path(), _) called }
+    if searched.desync is not none and options.out is some(file) {
+      out_file.save(file.path(), _) called
+    }
   }
 
-  claim if succeeds and result != exit.clean and options.out is not none { save returned _ }
+  claim if succeeds and result != exit.clean and options.out is not none {
+    out_file.save returned _
+  }
 
   claim if succeeds {
     last hunt.search returned searched
@@ -180,7 +160,7 @@ fn run_hunt(layout_source: cli.File, options: HuntOptions) -> u8 {
   }
 
   layout = read_layout(layout_source).layout
-  if options.out is some(file) { check_out(layout_source, file) }
+  if options.out is some(file) { out_file.check(file, layout_source) }
   out = options.out?.path()
 
   HuntOptions { matches, frames, max_delay, seed, .. } = options
@@ -197,7 +177,7 @@ fn run_hunt(layout_source: cli.File, options: HuntOptions) -> u8 {
   }
 
   failing = plan.match_at(outcome.matches_played)
-  if out is some(path) { save_unshrunk(path, failing) }
+  if out is some(path) { out_file.save_unshrunk(path, failing) }
 
   // Losing the report mustn't stop the shrinking, since --out is owed the reproduction.
   var is_printed = try_print(report.failed_hunt(plan, outcome.matches_played, found, layout))
@@ -209,7 +189,7 @@ fn run_hunt(layout_source: cli.File, options: HuntOptions) -> u8 {
   inputs = match_file.format(short.frames)
   if out is some(path) {
     is_printed = is_printed and try_print(summary)
-    save(path, inputs)
+    out_file.save(path, inputs)
   } else {
     print("{summary}\n{inputs}")
   }
@@ -247,18 +227,16 @@ fn run_fit(layout_source: cli.File, options: FitOptions) -> u8 {
       and any report.fit(_, _, shown) returned _ { widths == shown.new_widths() }
   }
 
-  claim before save(path, saved) {
-    last layout_file.with_widths returned edited
-      and saved == edited
-      and any check_out(_, out) returned _ { identical(out.path(), path) }
+  claim before out_file.save(path, saved) {
+    last layout_file.with_widths returned edited and saved == edited and out_file.was_checked(path)
   }
 
-  claim before Needs.new(_) { options.out is none or check_out returned _ }
-  claim if options.out is none { save never called }
+  claim before Needs.new(_) { options.out is none or out_file.check returned _ }
+  claim if options.out is none { out_file.save never called }
 
   // Whatever else fails, a layout is never fitted without a try at saving it to --out.
   claim after Fit.new(_, _, _) returned _ {
-    if options.out is some(file) { save(file.path(), _) called }
+    if options.out is some(file) { out_file.save(file.path(), _) called }
   }
 
   claim if succeeds {
@@ -275,7 +253,7 @@ fn run_fit(layout_source: cli.File, options: FitOptions) -> u8 {
 
   kept = fields_to_keep(options.keep)
   LayoutFile { layout: original, text } = read_layout(layout_source)
-  if options.out is some(file) { check_out(layout_source, file) }
+  if options.out is some(file) { out_file.check(file, layout_source) }
   out = options.out?.path()
 
   FitOptions { matches, frames, max_delay, seed, spare, trim, .. } = options
@@ -285,23 +263,11 @@ fn run_fit(layout_source: cli.File, options: FitOptions) -> u8 {
   // Losing the report mustn't stop the save, or --out would be left with an earlier layout.
   is_printed = try_print(report.fit(plan, original, fitted))
   if out is some(path) {
-    save(path, layout_file.with_widths(text, fitted.new_widths()))
+    out_file.save(path, layout_file.with_widths(text, fitted.new_widths()))
   }
 
   if not is_printed { return exit.output_lost }
   if fitted.was_short { exit.short } else { exit.clean }
-}
-
-// Refuses an --out that's the layout, or is no place for a file.
-fn check_out(layout_source: cli.File, out: cli.File) {
-  is_layout = {
-    out_file.check_place(out)
-    io.is_same_file(layout_source.path(), out.path())
-  } catch error {
-    fail Failure.bad_input("{error.unquoted()}")
-  }
-
-  if is_layout { fail Failure.bad_input("--out is the layout") }
 }
 
 fn run_replay(layout_source: cli.File, inputs: cli.File) -> u8 {

@@ -5,6 +5,7 @@ import system { FakeDisk, FakeEnv, FakeLog }
 import unix { FakeStderr }
 import server/scenarios { CommandResult, read_file, run_command, start_command, write_file }
 import ./helpers { layout_with, plain_risks, shuffled_entries }
+import ./runs
 import ./state
 
 // Runs a test's commands on a machine that has the full layout in the file "full".

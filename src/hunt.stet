@@ -1,4 +1,5 @@
 // Checks a layout on one made-up match after another, until one goes wrong.
+import cli
 import parallel
 import ./array
 import ./bots { Lag }
@@ -17,7 +18,16 @@ import ./wide/runs as wide_runs { Tally }
 pub type MatchCount = Int where it >= 1
 pub type FrameCount = Int where 1 <= it <= runs.max_frames
 
-pub data Plan { seed: Int, matches: MatchCount, frames: FrameCount, max_delay: Lag }
+// Which matches to play. These are options of both a hunt and a fit, and their comments are the
+// help.
+pub data Plan {
+  matches: MatchCount = 1000,  // how many matches to play
+  frames: FrameCount = 3600,   // how long each one is
+  max_delay: Lag = 8,          // how many frames late an input can be
+  seed: Int = 1,               // picks the inputs and the delays
+}
+
+Plan is cli.Cli
 
 // If there's a desync, it's in the last of the matches that were played.
 pub data Outcome { matches_played: Int = 0, effort: Effort = Effort {}, desync: Desync? = none }

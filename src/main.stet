@@ -3,14 +3,13 @@ must only panic explicitly
 
 import cli
 import io
-import ./bots { Lag }
 import ./commands/console { print, try_print }
 import ./commands/exit { Failure }
 import ./commands/input_files { LayoutFile, read_layout, read_match, was_read }
 import ./commands/out_file
 import ./compare
 import ./fit { Fit, Policy, Spare }
-import ./hunt { FrameCount, MatchCount, Plan }
+import ./hunt { Plan }
 import ./layout { Layout }
 import ./layout_file
 import ./match_file
@@ -37,43 +36,28 @@ type Command =
 
 Command is cli.Cli
 
-const usual = Plan { seed: 1, matches: 1000, frames: 3600, max_delay: 8 }
-
 data HuntOptions {
-  matches: MatchCount = usual.matches,  // how many matches to play
-  frames: FrameCount = usual.frames,    // how long each one is
-  max_delay: Lag = usual.max_delay,     // how many frames late an input can be
-  seed: Int = usual.seed,               // picks the inputs and the delays
-  shrink_work: Work = 100_000_000,      // about how many frames to play while shrinking
-  out: cli.File?,                       // save the reproduction here, in place of printing it
+  plan: Plan,
+  shrink_work: Work = 100_000_000,  // about how many frames to play while shrinking
+  out: cli.File?,                   // save the reproduction here, in place of printing it
 }
 
 type Work = Int where it >= 0
 
 HuntOptions is cli.Cli { out as "-o --out" }
 
-spec fn HuntOptions.ask_for(self, plan: Plan) -> Bool {
-  plan == Plan { seed: @seed, matches: @matches, frames: @frames, max_delay: @max_delay }
-}
-
 data FitOptions {
-  matches: MatchCount = usual.matches,  // how many matches to play
-  frames: FrameCount = usual.frames,    // how long each one is
-  max_delay: Lag = usual.max_delay,     // how many frames late an input can be
-  seed: Int = usual.seed,               // picks the inputs and the delays
-  spare: Spare = 0,                     // how many bits to allow above each field's need
-  trim: Bool,                           // also narrow the fields that have more than that
-  keep: List<cli.AnyText>,              // keep this field's width, unless it's below its need
-  out: cli.File?,                       // save the fitted layout here
+  plan: Plan,
+  spare: Spare = 0,         // how many bits to allow above each field's need
+  trim: Bool,               // also narrow the fields that have more than that
+  keep: List<cli.AnyText>,  // keep this field's width, unless it's below its need
+  out: cli.File?,           // save the fitted layout here
 }
 
 FitOptions is cli.Cli { keep as "--keep FIELD", out as "-o --out" }
 
-spec fn FitOptions.ask_for(self, plan: Plan, policy: Policy) -> Bool {
-  plan == Plan { seed: @seed, matches: @matches, frames: @frames, max_delay: @max_delay }
-    and policy.spare == @spare
-    and policy.trim == @trim
-    and are_labels_of(@keep, policy.kept)
+spec fn FitOptions.ask_for(self, policy: Policy) -> Bool {
+  policy.spare == @spare and policy.trim == @trim and are_labels_of(@keep, policy.kept)
 }
 
 spec fn are_labels_of(labels: [cli.AnyText], fields: [Field]) -> Bool {
@@ -90,13 +74,13 @@ fn run_hunt(layout_source: cli.File, options: HuntOptions) -> u8 {
   // What's handed to the reports is true of the layout that was read. Their words are only tested.
   claim before report.clean_hunt(asked, _, blamed) {
     was_read(blamed)
-      and options.ask_for(asked)
+      and asked == options.plan
       and every number in 1..=asked.matches { asked.is_clean(blamed, number) }
   }
 
   claim before report.failed_hunt(asked, number, desync, blamed) {
     was_read(blamed)
-      and options.ask_for(asked)
+      and asked == options.plan
       and 1 <= number <= asked.matches
       and compare.is_verdict(blamed, asked.match_at(number), desync)
       and every earlier in 1..number { asked.is_clean(blamed, earlier) }
@@ -105,7 +89,7 @@ fn run_hunt(layout_source: cli.File, options: HuntOptions) -> u8 {
   claim before report.reproduction(shrunk, original_size) {
     last read_layout returned loaded
       and compare.is_verdict(loaded.layout, shrunk.frames, shrunk.desync)
-      and original_size == options.frames
+      and original_size == options.plan.frames
       and 1 <= shrunk.frames.size <= original_size
       and timeline.forces_a_rewind(shrunk.frames)
       and any report.failed_hunt(_, _, desync, _) returned _ { desync.field == shrunk.desync.field }
@@ -163,8 +147,7 @@ fn run_hunt(layout_source: cli.File, options: HuntOptions) -> u8 {
   if options.out is some(file) { out_file.check(file, layout_source) }
   out = options.out?.path()
 
-  HuntOptions { matches, frames, max_delay, seed, .. } = options
-  plan = Plan { seed, matches, frames, max_delay }
+  plan = options.plan
 
   // The speed goes to standard error, so that the report itself is the same on every run.
   started = Clock.monotonic()
@@ -211,7 +194,7 @@ fn fields_to_keep(labels: [cli.AnyText]) -> List<Field> {
 fn run_fit(layout_source: cli.File, options: FitOptions) -> u8 {
   // What's fitted is the layout that was read, in the way that was asked for.
   claim before Fit.new(given, found, policy) {
-    was_read(given) and options.ask_for(found.plan, policy)
+    was_read(given) and found.plan == options.plan and options.ask_for(policy)
   }
 
   claim before report.fit(asked, given, shown) {
@@ -256,8 +239,7 @@ fn run_fit(layout_source: cli.File, options: FitOptions) -> u8 {
   if options.out is some(file) { out_file.check(file, layout_source) }
   out = options.out?.path()
 
-  FitOptions { matches, frames, max_delay, seed, spare, trim, .. } = options
-  plan = Plan { seed, matches, frames, max_delay }
+  FitOptions { plan, spare, trim, .. } = options
   fitted = Fit(original, Needs(plan), Policy { spare, trim, kept })
 
   // Losing the report mustn't stop the save, or --out would be left with an earlier layout.

@@ -4,19 +4,17 @@ must only panic explicitly
 import cli
 import io
 import ./commands/console { print, try_print }
-import ./commands/exit { Failure }
-import ./commands/input_files { LayoutFile, read_layout, read_match, was_read }
+import ./commands/exit
+import ./commands/fit as fit_command { FitOptions }
+import ./commands/input_files { read_layout, was_read }
 import ./commands/out_file
+import ./commands/replay as replay_command
 import ./compare
-import ./fit { Fit, Policy, Spare }
 import ./hunt { Plan }
-import ./layout { Layout }
 import ./layout_file
 import ./match_file
-import ./needs { Needs }
 import ./report
 import ./shrink
-import ./state { Field }
 import ./timeline
 
 // No file is written unless it was just found not to be the one that the report goes to.
@@ -45,25 +43,6 @@ data HuntOptions {
 type Work = Int where it >= 0
 
 HuntOptions is cli.Cli { out as "-o --out" }
-
-data FitOptions {
-  plan: Plan,
-  spare: Spare = 0,         // how many bits to allow above each field's need
-  trim: Bool,               // also narrow the fields that have more than that
-  keep: List<cli.AnyText>,  // keep this field's width, unless it's below its need
-  out: cli.File?,           // save the fitted layout here
-}
-
-FitOptions is cli.Cli { keep as "--keep FIELD", out as "-o --out" }
-
-spec fn FitOptions.ask_for(self, policy: Policy) -> Bool {
-  policy.spare == @spare and policy.trim == @trim and are_labels_of(@keep, policy.kept)
-}
-
-spec fn are_labels_of(labels: [cli.AnyText], fields: [Field]) -> Bool {
-  labels.size == fields.size
-    and every at, label in labels { Field.labeled(label.text()) == fields[at] }
-}
 
 fn print_template() -> u8 {
   print(layout_file.template())
@@ -180,118 +159,6 @@ fn run_hunt(layout_source: cli.File, options: HuntOptions) -> u8 {
   if is_printed { exit.desync } else { exit.output_lost }
 }
 
-// The names are looked up here, since cli's own errors leave out an option's value.
-fn fields_to_keep(labels: [cli.AnyText]) -> List<Field> {
-  claim succeeds == every label in labels { Field.labeled(label.text()) is not none }
-  claim if succeeds { are_labels_of(labels, result) }
-
-  labels.map(label => {
-    Field.labeled(label.text())
-      else fail Failure.bad_input("--keep: there's no field called {label.text()}")
-  })
-}
-
-fn run_fit(layout_source: cli.File, options: FitOptions) -> u8 {
-  // What's fitted is the layout that was read, in the way that was asked for.
-  claim before Fit.new(given, found, policy) {
-    was_read(given) and found.plan == options.plan and options.ask_for(policy)
-  }
-
-  claim before report.fit(asked, given, shown) {
-    any Fit.new(source, found, _) returned made {
-      shown == made and given == source and asked == found.plan
-    }
-  }
-
-  // --out gets the text that was read with the changes that were reported, and is never the layout.
-  claim before layout_file.with_widths(own_text, widths) {
-    last read_layout returned loaded
-      and own_text == loaded.text
-      and any report.fit(_, _, shown) returned _ { widths == shown.new_widths() }
-  }
-
-  claim before out_file.save(path, saved) {
-    last layout_file.with_widths returned edited and saved == edited and out_file.was_checked(path)
-  }
-
-  claim before Needs.new(_) { options.out is none or out_file.check returned _ }
-  claim if options.out is none { out_file.save never called }
-
-  // Whatever else fails, a layout is never fitted without a try at saving it to --out.
-  claim after Fit.new(_, _, _) returned _ {
-    if options.out is some(file) { out_file.save(file.path(), _) called }
-  }
-
-  claim if succeeds {
-    last Fit.new returned made
-      and result
-        == if print failed _ {
-          exit.output_lost
-        } else if made.was_short {
-          exit.short
-        } else {
-          exit.clean
-        }
-  }
-
-  kept = fields_to_keep(options.keep)
-  LayoutFile { layout: original, text } = read_layout(layout_source)
-  if options.out is some(file) { out_file.check(file, layout_source) }
-  out = options.out?.path()
-
-  FitOptions { plan, spare, trim, .. } = options
-  fitted = Fit(original, Needs(plan), Policy { spare, trim, kept })
-
-  // Losing the report mustn't stop the save, or --out would be left with an earlier layout.
-  is_printed = try_print(report.fit(plan, original, fitted))
-  if out is some(path) {
-    out_file.save(path, layout_file.with_widths(text, fitted.new_widths()))
-  }
-
-  if not is_printed { return exit.output_lost }
-  if fitted.was_short { exit.short } else { exit.clean }
-}
-
-fn run_replay(layout_source: cli.File, inputs: cli.File) -> u8 {
-  claim before report.clean_replay(frame_count, _, blamed) {
-    was_read(blamed)
-      and last read_match returned played
-      and frame_count == played.size
-      and compare.is_verdict(blamed, played, none)
-  }
-
-  claim before report.desync(desync, blamed) {
-    was_read(blamed)
-      and last read_match returned played
-      and compare.is_verdict(blamed, played, desync)
-  }
-
-  claim if succeeds {
-    last compare.check returned checked and result == exit.code_for(checked.desync)
-  }
-
-  // A match that forces no rewind shows nothing about a layout, so it never gets a report or
-  // passes.
-  claim before print(_) {
-    last read_match returned played and timeline.forces_a_rewind(played)
-  }
-
-  claim if succeeds {
-    last read_match returned played and timeline.forces_a_rewind(played)
-  }
-
-  layout = read_layout(layout_source).layout
-  frames = read_match(inputs)
-  verdict = compare.check(layout, frames)
-  found = verdict.desync else {
-    print(report.clean_replay(frames.size, verdict.effort, layout))
-    return exit.clean
-  }
-
-  print(report.desync(found, layout))
-  exit.desync
-}
-
 fn run() -> u8 {
   command = cli.read<Command>("desync", prints_help: false) catch error {
     if error.reason is not :help { return cli.report(error) }
@@ -302,16 +169,16 @@ fn run() -> u8 {
   match command {
     :layout => print_template()
     :hunt(layout, options) => run_hunt(layout, options)
-    :fit(layout, options) => run_fit(layout, options)
-    :replay(layout, inputs) => run_replay(layout, inputs)
+    :fit(layout, options) => fit_command.run(layout, options)
+    :replay(layout, inputs) => replay_command.run(layout, inputs)
   }
 }
 
 fn main() -> u8 {
   claim never panics except [hunt.total, shrink.as_cost]
   claim if last run_hunt returned code { result == code }
-  claim if last run_fit returned code { result == code }
-  claim if last run_replay returned code { result == code }
+  claim if last fit_command.run returned code { result == code }
+  claim if last replay_command.run returned code { result == code }
 
   run() catch failure { exit.complain(failure) }
 }

@@ -5,8 +5,9 @@ import system { FakeDisk, FakeEnv, FakeLog }
 import unix { FakeStderr }
 import server/scenarios { CommandResult, read_file, run_command, start_command, write_file }
 import ./helpers { layout_with, plain_risks, shuffled_entries }
+import ./layout { Layout }
 import ./runs
-import ./state
+import ./state { Field }
 
 // Runs a test's commands on a machine that has the full layout in the file "full".
 fn with_tool(scene: fn()) {

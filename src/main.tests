@@ -4,8 +4,11 @@ import sim { always }
 import system { FakeDisk, FakeEnv, FakeLog }
 import unix { FakeStderr }
 import server/scenarios { CommandResult, read_file, run_command, start_command, write_file }
+import ./compare
 import ./helpers { layout_with, plain_risks, shuffled_entries }
+import ./hunt { Plan }
 import ./layout { Layout }
+import ./match_file
 import ./runs
 import ./state { Field }
 

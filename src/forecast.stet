@@ -2,8 +2,8 @@
 // rewinding. It's for shrinking and fitting, and for describing a desync that a hunt has found.
 //
 // Up to the first desync, each frame is reached in the straight run's state. So it goes wrong just
-// when that state has a bit that a restore clears, and the last rewind to pass the frame stops at
-// it. This holds only if no field is left out, since those take their values from wrong guesses.
+// when that state has a bit that a restore clears, and the frame is restored last. This holds only
+// if no field is left out, since those take their values from wrong guesses.
 part proofs/forecast
 
 import ./compare { Desync }
@@ -13,12 +13,31 @@ import ./runs { Frame }
 import ./state { Bit, Field, State, word_count }
 import ./timeline { arrives, first_to_play, known_inputs, rewound_at, straight_after }
 
+// When the inputs of a match's frames so far will have come.
+type Arrivals { last_tick: Int = 0 }
+
+// Whether it has been given just these frames.
+spec fn Arrivals.is_for(self, frames: [Frame]) -> Bool {
+  max(@last_tick, frames.size) == max(last_arrival_in(frames), frames.size)
+}
+
+inline fn Arrivals.add(edit self, at: Size, frame: Frame) {
+  @last_tick = max(@last_tick, at + frame.longest_delay())
+}
+
+// Whether the next frame is restored last, which means that the last rewind to pass it stops at it.
+// That takes an input of its own that's late, and comes after those of every earlier frame, whose
+// rewinds would play over it. Only such a frame is left without the bits that a restore clears.
+inline fn Arrivals.is_restored_last(self, at: Size, frame: Frame) -> Bool {
+  at + frame.longest_delay() > max(@last_tick, at)
+}
+
 // A match that has been followed up to the start of some frame.
 pub type Forecast {
   pub readonly frame: Size = 0,
   pub readonly straight: State,
   pub readonly desync: Desync? = none,  // Once there is one, the rest stays as it was then.
-  last_arrival: Int = 0,  // The tick by which every input so far will have come.
+  arrivals: Arrivals = Arrivals {},
   pub readonly seen: ProofOnly<List<Frame>> = proof_only([]),  // The frames that it has followed.
 }
 
@@ -28,7 +47,7 @@ pub spec fn Forecast.is_for(self, layout: Layout, frames: [Frame]) -> Bool {
     some(found) => ends_in(layout, @seen, found)
     none => @frame == @seen.size
       and @straight == straight_after(@seen)
-      and max(@last_arrival, @frame) == max(last_arrival_in(@seen), @frame)
+      and @arrivals.is_for(@seen)
       and is_all_clear(layout, @seen)
   }
 }
@@ -47,14 +66,15 @@ pub fn Forecast.after(frames: [Frame], straight: State) -> Forecast {
     }
   }
 
-  var last_arrival = 0
+  var arrivals = Arrivals {}
   for at in max(frames.size - runs.max_delay, 0)..frames.size {
-    invariant max(last_arrival, frames.size) == max(last_arrival_in(frames[..at]), frames.size)
+    invariant max(arrivals.last_tick, frames.size)
+      == max(last_arrival_in(frames[..at]), frames.size)
 
-    last_arrival = max(last_arrival, at + frames[at].longest_delay())
+    arrivals.add(at, frames[at])
   }
 
-  Forecast { frame: frames.size, straight, last_arrival, seen: proof_only(frames) }
+  Forecast { frame: frames.size, straight, arrivals, seen: proof_only(frames) }
 }
 
 // Returns what `compare.check` would find. `known` has followed some of these frames already.
@@ -80,46 +100,44 @@ pub fn Forecast.follow(edit self, layout: Layout, frames: [Frame]) {
   spec is_sound = not layout.leaves_out_any() and @is_for(layout, frames)
 
   cleared = layout.cleared_bits()
-  var straight = @straight, last_arrival = @last_arrival
+  var straight = @straight, arrivals = @arrivals
   for at in @frame..frames.size {
     invariant if is_sound {
       straight == straight_after(frames[..at])
-        and max(last_arrival, at) == max(last_arrival_in(frames[..at]), at)
+        and arrivals.is_for(frames[..at])
         and is_all_clear(layout, frames[..at])
     }
 
     prove frames[..at + 1][..at] == frames[..at]
-    arrival = at + frames[at].longest_delay()
-    if arrival > max(last_arrival, at) and have_a_bit_in_common(straight, cleared) {
+    if arrivals.is_restored_last(at, frames[at]) and have_a_bit_in_common(straight, cleared) {
       @desync = desync_at(at, straight, layout)
       @seen = proof_only(frames[..at + 1])
       return
     }
 
-    last_arrival = max(last_arrival, arrival)
+    arrivals.add(at, frames[at])
     straight = game.step(straight, frames[at].inputs)
   }
 
-  (@frame, @straight, @last_arrival) = (frames.size, straight, last_arrival)
+  (@frame, @straight, @arrivals) = (frames.size, straight, arrivals)
   @seen = proof_only(frames)
 }
 
-// Returns the bits that are set in any frame at which the last rewind to pass it stops. A layout
-// that leaves no field out passes this match just if it saves them all.
+// Returns the bits that are set in any frame that's restored last. A layout that leaves no field
+// out passes this match just if it saves them all.
 pub fn needed_bits(frames: [Frame]) -> State {
   claim every bit: Bit { result.has(bit) == needs_bit(frames, bit) }
 
-  var needed = State { words: [0; word_count] }, straight = game.start(), last_arrival = 0
+  var needed = State { words: [0; word_count] }, straight = game.start(), arrivals = Arrivals {}
   for at, frame in frames {
     invariant straight == straight_after(frames[..at])
-    invariant max(last_arrival, at) == max(last_arrival_in(frames[..at]), at)
+    invariant arrivals.is_for(frames[..at])
 
     // The prover finds this one by itself, but it's what the loop is for.
     invariant every bit: Bit { needed.has(bit) == needs_bit(frames[..at], bit) }
 
-    arrival = at + frame.longest_delay()
-    if arrival > max(last_arrival, at) { needed = needed.union(straight) }
-    last_arrival = max(last_arrival, arrival)
+    if arrivals.is_restored_last(at, frame) { needed = needed.union(straight) }
+    arrivals.add(at, frame)
     straight = game.step(straight, frame.inputs)
   }
 

@@ -6,6 +6,7 @@ pub data Line { number: Int, words: List<Str> }
 pub data Mistake { line_number: Int, message: Text }
 
 const byte_order_mark = "\u{feff}"
+const line_ends = ascii_set("\r\n")
 
 // Returns the lines that have any words.
 pub fn lines(text: Str) -> List<Line> {
@@ -19,23 +20,40 @@ pub fn lines(text: Str) -> List<Line> {
 
   var found = List<Line>()
   for index, line in split_lines(text) {
-    words = line.cut('#').0.words().list()
+    words = before_comment(line).words().list()
     if not words.is_empty() { found.push(Line { number: index + 1, words }) }
   }
 
   found
 }
 
-// A line ends with LF, CR LF or CR. Missing one would let a comment hide the lines after it.
-fn split_lines(text: Str) -> List<Str> { text.lines().flat_map(line => line.split('\r').list()) }
+// Reading and editing both split a file here, so a fit edits just the widths that were read.
+//
+// A line ends with LF, CR LF or CR. Missing one would let a comment hide the lines after it. Each
+// line keeps its end, so together they have every byte of the text but a byte order mark.
+fn split_lines(text: Str) -> List<Str> {
+  var found = List<Str>(), rest = without_mark(text)
+  while rest.find_in(line_ends) is some(at) {
+    end = if rest[at] == '\r' and rest.get(at + 1) == '\n' { at + 2 } else { at + 1 }
+    found.push(rest[..end])
+    rest = rest[end..]
+  }
+
+  if not rest.is_empty() { found.push(rest) }
+  found
+}
+
+// Some editors begin a file with a byte order mark, which isn't part of its first line.
+fn without_mark(text: Str) -> Str { text.trim_prefix(byte_order_mark) }
+
+fn before_comment(line: Str) -> Str { line.cut('#').0 }
 
 // Returns the text with a new last word on each line for whose words `replacement` gives one. All
 // the other bytes stay as they are.
 pub fn with_last_words(text: Str, replacement: fn([Str]) -> Text?) -> Text {
-  body = text.trim_prefix(byte_order_mark)
   var edited: Text = if text.starts_with(byte_order_mark) { byte_order_mark } else { "" }
-  for line in body.split_inclusive('\n').flat_map(line => line.split_inclusive('\r')) {
-    code = line.cut('#').0.trim_end()
+  for line in split_lines(text) {
+    code = before_comment(line).trim_end()
     words = code.words().list()
     if words.last() is some(old_word) and replacement(words) is some(new_word) {
       edited.add("{code.trim_suffix(old_word)}{new_word}{line.trim_prefix(code)}")
@@ -49,9 +67,7 @@ pub fn with_last_words(text: Str, replacement: fn([Str]) -> Text?) -> Text {
 
 // Adds a line at the end, after ending the last one if that's needed.
 pub fn add_line(edit text: Text, line: Str) {
-  if text.trim_prefix(byte_order_mark).bytes.last() is some(byte) and byte is not '\n' | '\r' {
-    text.add("\n")
-  }
+  if without_mark(text).bytes.last() is some(byte) and not line_ends.has(byte) { text.add("\n") }
 
   text.add("{line}\n")
 }

@@ -5,11 +5,11 @@ import ./hunt { Plan }
 const clock = Field.world(:clock)
 
 // The clock gets to 19, which takes 5 of its 16 bits.
-const short_plan = Plan { seed: 1, matches: 2, frames: 20, max_delay: 1 }
+const small_plan = Plan { seed: 1, matches: 2, frames: 20, max_delay: 1 }
 
 // Returns the clock's fitted width, and whether the layout was short.
 fn fit_clock(before: Int, spare: Spare, trim: Bool) -> (Int, Bool) {
-  fitted = Fit(layout_with(clock, before), Needs(short_plan), Policy { spare, trim })
+  fitted = Fit(layout_with(clock, before), Needs(small_plan), Policy { spare, trim })
   (fitted.layout.saved_width(clock), fitted.was_short)
 }
 
@@ -27,19 +27,19 @@ test fit_clock {
 test "a kept field stays as it is, unless it's short, and then gets just its need" {
   before = each(0..=16)
   policy = Policy { spare: each(0, 2, 64), trim: each(false, true), kept: [clock] }
-  fitted = Fit(layout_with(clock, before), Needs(short_plan), policy)
+  fitted = Fit(layout_with(clock, before), Needs(small_plan), policy)
   expect (fitted.layout.saved_width(clock), fitted.was_short)
     == if before < 5 { (5, true) } else { (before, false) }
 }
 
-type Few = Int where 1 <= it <= 20
-type Short = Int where 1 <= it <= 30
+type FewMatches = Int where 1 <= it <= 20
+type FewFrames = Int where 1 <= it <= 30
 
 test "a fitted layout passes its hunt, has just the listed changes, and is then left alone" (
   seed: Int,
   cuts: List<(Field, u8)>,
-  matches: Few,
-  frames: Short,
+  matches: FewMatches,
+  frames: FewFrames,
   max_delay: Lag,
   policy: Policy,
 ) {
@@ -65,7 +65,7 @@ test "keeping a field makes no difference to the others, or to whether the layou
   policy: Policy,
   field: Field,
 ) {
-  (original, needs) = (layout_of(shuffled_entries(seed, cuts)), Needs(Plan { ..short_plan, seed }))
+  (original, needs) = (layout_of(shuffled_entries(seed, cuts)), Needs(Plan { ..small_plan, seed }))
   plain = Fit(original, needs, policy)
   keeping = Fit(original, needs, Policy { ..policy, kept: policy.kept + [field] })
   expect keeping.was_short == plain.was_short
@@ -84,7 +84,7 @@ test "a field that's left out is short, even if the hunt would miss it" {
   expect not Fit(full_layout(), Needs(plan), policy).was_short
 }
 
-test "so is a kept one, since whether the hunt misses it depends on the other widths" {
+test "a kept field that's left out is short, since other widths decide if the hunt misses it" {
   (plan, field) =
     (Plan { seed: 49, matches: 1, frames: 12, max_delay: 8 }, Field.sweeper(0, :score))
   (original, needs) = (layout_with(field, 0), Needs(plan))

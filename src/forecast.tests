@@ -1,7 +1,7 @@
 import ./bots { Lag }
 import ./helpers { layout_of, layout_with, shuffled_entries }
 
-// Cuts these fields short, but leaves none out.
+// Narrows these fields, but leaves none out.
 fn narrow_layout(seed: Int, cuts: [(Field, u8)]) -> Layout {
   layout_of(shuffled_entries(seed, cuts).map(((field, width)) => (field, max(width, 1))))
 }

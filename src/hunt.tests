@@ -14,7 +14,7 @@ test "any field that's left out is found" {
 }
 
 // A clock or a score needs a long match to reach its top bit, so test/run.sh tries those.
-test "any field that's one bit short is found" {
+test "any field that's one bit below its full width is found" {
   field = each(state.fields.filter(field => field is not :world(:clock) | :sweeper(_, :score)))
   expect search(layout_with(field, field.width() - 1), quick).desync?.field == field
 }
@@ -33,13 +33,13 @@ fn one_at_a_time(layout: Layout, plan: Plan) -> Outcome {
   outcome
 }
 
-test "the outcome is that of playing the matches one at a time" {
+test "a hunt's outcome is that of playing the matches one at a time" {
   layout = layout_with(:sweeper(0, :score), 4)
   plan = Plan { seed: each(0..6), matches: 30, frames: 80, max_delay: 2 }
   expect search(layout, plan) == one_at_a_time(layout, plan)
 }
 
-test "so is the outcome of a hunt that fails after its first batch, or not at all" {
+test "a hunt that fails after its first batch, or not at all, agrees with one match at a time" {
   layout = layout_with(:sweeper(0, :score), each(4, 12))
   plan = Plan { seed: 1, matches: 1100, frames: 30, max_delay: 3 }
   outcome = search(layout, plan)
@@ -54,14 +54,14 @@ test "a match that's in doubt is checked again, and the hunt goes on" {
   expect search(full_layout(), plan) == one_at_a_time(full_layout(), plan)
 }
 
-type Few = Int where 1 <= it <= 150
-type Short = Int where 1 <= it <= 12
+type FewMatches = Int where 1 <= it <= 150
+type FewFrames = Int where 1 <= it <= 12
 
-test "so is the outcome for any layout" (
+test "a hunt of any layout agrees with playing the matches one at a time" (
   seed: Int,
   cuts: List<(state.Field, u8)>,
-  matches: Few,
-  frames: Short,
+  matches: FewMatches,
+  frames: FewFrames,
   max_delay: Lag,
 ) {
   layout = layout_of(shuffled_entries(seed, cuts.first_items(2)))

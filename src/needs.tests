@@ -24,13 +24,13 @@ fn expect_exact(needs: Needs, plan: Plan, field: Field) {
   expect needs.of(field) == width and needs.failure_below(field) == last_failure
 }
 
-type Few = Int where 1 <= it <= 5
-type Short = Int where 1 <= it <= 40
+type FewMatches = Int where 1 <= it <= 5
+type FewFrames = Int where 1 <= it <= 40
 
 test "a need is the first width that passes, and one less fails where it's said to" (
   seed: Int,
-  matches: Few,
-  frames: Short,
+  matches: FewMatches,
+  frames: FewFrames,
   max_delay: Lag,
   field: Field,
 ) {
@@ -38,7 +38,7 @@ test "a need is the first width that passes, and one less fails where it's said 
   expect_exact(Needs(plan), plan, field)
 }
 
-test "so is every field's, once the game has got going" {
+test "every field's need is exact once the game has got going" {
   plan = Plan { seed: 1, matches: 3, frames: 150, max_delay: each(1, 8) }
   needs = Needs(plan)
   for field in state.fields { expect_exact(needs, plan, field) }

@@ -45,10 +45,10 @@ pub fn failed_hunt(plan: Plan, match_number: Int, found: Desync, layout: Layout)
   "Match {match_number} of seed {plan.seed} went wrong.\n{desync(found, layout)}"
 }
 
-pub fn reproduction(short: Reproduction, original_size: Size) -> Text {
-  sizes = "from {counted(original_size, "frame")} to {short.frames.size.with_commas()}"
-  place = "at frame {short.desync.frame} in {short.desync.field.label()}"
-  advice = if short.is_minimal { "" } else { "A larger --shrink-work might make it simpler.\n" }
+pub fn reproduction(shrunk: Reproduction, original_size: Size) -> Text {
+  sizes = "from {counted(original_size, "frame")} to {shrunk.frames.size.with_commas()}"
+  place = "at frame {shrunk.desync.frame} in {shrunk.desync.field.label()}"
+  advice = if shrunk.is_minimal { "" } else { "A larger --shrink-work might make it simpler.\n" }
   "Shrunk {sizes}, which fails {place}.\n{advice}"
 }
 
@@ -85,11 +85,11 @@ fn matches(plan: Plan) -> Text {
 
 // A pass doesn't show that a layout is safe, so this lists what it still doesn't save.
 fn risks(layout: Layout) -> Text {
-  short = state.fields.filter(field => layout.saved_width(field) < field.width())
-  if short.is_empty() { return "" }
+  not_in_full = state.fields.filter(field => layout.saved_width(field) < field.width())
+  if not_in_full.is_empty() { return "" }
 
   var text = "More or longer matches might still find one in:\n"
-  for field in short { text.add("  {field.label()}, {how_saved(field, layout)}\n") }
+  for field in not_in_full { text.add("  {field.label()}, {how_saved(field, layout)}\n") }
   text
 }
 

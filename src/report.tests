@@ -6,9 +6,9 @@ test "a reproduction's line gives its own size, frame and field" (
   size: u8,
   is_minimal: Bool,
 ) {
-  short = Reproduction { frames: List.filled(size, runs.Frame {}), desync: found, is_minimal }
+  shrunk = Reproduction { frames: List.filled(size, runs.Frame {}), desync: found, is_minimal }
   place = "at frame {found.frame} in {found.field.label()}"
-  expect reproduction(short, 3600).lines()[0]
+  expect reproduction(shrunk, 3600).lines()[0]
     == "Shrunk from 3,600 frames to {size}, which fails {place}."
 }
 
@@ -64,7 +64,7 @@ test "a failed hunt names its match, and describes it as a replay would" (
     == "Match {number} of seed {plan.seed} went wrong.\n{desync(found, layout)}"
 }
 
-fn expect_short_fields_listed(entries: [Entry]) {
+fn expect_risks_listed(entries: [Entry]) {
   plan = Plan { seed: 1, matches: 2, frames: 3600, max_delay: 8 }
   expect clean_hunt(plan, Effort { rewinds: 5, replayed_frames: 9 }, layout_of(entries))
     == "No desync in 2 matches of 3,600 frames, with 5 rewinds.\n{plain_risks(entries)}"
@@ -74,10 +74,10 @@ test "a clean hunt lists just the fields that aren't saved in full" (
   seed: Int,
   cuts: List<(Field, u8)>,
 ) {
-  expect_short_fields_listed(shuffled_entries(seed, cuts))
+  expect_risks_listed(shuffled_entries(seed, cuts))
 }
 
-test "a clean hunt lists any field that's short by any number of bits" {
+test "a clean hunt lists any field that isn't saved in full, however many bits it lacks" {
   missing = each(0..=64)
-  expect_short_fields_listed(state.fields.map(field => (field, max(field.width() - missing, 0))))
+  expect_risks_listed(state.fields.map(field => (field, max(field.width() - missing, 0))))
 }

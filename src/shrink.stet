@@ -97,8 +97,8 @@ pub spec fn has_no_delay_over(frames: [Frame], lag: Int) -> Bool {
 fn Shrinker.try_every_length(edit self) -> Bool {
   var kept_any = false, length = @frames.size
   while length > 0 {
-    for change in edits {
-      if @try_everywhere(change, length) { kept_any = true }
+    for kind in edits {
+      if @try_everywhere(kind, length) { kept_any = true }
     }
 
     length = if length == 1 { 0 } else { min(length.ceil_div(2), @frames.size) }
@@ -108,7 +108,7 @@ fn Shrinker.try_every_length(edit self) -> Bool {
 }
 
 // Tries an edit on each stretch of this length, and returns whether it kept any.
-fn Shrinker.try_everywhere(edit self, change: Edit, length: Size) -> Bool {
+fn Shrinker.try_everywhere(edit self, kind: Edit, length: Size) -> Bool {
   proved require 1 <= length <= 1 << 48
 
   var kept_any = false, start = 0, known = Forecast()
@@ -117,11 +117,11 @@ fn Shrinker.try_everywhere(edit self, change: Edit, length: Size) -> Bool {
       or start >= @frames.size
       or known.is_for(@layout, @frames[..start])
 
-    starts = next_starts(@frames, start, length, change)
+    starts = next_starts(@frames, start, length, kind)
     if starts.is_empty() { break }
 
     known.follow(@layout, @frames[..starts[0]])
-    if @try_until_kept(change, starts, length, known) is some(kept_at) {
+    if @try_until_kept(kind, starts, length, known) is some(kept_at) {
       @cut_tail()
       (kept_any, start) = (true, kept_at)
     } else {
@@ -135,7 +135,7 @@ fn Shrinker.try_everywhere(edit self, change: Edit, length: Size) -> Bool {
 // Tries an edit on these stretches in turn, and returns the start of the first one that it keeps.
 fn Shrinker.try_until_kept(
   edit self,
-  change: Edit,
+  kind: Edit,
   starts: [Size],
   length: Size,
   known: Forecast,
@@ -149,18 +149,18 @@ fn Shrinker.try_until_kept(
 
   claim result is none or @budget >= -largest_cost
 
-  screening = @screen(change, starts, length, known)
+  screening = @screen(kind, starts, length, known)
   for lane, start in starts {
     invariant @frames == old @frames and @layout == old @layout
 
     if @budget <= 0 { break }
 
     end = min(start + length, @frames.size)
-    price = @meter.cost_after(@frames, start, end, change)
+    price = @meter.cost_after(@frames, start, end, kind)
     @budget -= price
     if screening is some(found) and (found.overflows >> lane) & 1 == 0 { continue }
 
-    candidate = edited(@frames, start, end, change)
+    candidate = edited(@frames, start, end, kind)
     prove candidate[..starts[0]] == @frames[..starts[0]]
     proof if screening is some(found) and not @layout.leaves_out_any() {
       screening_gives_a_head_start(
@@ -169,7 +169,7 @@ fn Shrinker.try_until_kept(
         candidate,
         start,
         length,
-        change,
+        kind,
         starts[0],
         found.safe_frames,
       )
@@ -191,20 +191,14 @@ fn Shrinker.try_until_kept(
 
 // A field that's too narrow can only go wrong if the straight run overflows it, but there's no such
 // test for one that's left out. Returns none if every edit has to be tried.
-fn Shrinker.screen(
-  self,
-  change: Edit,
-  starts: [Size],
-  length: Size,
-  known: Forecast,
-) -> Screening? {
+fn Shrinker.screen(self, kind: Edit, starts: [Size], length: Size, known: Forecast) -> Screening? {
   proved require are_stretches(@frames, starts, length),
     has_reached(known, @layout, @frames[..starts[0]])
-  spec effect = effect_on_inputs(change)
+  spec effect = effect_on_inputs(kind)
   claim if result is some(found) {
     known.desync is none
       and starts[0] <= found.safe_frames <= @frames.size
-      and (change is not :drop or found.safe_frames <= max(starts[0], @frames.size - length))
+      and (kind is not :drop or found.safe_frames <= max(starts[0], @frames.size - length))
   }
 
   claim if result is some(found) and not @layout.leaves_out_any() {
@@ -228,12 +222,12 @@ fn Shrinker.screen(
     return none
   }
 
-  screen.screen(@layout, field, @frames, known.straight, starts, length, effect_on_inputs(change))
+  screen.screen(@layout, field, @frames, known.straight, starts, length, effect_on_inputs(kind))
 }
 
-fn effect_on_inputs(change: Edit) -> screen.Change {
+fn effect_on_inputs(kind: Edit) -> screen.Effect {
   var kept = [u8.max_value(); player_count]
-  match change {
+  match kind {
     :drop => return :drop
     :let_go(player) => kept[player] = 0
     :release_dash(player) => kept[player] = ~dash_bit
@@ -319,16 +313,16 @@ fn Meter.new(frames: [Frame]) -> Meter {
 }
 
 // Frames that are further apart than the longest delay never share a rewind.
-fn Meter.cost_after(self, frames: [Frame], start: Size, end: Size, change: Edit) -> Size {
+fn Meter.cost_after(self, frames: [Frame], start: Size, end: Size, kind: Edit) -> Size {
   require start <= end <= frames.size
 
   from = max(start - @longest_delay, 0)
   near = frames[from..min(end + @longest_delay, frames.size)]
-  as_cost(@whole - cost(near) + cost(edited(near, start - from, end - from, change)))
+  as_cost(@whole - cost(near) + cost(edited(near, start - from, end - from, kind)))
 }
 
 // Returns the starts of the next stretches that are worth trying, up to one for each lane.
-fn next_starts(frames: [Frame], from: Size, length: Size, change: Edit) -> List<Size> {
+fn next_starts(frames: [Frame], from: Size, length: Size, kind: Edit) -> List<Size> {
   claim result.is_empty()
     or length == 0
     or (are_stretches(frames, result, length) and from <= result[0])
@@ -338,7 +332,7 @@ fn next_starts(frames: [Frame], from: Size, length: Size, change: Edit) -> List<
     invariant start >= from and starts.size <= lane_count and screen.are_apart(starts, length)
 
     end = min(start + length, frames.size)
-    if is_worth_trying(frames, start, end, change) { starts.push(start) }
+    if is_worth_trying(frames, start, end, kind) { starts.push(start) }
     start = end
   }
 
@@ -346,11 +340,11 @@ fn next_starts(frames: [Frame], from: Size, length: Size, change: Edit) -> List<
 }
 
 // Rules out an edit that changes nothing, and a drop that comes to the same as the one before it.
-fn is_worth_trying(frames: [Frame], start: Size, end: Size, change: Edit) -> Bool {
+fn is_worth_trying(frames: [Frame], start: Size, end: Size, kind: Edit) -> Bool {
   require start <= end <= frames.size
 
   stretch = frames[start..end]
-  match change {
+  match kind {
     :drop => frames.slice(start - stretch.size, start) != stretch
     :let_go(player) => stretch.any(frame => frame.inputs[player] != Input())
     :arrive_on_time => stretch.any(frame => frame.longest_delay() > 0)
@@ -360,24 +354,24 @@ fn is_worth_trying(frames: [Frame], start: Size, end: Size, change: Edit) -> Boo
   }
 }
 
-fn edited(frames: [Frame], start: Size, end: Size, change: Edit) -> List<Frame> {
+fn edited(frames: [Frame], start: Size, end: Size, kind: Edit) -> List<Frame> {
   require start <= end <= frames.size
-  claim is_edit(result, frames, start, end, change)
+  claim is_edit(result, frames, start, end, kind)
 
-  frames[..start] + simplified_stretch(frames[start..end], change) + frames[end..]
+  frames[..start] + simplified_stretch(frames[start..end], kind) + frames[end..]
 }
 
-fn simplified_stretch(stretch: [Frame], change: Edit) -> List<Frame> {
-  claim result.size == if change is :drop { 0 } else { stretch.size }
-  claim every at, frame in result { simplified(stretch[at], change) == frame }
+fn simplified_stretch(stretch: [Frame], kind: Edit) -> List<Frame> {
+  claim result.size == if kind is :drop { 0 } else { stretch.size }
+  claim every at, frame in result { simplified(stretch[at], kind) == frame }
 
-  stretch.filter_map(frame => simplified(frame, change))
+  stretch.filter_map(frame => simplified(frame, kind))
 }
 
 // Returns none if the frame is dropped.
-fn simplified(frame: Frame, change: Edit) -> Frame? {
+fn simplified(frame: Frame, kind: Edit) -> Frame? {
   var simpler = frame
-  match change {
+  match kind {
     :drop => return none
     :let_go(player) => simpler.inputs[player] = Input()
     :arrive_on_time => simpler.delays = [0; player_count]

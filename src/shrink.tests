@@ -24,8 +24,8 @@ fn PlainShrinker.run(edit self) -> Reproduction {
 fn PlainShrinker.try_every_length(edit self) -> Bool {
   var kept_any = false, length = @frames.size
   while length > 0 {
-    for change in edits {
-      if @try_everywhere(change, length) { kept_any = true }
+    for kind in edits {
+      if @try_everywhere(kind, length) { kept_any = true }
     }
 
     length = if length == 1 { 0 } else { min(length.ceil_div(2), @frames.size) }
@@ -34,12 +34,11 @@ fn PlainShrinker.try_every_length(edit self) -> Bool {
   kept_any
 }
 
-fn PlainShrinker.try_everywhere(edit self, change: Edit, length: Size) -> Bool {
+fn PlainShrinker.try_everywhere(edit self, kind: Edit, length: Size) -> Bool {
   var kept_any = false, start = 0
   while start < @frames.size and @budget > 0 {
     end = min(start + length, @frames.size)
-    if is_worth_trying(@frames, start, end, change)
-        and @attempt(edited(@frames, start, end, change)) {
+    if is_worth_trying(@frames, start, end, kind) and @attempt(edited(@frames, start, end, kind)) {
       @cut_tail()
       kept_any = true
     } else {
@@ -87,7 +86,7 @@ test "the reproduction is the plain version's, whatever the budget" (
   expect_same_as_plain(layout, bots.make_match(seed, 1, 60, max_delay), budget)
 }
 
-test "so is one that needs more stretches than there are lanes" {
+test "a reproduction that needs more stretches than there are lanes is the plain version's" {
   set_time_limit(120s)
   (field, width) = each((Field.sweeper(1, :score), 6), (:world(:clock), 7))
   expect_same_as_plain(
@@ -97,16 +96,16 @@ test "so is one that needs more stretches than there are lanes" {
   )
 }
 
-test "so is one for a field that's left out, and rests through many rewinds" {
+test "a reproduction is the plain version's when a left-out field rests through many rewinds" {
   layout = layout_with(each(Field.sweeper(1, :x), :sweeper(3, :y), :sweeper(1, :score)), 0)
   frames = List.filled(9, Frame { delays: [1, 0, 0, 0] }) + bots.make_match(1, each(1..4), 90, 3)
   expect_same_as_plain(layout, frames, ample)
 }
 
-test "an edit is worth trying just if it changes the frame" (frame: Frame, change: Edit) {
+test "an edit is worth trying just if it changes the frame" (frame: Frame, kind: Edit) {
   for each_frame in [frame, Frame { inputs: frame.inputs }, Frame {}] {
-    changes = simplified(each_frame, change) != each_frame
-    expect is_worth_trying([each_frame], 0, 1, change) == changes
+    changes = simplified(each_frame, kind) != each_frame
+    expect is_worth_trying([each_frame], 0, 1, kind) == changes
   }
 }
 
@@ -115,12 +114,12 @@ test "an edit's cost can be had from the frames around it" (
   max_delay: bots.Lag,
   start: u8,
   length: u8,
-  change: Edit,
+  kind: Edit,
 ) {
   frames = bots.make_match(seed, 1, 300, max_delay)
   end = min(Int(start) + length, frames.size)
-  expect Meter(frames).cost_after(frames, start, end, change)
-    == cost(edited(frames, start, end, change))
+  expect Meter(frames).cost_after(frames, start, end, kind)
+    == cost(edited(frames, start, end, kind))
 }
 
 test "a clock of four bits needs 16 idle frames, and one late one" {
@@ -159,8 +158,8 @@ test "no frame of a minimal reproduction can be dropped or made simpler" {
   result = shrunk(layout, bots.make_match(1, 1, 400, 4), ample)
   expect result.is_minimal
   for at in 0..result.frames.size {
-    for change in edits {
-      simpler = edited(result.frames, at, at + 1, change)
+    for kind in edits {
+      simpler = edited(result.frames, at, at + 1, kind)
       expect simpler == result.frames or compare.check(layout, simpler).desync is none
     }
   }

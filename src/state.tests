@@ -18,7 +18,7 @@ test "setting a field changes it and no other" (before: State, field: Field, num
   }
 }
 
-test "labels" {
+test "each field has a label of its own" {
   expect Field.world(:has_coin).label() == "has_coin"
   expect Field.sweeper(3, :score).label() == "p4.score"
   expect Set.of(fields.map(field => field.label())).size == fields.size

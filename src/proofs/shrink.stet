@@ -14,8 +14,8 @@ spec fn has_reached(known: Forecast, layout: Layout, frames: [Frame]) -> Bool {
     or (known.is_for(layout, frames) and (known.desync is not none or known.frame == frames.size))
 }
 
-spec fn is_edit(candidate: [Frame], frames: [Frame], start: Int, end: Int, change: Edit) -> Bool {
-  dropped = if change is :drop { end - start } else { 0 }
+spec fn is_edit(candidate: [Frame], frames: [Frame], start: Int, end: Int, kind: Edit) -> Bool {
+  dropped = if kind is :drop { end - start } else { 0 }
   0 <= start <= end <= frames.size
     and candidate.size == frames.size - dropped
     and every at, frame in candidate {
@@ -24,13 +24,13 @@ spec fn is_edit(candidate: [Frame], frames: [Frame], start: Int, end: Int, chang
       } else if at + dropped >= end {
         frame == frames[at + dropped]
       } else {
-        simplified(frames[at], change) == frame
+        simplified(frames[at], kind) == frame
       }
     }
 }
 
-proof fn masks_match_edits(frame: Frame, change: Edit) {
-  claim if effect_on_inputs(change) is :keep(bits) and simplified(frame, change) is some(simpler) {
+proof fn masks_match_edits(frame: Frame, kind: Edit) {
+  claim if effect_on_inputs(kind) is :keep(bits) and simplified(frame, kind) is some(simpler) {
     every player: Player {
       simpler.inputs[player] == screen.masked(frame.inputs[player], bits[player])
     }
@@ -42,19 +42,19 @@ proof fn lanes_play_the_edit(
   candidate: [Frame],
   start: Int,
   length: Int,
-  change: Edit,
+  kind: Edit,
   at: Int,
 ) {
-  require length >= 1, is_edit(candidate, frames, start, min(start + length, frames.size), change)
+  require length >= 1, is_edit(candidate, frames, start, min(start + length, frames.size), kind)
   require 0 <= at <= candidate.size
   decreases at
 
-  spec effect = effect_on_inputs(change)
+  spec effect = effect_on_inputs(kind)
   claim screen.changed_state(frames, start, length, effect, at) == straight_after(candidate[..at])
 
   if at > 0 {
-    masks_match_edits(frames[at - 1], change)
-    lanes_play_the_edit(frames, candidate, start, length, change, at - 1)
+    masks_match_edits(frames[at - 1], kind)
+    lanes_play_the_edit(frames, candidate, start, length, kind, at - 1)
   }
 }
 
@@ -64,13 +64,13 @@ proof fn screening_gives_a_head_start(
   candidate: [Frame],
   start: Int,
   length: Int,
-  change: Edit,
+  kind: Edit,
   first: Int,
   safe: Int,
 ) {
-  spec effect = effect_on_inputs(change)
+  spec effect = effect_on_inputs(kind)
 
-  require length >= 1, is_edit(candidate, frames, start, min(start + length, frames.size), change)
+  require length >= 1, is_edit(candidate, frames, start, min(start + length, frames.size), kind)
   require 0 <= first <= safe <= candidate.size, forecast.is_all_clear(layout, candidate[..first])
   require screen.stays_narrow(layout, frames, start, length, effect, first, safe)
 
@@ -81,7 +81,7 @@ proof fn screening_gives_a_head_start(
   prove every at in 0..=safe {
     screen.changed_state(frames, start, length, effect, at) == straight_after(candidate[..at])
   } by {
-    lanes_play_the_edit(frames, candidate, start, length, change, at)
+    lanes_play_the_edit(frames, candidate, start, length, kind, at)
   }
 
   // No state up to there has a bit that a restore clears.

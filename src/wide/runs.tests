@@ -58,13 +58,13 @@ test "delays can be as long as is allowed, and longer than the match" {
   expect expect_same_as_plain(full_layout(), 1, each(1, 20, 260), 255) == lane_count
 }
 
-test "it stops early if the first match goes wrong" {
+test "the lanes stop early if the first match goes wrong" {
   bots = Bots(1, [1; lane_count], Leap(max_frames), 8)
   expect tally_clean_matches(Packer(Layout.empty()), bots, max_frames)
     == List.filled(lane_count, none)
 }
 
-test "even if a later match is clean" {
+test "the lanes stop early if the first match goes wrong, even if a later one is clean" {
   layout = layout_with(:sweeper(1, :load), 3)
   is_clean = List.filled_by(
     lane_count,

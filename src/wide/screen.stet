@@ -8,8 +8,8 @@ import ../timeline
 import ./game { InputRows, decoded, encode, inputs_in }
 import ./rows { Lane, Row, RowIndex, Rows, byte_of, lane_count, row_count }
 
-// What's done to a stretch of frames.
-pub type Change =
+// What an edit does to the inputs in a stretch of frames.
+pub type Effect =
   | drop
   | keep([u8; player_count])  // Only these bits of each player's encoded input are left.
 
@@ -31,14 +31,14 @@ pub spec fn changed_inputs(
   frames: [Frame],
   start: Int,
   length: Int,
-  change: Change,
+  effect: Effect,
   at: Int,
 ) -> Inputs {
   require length >= 0
 
   if not (0 <= at < frames.size) { return [:stand; player_count] }
   own = frames[at].inputs
-  match change {
+  match effect {
     :drop => if at < start or at + length >= frames.size { own } else { frames[at + length].inputs }
     :keep(bits) => if start <= at < start + length {
       [
@@ -60,7 +60,7 @@ pub spec fn changed_state(
   frames: [Frame],
   start: Int,
   length: Int,
-  change: Change,
+  effect: Effect,
   at: Int,
 ) -> State {
   require length >= 0
@@ -68,8 +68,8 @@ pub spec fn changed_state(
 
   if at <= 0 { return plain.start() }
   plain.step(
-    changed_state(frames, start, length, change, at - 1),
-    changed_inputs(frames, start, length, change, at - 1),
+    changed_state(frames, start, length, effect, at - 1),
+    changed_inputs(frames, start, length, effect, at - 1),
   )
 }
 
@@ -79,14 +79,14 @@ pub spec fn stays_narrow(
   frames: [Frame],
   start: Int,
   length: Int,
-  change: Change,
+  effect: Effect,
   first: Int,
   end: Int,
 ) -> Bool {
   require length >= 0
 
   every at in first..end {
-    layout.survives(changed_state(frames, start, length, change, at))
+    layout.survives(changed_state(frames, start, length, effect, at))
   }
 }
 
@@ -100,15 +100,15 @@ proof fn is_unchanged_until_start(
   frames: [Frame],
   start: Int,
   length: Int,
-  change: Change,
+  effect: Effect,
   at: Int,
 ) {
   require length >= 0, 0 <= at <= min(start, frames.size)
   decreases at
-  claim changed_state(frames, start, length, change, at) == timeline.straight_after(frames[..at])
+  claim changed_state(frames, start, length, effect, at) == timeline.straight_after(frames[..at])
 
   if at > 0 {
-    is_unchanged_until_start(frames, start, length, change, at - 1)
+    is_unchanged_until_start(frames, start, length, effect, at - 1)
   }
 }
 
@@ -121,7 +121,7 @@ pub simd fn screen(
   from: State,
   starts: [Size],
   length: Size,
-  change: Change,
+  effect: Effect,
 ) -> Screening {
   require 1 <= starts.size <= lane_count
   proved require length >= 1, are_apart(starts, length), starts[0] <= frames.size
@@ -129,12 +129,12 @@ pub simd fn screen(
   // The head start that it gives is sound. That `overflows` misses nothing is only tested.
   spec is_from_start = from == timeline.straight_after(frames[..starts[0]])
   claim starts[0] <= result.safe_frames <= frames.size
-  claim change is :keep(_) or result.safe_frames <= max(starts[0], frames.size - length)
+  claim effect is :keep(_) or result.safe_frames <= max(starts[0], frames.size - length)
   claim if is_from_start {
     every lane, start in starts {
       rows.state_in(result.states, lane)
-          == changed_state(frames, start, length, change, result.safe_frames)
-        and stays_narrow(layout, frames, start, length, change, starts[0], result.safe_frames)
+          == changed_state(frames, start, length, effect, result.safe_frames)
+        and stays_narrow(layout, frames, start, length, effect, starts[0], result.safe_frames)
     }
   }
 
@@ -145,7 +145,7 @@ pub simd fn screen(
   lost_in_field.set(field, lost.get(field))
   (lost_rows, field_rows) = (set_rows(lost), set_rows(lost_in_field))
 
-  (skipped, kept) = match change {
+  (skipped, kept) = match effect {
     :drop => (length, [u8.max_value(); player_count])
     :keep(bits) => (0, bits)
   }
@@ -153,10 +153,10 @@ pub simd fn screen(
   var games = rows.spread(from.words), found = rows.zeros, changed = rows.zeros
   var begun = 0, ended = 0, safe_frames: Size? = none, states = games
   prove every start in starts {
-    changed_state(frames, start, length, change, starts[0])
+    changed_state(frames, start, length, effect, starts[0])
       == timeline.straight_after(frames[..starts[0]])
   } by {
-    is_unchanged_until_start(frames, start, length, change, starts[0])
+    is_unchanged_until_start(frames, start, length, effect, starts[0])
   }
 
   for at in starts[0]..frames.size {
@@ -164,7 +164,7 @@ pub simd fn screen(
 
     invariant every lane, start in starts {
       (lane < begun) == (start < at)
-        and (lane < ended) == (change is :keep(_) and start + length < at)
+        and (lane < ended) == (effect is :keep(_) and start + length < at)
         and changed[lane] == if ended <= lane < begun { 255 } else { 0 }
     }
 
@@ -172,19 +172,19 @@ pub simd fn screen(
     invariant safe_frames is not none or at == starts[0] or at + skipped <= frames.size
     invariant if is_from_start {
       every lane, start in starts {
-        rows.state_in(states, lane) == changed_state(frames, start, length, change, safe)
-          and stays_narrow(layout, frames, start, length, change, starts[0], safe_frames else at)
+        rows.state_in(states, lane) == changed_state(frames, start, length, effect, safe)
+          and stays_narrow(layout, frames, start, length, effect, starts[0], safe_frames else at)
       }
     }
 
     invariant if is_from_start and safe_frames is none {
       every lane, start in starts {
-        rows.state_in(games, lane) == changed_state(frames, start, length, change, at)
+        rows.state_in(games, lane) == changed_state(frames, start, length, effect, at)
       }
     }
 
     // After a drop, a lane stays ahead in the match for good.
-    if change is :keep(_) and ended < begun and at == starts[ended] + length {
+    if effect is :keep(_) and ended < begun and at == starts[ended] + length {
       changed[ended] = 0
       ended += 1
     }
@@ -196,7 +196,7 @@ pub simd fn screen(
 
     prove every lane, start in starts {
       changed[lane]
-        == if start <= at and (change is :drop or at < start + length) { 255 } else { 0 }
+        == if start <= at and (effect is :drop or at < start + length) { 255 } else { 0 }
     }
 
     has_ended = at + skipped >= frames.size
@@ -221,7 +221,7 @@ pub simd fn screen(
     inputs = blended_inputs(frames, at, skipped, kept, changed)
     prove if not has_ended {
       every lane, start in starts {
-        inputs_in(inputs, lane) == changed_inputs(frames, start, length, change, at)
+        inputs_in(inputs, lane) == changed_inputs(frames, start, length, effect, at)
       }
     }
 

@@ -7,7 +7,7 @@ type Length = Int where 1 <= it <= 9
 
 test "a lane overflows just when its own match does" (seed: Int, length: Length, gap: Length) {
   (field, width) = each((Field.sweeper(1, :score), 3), (:sweeper(1, :load), 3), (:world(:clock), 7))
-  change = each(Change.drop, :keep([255, game.dash_bit, 255, 255]))
+  effect = each(Effect.drop, :keep([255, game.dash_bit, 255, 255]))
   frames = plain_bots.make_match(seed, 1, 134, 1)
   starts = List
     .filled_by(lane_count, lane => Size(gap + lane * (length + gap / 8)))
@@ -17,7 +17,7 @@ test "a lane overflows just when its own match does" (seed: Int, length: Length,
   cuts = [(field, u8(width)), (:sweeper(2, :score), 4)]
   layout = layout_of(shuffled_entries(seed, cuts))
   from = plain_runs.straight(frames)[gap]
-  found = screen(layout, field, frames, from, starts, length, change)
+  found = screen(layout, field, frames, from, starts, length, effect)
   for lane, start in starts {
     var edited = copy frames
     end = min(start + length, frames.size)
@@ -25,7 +25,7 @@ test "a lane overflows just when its own match does" (seed: Int, length: Length,
       frame.inputs[1] = plain.Input(dash: frame.inputs[1].dash)
     }
 
-    if change is :drop { edited.remove_range(start, end) }
+    if effect is :drop { edited.remove_range(start, end) }
 
     states = plain_runs.straight(edited)
     overflows = states[gap..edited.size].any(state => state.get(field) >> width != 0)

@@ -1,7 +1,7 @@
 // The game's state as plain numbers, and a sweeper's whole turn worked out at once. None of this is
 // compiled. game.stet and wide/game.stet are both proved to follow it, and so to agree.
 import ./game { Input }
-import ./state { Field, Player, State, SweeperField, WorldField }
+import ./state { Player, State }
 
 pub spec data Sweeper {
   x: Int,

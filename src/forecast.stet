@@ -11,7 +11,7 @@ import ./game
 import ./layout { Layout }
 import ./runs { Frame }
 import ./state { Bit, Field, State, word_count }
-import ./timeline { arrives, first_to_play, known_inputs, rewound_at, straight_after }
+import ./timeline { arrives, first_to_play, known_inputs, straight_after }
 
 // When the inputs of a match's frames so far will have come.
 type Arrivals { last_tick: Int = 0 }

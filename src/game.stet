@@ -2,7 +2,7 @@
 //
 // A frame depends only on the state before it and the four inputs, which is what rollback needs.
 import ./board { Board, World, seen_by, sweeper_of, world_of }
-import ./state { Player, State, SweeperField, WorldField, player_count }
+import ./state { Player, State, player_count }
 
 pub const side = 8
 

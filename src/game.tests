@@ -1,4 +1,4 @@
-import ./state { Field }
+import ./state { Field, SweeperField }
 
 const east = Input(walk: :east)
 const west = Input(walk: :west)

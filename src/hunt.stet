@@ -169,7 +169,8 @@ inline fn Outcome.add(edit self, verdict: Verdict) {
   @desync = verdict.desync
 }
 
-pub inline fn total(a: Int, b: Int) -> Int {
+// The claim on `main` allows a panic here.
+inline fn total(a: Int, b: Int) -> Int {
   a.checked_add(b) else panic("no hunt runs for the centuries that 2^63 frames would take")
 }
 

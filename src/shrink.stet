@@ -298,7 +298,8 @@ fn Shrinker.keep_if_failing(edit self, take candidate: List<Frame>, known: Forec
 // How many frames the two runs of a match play between them.
 fn cost(frames: [Frame]) -> Int { 2 * (frames.size + 1) + runs.effort(frames).replayed_frames }
 
-pub fn as_cost(frame_count: Int) -> Size {
+// The claim on `main` allows a panic here.
+fn as_cost(frame_count: Int) -> Size {
   Size.of(frame_count) else panic("a cost is a count of the frames in one match's runs")
 }
 

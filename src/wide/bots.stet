@@ -14,7 +14,7 @@ import ../runs { Frame }
 import ../script { Cast, Seed, choices_of, lag_of, peeked, stepped }
 import ../state { Player, player_count }
 import ./dice { Dice, Die, Leap, group_count, group_size }
-import ./game { InputRows, dash_bit, decoded, direction_bits, walk_bit }
+import ./game { InputRows, dash_bit, decoded }
 import ./rows { Lane, Row, lane_count }
 
 // One frame of each lane's match.

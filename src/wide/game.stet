@@ -1,5 +1,5 @@
-// The game's rules again, for all the lanes at once. ../game.stet is the plain version, which the
-// tests compare this with, so a change to the rules has to be made in both.
+// The game's rules again, for all the lanes at once. This and the plain version in ../game.stet are
+// both proved against ../board.stet, so a change to the rules has to be made in all three.
 //
 // A loop over the lanes can't branch, so it works out how far each sweeper goes, which may be
 // nowhere, and then takes the whole path at once. For the same reason it joins tests with `&`.

@@ -2,7 +2,7 @@
 // each older one as its XOR with the next. Lanes rewind by different amounts, so calls take a mask.
 import cpu/simd512
 import ./layout { Packer }
-import ./rows { Lane, Row, RowIndex, Rows, at_least, lane_count, row_count, state_in }
+import ./rows { Lane, Row, RowIndex, Rows, at_least, row_count, state_in }
 
 pub type History {
   pub readonly newest: Box<Rows>,

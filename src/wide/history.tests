@@ -3,6 +3,7 @@ import ../array
 import ../helpers { full_layout }
 import ./helpers as wide_helpers { any_words, rows_of }
 import ../state
+import ./rows { lane_count }
 
 const capacity = 5
 

@@ -63,12 +63,6 @@ pub proof fn same_bytes(a: Rows, b: Rows, lane: Lane) {
   claim state_in(a, lane) == state_in(b, lane)
 }
 
-pub proof fn is_made_of_bytes(all: Rows, lane: Lane, first: Int, word: u64) {
-  require 0 <= first <= row_count - 8
-  require every k in 0..8 { all[first + k][lane] == u8.wrap(word >> (8 * k)) }
-  claim word_in(all, lane, first) == word
-}
-
 pub proof fn bits_of_bytes(words: Words, bit: Bit) {
   claim has_bit(byte_of(words, bit / 8), bit % 8) == state.is_set(words, bit)
 }

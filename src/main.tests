@@ -17,10 +17,18 @@ fn with_tool(scene: fn()) {
   scenarios.run(main, autostart: false, files: [("full", layout_file.template())], scene)
 }
 
-// Writes the file "cut", which is the full layout with one line changed.
-fn write_cut_layout(label: Str, bits: Int) {
-  others = layout_file.template().lines().filter(line => not line.starts_with("{label} "))
-  write_file("cut", "{others.join("\n")}\n{label} {bits}\n")
+// Returns the full layout's file with these fields cut to a width, or left out if that's none.
+// The cut fields' lines move to the end.
+fn cut_layout(cuts: [(Str, Int?)]) -> Text {
+  var lines = layout_file.template().lines().map(line => "{line}\n")
+  for (label, width) in cuts {
+    _ = lines.remove(
+      lines.find_where(line => line.starts_with("{label} ")) else panic("no such field")
+    )
+    if width is some(bits) { lines.push("{label} {bits}\n") }
+  }
+
+  lines.join("")
 }
 
 test "layout prints every field at its full width, with what it means" with scenarios {
@@ -140,7 +148,7 @@ test "output that's lost is reported, whatever was being printed" with scenarios
   )
 
   with_tool(() => {
-    write_cut_layout("clock", 0)
+    write_file("cut", cut_layout([("clock", 0)]))
     write_file("case", ".+1 . . .\n")
     process = start_command(command)
     process.close_output()
@@ -154,7 +162,7 @@ test "replay names the frame, the field and the bits" with scenarios {
     expect run_command("replay full case")
       == CommandResult { stdout: "No desync in 28 frames, with 1 rewind.\n" }
 
-    write_cut_layout("clock", 3)
+    write_file("cut", cut_layout([("clock", 3)]))
     expected = """
       Desync at frame 27 in clock, which has 3 of its 16 bits saved.
         straight  0000000000011011 = 27
@@ -164,7 +172,7 @@ test "replay names the frame, the field and the bits" with scenarios {
       """
     expect run_command("replay cut case") == CommandResult { exit_code: 1, stdout: expected }
 
-    write_cut_layout("p1.held", 0)
+    write_file("cut", cut_layout([("p1.held", 0)]))
     expect run_command("replay cut case").stdout
       .starts_with("Desync at frame 27 in p1.held, which isn't saved.\n")
   })
@@ -180,13 +188,13 @@ test "a replay that passes a half-mended layout says what still isn't saved" wit
     heading = "More or longer matches might still find one in:\n"
     expect run_command("replay full case") == CommandResult { stdout: summary }
 
-    write_cut_layout("p2.score", 4)
+    write_file("cut", cut_layout([("p2.score", 4)]))
     expect run_command("replay cut case") == CommandResult {
       stdout: "{summary}{heading}  p2.score, which has 4 of its 12 bits saved\n",
     }
 
-    write_game_layout([("clock", 12), ("p2.score", 9), ("p3.stun", 0), ("p4.score", none)])
-    write_file("reversed", (read_file("game") else "").lines().reversed().join("\n"))
+    several = cut_layout([("clock", 12), ("p2.score", 9), ("p3.stun", 0), ("p4.score", none)])
+    write_file("reversed", several.lines().reversed().join("\n"))
     expect run_command("replay reversed case") == CommandResult {
       stdout: "{summary}{heading}"
         + "  clock, which has 12 of its 16 bits saved\n"
@@ -221,7 +229,7 @@ test "whichever command passes a layout names just the fields that aren't saved 
 
 test "replay marks the high bits of a wide field" with scenarios {
   with_tool(() => {
-    write_cut_layout("dust", 32)
+    write_file("cut", cut_layout([("dust", 32)]))
     write_file("case", ".+1 . . .\n")
     expected = """
       Desync at frame 0 in dust, which has 32 of its 64 bits saved.
@@ -251,7 +259,7 @@ test "a bad file is reported with its name and line" with scenarios {
 
 test "an empty reproduction doesn't pass for a mended layout" with scenarios {
   with_tool(() => {
-    write_cut_layout("p2.score", 3)
+    write_file("cut", cut_layout([("p2.score", 3)]))
     write_file("case", "")
     refusal = CommandResult { exit_code: 2, stderr: "desync: case: the match has no frames\n" }
     expect run_command("replay cut case") == refusal
@@ -269,7 +277,7 @@ test "a reproduction that has lost its late input doesn't pass for a mended layo
   layout = each("cut", "empty", "full")
   inputs = each(copy walk_to_score, "# on time\ne . . .\n", "n+0 e!+0 . w x5\n")
   with_tool(() => {
-    write_cut_layout("p2.score", 3)
+    write_file("cut", cut_layout([("p2.score", 3)]))
     write_file("empty", "")
     write_file("case", inputs)
     expect run_command("replay {layout} case")
@@ -316,7 +324,7 @@ test "a full layout whose lines end in CR raises no alarm" with scenarios {
 
 test "a failing match whose lines end in CR still fails" with scenarios {
   with_tool(() => {
-    write_cut_layout("clock", 3)
+    write_file("cut", cut_layout([("clock", 3)]))
     write_file("case", "# note\r. . . . x8\r.+1 . . .\r")
     expect run_command("replay cut case").stdout.starts_with("Desync at frame 8 in clock,")
   })
@@ -324,8 +332,8 @@ test "a failing match whose lines end in CR still fails" with scenarios {
 
 test "replay reads files that have a byte order mark and mixed line ends" with scenarios {
   with_tool(() => {
-    write_game_layout([("p1.x", none)])
-    write_file("game", "\u{feff}# mine\r{(read_file("game") else "").replace("\n", "\r")}")
+    layout = cut_layout([("p1.x", none)])
+    write_file("game", "\u{feff}# mine\r{layout.replace("\n", "\r")}")
     write_file("case", "\u{feff}# a wrong guess\re . . .\r\n.+2 . . .\r.+1 . . .\n. . . . x2")
     expected = """
       Desync at frame 1 in p1.x, which isn't saved.
@@ -353,13 +361,12 @@ test "a clean hunt says what it tried, and what still isn't saved" with scenario
     expect clean.exit_code == 0 and clean.stdout == summary
     expect clean.stderr.starts_with("2 rewinds replayed 2 frames")
 
-    write_cut_layout("clock", 15)
+    write_file("cut", cut_layout([("clock", 15)]))
     expect run_command("hunt cut --matches 2 --frames 1 --max-delay 1").stdout
       == "{summary}More or longer matches might still find one in:\n"
         + "  clock, which has 15 of its 16 bits saved\n"
 
-    others = layout_file.template().replace("\nclock", "\n#").replace("\np2.score", "\n#")
-    write_file("cut", "{others.replace("\np4.score", "\n#")}clock 12\np2.score 9\n")
+    write_file("cut", cut_layout([("clock", 12), ("p2.score", 9), ("p4.score", none)]))
     several = run_command("hunt cut --matches 2 --frames 1 --max-delay 1")
     expect several.exit_code == 0
     expect several.stdout
@@ -372,7 +379,7 @@ test "a clean hunt says what it tried, and what still isn't saved" with scenario
 
 test "a hunt names the field, and says the same each time" with scenarios {
   with_tool(() => {
-    write_cut_layout("p3.load", 2)
+    write_file("cut", cut_layout([("p3.load", 2)]))
     found = run_command("hunt cut --frames 100 --seed 7")
     expect found.exit_code == 1 and found.stdout.starts_with("Match 4 of seed 7 went wrong.\n")
     expect found.stdout.contains(" in p3.load, which has 2 of its 4 bits saved.\n")
@@ -392,7 +399,7 @@ test "options that are out of range are refused" with scenarios {
 
 test "a hunt prints its reproduction" with scenarios {
   with_tool(() => {
-    write_cut_layout("clock", 4)
+    write_file("cut", cut_layout([("clock", 4)]))
     expected = """
       Shrunk from 100 frames to 17, which fails at frame 16 in clock.
 
@@ -407,7 +414,7 @@ test "a hunt prints its reproduction" with scenarios {
 
 test "a desync in the first frame doesn't need the whole match to show it" with scenarios {
   with_tool(() => {
-    write_file("cut", layout_file.template().replace("\nwind", "\n#").replace("\np1.x", "\n#"))
+    write_file("cut", cut_layout([("wind", none), ("p1.x", none)]))
     found = run_command("hunt cut --seed 2 --frames 300 --max-delay 60 --shrink-work 0 --out case")
     expect found.stdout.contains("Desync at frame 0 in wind,")
     expect match_file.parse(read_file("case") else "").size <= 60
@@ -417,7 +424,7 @@ test "a desync in the first frame doesn't need the whole match to show it" with 
 
 test "a saved reproduction fails until the layout is mended" with scenarios {
   with_tool(() => {
-    write_cut_layout("p2.load", 2)
+    write_file("cut", cut_layout([("p2.load", 2)]))
     found = run_command("hunt cut --frames 100 --out case")
     expect found.exit_code == 1 and found.stdout.ends_with(" in p2.load.\n")
 
@@ -429,7 +436,7 @@ test "a saved reproduction fails until the layout is mended" with scenarios {
 
 test "a reproduction can fail well before its last frame" with scenarios {
   with_tool(() => {
-    write_cut_layout("p2.stun", 0)
+    write_file("cut", cut_layout([("p2.stun", 0)]))
     write_file("case", "# an earlier reproduction\n.+1 . . .\n")
     desync = """
       Desync at frame 11 in p2.stun, which isn't saved.
@@ -451,7 +458,7 @@ test "a reproduction can fail well before its last frame" with scenarios {
 test "a reproduction is said to fail where replay finds that it does" with scenarios {
   (field, work) = (each(state.fields), each(0, 2000))
   with_tool(() => {
-    write_cut_layout(field.label(), 0)
+    write_file("cut", cut_layout([(field.label(), 0)]))
     found = run_command("hunt cut --matches 16 --frames 100 --shrink-work {work} --out case")
     place = run_command("replay cut case").stdout.cut(',').0.trim_prefix("Desync ")
     size = match_file.parse(read_file("case") else "").size
@@ -473,7 +480,7 @@ test "a mistyped --out is refused before the work, but after a mistake in the la
     with scenarios {
   (command, layout) = (each("hunt", "fit"), each("cut", "full"))
   with_tool(() => {
-    write_cut_layout("clock", 0)
+    write_file("cut", cut_layout([("clock", 0)]))
     write_file("saved/old.layout", "")
     expect run_command("{command} {layout} --matches 1 --frames 9 --out nodir/case")
       == CommandResult { exit_code: 2, stderr: "desync: nodir/case: no such file or folder\n" }
@@ -487,7 +494,7 @@ test "a mistyped --out is refused before the work, but after a mistake in the la
 
 test "a reproduction that can't be saved is reported" with scenarios {
   with_tool(() => {
-    write_cut_layout("clock", 0)
+    write_file("cut", cut_layout([("clock", 0)]))
     scenarios.set_disk_fault(:full)
     lost = run_command("hunt cut --frames 9 --out case")
     expect lost.exit_code == 3 and lost.stdout.contains(" in clock, ")
@@ -497,7 +504,7 @@ test "a reproduction that can't be saved is reported" with scenarios {
 
 test "a hunt whose output is closed still replaces an earlier reproduction" with scenarios {
   with_tool(() => {
-    write_cut_layout("p2.score", 3)
+    write_file("cut", cut_layout([("p2.score", 3)]))
     expect run_command("hunt cut --matches 1 --frames 600 --out expected").exit_code == 1
 
     write_file("case", "# an earlier reproduction\n.+1 . . .\n")
@@ -533,7 +540,7 @@ test "wherever a report is lost, --out gets the same reproduction or is said to 
       Stdout = LossyOutput {},
       Stderr = FakeStderr.new(),
       Log = FakeLog.new() {
-  Fs.files["cut"] = copy layout_file.template().replace("\nclock", "\n#").bytes
+  Fs.files["cut"] = copy cut_layout([("clock", none)]).bytes
   Env.arguments = ["hunt", "cut", "--matches", "1", "--frames", "9", "--out", "case"]
   expect main() == 1
   (whole_report, reproduction) = (replace(edit Stdout.out, []), io.read("case"))
@@ -562,7 +569,7 @@ test "wherever a report is lost, --out gets the same reproduction or is said to 
 test "a match that doesn't fit on the disk gets a warning, and its reproduction is still saved"
     with scenarios {
   with_tool(() => {
-    write_cut_layout("clock", 0)
+    write_file("cut", cut_layout([("clock", 0)]))
     expected = run_command("hunt cut --matches 1 --frames 600 --out expected")
 
     scenarios.main_host().edit_disk(disk => { disk.max_file_size = 4096 })
@@ -587,7 +594,7 @@ test "at every moment after a hunt tells of a desync, --out has a match that fai
       Stderr = FakeStderr.new(),
       Log = FakeLog.new() {
   (label, width) = each(("clock", 5), ("p2.stun", 0), ("p3.load", 2))
-  text = "{layout_file.template().replace("\n{label}", "\n#")}{label} {width}\n"
+  text = cut_layout([(label, width)])
   Fs.files["cut"] = copy text.bytes
   if each(true, false) { io.save("case", "# an earlier reproduction\n.+1 . . .\n") }
   file_details.make_symlink("case", "link")
@@ -620,7 +627,7 @@ test "on a sound disk, --out is refused before the work just if nothing can be s
       Stdout = LossyOutput {},
       Stderr = FakeStderr.new(),
       Log = FakeLog.new() {
-  Fs.files["cut"] = copy layout_file.template().replace("\nclock", "\n#").bytes
+  Fs.files["cut"] = copy cut_layout([("clock", none)]).bytes
   Fs.files["file"] = []
   Fs.files["folder/file"] = []
   file_details.make_symlink("folder", "to_folder")
@@ -644,20 +651,9 @@ test "on a sound disk, --out is refused before the work just if nothing can be s
   expect exit_code == 1
 }
 
-// Writes the file "game", which has every field in full apart from these. None leaves one out.
-fn write_game_layout(cuts: [(Str, Int?)]) {
-  var text = ""
-  for field in state.fields {
-    cut = cuts.first_where(cut => cut.0 == field.label()) else ("", field.width())
-    if cut.1 is some(width) { text.add("{field.label()} {width}\n") }
-  }
-
-  write_file("game", text)
-}
-
 test "a fit trims to the spare bits, and exits with 0 as nothing was short" with scenarios {
   with_tool(() => {
-    write_game_layout([])
+    write_file("game", layout_file.template())
     expected = """
       clock 16 -> 13: needs 12. With 11, match 1 goes wrong at frame 2048.
       p1.score 12 -> 9: needs 8. With 7, match 1 goes wrong at frame 2683.
@@ -681,7 +677,7 @@ test "a fit trims to the spare bits, and exits with 0 as nothing was short" with
 
 test "spare bits stop at a field's full width" with scenarios {
   with_tool(() => {
-    write_game_layout([("clock", 10), ("p1.score", 7), ("p3.score", 11)])
+    write_file("game", cut_layout([("clock", 10), ("p1.score", 7), ("p3.score", 11)]))
     expected = """
       clock 10 -> 16: needs 10. With 9, match 1 goes wrong at frame 522.
       p1.score 7 -> 12: needs 6. With 5, match 2 goes wrong at frame 582.
@@ -697,7 +693,7 @@ test "spare bits stop at a field's full width" with scenarios {
 
 test "a field with no bits needs one, though the hunt would miss it" with scenarios {
   with_tool(() => {
-    write_game_layout([("p2.stun", 0), ("p4.score", none)])
+    write_file("game", cut_layout([("p2.stun", 0), ("p4.score", none)]))
     expected = """
       p2.stun 0 -> 1: needs 1.
       p4.score 0 -> 1: needs 1.
@@ -715,7 +711,7 @@ test "a field with no bits needs one, though the hunt would miss it" with scenar
 
 test "a fit can widen and trim at once, and save a word" with scenarios {
   with_tool(() => {
-    write_game_layout([("dust", 40)])
+    write_file("game", cut_layout([("dust", 40)]))
     expected = """
       dust 40 -> 62: needs 62. With 61, match 1 goes wrong at frame 0.
       clock 16 -> 3: needs 3. With 2, match 1 goes wrong at frame 5.
@@ -805,8 +801,8 @@ test "a fit writes the user's own file, which then passes and needs no more fitt
     with scenarios {
   options = "--matches 2 --frames 20 --max-delay 1"
   with_tool(() => {
-    others = layout_file.template().replace("\nclock", "\n#").replace("\nrng", "\n#")
-    mine = others.replace("\np2.score", "\n#").replace("\np4.held", "\n#").replace("\n", "\r\n")
+    others = cut_layout([("clock", none), ("rng", none), ("p2.score", none), ("p4.held", none)])
+    mine = others.replace("\n", "\r\n")
     write_file("mine", "\u{feff}clock\t2 # too few\r{mine}p2.score 0\n# the end")
     write_file("fitted", "an earlier layout")
 
@@ -821,7 +817,8 @@ test "a fit writes the user's own file, which then passes and needs no more fitt
   })
 }
 
-test "so does a fit of an empty file, with or without trimming" with scenarios {
+test "a fit of an empty file passes and needs no more fitting, with or without trimming"
+    with scenarios {
   (options, policy) = ("--matches 2 --frames 20", each("", "--trim", "--trim --spare 2"))
   with_tool(() => {
     write_file("empty", "")
@@ -851,7 +848,7 @@ test "a fit saves its layout or says that it couldn't, whether or not its report
       Stdout = LossyOutput {},
       Stderr = FakeStderr.new(),
       Log = FakeLog.new() {
-  Fs.files["cut"] = copy layout_file.template().replace("\nclock", "\n#").bytes
+  Fs.files["cut"] = copy cut_layout([("clock", none)]).bytes
   Env.arguments = ["fit", "cut", "--matches", "1", "--frames", "9", "--out", "fitted"]
   expect main() == 1
   (whole_report, fitted) = (replace(edit Stdout.out, []), io.read("fitted"))
@@ -874,7 +871,7 @@ test "a fit saves its layout or says that it couldn't, whether or not its report
 test "with one bit less, a hunt goes wrong at the match and frame that a fit gave" with scenarios {
   options = "--seed 8 --matches 1200 --frames 12 --max-delay 2"
   with_tool(() => {
-    write_cut_layout("p3.load", 3)
+    write_file("cut", cut_layout([("p3.load", 3)]))
     expect run_command("fit cut {options}").stdout
       .starts_with("p3.load 3 -> 4: needs 4. With 3, match 1178 goes wrong at frame 11.\n")
     expect run_command("hunt cut {options}").stdout
@@ -888,7 +885,7 @@ test "--trim doesn't narrow a kept field, in whatever order or however often it'
     each("--keep p4.score --keep clock --keep dust --keep p4.score", "--keep clock --keep=p4.score")
 
   with_tool(() => {
-    write_game_layout([("p4.score", 10)])
+    write_file("game", cut_layout([("p4.score", 10)]))
     expected = """
       p1.score 12 -> 8: needs 8. With 7, match 1 goes wrong at frame 2683.
       p2.score 12 -> 8: needs 8. With 7, match 1 goes wrong at frame 3123.
@@ -910,7 +907,7 @@ test "a kept field's line is saved byte for byte" with scenarios {
   policy = each("--trim", "--spare 4", "--trim --spare 1")
   with_tool(() => {
     line = " clock\t+08  # mine\r\n"
-    write_file("mine", line + layout_file.template().replace("\nclock", "\n#"))
+    write_file("mine", line + cut_layout([("clock", none)]))
     fitted = run_command("fit mine --matches 2 --frames 20 {policy} --keep clock --out fitted")
     expect fitted.exit_code == 0 and not fitted.stdout.starts_with("clock ")
     expect (read_file("fitted") else "").starts_with(line)
@@ -922,7 +919,7 @@ test "a kept field that's short gets just its need, so the saved layout still pa
   options = "--matches 2 --frames 20 --max-delay 1"
   width: Int? = each(4, 0, none)
   with_tool(() => {
-    write_game_layout([("clock", width)])
+    write_file("game", cut_layout([("clock", width)]))
     expected = """
       clock {width else 0} -> 5: needs 5. With 4, match 1 goes wrong at frame 16.
       Bits {240 + (width else 0)} -> 245, words 4 -> 4.

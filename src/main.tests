@@ -1,35 +1,12 @@
 // These tests run the real main on a simulated machine.
-import file_details
-import sim { always }
-import system { FakeDisk, FakeEnv, FakeLog }
-import unix { FakeStderr }
 import server/scenarios { CommandResult, read_file, run_command, start_command, write_file }
+import ./commands/helpers as command_helpers { cut_layout, with_tool }
 import ./compare
 import ./helpers { layout_with, plain_risks, shuffled_entries }
 import ./hunt { Plan }
-import ./layout { Layout }
 import ./match_file
 import ./runs
 import ./state { Field }
-
-// Runs a test's commands on a machine that has the full layout in the file "full".
-fn with_tool(scene: fn()) {
-  scenarios.run(main, autostart: false, files: [("full", layout_file.template())], scene)
-}
-
-// Returns the full layout's file with these fields cut to a width, or left out if that's none.
-// The cut fields' lines move to the end.
-fn cut_layout(cuts: [(Str, Int?)]) -> Text {
-  var lines = layout_file.template().lines().map(line => "{line}\n")
-  for (label, width) in cuts {
-    _ = lines.remove(
-      lines.find_where(line => line.starts_with("{label} ")) else panic("no such field")
-    )
-    if width is some(bits) { lines.push("{label} {bits}\n") }
-  }
-
-  lines.join("")
-}
 
 test "layout prints every field at its full width, with what it means" with scenarios {
   expected = """
@@ -466,191 +443,6 @@ test "a reproduction is said to fail where replay finds that it does" with scena
   })
 }
 
-test "--out never replaces the layout, and a clean hunt writes nothing" with scenarios {
-  with_tool(() => {
-    expect run_command("hunt full --out ./full")
-      == CommandResult { exit_code: 2, stderr: "desync: --out is the layout\n" }
-    expect read_file("full") == layout_file.template()
-    expect run_command("hunt full --matches 1 --frames 9 --out case").exit_code == 0
-    expect read_file("case") is none
-  })
-}
-
-test "a mistyped --out is refused before the work, but after a mistake in the layout"
-    with scenarios {
-  (command, layout) = (each("hunt", "fit"), each("cut", "full"))
-  with_tool(() => {
-    write_file("cut", cut_layout([("clock", 0)]))
-    write_file("saved/old.layout", "")
-    expect run_command("{command} {layout} --matches 1 --frames 9 --out nodir/case")
-      == CommandResult { exit_code: 2, stderr: "desync: nodir/case: no such file or folder\n" }
-    expect run_command("{command} {layout} --matches 1 --frames 9 --out saved")
-      == CommandResult { exit_code: 2, stderr: "desync: saved: it's a folder\n" }
-
-    write_file("bad", "rng 40")
-    expect run_command("{command} bad --out nodir/case").stderr.starts_with("desync: bad:1: ")
-  })
-}
-
-test "a reproduction that can't be saved is reported" with scenarios {
-  with_tool(() => {
-    write_file("cut", cut_layout([("clock", 0)]))
-    scenarios.set_disk_fault(:full)
-    lost = run_command("hunt cut --frames 9 --out case")
-    expect lost.exit_code == 3 and lost.stdout.contains(" in clock, ")
-    expect lost.stderr.ends_with("desync: case: the disk is full\n")
-  })
-}
-
-test "a hunt whose output is closed still replaces an earlier reproduction" with scenarios {
-  with_tool(() => {
-    write_file("cut", cut_layout([("p2.score", 3)]))
-    expect run_command("hunt cut --matches 1 --frames 600 --out expected").exit_code == 1
-
-    write_file("case", "# an earlier reproduction\n.+1 . . .\n")
-    process = start_command("hunt cut --matches 1 --frames 600 --out case")
-    process.close_output()
-    expect process.wait_for_exit(1m) == 3
-    expect read_file("case") == read_file("expected")
-  })
-}
-
-// Standard output that takes `room` bytes, and then fails one write. It would take any later ones.
-shared type LossyOutput { room: Size? = none, reason: system.FsError = :closed, out: List<u8> = [] }
-
-LossyOutput is Stdout {
-  fn write(edit self, _data: [u8]) { panic("a buffered write can't say that it was lost") }
-  fn flush(edit self) -> Stdout.flush { :done }
-
-  fn write_unbuffered(edit self, data: [u8], _more_ms: Int) -> Stdout.write_unbuffered {
-    @out.extend(data)
-    if @room is some(room) and @out.size > room {
-      @out.truncate(room)
-      @room = none
-      return :failed(@reason)
-    }
-
-    :done
-  }
-}
-
-test "wherever a report is lost, --out gets the same reproduction or is said to have failed"
-    with Fs, Disk, FileInfo, FileControl = FakeDisk.new(),
-      Env = FakeEnv { trusts_arguments: true },
-      Stdout = LossyOutput {},
-      Stderr = FakeStderr.new(),
-      Log = FakeLog.new() {
-  Fs.files["cut"] = copy cut_layout([("clock", none)]).bytes
-  Env.arguments = ["hunt", "cut", "--matches", "1", "--frames", "9", "--out", "case"]
-  expect main() == 1
-  (whole_report, reproduction) = (replace(edit Stdout.out, []), io.read("case"))
-
-  // Each line is lost from its first byte, and from its last.
-  room = each(
-    List
-      .filled_by(whole_report.size, at => at)
-      .filter(at => at == 0 or whole_report[at - 1..=at].has('\n'))
-  )
-
-  Stdout.room = room
-  Stdout.reason = each(:closed, :full)
-  Stderr.fails = each(false, true)
-  can_save = each(true, false)
-  io.save("case", "earlier")
-  if not can_save { Fs.free_bytes = 0 }
-
-  expect main() == 3
-  expect Stdout.out == whole_report[..room]
-  expect io.read("case") == if can_save { reproduction[..] } else { "earlier".bytes }
-  expect Log.lines[0].starts_with("desync: output was lost: ")
-  expect Log.lines[1..] == if can_save { [] } else { ["desync: case: the disk is full"] }
-}
-
-test "a match that doesn't fit on the disk gets a warning, and its reproduction is still saved"
-    with scenarios {
-  with_tool(() => {
-    write_file("cut", cut_layout([("clock", 0)]))
-    expected = run_command("hunt cut --matches 1 --frames 600 --out expected")
-
-    scenarios.main_host().edit_disk(disk => { disk.max_file_size = 4096 })
-    found = run_command("hunt cut --matches 1 --frames 600 --out case")
-    expect found.exit_code == 1 and found.stdout == expected.stdout
-    expect found.stderr.lines()[1..]
-      == ["desync: couldn't save the match before shrinking it: case: it's too large"]
-    expect read_file("case") == read_file("expected")
-  })
-}
-
-fn is_match_that_fails(contents: [u8], layout: Layout, field: Field) -> Bool {
-  text = contents.utf8() else return false
-  frames = match_file.parse(text) catch _ { return false }
-  text.ends_with("\n") and compare.check(layout, frames).desync?.field == field
-}
-
-test "at every moment after a hunt tells of a desync, --out has a match that fails in that field"
-    with Fs, Disk, FileInfo, FileControl = FakeDisk.new(),
-      Env = FakeEnv { trusts_arguments: true },
-      Stdout = LossyOutput {},
-      Stderr = FakeStderr.new(),
-      Log = FakeLog.new() {
-  (label, width) = each(("clock", 5), ("p2.stun", 0), ("p3.load", 2))
-  text = cut_layout([(label, width)])
-  Fs.files["cut"] = copy text.bytes
-  if each(true, false) { io.save("case", "# an earlier reproduction\n.+1 . . .\n") }
-  file_details.make_symlink("case", "link")
-
-  Env.arguments = ["hunt", "cut", "--matches", "16", "--frames", "100", "--seed", "7"]
-    + ["--shrink-work", "2000", "--out", each("case", "link")]
-  (field, layout) = (Field.labeled(label) else panic("no such field"), layout_file.parse(text))
-  expect always(
-    () => Stdout.out.is_empty() or is_match_that_fails(Fs.files.get("case") else [], layout, field),
-    main,
-  ) == 1
-}
-
-table Name     | text: Str {
-  folder       | "folder"
-  file         | "file"
-  missing      | "missing"
-  here         | "."
-  up           | "folder/.."
-  nothing      | ""
-  to_folder    | "to_folder"
-  to_file      | "to_file"
-  to_missing   | "to_missing"
-  into_missing | "into_missing"
-}
-
-test "on a sound disk, --out is refused before the work just if nothing can be saved there"
-    with Fs, Disk, FileInfo, FileControl = FakeDisk.new(),
-      Env = FakeEnv { trusts_arguments: true },
-      Stdout = LossyOutput {},
-      Stderr = FakeStderr.new(),
-      Log = FakeLog.new() {
-  Fs.files["cut"] = copy cut_layout([("clock", none)]).bytes
-  Fs.files["file"] = []
-  Fs.files["folder/file"] = []
-  file_details.make_symlink("folder", "to_folder")
-  file_details.make_symlink("file", "to_file")
-  file_details.make_symlink("missing", "to_missing")
-  file_details.make_symlink("missing/file", "into_missing")
-  before = io.walk(".", _ => true).map(entry => copy entry.name)
-
-  out = "./{each(Name.all).text}/{each(Name.all).text}"
-  Env.arguments = [each("hunt", "fit"), "cut", "--matches", "1", "--frames", "9", "--out", out]
-  exit_code = main()
-  after = io.walk(".", _ => true).map(entry => copy entry.name)
-
-  io.save(system.any_path(out), "a plain save") catch _ {
-    expect exit_code == 2 and Stdout.out.is_empty() and Stderr.bytes.is_empty()
-    expect Log.lines.size == 1 and Log.lines[0].starts_with("desync: {out}: ")
-    expect after == before
-    return
-  }
-
-  expect exit_code == 1
-}
-
 test "a fit trims to the spare bits, and exits with 0 as nothing was short" with scenarios {
   with_tool(() => {
     write_file("game", layout_file.template())
@@ -830,42 +622,6 @@ test "a fit of an empty file passes and needs no more fitting, with or without t
     expect again.exit_code == 0 and again.stdout.starts_with("Bits ")
     expect read_file("again") == read_file("fitted")
   })
-}
-
-test "a fit never changes the layout itself" with scenarios {
-  with_tool(() => {
-    write_file("game", "clock 8\n")
-    expect run_command("fit game --out ./game")
-      == CommandResult { exit_code: 2, stderr: "desync: --out is the layout\n" }
-    expect run_command("fit game --matches 1 --frames 9").exit_code == 1
-    expect read_file("game") == "clock 8\n"
-  })
-}
-
-test "a fit saves its layout or says that it couldn't, whether or not its report is lost"
-    with Fs, Disk, FileInfo, FileControl = FakeDisk.new(),
-      Env = FakeEnv { trusts_arguments: true },
-      Stdout = LossyOutput {},
-      Stderr = FakeStderr.new(),
-      Log = FakeLog.new() {
-  Fs.files["cut"] = copy cut_layout([("clock", none)]).bytes
-  Env.arguments = ["fit", "cut", "--matches", "1", "--frames", "9", "--out", "fitted"]
-  expect main() == 1
-  (whole_report, fitted) = (replace(edit Stdout.out, []), io.read("fitted"))
-
-  room: Size? = each(none, 0, whole_report.size - 1)
-  Stdout.room = room
-  can_save = each(true, false)
-  io.save("fitted", "earlier")
-  if not can_save { Fs.free_bytes = 0 }
-
-  expect main() == if room is none and can_save { 1 } else { 3 }
-  expect Stdout.out == whole_report[..room else whole_report.size]
-  expect io.read("fitted") == if can_save { fitted[..] } else { "earlier".bytes }
-
-  lost = Int(room is not none)
-  expect Log.lines[..lost].all(line => line.starts_with("desync: output was lost: "))
-  expect Log.lines[lost..] == if can_save { [] } else { ["desync: fitted: the disk is full"] }
 }
 
 test "with one bit less, a hunt goes wrong at the match and frame that a fit gave" with scenarios {

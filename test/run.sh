@@ -1,41 +1,24 @@
 #!/bin/sh
 # Runs the built program, $PROGRAM, at its real sizes. It runs in an empty folder.
-set -e
-set -u
+. "$(dirname "$0")/helpers.sh"
 
-# Runs a command, saves what it prints in the files out and err, and checks its exit code.
-expect_exit() {
-  expected_code=$1
-  shift
-  code=0
-  "$@" > out 2> err || code=$?
-  if [ "$code" != "$expected_code" ]; then
-    echo "$*: expected exit code $expected_code, but got $code: $(cat err)"
-    exit 1
-  fi
-}
-
-expect_text() {
-  grep -qF -- "$2" "$1" || { echo "expected '$2' in $1, but got: $(cat "$1")"; exit 1; }
-}
-
-expect_exit 0 "$PROGRAM" --help
+expect_exit 0 desync --help
 expect_text out usage
-if [ -c /dev/full ]; then expect_exit 3 sh -c '"$0" --help > /dev/full' "$PROGRAM"; fi
+if [ -c /dev/full ]; then expect_exit 3 sh -c 'desync --help > /dev/full'; fi
 
-expect_exit 0 "$PROGRAM" layout
+expect_exit 0 desync layout
 expect_text out 'p4.score    12'
 mv out full
 
 # The full layout passes a whole hunt, at thousands of rewinds a second or better.
-expect_exit 0 "$PROGRAM" hunt full
+expect_exit 0 desync hunt full
 expect_text out 'No desync in 1,000 matches of 3,600 frames'
 rate=$(sed 's/.*(\([0-9,]*\) rewinds a second.*/\1/' err | tr -d ,)
 [ "$rate" -ge 10000 ] || { echo "too slow: $(cat err)"; exit 1; }
 
 # README.md's first example.
-sed 's/^p2.score .*/p2.score 3/' full > cut
-expect_exit 1 "$PROGRAM" hunt cut
+cut_layout 'p2.score 3' > cut
+expect_exit 1 desync hunt cut
 diff - out <<'END'
 Match 1 of seed 1 went wrong.
 Desync at frame 503 in p2.score, which has 3 of its 12 bits saved.
@@ -54,36 +37,36 @@ Shrunk from 3,600 frames to 19, which fails at frame 18 in p2.score.
 END
 
 # The longest match, with the longest delays.
-expect_exit 0 "$PROGRAM" hunt full --matches 2 --frames 65535 --max-delay 255
+expect_exit 0 desync hunt full --matches 2 --frames 65535 --max-delay 255
 echo 'n+255 e!+255 s+255 w+255 x65535' > longest
-expect_exit 0 "$PROGRAM" replay full longest
+expect_exit 0 desync replay full longest
 expect_text out 'No desync in 65,535 frames, with 65,535 rewinds.'
 
 # These top bits only come into use late in a long match. Each one's reproduction has to fail where
 # the hunt says that it does, and pass once the layout is mended.
 for cut in 'clock 15' 'p1.score 11' 'p2.score 11' 'p3.score 11' 'p4.score 11'; do
   field=${cut% *}
-  sed "s/^$field .*/$cut/" full > cut
-  expect_exit 1 "$PROGRAM" hunt cut --frames 65535 --max-delay 2 --shrink-work 1000000 --out case
+  cut_layout "$cut" > cut
+  expect_exit 1 desync hunt cut --frames 65535 --max-delay 2 --shrink-work 1000000 --out case
   place=$(sed -n 's/.*which fails \(at frame [0-9]*\) in .*/\1/p' out)
-  expect_exit 1 "$PROGRAM" replay cut case
+  expect_exit 1 desync replay cut case
   expect_text out "Desync $place in $field,"
-  expect_exit 0 "$PROGRAM" replay full case
+  expect_exit 0 desync replay full case
 done
 
 # However the report is lost, and the errors with it, --out gets the same reproduction.
-sed 's/^p2.score .*/p2.score 3/' full > cut
-expect_exit 1 "$PROGRAM" hunt cut --out expected
+cut_layout 'p2.score 3' > cut
+expect_exit 1 desync hunt cut --out expected
 for loss in '| head -1' '| grep -q Desync' '2>&1 | true' '>&-' '>&- 2>&-' '> /dev/full 2>&1'; do
   case $loss in */dev/full*) [ -c /dev/full ] || continue ;; esac
   echo '.+1 . . .' > case
-  sh -c "\"\$0\" hunt cut --out case $loss" "$PROGRAM" > out 2> err || true
+  sh -c "desync hunt cut --out case $loss" > out 2> err || true
   cmp expected case || { echo "--out is wrong after $loss"; exit 1; }
 done
 
 # One try at a match this long takes a sixth of the usual --shrink-work, and it still gets trimmed.
-grep -v -e '^wind ' -e '^p1.x ' full > cut
-expect_exit 1 "$PROGRAM" hunt cut --seed 5 --matches 1 --frames 65535 --max-delay 255 --out case
+cut_layout wind p1.x > cut
+expect_exit 1 desync hunt cut --seed 5 --matches 1 --frames 65535 --max-delay 255 --out case
 expect_text out 'Desync at frame 0 in wind,'
 size=$(sed -n 's/^Shrunk .* to \([0-9,]*\), which.*/\1/p' out | tr -d ,)
 [ "$size" -le 255 ] || { echo "the reproduction is too long: $(cat out)"; exit 1; }
@@ -91,16 +74,16 @@ size=$(sed -n 's/^Shrunk .* to \([0-9,]*\), which.*/\1/p' out | tr -d ,)
 # The tests run vector code a lane at a time. With --thorough, this script runs the instructions
 # themselves. Sorting the layout makes its fields cross bytes and words.
 sort full > sorted
-expect_exit 0 "$PROGRAM" hunt sorted --matches 17 --frames 600 --max-delay 255
+expect_exit 0 desync hunt sorted --matches 17 --frames 600 --max-delay 255
 
 # A hunt of 16 matches doesn't use the lanes, and one of 64 has to find the same first desync.
 for field in $(sed -n 's/^\([a-z][^ ]*\) .*/\1/p' full); do
   for bits in 0 1; do
     case "$field $bits" in *held\ 1 | has_coin\ 1) continue ;; esac  # That's their full width.
-    sed "s/^$field .*/$field $bits/" sorted > cut
-    expect_exit 1 "$PROGRAM" hunt cut --frames 300 --matches 16
+    cut_layout "$field $bits" | sort > cut
+    expect_exit 1 desync hunt cut --frames 300 --matches 16
     mv out plain
-    expect_exit 1 "$PROGRAM" hunt cut --frames 300 --matches 64
+    expect_exit 1 desync hunt cut --frames 300 --matches 64
     cmp plain out || { echo "$field $bits: the lanes and the plain check disagree"; exit 1; }
   done
 done
@@ -121,7 +104,7 @@ More or longer matches might still find one in:
   p2.score, which has 9 of its 12 bits saved
   p4.score, which has 9 of its 12 bits saved
 END
-expect_exit 1 "$PROGRAM" fit mine --out fitted
+expect_exit 1 desync fit mine --out fitted
 cat - risks <<'END' | diff - out
 clock 8 -> 12: needs 12. With 11, match 1 goes wrong at frame 2048.
 p1.load 3 -> 4: needs 4. With 3, match 1 goes wrong at frame 62.
@@ -135,12 +118,12 @@ sed -e 's/^clock 8/clock 12/' -e 's/^p1.load 3/p1.load 4/' -e 's/^\(p[24].score\
 printf '\np3.held 1\n' >> expected
 cmp expected fitted
 
-expect_exit 0 "$PROGRAM" hunt fitted
+expect_exit 0 desync hunt fitted
 cat - risks <<'END' | diff - out
 No desync in 1,000 matches of 3,600 frames, with 3,276,440 rewinds.
 END
 
-expect_exit 0 "$PROGRAM" fit fitted --out again
+expect_exit 0 desync fit fitted --out again
 cat - risks <<'END' | diff - out
 Bits 244 -> 244, words 4 -> 4.
 The fitted layout has no desync in 1,000 matches of 3,600 frames.
@@ -148,30 +131,30 @@ END
 cmp fitted again
 
 # A layout can come from a pipe, and the fitted one is saved though the report is lost.
-expect_exit 1 "$PROGRAM" fit mine --matches 20 --out expected
+expect_exit 1 desync fit mine --matches 20 --out expected
 for loss in '| true' '>&- 2>&-'; do
   echo earlier > fitted
-  sh -c "cat mine | \"\$0\" fit /dev/stdin --matches 20 --out fitted $loss" "$PROGRAM" 2> err || true
+  sh -c "cat mine | desync fit /dev/stdin --matches 20 --out fitted $loss" 2> err || true
   cmp expected fitted || { echo "--out is wrong after $loss"; exit 1; }
 done
 
 # In the longest matches too, a hunt goes wrong just where a fit says that it does with one bit less.
 options='--matches 3 --frames 65535 --max-delay 255'
 : > empty
-expect_exit 1 "$PROGRAM" fit empty $options --out fitted
+expect_exit 1 desync fit empty $options --out fitted
 sed -n 's/^\([^ ]*\) .* With \(.*\), match \(.*\) goes wrong at frame \(.*\)\.$/\1 \2 \3 \4/p' out > places
 expect_text places 'clock 15 1 '
-expect_exit 0 "$PROGRAM" hunt fitted $options
+expect_exit 0 desync hunt fitted $options
 grep -e '^clock ' -e '\.score ' places > late
 while read -r field bits number frame; do
-  sed "s/^$field .*/$field $bits/" full > cut
-  expect_exit 1 "$PROGRAM" hunt cut $options --shrink-work 0
+  cut_layout "$field $bits" > cut
+  expect_exit 1 desync hunt cut $options --shrink-work 0
   expect_text out "Match $number of seed 1 went wrong."
   expect_text out "Desync at frame $frame in $field,"
 done < late
 
 # --trim doesn't narrow a kept field, and --spare doesn't widen one.
-expect_exit 0 "$PROGRAM" fit full --trim --keep clock
+expect_exit 0 desync fit full --trim --keep clock
 diff - out <<'END'
 p1.score 12 -> 9: needs 9. With 8, match 325 goes wrong at frame 3457.
 p2.score 12 -> 9: needs 9. With 8, match 33 goes wrong at frame 3450.
@@ -186,8 +169,8 @@ More or longer matches might still find one in:
   p4.score, which has 9 of its 12 bits saved
 END
 
-sed -e 's/^clock .*/clock 12/' -e 's/^\(p[12].score\) .*/\1 9/' full > game
-expect_exit 0 "$PROGRAM" fit game --spare 2 --keep p1.score
+cut_layout 'clock 12' 'p1.score 9' 'p2.score 9' > game
+expect_exit 0 desync fit game --spare 2 --keep p1.score
 diff - out <<'END'
 clock 12 -> 14: needs 12. With 11, match 1 goes wrong at frame 2048.
 p2.score 9 -> 11: needs 9. With 8, match 33 goes wrong at frame 3450.
@@ -200,8 +183,8 @@ More or longer matches might still find one in:
 END
 
 # The other fields are still mended, and the saved layout doesn't remember what was kept.
-sed -e 's/^clock .*/clock 14/' -e 's/^p2.score .*/p2.score 5/' -e '/^p3.held /d' full > game
-expect_exit 1 "$PROGRAM" fit game --spare 1 --trim --keep clock --out fitted
+cut_layout 'clock 14' 'p2.score 5' p3.held > game
+expect_exit 1 desync fit game --spare 1 --trim --keep clock --out fitted
 diff - out <<'END'
 p1.score 12 -> 10: needs 9. With 8, match 325 goes wrong at frame 3457.
 p2.score 5 -> 10: needs 9. With 8, match 33 goes wrong at frame 3450.
@@ -218,7 +201,7 @@ More or longer matches might still find one in:
   p4.score, which has 10 of its 12 bits saved
 END
 
-expect_exit 0 "$PROGRAM" fit fitted --spare 1 --trim
+expect_exit 0 desync fit fitted --spare 1 --trim
 diff - out <<'END'
 clock 14 -> 13: needs 12. With 11, match 1 goes wrong at frame 2048.
 Bits 246 -> 245, words 4 -> 4.
@@ -233,8 +216,8 @@ END
 
 # A new file in a folder that exists is saved. Kept fields that are short get just their needs.
 mkdir saved
-sed -e 's/^clock .*/clock 8/' -e '/^p2.score /d' full > game
-expect_exit 1 "$PROGRAM" fit game --spare 4 --keep clock --keep p2.score --out saved/new.layout
+cut_layout 'clock 8' p2.score > game
+expect_exit 1 desync fit game --spare 4 --keep clock --keep p2.score --out saved/new.layout
 diff - out <<'END'
 clock 8 -> 12: needs 12. With 11, match 1 goes wrong at frame 2048.
 p2.score 0 -> 9: needs 9. With 8, match 33 goes wrong at frame 3450.

@@ -13,7 +13,7 @@ test "any field that's left out is found" {
   expect search(layout_with(field, 0), quick).desync?.field == field
 }
 
-// A clock or a score needs a long match to reach its top bit, so test/run.sh tries those.
+// A clock or a score needs a long match to reach its top bit, so test/hunt.sh tries those.
 test "any field that's one bit below its full width is found" {
   field = each(state.fields.filter(field => field is not :world(:clock) | :sweeper(_, :score)))
   expect search(layout_with(field, field.width() - 1), quick).desync?.field == field

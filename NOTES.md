@@ -2,7 +2,7 @@
 
 ## Rules that must always hold
 1. The frame that I'm told about is the first at which the two runs differ, and the field has a bit
-   that differs there. The frames, fields and bits that a report prints are the ones that were found.
+   that differs there. A report prints the frames, fields and bits that were found.
 2. Every shortened reproduction still fails, in the same field, and is no longer than the original.
    Its length is at most the frame that I was first told about, plus the longest delay.
 3. I'm never sent to mend a field that my layout saves in full, so a layout that saves the whole

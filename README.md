@@ -2,12 +2,13 @@
 
 An online game rewinds and replays frames when an input arrives late, and one bit that isn't saved
 can split the players' worlds. `desync` is a test bench for that. It plays a small four-player game
-once straight through and once with late inputs, using a snapshot layout that you edit. If the two
-runs differ, it names the frame and the field, and trims the inputs to a short reproduction. It can
-also fit a whole layout, by finding how many bits each field needs.
+once straight through and once with late inputs, using a *layout* that you edit, which says how many
+bits of each field a snapshot saves. If the two runs differ, that's a *desync*. The program names
+its frame and field, and trims the inputs to a short reproduction. It can also fit a whole layout,
+by finding how many bits each field needs.
 
 ## Try it
-Build it, get a layout that saves everything, and make one field too narrow:
+Build it, get a layout that saves everything, make one field too narrow, and hunt for a desync:
 
     stet build -o tmp/desync
     tmp/desync layout | sed 's/^p2.score .*/p2.score 3/' > tmp/game.layout
@@ -30,33 +31,23 @@ Shrunk from 3,600 frames to 19, which fails at frame 18 in p2.score.
 .+1    .      .      .
 ```
 
-Save the reproduction, and replay it as you mend the layout:
+The last seven lines are the reproduction, which is a short match that still fails. You can save it
+with `--out`, and replay it as you mend the layout:
 
     tmp/desync hunt tmp/game.layout --out tmp/case.txt
     tmp/desync replay tmp/game.layout tmp/case.txt
 
 **Once a replay passes, hunt again.** A reproduction is only one short match, so it can pass when a
-field is half mended. This one passes with `p2.score 4`, which the hunt still fails at frame 569. A
-clean replay lists the fields that aren't saved in full, as a clean hunt does.
-
-`--out` is written even if the report is lost, as after `| head -1`. By the time that the desync is
-printed it has the whole failing match, so you can stop a long shrink with Ctrl-C. The shrunk match
-replaces that at the end. An `--out` that isn't an ordinary file, or that standard output goes to,
-gets only the shrunk one.
-
-For a hunt or a fit:
-- An `--out` that's a folder, or isn't in a folder that exists, is refused before any play.
-- If it's the file that standard output goes to, by any name, it's added to after the report, as
-  with `--out /dev/stdout`. A file that another program writes, as in `| tee log`, isn't recognized.
-- It can't be the layout. But a pipe doesn't say where it came from, so after `cat game.layout |`,
-  `--out game.layout` is accepted, and replaces your layout.
+field is half mended. This one passes with `p2.score 4`, which the hunt still fails at frame 569.
+Even a clean hunt doesn't show that a narrow field is safe, since a longer match might overflow it.
+So a clean hunt or replay ends by listing the fields that aren't saved in full.
 
 A hunt plays 1,000 matches of 3,600 frames, with inputs up to 8 frames late, and `hunt --help` says
 how to change that. On four cores with AVX-512 it takes about 50 ms, at 60 to 100 million rewinds a
-second, and with AVX2 about four times as long. A clean hunt doesn't show that a narrow field is
-safe, since a longer match might overflow it.
+second, and with AVX2 about four times as long.
 
-The exit code is 0 for no desync, 1 for a desync, 2 for a bad option or file, and 3 if output was lost.
+A hunt or a replay exits with 0 for no desync, 1 for a desync, 2 for a bad option or file, and 3 if
+output was lost.
 
 ## Fit a layout in one go
 A hunt names one field and stops. A fit finds how wide every field has to be, and mends them all:
@@ -92,20 +83,35 @@ field:
 A kept field that's below its need, or left out, is still widened, since a fitted layout always
 passes its hunt. It gets just its need, with no spare bits, and has its line in the report.
 
-`--out` gets your own file, with each changed width replaced and every other byte as it was. Fields
-that you didn't list are added at the end. It's written even if nothing changed or the report is
-lost, and it can't be the layout itself.
+A fit's `--out` gets your own file, with each changed width replaced and every other byte as it was.
+Fields that you didn't list are added at the end.
 
 The exit code is 1 if any field was *short*, with fewer bits than its need, and otherwise 0. A field
 that's left out is always short, and a kept one can be too. 2 and 3 mean what they do for a hunt.
 
+## Saving with `--out`
+A hunt writes `--out` only if it finds a desync, and a fit writes it even if nothing changed. Both
+replace what the file had, and both write it even if the report is lost, as after `| head -1`.
+
+- An `--out` that's a folder, or isn't in a folder that exists, is refused before any play.
+- So is one that's the layout itself. But a pipe doesn't say where it came from, so after
+  `cat game.layout |`, `--out game.layout` is accepted, and replaces your layout.
+- If it's the file that standard output goes to, by any name, it's added to after the report, as
+  with `--out /dev/stdout`. A file that another program writes, as in `| tee log`, isn't recognized.
+- By the time that a hunt prints a desync, the file has the whole failing match, so you can stop a
+  long shrink with Ctrl-C. The shrunk match replaces that at the end. An `--out` that isn't an
+  ordinary file, or that standard output goes to, gets only the shrunk one.
+- If you stop a fit, or a hunt before it has printed a desync, the file may still be an earlier
+  run's.
+
 ## The files
-Both kinds are UTF-8 text, in which `#` begins a comment, and a line ends with LF, CR LF or CR.
+Layouts and matches are UTF-8 text. A `#` begins a comment, and a line ends with LF, CR LF or CR.
 
 **A layout** has a field and a number of bits on each line. Fields are packed into 64-bit words in
 that order, and each past frame is stored as its XOR with the next. A rewind clears the high bits
 of a field that's too narrow. It doesn't touch a field that's left out or has 0 bits, which so keeps
-its value from the frames that were undone.
+its value from the frames that were undone. A layout is refused if it has an unknown field, lists
+one twice, or gives one more bits than it has.
 
 **A match** has a frame on each line, with a word for each player: `n`, `e`, `s` or `w` to walk or
 `.` to stand, then `!` if dash is held down, then `+3` if the input arrives 3 frames late. A fifth
@@ -121,13 +127,16 @@ frames. Dashing into a rival empties their pan and costs them six turns. Dust fa
 frame. Now and then a gust blows it all one square, and drops a coin worth 5 points if there's none.
 
 ## How it works
+src/main.stet reads the command line. The commands are in src/commands/, with all the code that
+reads files, prints or saves, and the rest of src/ only computes.
+
 The *plain check* plays one match both ways and compares every frame. `replay` uses it, and so does
 a hunt of up to 16 matches.
 
 A larger hunt plays 64 matches side by side, one in each lane of a vector (src/wide/). Each lane
 does all of its match's packing, rewinding and replaying. That code has its own copy of the game's
-rules and of the bots, so a change to either has to be made twice, and then in
-src/board.stet or src/script.stet, which both copies are proved against.
+rules and of the bots that make up the matches. So a change to either has to be made twice, and then
+in src/board.stet or src/script.stet, which both copies are proved against.
 
 If no field is left out, where a match goes wrong can be worked out from its straight run alone
 (src/forecast.stet). A larger hunt uses that to describe the desync that its rewinds caught, and the
@@ -136,36 +145,43 @@ shrinker uses it to judge edits, after ruling most of them out 64 at a time.
 A fit uses it too. It plays each match straight through once, without the lanes, and notes the
 first match to need each bit of the state (src/needs.stet). That settles every width of every field.
 
-slow/hunts.sh times the four hunts that it was tuned on.
+To check a change, run `stet prove --thorough` and then `stet test --thorough --scripts`.
+slow/hunts.sh times the four hunts that the program was tuned on.
 
 ## What's proved
-For a replay and for a hunt of any size, with any layout, inputs and delays:
-- The frame that's found is the first at which the two runs differ, and the field that's found has
-  the first bit that differs there. If no desync is found, the runs are the same in every frame.
+The three rules in SPEC.md are proved for a replay and for a hunt of any size, with any layout,
+inputs and delays:
+
+1. **The frame that's found is the first at which the two runs differ, and the field that's found
+   has the first bit that differs there.** If no desync is found, the runs are the same in every
+   frame.
+2. **Every shortened reproduction still fails,** in the field that was reported, and is no longer
+   than the match that it came from. However small `--shrink-work` is, its length is at most the
+   frame at which that match went wrong, plus the match's longest delay.
+3. **A layout that saves every field at full width never raises an alarm,** in whatever order it
+   lists them. In any layout, a field that's listed at its full width is never blamed.
+
+The two runs are defined in src/timeline.stet, which has no packing, XOR or lanes. It's the file to
+read to see what these proofs mean. They're about commands that run to their end, so they don't show
+that a search ends, or that memory doesn't run out. The rules below are proved too.
+
+**Layouts and rewinds.** A layout's text is accepted just when each line, apart from blanks and
+comments, has a known field and a width that fits, and no field is listed twice. Just the bits that
+it asks for are saved. Every late input forces a rewind, to the earliest frame that has one
+arriving. A rewind clears the high bits of a narrow field, and doesn't touch a field that's left
+out.
+
+**Hunts and replays.**
 - A hunt stops at the first match that fails, and otherwise plays them all. The shortcuts that make
   it fast find just the desyncs that the plain check would.
-- A field that the layout file lists at its full width is never blamed. So a file that lists them
-  all in full, in any order, never raises an alarm.
-- A layout's text is accepted just when each line, apart from blanks and comments, has a known field
-  and a width that fits, and no field is listed twice. Just the bits that it asks for are saved.
-- Every late input forces a rewind, to the earliest frame that has one arriving. A rewind clears the
-  high bits of a narrow field, and doesn't touch a field that's left out.
-- A shortened reproduction still fails, in the field that was reported, and is no longer than the
-  match that it came from. However small `--shrink-work` is, its length is at most the frame at
-  which that match went wrong, plus the match's longest delay.
+- A hunt's search and its shrinking use no clock, file or outside random numbers.
 - A report is given the true frame and field for your layout and options, and a reproduction that
-  fails in that field. That it's given the shortened match, and not the original, is only tested.
-- A hunt or a replay exits with 1 just for a desync, unless a file or the output fails.
-- A hunt and its shrinking use no clock, file or outside random numbers.
-- A hunt that finds a desync tries to save its reproduction to `--out`, even if the report is lost.
-  Before it tells of the desync, it tries to save a match that fails in just that way, if it finds
-  `--out` to be an ordinary file. Finding that is only tested.
+  fails in that field.
 - `replay` never reports on or passes a match that forces no rewind, and a reproduction always
   forces one.
-- The program panics in at most two places, both checked at run time: if a hunt's counts pass 2^63,
-  and if the shrinker's running cost goes below 0 or above 2^56.
+- A hunt or a replay exits with 1 just for a desync, unless a file or the output fails.
 
-For a fit, with any layout and options:
+**Fits,** with any layout and options.
 - Every need is exact, for widths of 1 or more. With the other fields in full, in any order, the
   hunt is clean just when the field has at least that many bits. With one bit less than a need above
   1, it first goes wrong in that field, at the match and frame that were found. A field that's left
@@ -176,45 +192,37 @@ For a fit, with any layout and options:
 - The kept fields are just those that `--keep` names. Keeping one makes no difference to any other
   field's width, or to the change that the report is given for it.
 - A layout with the fitted widths, in any order, passes the hunt, and a second fit with the same
-  options finds nothing short and nothing to change. That the saved file has those widths is only
-  tested.
+  options finds nothing short and nothing to change.
 - A fit exits with 1 just if a field was short, unless a file or the output fails.
-- A fit tries to save its layout to `--out`, even if the report is lost. Without `--out`, it saves
-  nothing.
 
-In any command, no file is replaced until the system has said that it isn't the one that standard
-output goes to.
+**Saving.** A fit, or a hunt that finds a desync, tries to save to `--out` even if the report is
+lost. Without `--out`, neither saves anything. Before a hunt tells of a desync, it tries to save a
+match that fails in just that way, if it finds `--out` to be an ordinary file. No file is replaced
+until the system has said that it isn't the one that standard output goes to.
 
-The two runs are defined in src/timeline.stet, which has no packing, XOR or lanes. It's the file to
-read to see what these proofs mean. They're about commands that run to their end, so they don't show
-that a search ends, or that memory doesn't run out. If you stop a fit with Ctrl-C, or a hunt
-before it has printed a desync, `--out` may still hold an earlier run's file.
-
-One step is checked as it runs. The lanes leap ahead in the random numbers, and each leap is compared
-with where the numbers really got to. A match whose leap missed is checked again without the lanes.
+Three things are checked as the program runs. It panics if a hunt's counts pass 2^63, or if the
+shrinker's running cost goes below 0 or above 2^56, and it's proved to panic nowhere else. And the
+lanes leap ahead in the random numbers, so each leap is compared with where the numbers really got
+to. A match whose leap missed is checked again without the lanes.
 
 ## What's only tested
-- That a report prints the answers that it's given: the frames, the field, both values, the marks
-  under the bits that differ, and the list of the fields that aren't saved in full, which ends a
-  clean hunt or replay.
-- That a fit's report prints its changes, in order, and the bits and words before and after.
-- Editing a layout file. So that a fit's `--out` has the fitted widths, and every other byte of your
-  file as it was, is tested.
-- Writing and reading a match file. So that a *saved* reproduction replays as the one that was
-  proved to fail, at the frame that the hunt gave for it, is tested.
-- That the game follows the rules above, and that the bots' matches are varied. The proofs only show
+- **The reports' words.** A report prints the answers that it's given: the frames, the field, both
+  values, the marks under the bits that differ, and the fields that aren't saved in full. A fit's
+  prints its changes in order, and the bits and words before and after. One plain run's counts of
+  rewinds and frames are proved, but not how they're added up or passed on.
+- **The files.** A file is split into the right lines, and `desync layout` prints the full layout.
+  A *saved* reproduction replays as the one that was proved to fail, at the frame that the hunt gave
+  for it. A *saved* fit has the fitted widths, and every other byte of your file as it was.
+- **Saving.** A save reaches the file, with the same bytes whether or not any output was lost.
+  `--out` is refused, added to or found to be an ordinary file just as described above. From the
+  moment that a desync is printed, an ordinary file holds a whole match that fails in that field.
+- **Mistakes.** Good options and files aren't refused. A bad option, a bad file and lost output get
+  the right exit codes and messages.
+- **The game.** It follows the rules above, and the bots' matches are varied. The proofs only show
   that both copies of each agree.
-- That `desync layout` prints the full layout, and how a file is split into lines.
-- That good options and files aren't refused, and the exit codes and messages for a bad option, a
-  bad file and lost output.
-- That `--out` is refused if it's the layout itself, a folder, or not in a folder that exists.
-- That an `--out` which standard output goes to keeps what it had, and is added to after the report.
-- That from the moment a desync is printed, the file holds a whole match that fails in that field.
-- That the save reaches the file, with the same bytes whether or not any output was lost.
-- The counts of rewinds and frames in the reports. One plain run's are proved, but not how they're
-  added up or passed on.
-- That the lanes do clear a clean match, and that their leaps land. A slip there would slow a hunt
-  down, and not change its answer.
-- That a hunt finds each field when it's left out or one bit short, and prints the same each time.
-- How much shorter a reproduction gets, and that the shrinker keeps the same edits as a plain one.
-  The search removes what it can, and may miss a shorter match.
+- **The search.** A hunt finds each field when it's left out or one bit below its full width, and
+  prints the same each time. The lanes do clear a clean match, and their leaps land. A slip in
+  either of those would slow a hunt down, and not change its answer.
+- **Shrinking.** The report is given the shortened match and not the original, and the shrinker
+  keeps the same edits as a plain one. How much shorter a reproduction gets isn't proved. The search
+  removes what it can, and may miss a shorter match.
